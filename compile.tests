@@ -1,0 +1,69 @@
+const sample = """
+  # A comment, and then a blank line.
+
+  product Heron  2T   # Two paths.
+  path A 1805000 to 1880000 kHz
+  path B 2110000 to 2170000 kHz
+  amplifier PA 40000 mW on A B
+  span filter 60000 kHz on A
+  slots streams 3 on B
+  slots DSP 6 of 20000 kHz on B A
+  """
+
+// Returns what's wrong with a line that follows a product and a path called A.
+fn error_in(line: Str) -> (Mistake, Text)? {
+  _ = compile("product P\npath A 10 to 20 kHz\n{line}") catch e { return (e.mistake, e.message) }
+  none
+}
+
+test "a sheet compiles to its paths and limits, in order" {
+  sheet = compile(sample)
+  expect sheet.product_name() == "Heron 2T"
+  expect sheet.path_list() == [
+    Path { name: "A", low_khz: 1805000, high_khz: 1880000 },
+    Path { name: "B", low_khz: 2110000, high_khz: 2170000 },
+  ]
+  expect sheet.limits.map(limit => limit.name) == ["PA", "filter", "streams", "DSP"]
+  expect sheet.limits.map(limit => limit.measure) == [:power, :span, :slots, :sized_slots(20000)]
+  expect sheet.limits.map(limit => limit.budget) == [40000, 60000, 3, 6]
+  expect sheet.limits.map(limit => limit.paths.list()) == [[0, 1], [0], [1], [0, 1]]
+}
+
+test "paths and limits can be looked up" {
+  sheet = compile(sample)
+  expect sheet.find_path("B") == 1 and sheet.find_path("b") is none
+  expect sheet.limit_name(3) == "DSP" and sheet.limit_name(each(-1, 4)) is none
+}
+
+test "a sheet from a Windows editor compiles" {
+  text = concat([[0xEF, 0xBB, 0xBF], "product P\r\npath\tA 1 to 2 kHz # caf", [0xE9], "\r\n"])
+  expect compile(text).path_list() == [Path { name: "A", low_khz: 1, high_khz: 2 }]
+}
+
+test "a number is whole, and fits in 32 bits" {
+  expect error_in("amplifier PA {each("0", "4294967295")} mW on A") is none
+  word = each("-1", "+1", "1.5", "40W", "4294967296", "99999999999999999999999")
+  expect error_in("amplifier PA {word} mW on A")
+    == (:bad_number, "line 3: {word} isn't a whole number from 0 to 4294967295")
+}
+
+test error_in {
+  "mixer M"                        => (:bad_statement, "line 3: expected product, path, amplifier, span or slots")
+  "product"                        => (:bad_statement, "line 3: expected product NAME")
+  "path B 1 to 2 MHz"              => (:bad_statement, "line 3: expected path NAME LOW to HIGH kHz")
+  "amplifier PA 40 W on A"         => (:bad_statement, "line 3: expected amplifier NAME POWER mW on PATHS")
+  "span S 5 kHz on"                => (:bad_statement, "line 3: expected span NAME WIDTH kHz on PATHS")
+  "slots S 2 of 0 kHz on A"        => (:bad_number, "line 3: a slot can't be 0 kHz wide")
+  "path B 5 to 5 kHz"              => (:empty_range, "line 3: path B has to end above its start")
+  "product Q"                      => (:repeated_name, "line 3: the product is already named")
+  "path A 1 to 2 kHz"              => (:repeated_name, "line 3: there's already a path A")
+  "slots S 1 on A\nslots S 2 on A" => (:repeated_name, "line 4: there's already a limit S")
+  "slots S 1 on A A"               => (:repeated_name, "line 3: path A is listed twice")
+  "slots S 1 on A B"               => (:unknown_path, "line 3: no path B is declared above")
+}
+
+test "a sheet needs a product and a path, in UTF-8" {
+  expect compile("") fails SheetError { mistake: :no_product, line: 0, .. }
+  expect compile("product P") fails SheetError { mistake: :no_paths, line: 0, .. }
+  expect compile(concat(["product ", [0xFF]])) fails SheetError { mistake: :not_utf8, line: 1, .. }
+}
