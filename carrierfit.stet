@@ -2,3 +2,4 @@
 // module and of those that it imports.
 
 import ./compile
+import ./problem

@@ -1,0 +1,37 @@
+// A set of carriers, with the paths and limits that they have to fit.
+
+import ./load { extent_of, load_of }
+import ./rules { Carrier, is_assignment, keeps, may_use }
+import ./sheet { Limit, Path }
+
+pub data Problem { paths: [Path], limits: [Limit], carriers: [Carrier] }
+
+// Returns true if `routes`, which has the index of each carrier's path, breaks no rule.
+pub fn Problem.accepts(self, routes: [Size]) -> Bool {
+  claim result == is_assignment(@paths, @limits, @carriers, routes)
+
+  if routes.size != @carriers.size { return false }
+  for i, carrier in @carriers {
+    if not can_use(@paths, carrier, routes[i]) { return false }
+  }
+
+  @limits.all(limit => is_within(limit, @carriers, routes))
+}
+
+// Returns true if the carrier's pin allows the path, and its full width is in the path's range.
+pub fn can_use(paths: [Path], carrier: Carrier, index: Size) -> Bool {
+  claim result == may_use(paths, carrier, index)
+
+  path = paths.get(index) else return false
+  if carrier.pin is some(pin) and pin != index { return false }
+  extent = extent_of(carrier)
+  2 * Int(path.low_khz) <= extent.low and extent.high <= 2 * Int(path.high_khz)
+}
+
+fn is_within(limit: Limit, carriers: [Carrier], routes: [Size]) -> Bool {
+  require routes.size == carriers.size
+  claim result == keeps(limit, carriers, routes)
+
+  load = load_of(limit.measure, carriers, i => limit.paths.has(routes[i]))
+  load.needed(limit.measure) <= limit.budget
+}

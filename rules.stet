@@ -1,0 +1,74 @@
+// Says what an assignment is. The claims in the other modules are stated in these terms, and none
+// of this is built, so the code shares nothing with it but the Carrier type.
+
+import ./sheet { Limit, Measure, Path }
+
+// A requested channel, which reaches half of its width to each side of its center.
+pub data Carrier {
+  center_khz: u32,
+  width_khz: u32,
+  power_mw: u32,
+  // The index of the only path that it may use, if it's pinned to one.
+  pin: Int? = none,
+}
+
+// `routes` gives the index of each carrier's path.
+pub spec fn is_assignment(
+  paths: [Path],
+  limits: [Limit],
+  carriers: [Carrier],
+  routes: [Size],
+) -> Bool {
+  routes.size == carriers.size
+    and every i, carrier in carriers { may_use(paths, carrier, routes[i]) }
+    and every limit in limits { keeps(limit, carriers, routes) }
+}
+
+pub spec fn is_impossible(paths: [Path], limits: [Limit], carriers: [Carrier]) -> Bool {
+  every routes: List<Size> { not is_assignment(paths, limits, carriers, routes) }
+}
+
+pub spec fn may_use(paths: [Path], carrier: Carrier, path: Int) -> Bool {
+  0 <= path < paths.size
+    and (carrier.pin is none or carrier.pin == path)
+    and 2 * paths[path].low_khz <= twice_bottom(carrier)
+    and twice_top(carrier) <= 2 * paths[path].high_khz
+}
+
+pub spec fn keeps(limit: Limit, carriers: [Carrier], routes: [Size]) -> Bool {
+  if limit.measure is :span {
+    every i, a in carriers {
+      every j, b in carriers {
+        if is_under(limit, routes, i) and is_under(limit, routes, j) {
+          twice_top(a) - twice_bottom(b) <= 2 * limit.budget
+        }
+      }
+    }
+  } else {
+    total_under(limit, carriers, routes) <= limit.budget
+  }
+}
+
+pub spec fn total_under(limit: Limit, carriers: [Carrier], routes: [Size]) -> Int {
+  range_list(0, carriers.size).sum(i => {
+    if is_under(limit, routes, i) { taken_by(limit.measure, carriers[i]) } else { 0 }
+  })
+}
+
+pub spec fn is_under(limit: Limit, routes: [Size], carrier: Int) -> Bool {
+  0 <= carrier < routes.size and limit.paths.has(routes[carrier])
+}
+
+// How much a carrier takes of a budget that's added up.
+pub spec fn taken_by(measure: Measure, carrier: Carrier) -> Int {
+  match measure {
+    :power => carrier.power_mw
+    :span => 0
+    :slots => 1
+    :sized_slots(slot_khz) => (carrier.width_khz + slot_khz - 1) / slot_khz
+  }
+}
+
+// The edges are doubled because an odd width puts them between two whole kilohertz.
+pub spec fn twice_bottom(carrier: Carrier) -> Int { 2 * carrier.center_khz - carrier.width_khz }
+pub spec fn twice_top(carrier: Carrier) -> Int { 2 * carrier.center_khz + carrier.width_khz }
