@@ -1,0 +1,52 @@
+const plenty: u64 = 1_000_000
+
+fn two_amplifiers() -> Sheet {
+  compile.compile("""
+    product Two amplifiers
+    path A 100 to 200 kHz
+    path B 150 to 300 kHz
+    amplifier PA 40 mW on A
+    amplifier PB 40 mW on B
+    """)
+}
+
+fn carrier(power_mw: u32, center_khz: u32 = 175, pin: Int? = none) -> Carrier {
+  Carrier { center_khz, width_khz: 10, power_mw, pin }
+}
+
+test "each carrier goes on a path that covers it" {
+  answer = fit(two_amplifiers(), [carrier(1, 250), carrier(1, 120)], plenty)
+  expect answer.verdict == :assigned([1, 0])
+}
+
+test "the search backs out of a first choice that leads nowhere" {
+  carriers = [18, 16, 12, 12, 12, 10].map(power => carrier(u32(power)))
+  expect fit(two_amplifiers(), carriers, plenty).verdict == :assigned([0, 1, 0, 1, 1, 0])
+}
+
+test "a pinned carrier stays, even when moving it would make room" {
+  sheet = two_amplifiers()
+  expect fit(sheet, [carrier(30, pin: 1), carrier(30)], plenty).verdict == :assigned([1, 0])
+  expect fit(sheet, [carrier(30), carrier(30, 120)], plenty).verdict == :assigned([1, 0])
+  expect fit(sheet, [carrier(30, pin: 0), carrier(30, 120)], plenty).verdict is :refused
+}
+
+test "an empty request fits, with no steps" {
+  expect fit(two_amplifiers(), [], 0) == Answer { verdict: :assigned([]), steps_used: 0 }
+}
+
+test "any budget short of what the search needs leaves it undecided" {
+  carriers = [18, 16, 12, 12, 12, 10].map(power => carrier(u32(power)))
+  full = fit(two_amplifiers(), carriers, u64.max_value())
+  expect fit(two_amplifiers(), carriers, full.steps_used) == full
+  for budget in 0..full.steps_used {
+    answer = fit(two_amplifiers(), carriers, budget)
+    expect answer.verdict == :undecided and answer.steps_used <= budget
+  }
+}
+
+test "a malformed carrier is an error, and not a refusal" {
+  sheet = two_amplifiers()
+  expect fit(sheet, [carrier(1), carrier(1, pin: each(-1, 2))], plenty) fails :unknown_pin(1)
+  expect fit(sheet, [Carrier { ..carrier(1), width_khz: 0 }], plenty) fails :zero_width(0)
+}

@@ -1,0 +1,128 @@
+// A slow, plain model of a radio, which tries every assignment. It's written from the spec and
+// README.md, and calls nothing in the library.
+
+import random
+import /rules { Carrier }
+
+pub type Kind = amplifier | span | slots | sized_slots(Int)
+pub data Budget { kind: Kind, amount: Int, paths: List<Int> }
+pub data Radio { ranges: List<(Int, Int)>, budgets: List<Budget> }
+
+pub fn Radio.sheet_text(self) -> Text {
+  var text = "product Model\n"
+  for i, (low, high) in @ranges { text.add("path P{i} {low} to {high} kHz\n") }
+  for i, budget in @budgets {
+    statement = match budget.kind {
+      :amplifier => "amplifier L{i} {budget.amount} mW"
+      :span => "span L{i} {budget.amount} kHz"
+      :slots => "slots L{i} {budget.amount}"
+      :sized_slots(width) => "slots L{i} {budget.amount} of {width} kHz"
+    }
+
+    text.add("{statement} on {budget.paths.map(path => "P{path}").join(" ")}\n")
+  }
+
+  text
+}
+
+// Floats hold these halves exactly.
+fn bottom(carrier: Carrier) -> F64 { F64(carrier.center_khz) - F64(carrier.width_khz) / 2.0 }
+fn top(carrier: Carrier) -> F64 { F64(carrier.center_khz) + F64(carrier.width_khz) / 2.0 }
+
+pub fn use_of(kind: Kind, carriers: [Carrier]) -> F64 {
+  match kind {
+    :amplifier => F64(carriers.sum(carrier => Int(carrier.power_mw)))
+    :span => (carriers.map(top).max() else 0.0) - (carriers.map(bottom).min() else 0.0)
+    :slots => F64(carriers.size)
+    :sized_slots(width) => {
+      var slots = 0.0
+      for carrier in carriers { slots += (F64(carrier.width_khz) / F64(width)).ceil() }
+      slots
+    }
+  }
+}
+
+pub fn Radio.allows(self, carriers: [Carrier], routes: [Size]) -> Bool {
+  if routes.size != carriers.size { return false }
+  for i, carrier in carriers {
+    (low, high) = @ranges[routes[i]]
+    if bottom(carrier) < F64(low) or top(carrier) > F64(high) { return false }
+    if carrier.pin is some(pin) and pin != routes[i] { return false }
+  }
+
+  for budget in @budgets {
+    var users = List<Carrier>()
+    for i, carrier in carriers {
+      if budget.paths.has(routes[i]) { users.push(carrier) }
+    }
+
+    if use_of(budget.kind, users) > F64(budget.amount) { return false }
+  }
+
+  true
+}
+
+pub fn Radio.can_transmit(self, carriers: [Carrier]) -> Bool {
+  base = @ranges.size
+  for number in 0..base.pow(carriers.size) {
+    routes = List.filled_by(carriers.size, i => Size(number / base.pow(i) % base))
+    if @allows(carriers, routes) { return true }
+  }
+
+  false
+}
+
+// The numbers are small, so that ties and exact fits are common.
+pub fn random_radio(edit rng: random.Rng) -> Radio {
+  var radio = Radio { ranges: [], budgets: [] }
+  path_count = rng.between(2, 4)
+  for _ in 0..path_count {
+    radio.ranges.push(if rng.chance(0.7) { (0, 30) } else { (rng.below(9), 22 + rng.below(9)) })
+  }
+
+  // Each round gives a kind of limit to most of the paths, alone or with others.
+  for _ in 0..rng.between(1, 3) {
+    kind = rng.choice<Kind>([
+      :amplifier,
+      :amplifier,
+      :span,
+      :slots,
+      :sized_slots(2),
+      :sized_slots(3),
+    ]) else never
+    for path in 0..path_count {
+      if rng.chance(0.1) { continue }
+      var paths: List<Int> = [path]
+      while rng.chance(0.2) { paths.push_unique(rng.below(path_count)) }
+      amount = match kind {
+        :amplifier => rng.between(4, 12)
+        :span => rng.between(4, 16)
+        :slots => rng.between(0, 3)
+        :sized_slots(_) => rng.between(2, 6)
+      }
+
+      radio.budgets.push(Budget { kind, amount, paths })
+    }
+  }
+
+  radio
+}
+
+pub fn random_request(edit rng: random.Rng, radio: Radio) -> List<Carrier> {
+  var carriers = List<Carrier>()
+  for _ in 0..rng.between(1, 6) {
+    if rng.chance(0.3) and rng.choice(carriers) is some(twin) {
+      carriers.push(twin)
+      continue
+    }
+
+    carriers.push(Carrier {
+      center_khz: u32(rng.between(2, 28)),
+      width_khz: u32(rng.between(1, 5)),
+      power_mw: u32(rng.between(0, 7)),
+      pin: if rng.chance(0.15) { rng.below(radio.ranges.size) } else { none },
+    })
+  }
+
+  carriers
+}
