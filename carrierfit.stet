@@ -3,6 +3,7 @@
 
 import ./compile
 import ./problem { Problem }
+import ./reasons { Reason, explain }
 import ./rules { Carrier }
 import ./search { search }
 import ./sheet { Sheet }
@@ -12,8 +13,8 @@ pub type Verdict =
   | undecided
   // The index of each carrier's path, in the request's order.
   | assigned(List<Size>)
-  // No assignment exists.
-  | refused
+  // No assignment exists, for one or more reasons.
+  | refused(List<Reason>)
 
 pub data Answer { verdict: Verdict, steps_used: u64 }
 
@@ -35,5 +36,5 @@ export fn fit(sheet: Sheet, carriers: [Carrier], max_steps: u64) -> Answer fails
 
 fn decide(problem: Problem, edit steps_left: u64) -> Verdict {
   found = search(problem, edit steps_left) catch _ { return :undecided }
-  if found is some(routes) { :assigned(routes) } else { :refused }
+  if found is some(routes) { :assigned(routes) } else { :refused(explain(problem)) }
 }

@@ -28,7 +28,7 @@ test "a pinned carrier stays, even when moving it would make room" {
   sheet = two_amplifiers()
   expect fit(sheet, [carrier(30, pin: 1), carrier(30)], plenty).verdict == :assigned([1, 0])
   expect fit(sheet, [carrier(30), carrier(30, 120)], plenty).verdict == :assigned([1, 0])
-  expect fit(sheet, [carrier(30, pin: 0), carrier(30, 120)], plenty).verdict is :refused
+  expect fit(sheet, [carrier(30, pin: 0), carrier(30, 120)], plenty).verdict is :refused(_)
 }
 
 test "an empty request fits, with no steps" {

@@ -2,6 +2,27 @@ import random
 import ./model
 import /carrierfit { fit }
 import /compile { compile }
+import /reasons { Reason }
+import /rules { Carrier }
+
+// Returns true if the model can transmit just these carriers, under just these limits.
+fn part_fits(radio: model.Radio, request: [Carrier], carriers: [Size], limits: [Size]) -> Bool {
+  smaller = model.Radio { ..radio, budgets: limits.map(i => radio.budgets[i]) }
+  smaller.can_transmit(carriers.map(i => request[i]))
+}
+
+fn check_refusal(radio: model.Radio, request: [Carrier], reasons: [Reason]) {
+  expect not radio.can_transmit(request) and not reasons.is_empty()
+  for reason in reasons {
+    expect reason.carriers.is_sorted() and Set.of(reason.carriers).size == reason.carriers.size
+    expect not part_fits(radio, request, reason.carriers, reason.limits)
+    if reason.cause is :over_limit(excess) {
+      budget = radio.budgets[reason.limits[0]]
+      needed = model.use_of(budget.kind, reason.carriers.map(i => request[i]))
+      expect F64(excess.needed) == needed.ceil() and excess.budget == budget.amount
+    }
+  }
+}
 
 test "a request is assigned exactly when the model can transmit it" {
   var rng = random.new(each(0..10)), assigned = 0, refused = 0
@@ -13,8 +34,8 @@ test "a request is assigned exactly when the model can transmit it" {
         expect radio.allows(carriers, routes)
         assigned += 1
       }
-      :refused => {
-        expect not radio.can_transmit(carriers)
+      :refused(reasons) => {
+        check_refusal(radio, carriers, reasons)
         refused += 1
       }
       :undecided => expect false
@@ -32,7 +53,7 @@ test "a small budget never gives a wrong verdict, or is overspent" (seed: u32, b
   expect answer.steps_used <= budget
   match answer.verdict {
     :assigned(routes) => expect radio.allows(carriers, routes)
-    :refused => expect not radio.can_transmit(carriers)
+    :refused(reasons) => check_refusal(radio, carriers, reasons)
     :undecided => expect answer.steps_used + u64(carriers.size) > budget
   }
 }

@@ -1,0 +1,65 @@
+// The messages that go with a refusal's reasons.
+
+import ./load { HalfKhz, extent_of }
+import ./problem { Problem }
+import ./sheet { Limit, Measure }
+
+pub fn stranded(problem: Problem, index: Size) -> Text {
+  carrier = problem.carriers[index]
+  extent = extent_of(carrier)
+  needs = "carrier {index + 1} needs {khz(extent.low)} to {khz(extent.high)} kHz"
+  pin = carrier.pin else return "{needs}, which no path covers"
+  path = problem.paths.get(pin) else panic("a request's pins are checked first")
+  "{needs}, but is pinned to path {path.name}, which covers {path.low_khz} to {path.high_khz} kHz"
+}
+
+pub fn over_limit(problem: Problem, carriers: [Size], limit: Limit, needed: Int) -> Text {
+  "{title(limit)} allows {amount(limit.measure, limit.budget)}, but would need "
+    + "{amount(limit.measure, needed)} for {carrier_list(problem, carriers)}"
+}
+
+pub fn conflict(problem: Problem, carriers: [Size], limits: [Size]) -> Text {
+  broken = limits.map(index => {
+    limit = problem.limits[index]
+    "{title(limit)} ({amount(limit.measure, limit.budget)})"
+  })
+
+  "every way to place {carrier_list(problem, carriers)} breaks {series(broken, "or")}"
+}
+
+// Pins are mentioned because lifting one may be all that's needed.
+fn carrier_list(problem: Problem, carriers: [Size]) -> Text {
+  labels = carriers.map(index => {
+    pin = problem.carriers[index].pin else return "{index + 1}"
+    path = problem.paths.get(pin) else panic("a request's pins are checked first")
+    "{index + 1} (pinned to {path.name})"
+  })
+
+  "{if labels.size == 1 { "carrier" } else { "carriers" }} {series(labels, "and")}"
+}
+
+fn series(items: [Text], conjunction: Str) -> Text {
+  if items.size < 2 { return items.join("") }
+  "{items[..items.size - 1].join(", ")} {conjunction} {items[items.size - 1]}"
+}
+
+fn title(limit: Limit) -> Text {
+  match limit.measure {
+    :power => "amplifier {limit.name}"
+    :span => "span {limit.name}"
+    :slots | :sized_slots(_) => "slot pool {limit.name}"
+  }
+}
+
+fn amount(measure: Measure, number: Int) -> Text {
+  match measure {
+    :power => "{number} mW"
+    :span => "{number} kHz"
+    :slots | :sized_slots(_) => if number == 1 { "1 slot" } else { "{number} slots" }
+  }
+}
+
+fn khz(edge: HalfKhz) -> Text {
+  sign = if edge < 0 { "-" } else { "" }
+  "{sign}{edge.abs() / 2}{if edge % 2 == 0 { "" } else { ".5" }}"
+}
