@@ -36,5 +36,9 @@ export fn fit(sheet: Sheet, carriers: [Carrier], max_steps: u64) -> Answer fails
 
 fn decide(problem: Problem, edit steps_left: u64) -> Verdict {
   found = search(problem, edit steps_left) catch _ { return :undecided }
-  if found is some(routes) { :assigned(routes) } else { :refused(explain(problem)) }
+  if found is some(routes) {
+    :assigned(routes)
+  } else {
+    :refused(explain(problem, edit steps_left))
+  }
 }

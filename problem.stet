@@ -35,3 +35,5 @@ fn is_within(limit: Limit, carriers: [Carrier], routes: [Size]) -> Bool {
   load = load_of(limit.measure, carriers, i => limit.paths.has(routes[i]))
   load.needed(limit.measure) <= limit.budget
 }
+
+pub fn indexes(count: Size) -> List<Size> { List.filled_by(count, i => Size(i)) }

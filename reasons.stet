@@ -1,8 +1,9 @@
 // Explains why a request has no assignment.
 
 import ./choices { Choices }
+import ./conflict { Conflict, find_conflict }
 import ./load { load_of }
-import ./problem { Problem }
+import ./problem { Problem, indexes }
 import ./wording
 
 // In the limit's own unit, which is milliwatts, kilohertz or slots.
@@ -15,8 +16,11 @@ pub type Cause =
   | outside_pinned_path
   // The carriers can only use paths that are under the one limit, and need more than it allows.
   | over_limit(Excess)
-  // Every way to place the carriers breaks at least one of the limits.
+  // Every way to place the carriers breaks at least one of the limits. Without any one of these
+  // carriers or limits, the rest would fit.
   | conflict
+  // A conflict that there weren't enough steps to cut down, so it may name more than it has to.
+  | broad_conflict
 
 // Some carriers that couldn't all be placed, even if the request had no others and the sheet had
 // only these limits.
@@ -31,7 +35,7 @@ pub data Reason {
 }
 
 // Returns the reasons why a problem that's known to be impossible is so.
-pub fn explain(problem: Problem) -> List<Reason> {
+pub fn explain(problem: Problem, edit steps_left: u64) -> List<Reason> {
   choices = Choices.new(problem)
   var reasons = List<Reason>()
   for carrier, paths in choices.open {
@@ -42,7 +46,7 @@ pub fn explain(problem: Problem) -> List<Reason> {
     if overload(problem, choices, limit) is some(reason) { reasons.push(reason) }
   }
 
-  if reasons.is_empty() { reasons.push(conflict(problem)) }
+  if reasons.is_empty() { reasons.push(joint_reason(problem, edit steps_left)) }
   reasons
 }
 
@@ -78,15 +82,8 @@ fn overload(problem: Problem, choices: Choices, index: Size) -> Reason? {
   }
 }
 
-fn conflict(problem: Problem) -> Reason {
-  carriers = indexes(problem.carriers.size)
-  limits = indexes(problem.limits.size)
-  Reason {
-    cause: :conflict,
-    carriers,
-    limits,
-    message: wording.conflict(problem, carriers, limits),
-  }
+fn joint_reason(problem: Problem, edit steps_left: u64) -> Reason {
+  Conflict { carriers, limits, is_minimal } = find_conflict(problem, edit steps_left)
+  message = wording.conflict(problem, carriers, limits)
+  Reason { cause: if is_minimal { :conflict } else { :broad_conflict }, carriers, limits, message }
 }
-
-fn indexes(count: Size) -> List<Size> { List.filled_by(count, i => Size(i)) }

@@ -2,9 +2,10 @@ import ./compile { compile }
 import ./rules { Carrier }
 
 // Explains a request to a radio whose paths A and B overlap from 150 to 200 kHz.
-fn reasons_for(limits: Str, carriers: [Carrier]) -> List<Reason> {
+fn reasons_for(limits: Str, carriers: [Carrier], steps: u64 = 10_000) -> List<Reason> {
+  var steps_left = steps
   sheet = compile("product P\npath A 100 to 200 kHz\npath B 150 to 300 kHz\n{limits}")
-  explain(Problem { paths: sheet.paths, limits: sheet.limits, carriers })
+  explain(Problem { paths: sheet.paths, limits: sheet.limits, carriers }, edit steps_left)
 }
 
 fn carrier(center_khz: u32, width_khz: u32 = 10, power_mw: u32 = 1, pin: Int? = none) -> Carrier {
@@ -67,4 +68,16 @@ test "limits that only block a request together are a conflict" {
       message: "every way to place carriers 1 and 2 breaks amplifier PA (40 mW) or span S (5 kHz)",
     },
   ]
+}
+
+test "a conflict leaves out the carriers and limits that play no part" {
+  limits = "slots S 9 on A B\namplifier PA 40 mW on A\nspan W 99 kHz on B\namplifier PB 40 mW on B"
+  carriers = [carrier(175, 10, 25), carrier(120), carrier(250, 10, 25), carrier(175, 10, 25)]
+  [reason] = reasons_for(limits, carriers) else panic("one reason")
+  expect reason.cause == :conflict and reason.carriers == [0, 2, 3] and reason.limits == [1, 3]
+
+  // With no steps to spare, it's still true, and says that it may be too broad.
+  [broad] = reasons_for(limits, carriers, steps: 0) else panic("one reason")
+  expect broad.cause == :broad_conflict
+  expect broad.carriers == [0, 1, 2, 3] and broad.limits == [0, 1, 2, 3]
 }

@@ -16,6 +16,16 @@ fn check_refusal(radio: model.Radio, request: [Carrier], reasons: [Reason]) {
   for reason in reasons {
     expect reason.carriers.is_sorted() and Set.of(reason.carriers).size == reason.carriers.size
     expect not part_fits(radio, request, reason.carriers, reason.limits)
+    if reason.cause is :conflict {
+      for carrier in reason.carriers {
+        expect part_fits(radio, request, reason.carriers.filter(i => i != carrier), reason.limits)
+      }
+
+      for limit in reason.limits {
+        expect part_fits(radio, request, reason.carriers, reason.limits.filter(i => i != limit))
+      }
+    }
+
     if reason.cause is :over_limit(excess) {
       budget = radio.budgets[reason.limits[0]]
       needed = model.use_of(budget.kind, reason.carriers.map(i => request[i]))
@@ -25,7 +35,7 @@ fn check_refusal(radio: model.Radio, request: [Carrier], reasons: [Reason]) {
 }
 
 test "a request is assigned exactly when the model can transmit it" {
-  var rng = random.new(each(0..10)), assigned = 0, refused = 0
+  var rng = random.new(each(0..10)), assigned = 0, refused = 0, conflicts = 0
   for _ in 0..200 {
     radio = model.random_radio(edit rng)
     carriers = model.random_request(edit rng, radio)
@@ -36,13 +46,15 @@ test "a request is assigned exactly when the model can transmit it" {
       }
       :refused(reasons) => {
         check_refusal(radio, carriers, reasons)
+        expect reasons[0].cause != :broad_conflict
         refused += 1
+        conflicts += Int(reasons[0].cause == :conflict)
       }
       :undecided => expect false
     }
   }
 
-  expect assigned >= 40 and refused >= 40
+  expect assigned >= 40 and refused >= 40 and conflicts >= 10
 }
 
 test "a small budget never gives a wrong verdict, or is overspent" (seed: u32, budget: u8) {
