@@ -1,0 +1,112 @@
+// Tests what only a C caller sees: the structs, who frees what, and sharing a sheet among threads.
+#include <pthread.h>
+#include <stdio.h>
+#include <stdlib.h>
+#include <string.h>
+#include "carrierfit.h"
+
+#define EXPECT(condition) \
+  ((condition) ? (void)0 : (printf("FAILED at line %d: %s\n", __LINE__, #condition), exit(1)))
+
+enum { PLENTY = 100000, THREADS = 4 };
+
+static const char two_amplifiers[] =
+  "product Two amplifiers\n"
+  "path A 100 to 200 kHz\n"
+  "path B 100 to 200 kHz\n"
+  "amplifier PA 40 mW on A\n"
+  "amplifier PB 40 mW on B\n";
+
+static carrierfit_Bytes bytes_of(const char *text) {
+  return (carrierfit_Bytes){(const uint8_t *)text, strlen(text)};
+}
+
+static carrierfit_Carrier carrier(uint32_t power_mw) {
+  return (carrierfit_Carrier){.center_khz = 150, .width_khz = 10, .power_mw = power_mw};
+}
+
+static carrierfit_Answer fit(const carrierfit_Sheet *sheet, const carrierfit_Carrier *carriers, size_t count) {
+  carrierfit_AnswerOrRequestError answer = carrierfit_fit(sheet, (carrierfit_CarrierSlice){carriers, count}, PLENTY);
+  EXPECT(answer.kind == carrierfit_AnswerOrRequestError_ok);
+  return answer.ok;
+}
+
+static void test_assignment(const carrierfit_Sheet *sheet) {
+  carrierfit_Carrier carriers[] = {carrier(30), carrier(30)};
+  carriers[1].pin = carrierfit_Sheet_find_path(sheet, bytes_of("A"));
+  carrierfit_Answer answer = fit(sheet, carriers, 2);
+  EXPECT(answer.verdict.kind == carrierfit_Verdict_assigned && answer.verdict.assigned.size == 2);
+  EXPECT(answer.verdict.assigned.data[0] == 1 && answer.verdict.assigned.data[1] == 0);
+  EXPECT(answer.steps_used > 0 && answer.steps_used <= PLENTY);
+  carrierfit_drop_Answer(&answer);
+}
+
+static void test_refusal(const carrierfit_Sheet *sheet) {
+  carrierfit_Carrier carriers[] = {carrier(1), carrier(41)};
+  carriers[1].pin = (carrierfit_IntOrNone){true, 1};
+  carrierfit_Answer answer = fit(sheet, carriers, 2);
+  EXPECT(answer.verdict.kind == carrierfit_Verdict_refused && answer.verdict.refused.size == 1);
+
+  carrierfit_Reason *reason = &answer.verdict.refused.data[0];
+  EXPECT(reason->cause.kind == carrierfit_Cause_over_limit);
+  EXPECT(reason->cause.over_limit.needed == 41 && reason->cause.over_limit.budget == 40);
+  EXPECT(reason->carriers.size == 1 && reason->carriers.data[0] == 1 && reason->limits.size == 1);
+  carrierfit_StrOrNone name = carrierfit_Sheet_limit_name(sheet, reason->limits.data[0]);
+  EXPECT(name.is_some && name.value.size == 2 && memcmp(name.value.data, "PB", 2) == 0);
+  carrierfit_drop_Answer(&answer);
+}
+
+// None of these may stop the process.
+static void test_bad_input(const carrierfit_Sheet *sheet) {
+  carrierfit_SheetOrSheetError compiled = carrierfit_compile(bytes_of("\nproduct \xff"));
+  EXPECT(compiled.kind == carrierfit_SheetOrSheetError_failed);
+  EXPECT(compiled.failed.mistake == carrierfit_Mistake_not_utf8 && compiled.failed.line == 2);
+  carrierfit_drop_SheetError(&compiled.failed);
+
+  compiled = carrierfit_compile((carrierfit_Bytes){NULL, 0});
+  EXPECT(compiled.kind == carrierfit_SheetOrSheetError_failed);
+  carrierfit_drop_SheetError(&compiled.failed);
+
+  EXPECT(!carrierfit_Sheet_find_path(sheet, bytes_of("\xff")).is_some);
+  EXPECT(!carrierfit_Sheet_limit_name(sheet, INT64_MIN).is_some);
+
+  carrierfit_Carrier lost = carrier(1);
+  lost.pin = (carrierfit_IntOrNone){true, INT64_MIN};
+  carrierfit_AnswerOrRequestError failed = carrierfit_fit(sheet, (carrierfit_CarrierSlice){&lost, 1}, PLENTY);
+  EXPECT(failed.kind == carrierfit_AnswerOrRequestError_failed);
+  EXPECT(failed.failed.kind == carrierfit_RequestError_unknown_pin && failed.failed.unknown_pin == 0);
+
+  carrierfit_Answer answer = fit(sheet, NULL, 0);
+  EXPECT(answer.verdict.kind == carrierfit_Verdict_assigned && answer.verdict.assigned.size == 0);
+  carrierfit_drop_Answer(&answer);
+}
+
+static void *ask_repeatedly(void *sheet) {
+  carrierfit_Carrier carriers[] = {carrier(25), carrier(1), carrier(26), carrier(27)};
+  for (int round = 0; round < 2000; round++) {
+    test_assignment(sheet);
+    test_refusal(sheet);
+    carrierfit_Answer answer = fit(sheet, carriers, 4);
+    EXPECT(answer.verdict.kind == carrierfit_Verdict_refused);
+    EXPECT(answer.verdict.refused.data[0].cause.kind == carrierfit_Cause_conflict);
+    EXPECT(answer.verdict.refused.data[0].carriers.size == 3);
+    carrierfit_drop_Answer(&answer);
+  }
+  return NULL;
+}
+
+static void test_threads(carrierfit_Sheet *sheet) {
+  pthread_t threads[THREADS];
+  for (int i = 0; i < THREADS; i++) EXPECT(pthread_create(&threads[i], NULL, ask_repeatedly, sheet) == 0);
+  for (int i = 0; i < THREADS; i++) EXPECT(pthread_join(threads[i], NULL) == 0);
+}
+
+int main(void) {
+  carrierfit_SheetOrSheetError compiled = carrierfit_compile(bytes_of(two_amplifiers));
+  EXPECT(compiled.kind == carrierfit_SheetOrSheetError_ok);
+  test_assignment(&compiled.ok);
+  test_refusal(&compiled.ok);
+  test_bad_input(&compiled.ok);
+  test_threads(&compiled.ok);
+  carrierfit_drop_Sheet(&compiled.ok);
+}

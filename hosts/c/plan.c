@@ -1,0 +1,125 @@
+// A small caller, which asks whether some carriers fit a radio.
+#include <ctype.h>
+#include <errno.h>
+#include <stdio.h>
+#include <stdlib.h>
+#include <string.h>
+#include "carrierfit.h"
+
+enum { ASSIGNED, REFUSED, BAD_INPUT, UNDECIDED };
+
+static const char usage[] = "usage: plan SHEET MAX_STEPS [CENTER_KHZ,WIDTH_KHZ,POWER_MW[,PATH]]...";
+
+// The library's text has no zero byte after it.
+#define TEXT(text) (int)(text).size, (text).data
+
+static _Noreturn void give_up(const char *subject, const char *problem) {
+  fprintf(stderr, "%s: %s\n", subject, problem);
+  exit(BAD_INPUT);
+}
+
+static carrierfit_Sheet load_sheet(const char *file_name) {
+  FILE *file = fopen(file_name, "rb");
+  if (!file) give_up(file_name, strerror(errno));
+
+  uint8_t *bytes = NULL;
+  size_t size = 0;
+  for (size_t capacity = 4096; !feof(file); capacity *= 2) {
+    if (!(bytes = realloc(bytes, capacity))) give_up(file_name, "out of memory");
+    size += fread(bytes + size, 1, capacity - size, file);
+    if (ferror(file)) give_up(file_name, strerror(errno));
+  }
+  fclose(file);
+
+  carrierfit_SheetOrSheetError compiled = carrierfit_compile((carrierfit_Bytes){bytes, size});
+  free(bytes);
+  if (compiled.kind == carrierfit_SheetOrSheetError_ok) return compiled.ok;
+
+  fprintf(stderr, "%s: %.*s\n", file_name, TEXT(compiled.failed.message));
+  carrierfit_drop_SheetError(&compiled.failed);
+  exit(BAD_INPUT);
+}
+
+// Reads the digits at *text, and moves past them.
+static bool read_number(const char **text, uint64_t max, uint64_t *number) {
+  if (!isdigit((unsigned char)**text)) return false;
+  char *end;
+  errno = 0;
+  *number = strtoull(*text, &end, 10);
+  *text = end;
+  return errno == 0 && *number <= max;
+}
+
+static carrierfit_Carrier read_carrier(const carrierfit_Sheet *sheet, const char *argument) {
+  const char *rest = argument;
+  uint64_t center, width, power;
+  bool is_valid = read_number(&rest, UINT32_MAX, &center)
+    && *rest++ == ',' && read_number(&rest, UINT32_MAX, &width)
+    && *rest++ == ',' && read_number(&rest, UINT32_MAX, &power)
+    && (*rest == '\0' || *rest == ',');
+  if (!is_valid) give_up(argument, "expected three whole numbers from 0 to 4294967295");
+
+  carrierfit_Carrier carrier = {.center_khz = center, .width_khz = width, .power_mw = power};
+  if (*rest++ == ',') {
+    carrierfit_Bytes name = {(const uint8_t *)rest, strlen(rest)};
+    carrier.pin = carrierfit_Sheet_find_path(sheet, name);
+    if (!carrier.pin.is_some) give_up(argument, "the sheet has no such path");
+  }
+  return carrier;
+}
+
+static int print_verdict(const carrierfit_Sheet *sheet, const carrierfit_Verdict *verdict) {
+  carrierfit_Str product = carrierfit_Sheet_product_name(sheet);
+  switch (verdict->kind) {
+  case carrierfit_Verdict_assigned:
+    printf("%.*s: assigned\n", TEXT(product));
+    for (size_t i = 0; i < verdict->assigned.size; i++) {
+      carrierfit_Path path = carrierfit_Sheet_path_list(sheet).data[verdict->assigned.data[i]];
+      printf("  carrier %zu on path %.*s\n", i + 1, TEXT(path.name));
+    }
+    return ASSIGNED;
+  case carrierfit_Verdict_refused:
+    printf("%.*s: refused\n", TEXT(product));
+    for (size_t i = 0; i < verdict->refused.size; i++) {
+      printf("  %.*s\n", TEXT(verdict->refused.data[i].message));
+    }
+    return REFUSED;
+  default:
+    printf("%.*s: undecided, as the steps ran out\n", TEXT(product));
+    return UNDECIDED;
+  }
+}
+
+int main(int argc, char **argv) {
+  if (argc < 3) {
+    fprintf(stderr, "%s\n", usage);
+    return BAD_INPUT;
+  }
+
+  const char *rest = argv[2];
+  uint64_t max_steps;
+  if (!read_number(&rest, UINT64_MAX, &max_steps) || *rest) give_up(argv[2], "expected a number of steps");
+
+  carrierfit_Sheet sheet = load_sheet(argv[1]);
+  char **arguments = argv + 3;
+  size_t count = argc - 3;
+  carrierfit_Carrier *carriers = calloc(count + 1, sizeof *carriers);
+  if (!carriers) give_up("plan", "out of memory");
+  for (size_t i = 0; i < count; i++) carriers[i] = read_carrier(&sheet, arguments[i]);
+
+  carrierfit_AnswerOrRequestError answer =
+    carrierfit_fit(&sheet, (carrierfit_CarrierSlice){carriers, count}, max_steps);
+  if (answer.kind == carrierfit_AnswerOrRequestError_failed) {
+    if (answer.failed.kind == carrierfit_RequestError_zero_width) {
+      give_up(arguments[answer.failed.zero_width], "the width can't be 0");
+    }
+    give_up(arguments[answer.failed.unknown_pin], "the sheet has no such path");
+  }
+
+  int status = print_verdict(&sheet, &answer.ok.verdict);
+  carrierfit_drop_Answer(&answer.ok);
+  carrierfit_drop_Sheet(&sheet);
+  free(carriers);
+  if (fflush(stdout) != 0) give_up("plan", strerror(errno));
+  return status;
+}
