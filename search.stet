@@ -3,6 +3,7 @@
 
 import bitset { BitSet }
 import ./choices { Choices }
+import ./pools { Pool, find_pools }
 import ./problem { Problem }
 import ./steps { OutOfSteps, spend }
 
@@ -12,10 +13,12 @@ pub fn search(problem: Problem, edit steps_left: u64) -> List<Size>? fails OutOf
   root = Choices.new(problem)
   if root.open.any(paths => paths.is_empty()) { return none }
 
+  pools = find_pools(problem, root, edit steps_left)
   var pending: List<Choices> = [root]
   while pending.pop() is some(branch) {
     var choices = branch
     if not choices.narrow(problem, edit steps_left) { continue }
+    if has_overfull_pool(pools, problem, choices, edit steps_left) { continue }
 
     spend(edit steps_left, problem.carriers.size)
     carrier = next_carrier(problem, choices) else {
@@ -34,6 +37,19 @@ pub fn search(problem: Problem, edit steps_left: u64) -> List<Size>? fails OutOf
   }
 
   none
+}
+
+fn has_overfull_pool(
+  pools: [Pool],
+  problem: Problem,
+  choices: Choices,
+  edit steps_left: u64,
+) -> Bool {
+  for pool in pools {
+    if pool.is_overfull(problem, choices, edit steps_left) { return true }
+  }
+
+  false
 }
 
 // Of the carriers that still have a choice, returns the one that looks hardest to place.

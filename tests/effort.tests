@@ -1,0 +1,55 @@
+// Requests that a plain search couldn't decide, as it would try millions of ways to arrange alike
+// paths or carriers.
+
+import /carrierfit { Verdict, fit }
+import /compile { compile }
+import /rules { Carrier }
+
+// Returns a sheet's lines for each number below `count`, which takes the place of each *.
+fn repeated(count: Int, lines: Str) -> Text {
+  List.filled_by(count, i => lines.replace("*", "{i}")).join("\n") + "\n"
+}
+
+fn antennas(count: Int) -> Text {
+  repeated(count, "path P* 100 to 200 kHz\namplifier PA* 400 mW on P*")
+}
+
+// Returns carriers of one power, each at a frequency of its own.
+fn spread(count: Int, power_mw: u32, first_khz: Int = 110) -> List<Carrier> {
+  List.filled_by(count, i => Carrier { center_khz: u32(first_khz + i), width_khz: 2, power_mw })
+}
+
+fn verdict(statements: Str, carriers: [Carrier], max_steps: u64 = 1_000_000) -> Verdict {
+  fit(compile("product P\n{statements}"), carriers, max_steps).verdict
+}
+
+test "more power than all the amplifiers have is refused" {
+  expect verdict(antennas(16), spread(32, 130) + spread(32, 70)) is :assigned(_)
+  expect verdict(antennas(16), spread(32, 130) + spread(32, 71)) is :refused(_)
+}
+
+test "more big carriers than the amplifiers can each hold are refused, whatever small ones there are" {
+  expect verdict(antennas(16), spread(32, 150) + spread(3, 10)) is :assigned(_)
+  expect verdict(antennas(16), spread(33, 150) + spread(3, 10)) is :refused(_)
+}
+
+test "room in one band doesn't hide a shortage in another" {
+  sheet = antennas(16) + repeated(16, "path Q* 300 to 400 kHz\namplifier PB* 400 mW on Q*")
+  expect verdict(sheet, spread(17, 250) + spread(2, 250, 310)) is :refused(_)
+}
+
+test "supplies that feed pairs of amplifiers are added up too" {
+  sheet = antennas(16) + repeated(16, """
+    path Q* 100 to 200 kHz
+    amplifier PB* 400 mW on Q*
+    amplifier supply* 500 mW on P* Q*
+    """)
+  expect verdict(sheet, spread(32, 250)) is :assigned(_)
+  expect verdict(sheet, spread(32, 251)) is :refused(_)
+}
+
+test "slots are added up as power is" {
+  sheet = repeated(16, "path P* 100 to 200 kHz\nslots DSP* 5 of 1 kHz on P*")
+  expect verdict(sheet, spread(32, 1)) is :assigned(_)
+  expect verdict(sheet, spread(33, 1)) is :refused(_)
+}
