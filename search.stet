@@ -6,6 +6,10 @@ import ./choices { Choices }
 import ./pools { Pool, find_pools }
 import ./problem { Problem }
 import ./steps { OutOfSteps, spend }
+import ./strategy { Strategy }
+
+// Choices that are yet to be searched, and the carrier whose choice led to them.
+type Branch { choices: Choices, carrier: Size? }
 
 // Returns the index of each carrier's path, or none if there's no assignment.
 pub fn search(problem: Problem, edit steps_left: u64) -> List<Size>? fails OutOfSteps {
@@ -14,14 +18,21 @@ pub fn search(problem: Problem, edit steps_left: u64) -> List<Size>? fails OutOf
   if root.open.any(paths => paths.is_empty()) { return none }
 
   pools = find_pools(problem, root, edit steps_left)
-  var pending: List<Choices> = [root]
+  var strategy = Strategy.new(problem.carriers.size)
+  var pending: List<Branch> = [Branch { choices: root, carrier: none }]
   while pending.pop() is some(branch) {
-    var choices = branch
-    if not choices.narrow(problem, edit steps_left) { continue }
-    if has_overfull_pool(pools, problem, choices, edit steps_left) { continue }
+    var choices = branch.choices
+    if is_dead_end(problem, pools, edit choices, edit steps_left) {
+      should_restart = strategy.note_dead_end(branch.carrier)
+      if should_restart and not pending.is_empty() {
+        pending = [Branch { choices: root, carrier: none }]
+      }
+
+      continue
+    }
 
     spend(edit steps_left, problem.carriers.size)
-    carrier = next_carrier(problem, choices) else {
+    carrier = strategy.next_carrier(problem.carriers, choices) else {
       routes = choices.open.map(paths => first_path(paths.value))
       if problem.accepts(routes) { return routes }
       continue
@@ -32,38 +43,22 @@ pub fn search(problem: Problem, edit steps_left: u64) -> List<Size>? fails OutOf
     var elsewhere = copy choices
     elsewhere.close(problem.limits, carrier, path)
     choices.restrict(problem.limits, carrier, path)
-    pending.push(elsewhere)
-    pending.push(choices)
+    pending.push(Branch { choices: elsewhere, carrier })
+    pending.push(Branch { choices, carrier })
   }
 
   none
 }
 
-fn has_overfull_pool(
-  pools: [Pool],
-  problem: Problem,
-  choices: Choices,
-  edit steps_left: u64,
-) -> Bool {
+// Narrows the choices, and returns true if that or a pool shows that they have no assignment.
+fn is_dead_end(problem: Problem, pools: [Pool], edit choices: Choices, edit steps_left: u64) -> Bool
+    fails OutOfSteps {
+  if not choices.narrow(problem, edit steps_left) { return true }
   for pool in pools {
     if pool.is_overfull(problem, choices, edit steps_left) { return true }
   }
 
   false
-}
-
-// Of the carriers that still have a choice, returns the one that looks hardest to place.
-fn next_carrier(problem: Problem, choices: Choices) -> Size? {
-  var best: ((Int, Int, Int), Size)? = none
-  for i, carrier in problem.carriers {
-    count = choices.open[i].count()
-    if count < 2 { continue }
-    rank = (count, -Int(carrier.power_mw), -Int(carrier.width_khz))
-    if best is some((best_rank, _)) and best_rank <= rank { continue }
-    best = (rank, i)
-  }
-
-  (try best).1
 }
 
 fn first_path(paths: BitSet) -> Size {

@@ -53,3 +53,19 @@ test "slots are added up as power is" {
   expect verdict(sheet, spread(32, 1)) is :assigned(_)
   expect verdict(sheet, spread(33, 1)) is :refused(_)
 }
+
+test "a conflict in one band isn't found again for every arrangement of another" {
+  // The easy carriers have fewer paths and more power, so they're placed first.
+  easy_band = repeated(2, "path P* 100 to 200 kHz")
+  hard_band = repeated(3, "path Q* 300 to 400 kHz\nspan S* 2 kHz on Q*")
+  :refused([reason]) = verdict(easy_band + hard_band, spread(40, 9) + spread(4, 1, 310)) else {
+    panic("refused for one reason")
+  }
+
+  expect reason.cause == :conflict and reason.carriers == [40, 41, 42, 43]
+}
+
+test "a search that restarts still ends with a refusal" {
+  sheet = repeated(6, "path P* 100 to 200 kHz\nspan S* 2 kHz on P*")
+  expect verdict(sheet, spread(7, 1)) is :refused(_)
+}

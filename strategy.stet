@@ -1,0 +1,48 @@
+// Decides what a search tries next. That changes how soon it gets an answer, and which assignment
+// it finds, but never whether there is one.
+
+import ./choices { Choices }
+import ./rules { Carrier }
+
+// A search restarts after this many dead ends, and then waits half as long again each time.
+const first_restart = 30
+
+pub type Strategy {
+  // How many dead ends each carrier's choice has led straight to.
+  dead_ends: List<Int>,
+  patience: Int where it >= 0 = first_restart,
+  since_restart: Int = 0,
+}
+
+pub fn Strategy.new(carrier_count: Size) -> Strategy {
+  Strategy { dead_ends: List.filled(carrier_count, 0) }
+}
+
+// Returns true if the search should start again, so that the carriers that have turned out to be
+// hard are placed first. Otherwise it would fail on them under every arrangement of the easy ones.
+pub fn Strategy.note_dead_end(edit self, carrier: Size?) -> Bool {
+  if carrier is some(index) { @dead_ends[index] += 1 }
+  @since_restart += 1
+  if @since_restart < @patience { return false }
+
+  @patience += @patience / 2
+  @since_restart = 0
+  true
+}
+
+// Of the carriers that still have a choice, returns the one that looks hardest to place.
+pub fn Strategy.next_carrier(self, carriers: [Carrier], choices: Choices) -> Size? {
+  var best: (Ease, Size)? = none
+  for i, carrier in carriers {
+    count = choices.open[i].count()
+    if count < 2 { continue }
+    paths_per_dead_end = F64(count) / (F64(@dead_ends[i]) + 1.0)
+    ease = (paths_per_dead_end, -Int(carrier.power_mw), -Int(carrier.width_khz))
+    if best is some((least, _)) and least <= ease { continue }
+    best = (ease, i)
+  }
+
+  (try best).1
+}
+
+type Ease = (F64, Int, Int)
