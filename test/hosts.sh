@@ -3,9 +3,10 @@
 set -eu
 
 stet build --lib c carrierfit.stet -o dist/c
-for program in plan api_test; do
+for program in plan api_test scale_test; do
   cc -O2 -Wall -Wextra -Werror -iquote dist/c hosts/c/$program.c dist/c/libcarrierfit.a -pthread -o dist/$program
 done
 
 sh hosts/c/plan_test.sh dist/plan
 dist/api_test
+dist/scale_test 256

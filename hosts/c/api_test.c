@@ -1,12 +1,8 @@
 // Tests what only a C caller sees: the structs, who frees what, and sharing a sheet among threads.
 #include <pthread.h>
-#include <stdio.h>
-#include <stdlib.h>
 #include <string.h>
 #include "carrierfit.h"
-
-#define EXPECT(condition) \
-  ((condition) ? (void)0 : (printf("FAILED at line %d: %s\n", __LINE__, #condition), exit(1)))
+#include "expect.h"
 
 enum { PLENTY = 100000, THREADS = 4 };
 
