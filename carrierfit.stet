@@ -4,7 +4,7 @@
 import ./compile
 import ./problem { Problem }
 import ./reasons { Reason, explain }
-import ./rules { Carrier }
+import ./rules { Carrier, is_assignment }
 import ./search { search }
 import ./sheet { Sheet }
 
@@ -24,6 +24,27 @@ pub type RequestError = zero_width(Size) | unknown_pin(Size)
 // Assigns each carrier to a path, or says why that can't be done. A step is one look at one
 // carrier.
 export fn fit(sheet: Sheet, carriers: [Carrier], max_steps: u64) -> Answer fails RequestError {
+  claim fails == carriers.any(carrier => is_malformed(carrier, sheet.paths.size))
+  claim if succeeds and result.verdict is :assigned(routes) {
+    is_assignment(sheet.paths, sheet.limits, carriers, routes)
+  }
+
+  // The harms, in the spec's own words and without the definitions that the code is proved against.
+  claim if succeeds and result.verdict is :assigned(routes) {
+    routes.size == carriers.size and every i, carrier in carriers {
+      routes[i] < sheet.paths.size
+        and (carrier.pin is none or carrier.pin == routes[i])
+        and carrier.center_khz - (carrier.width_khz + 1) / 2 >= sheet.paths[routes[i]].low_khz
+        and carrier.center_khz + (carrier.width_khz + 1) / 2 <= sheet.paths[routes[i]].high_khz
+    }
+  }
+
+  // It keeps to its budget, and only gives up when that won't pay for another pass.
+  claim if succeeds { result.steps_used <= max_steps }
+  claim if succeeds and result.verdict is :undecided {
+    result.steps_used + carriers.size > max_steps
+  }
+
   for i, carrier in carriers {
     if carrier.width_khz == 0 { fail :zero_width(i) }
     if carrier.pin is some(pin) and not 0 <= pin < sheet.paths.size { fail :unknown_pin(i) }
@@ -32,6 +53,10 @@ export fn fit(sheet: Sheet, carriers: [Carrier], max_steps: u64) -> Answer fails
   var steps_left = max_steps
   verdict = decide(Problem { paths: sheet.paths, limits: sheet.limits, carriers }, edit steps_left)
   Answer { verdict, steps_used: max_steps - steps_left }
+}
+
+spec fn is_malformed(carrier: Carrier, path_count: Int) -> Bool {
+  carrier.width_khz == 0 or (carrier.pin is some(pin) and not 0 <= pin < path_count)
 }
 
 fn decide(problem: Problem, edit steps_left: u64) -> Verdict {

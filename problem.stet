@@ -6,9 +6,13 @@ import ./sheet { Limit, Path }
 
 pub data Problem { paths: [Path], limits: [Limit], carriers: [Carrier] }
 
+pub spec fn Problem.is_solved_by(self, routes: [Size]) -> Bool {
+  is_assignment(@paths, @limits, @carriers, routes)
+}
+
 // Returns true if `routes`, which has the index of each carrier's path, breaks no rule.
 pub fn Problem.accepts(self, routes: [Size]) -> Bool {
-  claim result == is_assignment(@paths, @limits, @carriers, routes)
+  claim result == @is_solved_by(routes)
 
   if routes.size != @carriers.size { return false }
   for i, carrier in @carriers {

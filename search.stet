@@ -13,6 +13,10 @@ type Branch { choices: Choices, carrier: Size? }
 
 // Returns the index of each carrier's path, or none if there's no assignment.
 pub fn search(problem: Problem, edit steps_left: u64) -> List<Size>? fails OutOfSteps {
+  claim if succeeds and result is some(routes) { problem.is_solved_by(routes) }
+  claim steps_left <= old steps_left
+  claim if fails { steps_left < problem.carriers.size }
+
   spend(edit steps_left, problem.carriers.size)
   root = Choices.new(problem)
   if root.open.any(paths => paths.is_empty()) { return none }
