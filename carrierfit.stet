@@ -4,7 +4,7 @@
 import ./compile
 import ./problem { Problem }
 import ./reasons { Reason, explain }
-import ./rules { Carrier, is_assignment }
+import ./rules { Carrier, is_assignment, is_impossible }
 import ./search { search }
 import ./sheet { Sheet }
 
@@ -37,6 +37,10 @@ export fn fit(sheet: Sheet, carriers: [Carrier], max_steps: u64) -> Answer fails
         and carrier.center_khz - (carrier.width_khz + 1) / 2 >= sheet.paths[routes[i]].low_khz
         and carrier.center_khz + (carrier.width_khz + 1) / 2 <= sheet.paths[routes[i]].high_khz
     }
+  }
+
+  claim if succeeds and result.verdict is :refused(_) {
+    is_impossible(sheet.paths, sheet.limits, carriers)
   }
 
   // It keeps to its budget, and only gives up when that won't pay for another pass.

@@ -1,10 +1,12 @@
 // The paths that are still open to each carrier at one point in a search, and how the limits close
 // them.
 
+part proofs/choices
+
 import bitset { BitSet }
-import ./load { load_of }
+import ./load { Load, is_load_of, load_of }
 import ./problem { Problem, can_use }
-import ./rules { Carrier }
+import ./rules { Carrier, is_under, may_use, taken_by, total_under }
 import ./sheet { Limit, Path }
 import ./steps { OutOfSteps, spend }
 
@@ -15,17 +17,40 @@ pub data Choices {
   stale_limits: BitSet,
 }
 
+// Says that each carrier's path in `routes` is still open to it.
+pub spec fn Choices.offers(self, routes: [Size]) -> Bool {
+  routes.size == @open.size and every i, path in routes { @open[i].has(path) }
+}
+
+// Says that `routes` is an assignment among these choices.
+pub spec fn Choices.holds(self, problem: Problem, routes: [Size]) -> Bool {
+  problem.is_solved_by(routes) and @offers(routes)
+}
+
 // Opens every path that a carrier's range and pin allow.
 pub fn Choices.new(problem: Problem) -> Choices {
+  claim result.open.size == problem.carriers.size
+  claim every i, carrier in problem.carriers {
+    every path: Int {
+      result.open[i].has(path) == may_use(problem.paths, carrier, path)
+    }
+  }
+
   Choices {
     open: problem.carriers.map(carrier => Frozen.of(usable_paths(problem.paths, carrier))),
     stale_limits: BitSet.new().complement(problem.limits.size),
   }
 }
 
-pub fn usable_paths(paths: [Path], carrier: Carrier) -> BitSet {
+fn usable_paths(paths: [Path], carrier: Carrier) -> BitSet {
+  claim every path: Int { result.has(path) == may_use(paths, carrier, path) }
+
   var usable = BitSet.new()
   for path in 0..paths.size {
+    invariant every other: Int {
+      usable.has(other) == (other < path and may_use(paths, carrier, other))
+    }
+
     if can_use(paths, carrier, path) { usable.add(path) }
   }
 
@@ -34,11 +59,23 @@ pub fn usable_paths(paths: [Path], carrier: Carrier) -> BitSet {
 
 // Returns true if the carrier has no way around these paths.
 pub fn Choices.is_confined(self, carrier: Int, paths: BitSet) -> Bool {
+  claim result == @confines(carrier, paths)
+
   paths.has_all(@open[carrier].value)
+}
+
+pub spec fn Choices.confines(self, carrier: Int, paths: BitSet) -> Bool {
+  0 <= carrier < @open.size and every path: Int {
+    if @open[carrier].has(path) { paths.has(path) }
+  }
 }
 
 // Leaves a carrier only these paths.
 pub fn Choices.restrict(edit self, limits: [Limit], carrier: Int, take paths: BitSet) {
+  claim @open.size == old @open.size
+  claim every i in 0..@open.size { i == carrier or identical(@open[i], (old self).open[i]) }
+  claim identical(@open[carrier].value, paths)
+
   for index, limit in limits {
     if limit.paths.has_all(paths) and not @is_confined(carrier, limit.paths) {
       @stale_limits.add(index)
@@ -49,6 +86,12 @@ pub fn Choices.restrict(edit self, limits: [Limit], carrier: Int, take paths: Bi
 }
 
 pub fn Choices.close(edit self, limits: [Limit], carrier: Int, closed: BitSet) {
+  claim @open.size == old @open.size
+  claim every i in 0..@open.size { i == carrier or identical(@open[i], (old self).open[i]) }
+  claim every path: Int {
+    @open[carrier].has(path) == ((old self).open[carrier].has(path) and not closed.has(path))
+  }
+
   var rest = copy @open[carrier].value
   rest.remove_all(closed)
   @restrict(limits, carrier, rest)
@@ -57,10 +100,20 @@ pub fn Choices.close(edit self, limits: [Limit], carrier: Int, closed: BitSet) {
 // Closes the paths that no assignment can use, as far as each limit shows that by itself. Returns
 // false if there's no assignment among these choices.
 pub fn Choices.narrow(edit self, problem: Problem, edit steps_left: u64) -> Bool fails OutOfSteps {
+  claim if succeeds {
+    every routes: List<Size> {
+      if (old self).holds(problem, routes) { result and @offers(routes) }
+    }
+  }
+
   while @stale_limits.first_from(0) is some(index) {
+    invariant every routes: List<Size> {
+      if (old self).holds(problem, routes) { @offers(routes) }
+    }
+
     @stale_limits.remove(index)
     spend(edit steps_left, problem.carriers.size)
-    if not @enforce(problem, problem.limits[index]) { return false }
+    if not @enforce(problem, index) { return false }
   }
 
   true
@@ -68,11 +121,32 @@ pub fn Choices.narrow(edit self, problem: Problem, edit steps_left: u64) -> Bool
 
 // Returns false if the carriers that are confined to a limit break it. Otherwise closes its paths
 // to each carrier that can't join them.
-fn Choices.enforce(edit self, problem: Problem, limit: Limit) -> Bool {
+fn Choices.enforce(edit self, problem: Problem, index: Size) -> Bool {
+  claim every routes: List<Size> {
+    if (old self).holds(problem, routes) { result and @offers(routes) }
+  }
+
+  limit = problem.limits[index]
   load = load_of(limit.measure, problem.carriers, i => @is_confined(i, limit.paths))
+  prove is_load_of(load, limit.measure, problem.carriers, i => @confines(i, limit.paths))
+  prove every routes: List<Size> {
+    if @holds(problem, routes) {
+      is_part_of_total(load, self, limit, problem.carriers, routes)
+    }
+  } by {
+    confined_load_is_part_of_total(load, self, limit, problem.carriers, routes)
+  }
+
   if load.needed(limit.measure) > limit.budget { return false }
 
   for i, carrier in problem.carriers {
+    invariant @open.size == old @open.size
+      and every later in i..@open.size { identical(@open[later], (old self).open[later]) }
+
+    invariant every routes: List<Size> {
+      if (old self).holds(problem, routes) { @offers(routes) }
+    }
+
     could_join = limit.paths.has_any(@open[i].value) and not @is_confined(i, limit.paths)
     if could_join and load.plus(limit.measure, carrier).needed(limit.measure) > limit.budget {
       @close(problem.limits, i, limit.paths)

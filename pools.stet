@@ -2,36 +2,67 @@
 // share them out. Nine carriers of 25 W don't fit eight amplifiers of 40 W, though each amplifier
 // alone sees nothing wrong.
 
+part proofs/pools
+
 import bitset { BitSet }
 import ./choices { Choices }
 import ./load { add_share, share_of }
 import ./problem { Problem, indexes }
+import ./rules { is_under, taken_by, total_under }
 import ./sheet { Limit, Measure, Positive }
 import ./steps { OutOfSteps, spend }
 
 // Limits with one measure, and the paths that are under them.
 pub type Pool {
   measure: Measure,
-  members: List<Limit> = [],
-  paths: BitSet = BitSet.new(),
-  // The index of the member that each path is under.
+  // Indexes into the problem's limits.
+  members: List<Size>,
+  paths: BitSet,
+  // For each path, the position in `members` of the limit that it's under.
   member_on: List<Size?>,
 }
 
-fn Pool.new(measure: Measure, path_count: Size) -> Pool {
-  Pool { measure, member_on: List.filled(path_count, none) }
+pub spec fn Pool.is_of(self, limits: [Limit]) -> Bool {
+  all_measure(limits, @members, @measure) and every path: Int {
+    if @paths.has(path) {
+      any index in @members { limits[index].paths.has(path) }
+    }
+  }
 }
 
-fn Pool.add(edit self, limit: Limit) {
-  for path in limit.paths.iter() { @member_on[path] = @members.size }
-  @paths.add_all(limit.paths)
-  @members.push(limit)
+spec fn all_measure(limits: [Limit], chosen: [Size], measure: Measure) -> Bool {
+  every index in chosen { index < limits.size and limits[index].measure == measure }
+}
+
+fn Pool.new(problem: Problem, measure: Measure, take members: List<Size>) -> Pool {
+  proved require all_measure(problem.limits, members, measure)
+  claim result.is_of(problem.limits)
+
+  var paths = BitSet.new(), member_on: List<Size?> = List.filled(problem.paths.size, none)
+  for position, index in members {
+    invariant every path: Int {
+      if paths.has(path) {
+        any added in members { problem.limits[added].paths.has(path) }
+      }
+    }
+
+    paths.add_all(problem.limits[index].paths)
+    for path in problem.limits[index].paths.iter() { member_on[path] = position }
+  }
+
+  Pool { measure, members, paths, member_on }
 }
 
 // Returns the pools that are worth checking. Each band gets its own, since room in one band is no
 // help to the carriers of another.
 pub fn find_pools(problem: Problem, root: Choices, edit steps_left: u64) -> List<Pool>
     fails OutOfSteps {
+  claim if succeeds {
+    every pool in result { pool.is_of(problem.limits) }
+  }
+
+  claim steps_left <= old steps_left and (succeeds or steps_left < problem.carriers.size)
+
   var bands = Map<List<u64>, BitSet>(), everywhere = BitSet.new()
   for paths in root.open {
     if paths.count() < 2 { continue }
@@ -48,9 +79,7 @@ pub fn find_pools(problem: Problem, root: Choices, edit steps_left: u64) -> List
     for tier in tiers {
       members = tier.limits.filter(i => problem.limits[i].paths.has_any(band))
       if members.size < 2 or not seen.add(members) { continue }
-      var pool = Pool.new(tier.measure, problem.paths.size)
-      for i in members { pool.add(problem.limits[i]) }
-      pools.push(pool)
+      pools.push(Pool.new(problem, tier.measure, members))
     }
   }
 
@@ -66,6 +95,8 @@ fn Tier.has_place_for(self, limit: Limit) -> Bool {
 }
 
 fn find_tiers(limits: [Limit]) -> List<Tier> {
+  claim every tier in result { all_measure(limits, tier.limits, tier.measure) }
+
   var tiers = List<Tier>()
   for index in indexes(limits.size).sorted_by(i => limits[i].paths.count()) {
     limit = limits[index]
@@ -82,40 +113,110 @@ fn find_tiers(limits: [Limit]) -> List<Tier> {
 // Returns true if the pool lacks room for the carriers that have no way around it.
 pub fn Pool.is_overfull(self, problem: Problem, choices: Choices, edit steps_left: u64) -> Bool
     fails OutOfSteps {
+  proved require @is_of(problem.limits) and choices.open.size == problem.carriers.size
+  claim if succeeds and result {
+    every routes: List<Size> { not choices.holds(problem, routes) }
+  }
+
   spend(edit steps_left, problem.carriers.size)
-
-  // A loose carrier is confined to the pool, but not yet to one of its members.
-  var used = List.filled(@members.size, 0), loose = List<u32>(), reachable = BitSet.new()
-  for i, carrier in problem.carriers {
-    if not choices.is_confined(i, @paths) { continue }
-    share = share_of(@measure, carrier)
-    if @sole_member(choices, i) is some(member) {
-      used[member] = add_share(used[member], share)
-    } else {
-      loose.push(share)
-      reachable.add_all(choices.open[i].value)
-    }
-  }
-
-  // The room in a member that no loose carrier can reach is wasted.
-  var spare = List<Int>()
-  for i, member in @members {
-    if member.paths.has_any(reachable) { spare.push(member.budget - used[i]) }
-  }
+  census = @take_census(problem, choices)
 
   // Shares that fit in some room still do if they and the room are rounded down to whole units.
-  for unit in units_to_try(loose) {
+  for unit in units_to_try(census.loose) {
     spend(edit steps_left, problem.carriers.size)
-    if loose.sum(share => Int(share / unit)) > spare.sum(room => room / unit) { return true }
+    if whole_units(census.loose, unit) > whole_units(census.spare, unit) {
+      prove every routes: List<Size> { not choices.holds(problem, routes) } by {
+        if choices.holds(problem, routes) {
+          rounded_shares_fit(self, census, problem.limits, routes, unit)
+        }
+      }
+
+      return true
+    }
   }
 
   false
 }
 
-// Returns the member that a carrier is confined to, if there is one.
-fn Pool.sole_member(self, choices: Choices, carrier: Int) -> Size? {
-  member = try @member_on[try choices.open[carrier].first_from(0)]
-  if choices.is_confined(carrier, @members[member].paths) { member } else { none }
+// What's left to share out in a pool. A carrier is loose if it's confined to the pool, but not yet
+// to one of its members.
+type Census {
+  // Each carrier's share if it's loose, and otherwise 0.
+  loose: List<u32>,
+  // The room that each member has for the loose carriers.
+  spare: List<u32>,
+}
+
+fn Pool.take_census(self, problem: Problem, choices: Choices) -> Census {
+  proved require @is_of(problem.limits) and choices.open.size == problem.carriers.size
+  claim every routes: List<Size> {
+    if choices.holds(problem, routes) { result.is_met_by(self, problem.limits, routes) }
+  }
+
+  var used = List.filled(@members.size, 0), loose = List<u32>(), reachable = BitSet.new()
+  for i, carrier in problem.carriers {
+    invariant loose.size == i and used.size == @members.size
+    invariant every k, share in loose {
+      share == 0 or (choices.confines(k, @paths) and choices.confines(k, reachable))
+    }
+
+    invariant every routes: List<Size> {
+      if choices.offers(routes) {
+        every position, index in @members {
+          used[position] + sum_under(problem.limits[index], routes, loose, 1)
+            <= total_under(problem.limits[index], problem.carriers[..i], routes)
+        }
+      }
+    }
+
+    share = share_of(@measure, carrier)
+    if @sole_member(problem.limits, choices, i) is some(position) {
+      used[position] = add_share(used[position], share)
+      loose.push(0)
+    } else if choices.is_confined(i, @paths) {
+      reachable.add_all(choices.open[i].value)
+      loose.push(share)
+    } else {
+      loose.push(0)
+    }
+  }
+
+  // The room in a member that no loose carrier can reach is wasted.
+  var spare = List<u32>()
+  for position, index in @members {
+    invariant spare.size == position
+    invariant every routes: List<Size> {
+      if choices.holds(problem, routes) {
+        every done, room in spare {
+          sum_under(problem.limits[@members[done]], routes, loose, 1) <= room
+        }
+      }
+    }
+
+    limit = problem.limits[index]
+    has_room = used[position] < limit.budget and limit.paths.has_any(reachable)
+    spare.push(if has_room { u32(limit.budget - used[position]) } else { 0 })
+  }
+
+  Census { loose, spare }
+}
+
+// Returns the position of the member that a carrier is confined to, if there is one.
+fn Pool.sole_member(self, limits: [Limit], choices: Choices, carrier: Int) -> Size? {
+  claim if result is some(position) {
+    position < @members.size and choices.confines(carrier, limits[@members[position]].paths)
+  }
+
+  position = try @member_on[try choices.open[carrier].first_from(0)]
+  if choices.is_confined(carrier, limits[@members[position]].paths) { position } else { none }
+}
+
+fn whole_units(amounts: [u32], unit: Positive) -> Int {
+  claim result == amounts.sum(amount => amount / unit)
+
+  var total = 0
+  for amount in amounts { total = add_share(total, amount / unit) }
+  total
 }
 
 // A unit of 1 compares totals, and a carrier's share counts the carriers that are at least as big.

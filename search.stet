@@ -14,6 +14,10 @@ type Branch { choices: Choices, carrier: Size? }
 // Returns the index of each carrier's path, or none if there's no assignment.
 pub fn search(problem: Problem, edit steps_left: u64) -> List<Size>? fails OutOfSteps {
   claim if succeeds and result is some(routes) { problem.is_solved_by(routes) }
+  claim if succeeds and result is none {
+    every routes: List<Size> { not problem.is_solved_by(routes) }
+  }
+
   claim steps_left <= old steps_left
   claim if fails { steps_left < problem.carriers.size }
 
@@ -25,6 +29,13 @@ pub fn search(problem: Problem, edit steps_left: u64) -> List<Size>? fails OutOf
   var strategy = Strategy.new(problem.carriers.size)
   var pending: List<Branch> = [Branch { choices: root, carrier: none }]
   while pending.pop() is some(branch) {
+    invariant every waiting in pending { waiting.choices.open.size == problem.carriers.size }
+    invariant every routes: List<Size> {
+      if problem.is_solved_by(routes) {
+        any waiting in pending { waiting.choices.offers(routes) }
+      }
+    }
+
     var choices = branch.choices
     if is_dead_end(problem, pools, edit choices, edit steps_left) {
       should_restart = strategy.note_dead_end(branch.carrier)
@@ -57,6 +68,16 @@ pub fn search(problem: Problem, edit steps_left: u64) -> List<Size>? fails OutOf
 // Narrows the choices, and returns true if that or a pool shows that they have no assignment.
 fn is_dead_end(problem: Problem, pools: [Pool], edit choices: Choices, edit steps_left: u64) -> Bool
     fails OutOfSteps {
+  proved require choices.open.size == problem.carriers.size
+  proved require every pool in pools { pool.is_of(problem.limits) }
+  claim steps_left <= old steps_left and (succeeds or steps_left < problem.carriers.size)
+  claim choices.open.size == problem.carriers.size
+  claim if succeeds {
+    every routes: List<Size> {
+      if (old choices).holds(problem, routes) { not result and choices.offers(routes) }
+    }
+  }
+
   if not choices.narrow(problem, edit steps_left) { return true }
   for pool in pools {
     if pool.is_overfull(problem, choices, edit steps_left) { return true }

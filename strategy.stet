@@ -1,6 +1,7 @@
 // Decides what a search tries next. That changes how soon it gets an answer, and which assignment
 // it finds, but never whether there is one.
 
+import bitset { BitSet }
 import ./choices { Choices }
 import ./rules { Carrier }
 
@@ -32,10 +33,15 @@ pub fn Strategy.note_dead_end(edit self, carrier: Size?) -> Bool {
 
 // Of the carriers that still have a choice, returns the one that looks hardest to place.
 pub fn Strategy.next_carrier(self, carriers: [Carrier], choices: Choices) -> Size? {
+  claim if result is some(index) { index < carriers.size }
+  claim if result is none {
+    every i in 0..carriers.size { not has_choice(choices.open[i].value) }
+  }
+
   var best: (Ease, Size)? = none
   for i, carrier in carriers {
+    if not has_choice(choices.open[i].value) { continue }
     count = choices.open[i].count()
-    if count < 2 { continue }
     paths_per_dead_end = F64(count) / (F64(@dead_ends[i]) + 1.0)
     ease = (paths_per_dead_end, -Int(carrier.power_mw), -Int(carrier.width_khz))
     if best is some((least, _)) and least <= ease { continue }
@@ -46,3 +52,8 @@ pub fn Strategy.next_carrier(self, carriers: [Carrier], choices: Choices) -> Siz
 }
 
 type Ease = (F64, Int, Int)
+
+pub fn has_choice(paths: BitSet) -> Bool {
+  first = paths.first_from(0) else return false
+  paths.first_from(first + 1) is not none
+}
