@@ -43,6 +43,14 @@ export fn fit(sheet: Sheet, carriers: [Carrier], max_steps: u64) -> Answer fails
     is_impossible(sheet.paths, sheet.limits, carriers)
   }
 
+  claim if succeeds and result.verdict is :refused(reasons) {
+    not reasons.is_empty() and every reason in reasons {
+      Problem { paths: sheet.paths, limits: sheet.limits, carriers }.is_blocked(
+        reason.carriers, reason.limits,
+      )
+    }
+  }
+
   // It keeps to its budget, and only gives up when that won't pay for another pass.
   claim if succeeds { result.steps_used <= max_steps }
   claim if succeeds and result.verdict is :undecided {

@@ -27,14 +27,16 @@ pub spec fn Choices.holds(self, problem: Problem, routes: [Size]) -> Bool {
   problem.is_solved_by(routes) and @offers(routes)
 }
 
+// Says that these are the choices before any limit has closed a path.
+pub spec fn Choices.is_root_of(self, problem: Problem) -> Bool {
+  @open.size == problem.carriers.size and every i, carrier in problem.carriers {
+    every path: Int { @open[i].has(path) == may_use(problem.paths, carrier, path) }
+  }
+}
+
 // Opens every path that a carrier's range and pin allow.
 pub fn Choices.new(problem: Problem) -> Choices {
-  claim result.open.size == problem.carriers.size
-  claim every i, carrier in problem.carriers {
-    every path: Int {
-      result.open[i].has(path) == may_use(problem.paths, carrier, path)
-    }
-  }
+  claim result.is_root_of(problem)
 
   Choices {
     open: problem.carriers.map(carrier => Frozen.of(usable_paths(problem.paths, carrier))),

@@ -1,13 +1,27 @@
 // A set of carriers, with the paths and limits that they have to fit.
 
 import ./load { extent_of, load_of }
-import ./rules { Carrier, is_assignment, keeps, may_use }
+import ./rules { Carrier, is_assignment, is_impossible, keeps, may_use }
 import ./sheet { Limit, Path }
 
 pub data Problem { paths: [Path], limits: [Limit], carriers: [Carrier] }
 
 pub spec fn Problem.is_solved_by(self, routes: [Size]) -> Bool {
   is_assignment(@paths, @limits, @carriers, routes)
+}
+
+// Says that the chosen carriers alone have no assignment under the chosen limits alone.
+pub spec fn Problem.is_blocked(self, carriers: [Size], limits: [Size]) -> Bool {
+  is_selection(carriers, @carriers.size)
+    and is_selection(limits, @limits.size)
+    and is_impossible(@paths, limits.map(i => @limits[i]), carriers.map(i => @carriers[i]))
+}
+
+// Says that some indexes are in range and ascend, so that none is counted twice.
+pub spec fn is_selection(chosen: [Size], count: Int) -> Bool {
+  every at, index in chosen {
+    index < count and every earlier in 0..at { chosen[earlier] < index }
+  }
 }
 
 // Returns true if `routes`, which has the index of each carrier's path, breaks no rule.

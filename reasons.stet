@@ -4,6 +4,7 @@ import ./choices { Choices }
 import ./conflict { Conflict, find_conflict }
 import ./load { load_of }
 import ./problem { Problem, indexes }
+import ./rules { is_assignment, is_impossible, is_under, may_use }
 import ./wording
 
 // In the limit's own unit, which is milliwatts, kilohertz or slots.
@@ -36,6 +37,11 @@ pub data Reason {
 
 // Returns the reasons why a problem that's known to be impossible is so.
 pub fn explain(problem: Problem, edit steps_left: u64) -> List<Reason> {
+  proved require is_impossible(problem.paths, problem.limits, problem.carriers)
+  claim not result.is_empty()
+  claim every reason in result { problem.is_blocked(reason.carriers, reason.limits) }
+  claim steps_left <= old steps_left
+
   choices = Choices.new(problem)
   var reasons = List<Reason>()
   for carrier, paths in choices.open {
@@ -52,6 +58,10 @@ pub fn explain(problem: Problem, edit steps_left: u64) -> List<Reason> {
 
 // The reason for a carrier that has no path at all.
 fn stranded(problem: Problem, carrier: Size) -> Reason {
+  proved require carrier < problem.carriers.size
+  proved require every path: Int { not may_use(problem.paths, problem.carriers[carrier], path) }
+  claim problem.is_blocked(result.carriers, result.limits)
+
   Reason {
     cause: if problem.carriers[carrier].pin is none { :out_of_range } else { :outside_pinned_path },
     carriers: [carrier],
@@ -62,6 +72,9 @@ fn stranded(problem: Problem, carrier: Size) -> Reason {
 
 // Returns a reason if the carriers that have no way around a limit break it.
 fn overload(problem: Problem, choices: Choices, index: Size) -> Reason? {
+  proved require index < problem.limits.size and choices.is_root_of(problem)
+  claim if result is some(reason) { problem.is_blocked(reason.carriers, reason.limits) }
+
   limit = problem.limits[index]
 
   // A stranded carrier has a reason of its own, and isn't held against any limit.
@@ -72,6 +85,13 @@ fn overload(problem: Problem, choices: Choices, index: Size) -> Reason? {
   confined = carriers.map(i => problem.carriers[i])
   needed = load_of(limit.measure, confined, _ => true).needed(limit.measure)
   if needed <= limit.budget { return none }
+  prove every routes: List<Size> {
+    if is_assignment(problem.paths, [limit], confined, routes) {
+      every i in 0..confined.size { is_under(limit, routes, i) }
+    }
+  }
+
+  prove is_impossible(problem.paths, [limit], confined)
 
   message = wording.over_limit(problem, carriers, limit, needed)
   Reason {
@@ -83,6 +103,9 @@ fn overload(problem: Problem, choices: Choices, index: Size) -> Reason? {
 }
 
 fn joint_reason(problem: Problem, edit steps_left: u64) -> Reason {
+  proved require is_impossible(problem.paths, problem.limits, problem.carriers)
+  claim problem.is_blocked(result.carriers, result.limits)
+
   Conflict { carriers, limits, is_minimal } = find_conflict(problem, edit steps_left)
   message = wording.conflict(problem, carriers, limits)
   Reason { cause: if is_minimal { :conflict } else { :broad_conflict }, carriers, limits, message }
