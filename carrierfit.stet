@@ -1,6 +1,9 @@
 // Decides whether a radio can transmit a set of carriers. C programs call the exports of this
 // module and of those that it imports.
 
+// A panic would end the caller's process.
+must only panic explicitly
+
 import ./compile
 import ./problem { Problem }
 import ./reasons { Reason, explain }
@@ -24,6 +27,7 @@ pub type RequestError = zero_width(Size) | unknown_pin(Size)
 // Assigns each carrier to a path, or says why that can't be done. A step is one look at one
 // carrier.
 export fn fit(sheet: Sheet, carriers: [Carrier], max_steps: u64) -> Answer fails RequestError {
+  claim terminates
   claim fails == carriers.any(carrier => is_malformed(carrier, sheet.paths.size))
   claim if succeeds and result.verdict is :assigned(routes) {
     is_assignment(sheet.paths, sheet.limits, carriers, routes)

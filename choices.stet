@@ -61,6 +61,7 @@ fn usable_paths(paths: [Path], carrier: Carrier) -> BitSet {
 
 // Returns true if the carrier has no way around these paths.
 pub fn Choices.is_confined(self, carrier: Int, paths: BitSet) -> Bool {
+  require 0 <= carrier < @open.size
   claim result == @confines(carrier, paths)
 
   paths.has_all(@open[carrier].value)
@@ -74,6 +75,7 @@ pub spec fn Choices.confines(self, carrier: Int, paths: BitSet) -> Bool {
 
 // Leaves a carrier only these paths.
 pub fn Choices.restrict(edit self, limits: [Limit], carrier: Int, take paths: BitSet) {
+  proved require 0 <= carrier < @open.size
   claim @open.size == old @open.size
   claim every i in 0..@open.size { i == carrier or identical(@open[i], (old self).open[i]) }
   claim identical(@open[carrier].value, paths)
@@ -88,6 +90,7 @@ pub fn Choices.restrict(edit self, limits: [Limit], carrier: Int, take paths: Bi
 }
 
 pub fn Choices.close(edit self, limits: [Limit], carrier: Int, closed: BitSet) {
+  proved require 0 <= carrier < @open.size
   claim @open.size == old @open.size
   claim every i in 0..@open.size { i == carrier or identical(@open[i], (old self).open[i]) }
   claim every path: Int {
@@ -102,6 +105,7 @@ pub fn Choices.close(edit self, limits: [Limit], carrier: Int, closed: BitSet) {
 // Closes the paths that no assignment can use, as far as each limit shows that by itself. Returns
 // false if there's no assignment among these choices.
 pub fn Choices.narrow(edit self, problem: Problem, edit steps_left: u64) -> Bool fails OutOfSteps {
+  proved require @open.size == problem.carriers.size > 0
   claim if succeeds {
     every routes: List<Size> {
       if (old self).holds(problem, routes) { result and @offers(routes) }
@@ -109,6 +113,7 @@ pub fn Choices.narrow(edit self, problem: Problem, edit steps_left: u64) -> Bool
   }
 
   while @stale_limits.first_from(0) is some(index) {
+    decreases steps_left
     invariant every routes: List<Size> {
       if (old self).holds(problem, routes) { @offers(routes) }
     }
@@ -124,11 +129,12 @@ pub fn Choices.narrow(edit self, problem: Problem, edit steps_left: u64) -> Bool
 // Returns false if the carriers that are confined to a limit break it. Otherwise closes its paths
 // to each carrier that can't join them.
 fn Choices.enforce(edit self, problem: Problem, index: Size) -> Bool {
+  proved require @open.size == problem.carriers.size
   claim every routes: List<Size> {
     if (old self).holds(problem, routes) { result and @offers(routes) }
   }
 
-  limit = problem.limits[index]
+  limit = problem.limits.get(index) else panic("only the problem's own limits get stale")
   load = load_of(limit.measure, problem.carriers, i => @is_confined(i, limit.paths))
   prove is_load_of(load, limit.measure, problem.carriers, i => @confines(i, limit.paths))
   prove every routes: List<Size> {

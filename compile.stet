@@ -32,6 +32,9 @@ type Draft {
 
 // Compiles a sheet from its text, which can be freed afterward.
 export fn compile(text: [u8]) -> Sheet fails SheetError {
+  claim terminates
+  claim never panics
+
   var draft = Draft {}
   for index, bytes in without_byte_order_mark(text).lines() {
     line = index + 1

@@ -19,8 +19,9 @@ pub type Pool {
   members: List<Size>,
   paths: BitSet,
   // For each path, the position in `members` of the limit that it's under.
-  member_on: List<Size?>,
+  member_on: Map<Size, Size>,
 }
+  claim every _, position in @member_on { position < @members.size }
 
 pub spec fn Pool.is_of(self, limits: [Limit]) -> Bool {
   all_measure(limits, @members, @measure) and every path: Int {
@@ -38,7 +39,7 @@ fn Pool.new(problem: Problem, measure: Measure, take members: List<Size>) -> Poo
   proved require all_measure(problem.limits, members, measure)
   claim result.is_of(problem.limits)
 
-  var paths = BitSet.new(), member_on: List<Size?> = List.filled(problem.paths.size, none)
+  var paths = BitSet.new(), member_on = Map<Size, Size>()
   for position, index in members {
     invariant every path: Int {
       if paths.has(path) {
@@ -203,11 +204,12 @@ fn Pool.take_census(self, problem: Problem, choices: Choices) -> Census {
 
 // Returns the position of the member that a carrier is confined to, if there is one.
 fn Pool.sole_member(self, limits: [Limit], choices: Choices, carrier: Int) -> Size? {
+  proved require @is_of(limits) and 0 <= carrier < choices.open.size
   claim if result is some(position) {
     position < @members.size and choices.confines(carrier, limits[@members[position]].paths)
   }
 
-  position = try @member_on[try choices.open[carrier].first_from(0)]
+  position = try @member_on.get(try choices.open[carrier].first_from(0))
   if choices.is_confined(carrier, limits[@members[position]].paths) { position } else { none }
 }
 

@@ -21,6 +21,7 @@ pub fn search(problem: Problem, edit steps_left: u64) -> List<Size>? fails OutOf
   claim steps_left <= old steps_left
   claim if fails { steps_left < problem.carriers.size }
 
+  if problem.carriers.is_empty() { return List<Size>() }
   spend(edit steps_left, problem.carriers.size)
   root = Choices.new(problem)
   if root.open.any(paths => paths.is_empty()) { return none }
@@ -29,6 +30,7 @@ pub fn search(problem: Problem, edit steps_left: u64) -> List<Size>? fails OutOf
   var strategy = Strategy.new(problem.carriers.size)
   var pending: List<Branch> = [Branch { choices: root, carrier: none }]
   while pending.pop() is some(branch) {
+    decreases (steps_left, pending.size)
     invariant every waiting in pending { waiting.choices.open.size == problem.carriers.size }
     invariant every routes: List<Size> {
       if problem.is_solved_by(routes) {
@@ -68,7 +70,7 @@ pub fn search(problem: Problem, edit steps_left: u64) -> List<Size>? fails OutOf
 // Narrows the choices, and returns true if that or a pool shows that they have no assignment.
 fn is_dead_end(problem: Problem, pools: [Pool], edit choices: Choices, edit steps_left: u64) -> Bool
     fails OutOfSteps {
-  proved require choices.open.size == problem.carriers.size
+  proved require choices.open.size == problem.carriers.size > 0
   proved require every pool in pools { pool.is_of(problem.limits) }
   claim steps_left <= old steps_left and (succeeds or steps_left < problem.carriers.size)
   claim choices.open.size == problem.carriers.size

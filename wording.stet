@@ -1,10 +1,12 @@
 // The messages that go with a refusal's reasons.
 
 import ./load { HalfKhz, extent_of }
-import ./problem { Problem }
+import ./problem { Problem, is_selection }
 import ./sheet { Limit, Measure }
 
 pub fn stranded(problem: Problem, index: Size) -> Text {
+  proved require index < problem.carriers.size
+
   carrier = problem.carriers[index]
   extent = extent_of(carrier)
   needs = "carrier {index + 1} needs {khz(extent.low)} to {khz(extent.high)} kHz"
@@ -14,11 +16,16 @@ pub fn stranded(problem: Problem, index: Size) -> Text {
 }
 
 pub fn over_limit(problem: Problem, carriers: [Size], limit: Limit, needed: Int) -> Text {
+  proved require is_selection(carriers, problem.carriers.size)
+
   "{title(limit)} allows {amount(limit.measure, limit.budget)}, but would need "
     + "{amount(limit.measure, needed)} for {carrier_list(problem, carriers)}"
 }
 
 pub fn conflict(problem: Problem, carriers: [Size], limits: [Size]) -> Text {
+  proved require is_selection(carriers, problem.carriers.size)
+  proved require is_selection(limits, problem.limits.size)
+
   broken = limits.map(index => {
     limit = problem.limits[index]
     "{title(limit)} ({amount(limit.measure, limit.budget)})"
@@ -29,6 +36,8 @@ pub fn conflict(problem: Problem, carriers: [Size], limits: [Size]) -> Text {
 
 // Pins are mentioned because lifting one may be all that's needed.
 fn carrier_list(problem: Problem, carriers: [Size]) -> Text {
+  proved require is_selection(carriers, problem.carriers.size)
+
   labels = carriers.map(index => {
     pin = problem.carriers[index].pin else return "{index + 1}"
     path = problem.paths.get(pin) else panic("a request's pins are checked first")
