@@ -25,15 +25,32 @@ pub data Answer { verdict: Verdict, steps_used: u64 }
 pub type RequestError = zero_width(Size) | unknown_pin(Size)
 
 // Assigns each carrier to a path, or says why that can't be done. A step is one look at one
-// carrier.
+// carrier. Free the answer with carrierfit_drop_Answer.
 export fn fit(sheet: Sheet, carriers: [Carrier], max_steps: u64) -> Answer fails RequestError {
-  claim terminates
+  spec whole = Problem { paths: sheet.paths, limits: sheet.limits, carriers }
+
   claim fails == carriers.any(carrier => is_malformed(carrier, sheet.paths.size))
+
+  // Each verdict is true, and so is each reason.
   claim if succeeds and result.verdict is :assigned(routes) {
     is_assignment(sheet.paths, sheet.limits, carriers, routes)
   }
 
-  // The harms, in the spec's own words and without the definitions that the code is proved against.
+  claim if succeeds and result.verdict is :refused(reasons) {
+    is_impossible(sheet.paths, sheet.limits, carriers)
+      and not reasons.is_empty()
+      and every reason in reasons { whole.is_blocked(reason.carriers, reason.limits) }
+  }
+
+  // It keeps to its budget, and only gives up when that won't pay for another pass.
+  claim terminates
+  claim if succeeds { result.steps_used <= max_steps }
+  claim if succeeds and result.verdict is :undecided {
+    result.steps_used + carriers.size > max_steps
+  }
+
+  // The harms, stated without rules.stet in case that's wrong. No carrier is moved off its pin or
+  // reaches outside its path, and no amplifier is overdriven.
   claim if succeeds and result.verdict is :assigned(routes) {
     routes.size == carriers.size and every i, carrier in carriers {
       routes[i] < sheet.paths.size
@@ -43,22 +60,11 @@ export fn fit(sheet: Sheet, carriers: [Carrier], max_steps: u64) -> Answer fails
     }
   }
 
-  claim if succeeds and result.verdict is :refused(_) {
-    is_impossible(sheet.paths, sheet.limits, carriers)
-  }
-
-  claim if succeeds and result.verdict is :refused(reasons) {
-    not reasons.is_empty() and every reason in reasons {
-      Problem { paths: sheet.paths, limits: sheet.limits, carriers }.is_blocked(
-        reason.carriers, reason.limits,
-      )
+  claim if succeeds and result.verdict is :assigned(routes) {
+    every limit in sheet.limits {
+      fed = range_list(0, carriers.size).filter(i => limit.paths.has(routes[i]))
+      limit.measure is not :power or fed.sum(i => carriers[i].power_mw) <= limit.budget
     }
-  }
-
-  // It keeps to its budget, and only gives up when that won't pay for another pass.
-  claim if succeeds { result.steps_used <= max_steps }
-  claim if succeeds and result.verdict is :undecided {
-    result.steps_used + carriers.size > max_steps
   }
 
   for i, carrier in carriers {
