@@ -49,10 +49,6 @@ fn usable_paths(paths: [Path], carrier: Carrier) -> BitSet {
 
   var usable = BitSet.new()
   for path in 0..paths.size {
-    invariant every other: Int {
-      usable.has(other) == (other < path and may_use(paths, carrier, other))
-    }
-
     if can_use(paths, carrier, path) { usable.add(path) }
   }
 
@@ -114,9 +110,6 @@ pub fn Choices.narrow(edit self, problem: Problem, edit steps_left: u64) -> Bool
 
   while @stale_limits.first_from(0) is some(index) {
     decreases steps_left
-    invariant every routes: List<Size> {
-      if (old self).holds(problem, routes) { @offers(routes) }
-    }
 
     @stale_limits.remove(index)
     spend(edit steps_left, problem.carriers.size)

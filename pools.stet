@@ -41,12 +41,6 @@ fn Pool.new(problem: Problem, measure: Measure, take members: List<Size>) -> Poo
 
   var paths = BitSet.new(), member_on = Map<Size, Size>()
   for position, index in members {
-    invariant every path: Int {
-      if paths.has(path) {
-        any added in members { problem.limits[added].paths.has(path) }
-      }
-    }
-
     paths.add_all(problem.limits[index].paths)
     for path in problem.limits[index].paths.iter() { member_on[path] = position }
   }

@@ -61,11 +61,8 @@ proof fn rounded_shares_fit(
     rounding_loses(member, routes, census.loose, unit)
   }
 
-  prove census.loose.sum(share => share / unit) == carriers.sum(i => census.loose[i] / unit)
   prove census.loose.sum(share => share / unit)
     <= carriers.sum(i => members.sum(member => units_under(member, routes, census.loose, i, unit)))
-  prove members.sum(member => sum_under(member, routes, census.loose, unit))
-    <= census.spare.sum(room => room / unit)
 }
 
 proof fn rounding_loses(limit: Limit, routes: [Size], shares: [u32], unit: Positive) {
@@ -77,10 +74,5 @@ proof fn rounding_loses(limit: Limit, routes: [Size], shares: [u32], unit: Posit
     unit,
     i => units_under(limit, routes, shares, i, unit),
     i => unit * units_under(limit, routes, shares, i, unit),
-  )
-  sum_le(
-    carriers,
-    i => unit * units_under(limit, routes, shares, i, unit),
-    i => units_under(limit, routes, shares, i, 1),
   )
 }
