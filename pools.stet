@@ -8,7 +8,7 @@ import bitset { BitSet }
 import ./choices { Choices }
 import ./load { add_share, share_of }
 import ./problem { Problem, indexes }
-import ./rules { is_under, taken_by, total_under }
+import ./rules { Carrier, is_under, taken_by, total_under }
 import ./sheet { Limit, Measure, Positive }
 import ./steps { OutOfSteps, spend }
 
@@ -164,6 +164,7 @@ fn Pool.take_census(self, problem: Problem, choices: Choices) -> Census {
       }
     }
 
+    spec before = loose
     share = share_of(@measure, carrier)
     if @sole_member(problem.limits, choices, i) is some(position) {
       used[position] = add_share(used[position], share)
@@ -173,6 +174,15 @@ fn Pool.take_census(self, problem: Problem, choices: Choices) -> Census {
       loose.push(share)
     } else {
       loose.push(0)
+    }
+
+    // The invariant's sums each gain one term. Saying so keeps its proof quick.
+    prove every routes: List<Size> {
+      every index in @members {
+        gains_one_term(problem.limits[index], problem.carriers, routes, before, loose)
+      }
+    } by {
+      sums_gain_one_term(problem.limits[index], problem.carriers, routes, before, loose)
     }
   }
 

@@ -76,3 +76,30 @@ proof fn rounding_loses(limit: Limit, routes: [Size], shares: [u32], unit: Posit
     i => unit * units_under(limit, routes, shares, i, unit),
   )
 }
+
+spec fn gains_one_term(
+  limit: Limit,
+  carriers: [Carrier],
+  routes: [Size],
+  before: [u32],
+  after: [u32],
+) -> Bool {
+  last = before.size
+  last < carriers.size
+    and sum_under(limit, routes, after, 1)
+      == sum_under(limit, routes, before, 1) + units_under(limit, routes, after, last, 1)
+    and total_under(limit, carriers[..last + 1], routes)
+      == total_under(limit, carriers[..last], routes)
+        + if is_under(limit, routes, last) { taken_by(limit.measure, carriers[last]) } else { 0 }
+}
+
+proof fn sums_gain_one_term(
+  limit: Limit,
+  carriers: [Carrier],
+  routes: [Size],
+  before: [u32],
+  after: [u32],
+) {
+  require before.is_prefix_of(after) and before.size + 1 == after.size <= carriers.size
+  claim gains_one_term(limit, carriers, routes, before, after)
+}
