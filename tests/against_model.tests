@@ -69,3 +69,33 @@ test "a small budget never gives a wrong verdict, or is overspent" (seed: u32, b
     :undecided => expect answer.steps_used + u64(carriers.size) > budget
   }
 }
+
+test "the largest and smallest numbers get the model's verdict" {
+  most = 4294967295
+  radio = model.Radio {
+    ranges: [(0, most), (1, most)],
+    budgets: [0, 1].map(path => {
+      model.Budget { kind: :amplifier, amount: most, paths: [path] }
+    })
+      + [
+        model.Budget {
+          kind: each(model.Kind.span, :sized_slots(1), :sized_slots(most)),
+          amount: most,
+          paths: [0, 1],
+        },
+      ],
+  }
+
+  carrier = Carrier {
+    center_khz: each(0, 2147483647, 2147483648, 4294967295),
+    width_khz: each(1, 4294967294, 4294967295),
+    power_mw: each(0, 2147483648, 4294967295),
+  }
+
+  carriers = List.filled(each(1..=3), carrier)
+  match fit(compile(radio.sheet_text()), carriers, u64.max_value()).verdict {
+    :assigned(routes) => expect radio.allows(carriers, routes)
+    :refused(reasons) => check_refusal(radio, carriers, reasons)
+    :undecided => expect false
+  }
+}
