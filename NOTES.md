@@ -19,3 +19,22 @@
    that it names.
 6. A search ends, and takes no more steps than I allowed.
 7. A mistake in a sheet or a request is reported. It's never guessed at, and never crashes my tool.
+
+## Other rules
+- A carrier's frequency is its center. An odd width puts its edges on half kilohertz, which are
+  compared exactly. A span's `needed` is then rounded up.
+- A carrier is never split between paths, even if their ranges meet.
+- A carrier of 0 mW is allowed, and still takes its span and slots.
+- The same sheet, request and budget always give the same answer. If several assignments exist, no
+  particular one is promised.
+- A refusal lists every carrier that has no path, in the request's order, and then every limit that's
+  overloaded by itself, in the sheet's order. Only if there are none does it give a conflict, and then
+  just one, so mending that may bring out another.
+- Even a plainly impossible request is undecided if the budget is too small to look at it. An empty
+  request fits with no steps.
+- Cutting a conflict down is paid for from the same budget.
+- A sheet has one product and at least one path, and a path's range ends above its start. Compiling
+  stops at the first mistake.
+- Names and units are case-sensitive. No two paths share a name, and no two limits do. A limit can't
+  list a path twice.
+- A sheet is UTF-8, apart from its comments. A byte order mark and CR LF line ends are accepted.

@@ -3,6 +3,25 @@ A library for C programs that tells whether a radio can transmit a set of carrie
 product's capability sheet, and then assigns each requested carrier to a signal path or explains
 which limit blocks the request. Configuring the equipment stays with the caller.
 
+## Try it
+This builds the library, and the small caller in hosts/c/plan.c:
+
+    stet release carrierfit.stet --lib c -o dist/c
+    cc -O2 -iquote dist/c hosts/c/plan.c dist/c/libcarrierfit.a -pthread -o dist/plan
+
+Give it a sheet, a step budget and some carriers. Each is `CENTER_KHZ,WIDTH_KHZ,POWER_MW`, and then
+`,PATH` to pin it. It exits with 0 for assigned, 1 for refused, 2 for bad input and 3 for undecided.
+
+    $ dist/plan sheets/heron.sheet 100000 1815000,20000,40000 1870000,20000,20000 2140000,20000,40000,A1
+    Heron 2T dual band: assigned
+      carrier 1 on path B3
+      carrier 2 on path A3
+      carrier 3 on path A1
+
+    $ dist/plan sheets/heron.sheet 100000 1815000,20000,35000 1870000,20000,35000 2120000,5000,5000 2140000,20000,35000
+    Heron 2T dual band: refused
+      every way to place carriers 1, 2 and 4 breaks amplifier PA-A (60000 mW) or amplifier PA-B (60000 mW)
+
 ## Sheets
 A sheet has one statement on each line, and `#` begins a comment.
 
@@ -18,3 +37,86 @@ A sheet has one statement on each line, and `#` begins a comment.
 Amplifiers, spans and slots are all *limits*. `PATHS` is one or more paths that are declared above,
 with spaces between them, and a path may be under any number of limits. Numbers are whole, from 0 to
 4294967295.
+
+## Calling it from C
+dist/c/carrierfit.h documents each type and function.
+
+```c
+#include <stdio.h>
+#include <string.h>
+#include "carrierfit.h"
+
+int main(void) {
+  const char *text = "product Wren\npath A 1805000 to 1880000 kHz\namplifier PA 40000 mW on A\n";
+  carrierfit_SheetOrSheetError sheet = carrierfit_compile((carrierfit_Bytes){(const uint8_t *)text, strlen(text)});
+  if (sheet.kind == carrierfit_SheetOrSheetError_failed) {
+    fprintf(stderr, "%.*s\n", (int)sheet.failed.message.size, sheet.failed.message.data);
+    carrierfit_drop_SheetError(&sheet.failed);
+    return 1;
+  }
+
+  carrierfit_Carrier carrier = {.center_khz = 1842500, .width_khz = 20000, .power_mw = 50000};
+  carrierfit_AnswerOrRequestError answer = carrierfit_fit(&sheet.ok, (carrierfit_CarrierSlice){&carrier, 1}, 10000000);
+  if (answer.kind == carrierfit_AnswerOrRequestError_ok) {
+    carrierfit_Verdict *verdict = &answer.ok.verdict;
+    if (verdict->kind == carrierfit_Verdict_assigned) puts("It fits.");
+    if (verdict->kind == carrierfit_Verdict_undecided) puts("Try again with more steps.");
+    if (verdict->kind == carrierfit_Verdict_refused) {
+      // amplifier PA allows 40000 mW, but would need 50000 mW for carrier 1
+      carrierfit_Text why = verdict->refused.data[0].message;
+      printf("%.*s\n", (int)why.size, why.data);
+    }
+    carrierfit_drop_Answer(&answer.ok);
+  } else {
+    puts("A carrier has no width, or is pinned to a path that doesn't exist.");
+  }
+
+  carrierfit_drop_Sheet(&sheet.ok);
+}
+```
+
+Several threads may use one sheet at once. Text has no zero byte after it. Indexes count from 0, but
+messages count carriers from 1.
+
+Each reason for a refusal has a message, the carriers and limits that it's about, and a cause:
+
+| Cause | What it means |
+|-|-|
+| `out_of_range` | No path's range holds the carrier. |
+| `outside_pinned_path` | The carrier is pinned to a path whose range doesn't hold it. |
+| `over_limit` | The carriers have no way around the limit, and need more than it allows. It has both numbers. |
+| `conflict` | Every way to place the carriers breaks one of the limits. Without any one of these carriers or limits, the rest of them would fit. |
+| `broad_conflict` | The same, but the steps ran short while it was being cut down, so it may name more than it has to. |
+
+A step is one look at one carrier. A request for a dozen carriers usually takes a few thousand, and
+ten million take about 0.1 s on a sheet of 64 paths. Steps get slower on much larger sheets. Memory
+grows with the square of the number of carriers, to about 20 MB for 1,000 and 500 MB for 4,000, and
+running out of it ends the process unless the call is inside `carrierfit_TRY`. Some requests that
+nearly fill a radio with many alike paths stay undecided under any practical budget.
+
+## What's proved
+For every compiled sheet, request and budget, with an assignment as rules.stet defines it:
+- An assignment has a path for each carrier, keeps its full width inside that path's range, leaves a
+  pinned carrier on its pin, and exceeds no amplifier, span or pool of slots.
+- A request is only refused if it has no assignment, so running out of steps is never a refusal.
+- A refusal has at least one reason. The carriers that a reason lists have no assignment even by
+  themselves, under just the limits that it lists.
+- The steps that are counted stay within the budget. An answer is only undecided when fewer steps
+  are left than there are carriers.
+- A request is an error exactly when a carrier has no width, or is pinned to a path that doesn't
+  exist.
+- Compiling and fitting always end, and compiling never panics.
+
+Fitting can only panic if a 64-bit counter overflows, or at a few stated assumptions, each a `panic`
+in the source, such as that a sum has fewer than 2^31 terms. Those are checked at run time. The
+proofs trust Stet's libraries and the generated C interface.
+
+## What's only tested
+- That a sheet's text compiles to the paths and limits that it describes.
+- That the search reaches a verdict in a reasonable number of steps, and that steps follow the work
+  that's done.
+- A reason's cause, numbers and message, and that a `conflict` names nothing that it needn't.
+- The C caller, sharing a sheet among threads, and requests of up to 1,024 carriers.
+
+Verdicts, conflicts and numbers are compared with tests/model.tests, which tries every assignment of
+small random radios. test/hosts.sh runs the tests in hosts/c/.
