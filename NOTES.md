@@ -32,6 +32,7 @@
   just one, so mending that may bring out another.
 - Even a plainly impossible request is undecided if the budget is too small to look at it. An empty
   request fits with no steps.
+- A request's error names its first malformed carrier. If that has both mistakes, it's the width.
 - Cutting a conflict down is paid for from the same budget.
 - A sheet has one product and at least one path, and a path's range ends above its start. Compiling
   stops at the first mistake.

@@ -31,6 +31,11 @@ export fn fit(sheet: Sheet, carriers: [Carrier], max_steps: u64) -> Answer fails
 
   claim fails == carriers.any(carrier => is_malformed(carrier, sheet.paths.size))
 
+  // An error names the first malformed carrier, and a mistake that it has. Its width comes first.
+  spec first_malformed = carriers.find_where(carrier => is_malformed(carrier, sheet.paths.size))
+  claim if fails :zero_width(i) { first_malformed == i and carriers[i].width_khz == 0 }
+  claim if fails :unknown_pin(i) { first_malformed == i and carriers[i].width_khz > 0 }
+
   // Each verdict is true, and so is each reason.
   claim if succeeds and result.verdict is :assigned(routes) {
     is_assignment(sheet.paths, sheet.limits, carriers, routes)

@@ -50,3 +50,12 @@ test "a malformed carrier is an error, and not a refusal" {
   expect fit(sheet, [carrier(1), carrier(1, pin: each(-1, 2))], plenty) fails :unknown_pin(1)
   expect fit(sheet, [Carrier { ..carrier(1), width_khz: 0 }], plenty) fails :zero_width(0)
 }
+
+test "an error names the first malformed carrier, and its width before its pin" {
+  sheet = two_amplifiers()
+  budget = each(0, plenty)
+  lost = carrier(1, pin: 2)
+  both = Carrier { ..lost, width_khz: 0 }
+  expect fit(sheet, [carrier(99), carrier(1), lost, both], budget) fails :unknown_pin(2)
+  expect fit(sheet, [carrier(1, 900), both, lost], budget) fails :zero_width(1)
+}
