@@ -5,6 +5,7 @@
 must only panic explicitly
 
 import ./compile
+import ./harms
 import ./problem { Problem }
 import ./reasons { Reason, explain }
 import ./rules { Carrier, is_assignment, is_impossible }
@@ -54,21 +55,17 @@ export fn fit(sheet: Sheet, carriers: [Carrier], max_steps: u64) -> Answer fails
     result.steps_used + carriers.size > max_steps
   }
 
-  // The harms, stated without rules.stet in case that's wrong. No carrier is moved off its pin or
-  // reaches outside its path, and no amplifier is overdriven.
+  // An assignment does no harm, even if rules.stet is wrong.
   claim if succeeds and result.verdict is :assigned(routes) {
-    routes.size == carriers.size and every i, carrier in carriers {
-      routes[i] < sheet.paths.size
-        and (carrier.pin is none or carrier.pin == routes[i])
-        and carrier.center_khz - (carrier.width_khz + 1) / 2 >= sheet.paths[routes[i]].low_khz
-        and carrier.center_khz + (carrier.width_khz + 1) / 2 <= sheet.paths[routes[i]].high_khz
-    }
+    routes.size == carriers.size
+      and every i, carrier in carriers { harms.is_placed_safely(carrier, sheet.paths, routes[i]) }
   }
 
   claim if succeeds and result.verdict is :assigned(routes) {
     every limit in sheet.limits {
-      fed = range_list(0, carriers.size).filter(i => limit.paths.has(routes[i]))
-      limit.measure is not :power or fed.sum(i => carriers[i].power_mw) <= limit.budget
+      not harms.overdrives_amplifier(limit, carriers, routes)
+        and not harms.overstretches_span(limit, carriers, routes)
+        and not harms.runs_out_of_slots(limit, carriers, routes)
     }
   }
 
