@@ -7,7 +7,7 @@ must only panic explicitly
 import ./compile
 import ./harms
 import ./problem { Problem }
-import ./reasons { Reason, explain }
+import ./reasons { Reason, explain, is_full_list }
 import ./rules { Carrier, is_assignment, is_impossible }
 import ./search { search }
 import ./sheet { Sheet }
@@ -46,6 +46,11 @@ export fn fit(sheet: Sheet, carriers: [Carrier], max_steps: u64) -> Answer fails
     is_impossible(sheet.paths, sheet.limits, carriers)
       and not reasons.is_empty()
       and every reason in reasons { whole.is_blocked(reason.carriers, reason.limits) }
+  }
+
+  // A refusal leaves no reason out, and each has the right cause and numbers.
+  claim if succeeds and result.verdict is :refused(reasons) {
+    is_full_list(reasons, whole) and every reason in reasons { reason.has_true_cause(whole) }
   }
 
   // It keeps to its budget, and only gives up when that won't pay for another pass.

@@ -1,10 +1,14 @@
 // Explains why a request has no assignment.
 
+part proofs/reasons
+
+import ./causes
 import ./choices { Choices }
 import ./conflict { Conflict, find_conflict }
 import ./load { load_of }
-import ./problem { Problem, indexes }
-import ./rules { is_assignment, is_impossible, is_under, may_use }
+import ./problem { Problem, indexes, is_selection }
+import ./rules { Carrier, is_impossible, may_use }
+import ./sheet { Limit, Measure }
 import ./wording
 
 // In the limit's own unit, which is milliwatts, kilohertz or slots.
@@ -35,20 +39,81 @@ pub data Reason {
   message: Text,
 }
 
+// Says that a reason has the right cause and numbers for the carriers and limits that it names.
+pub spec fn Reason.has_true_cause(self, problem: Problem) -> Bool {
+  match @cause {
+    :out_of_range | :outside_pinned_path => {
+      @carriers is [index]
+        and @limits.is_empty()
+        and problem.carriers.get(index) is some(carrier)
+        and causes.is_stranded(problem.paths, carrier)
+        and (@cause is :out_of_range) == (carrier.pin is none)
+    }
+    :over_limit(excess) => {
+      @limits is [index]
+        and problem.limits.get(index) is some(limit)
+        and @carriers == causes.bound_carriers(problem, limit)
+        and causes.is_just_enough(
+          excess.needed,
+          limit.measure,
+          @carriers.map(i => problem.carriers[i]),
+        )
+        and excess.budget == limit.budget < excess.needed
+    }
+    :conflict | :broad_conflict => problem.is_blocked(@carriers, @limits)
+  }
+}
+
+// Says that there's a reason for each stranded carrier and then for each overloaded limit, in order
+// and with no others. If there are none of those, there's one conflict.
+pub spec fn is_full_list(reasons: [Reason], problem: Problem) -> Bool {
+  carriers = causes.stranded_carriers(problem)
+  limits = causes.overloaded_limits(problem)
+  if carriers.is_empty() and limits.is_empty() {
+    reasons is [reason] and reason.cause is :conflict | :broad_conflict
+  } else {
+    lists(reasons, carriers, limits)
+  }
+}
+
+spec fn lists(reasons: [Reason], carriers: [Int], limits: [Int]) -> Bool {
+  reasons.size == carriers.size + limits.size and every at, reason in reasons {
+    if at < carriers.size {
+      reason.cause is :out_of_range | :outside_pinned_path and reason.carriers == [carriers[at]]
+    } else {
+      reason.cause is :over_limit(_) and reason.limits == [limits[at - carriers.size]]
+    }
+  }
+}
+
 // Returns the reasons why a problem that's known to be impossible is so.
 pub fn explain(problem: Problem, edit steps_left: u64) -> List<Reason> {
   proved require is_impossible(problem.paths, problem.limits, problem.carriers)
   claim not result.is_empty()
   claim every reason in result { problem.is_blocked(reason.carriers, reason.limits) }
+  claim every reason in result { reason.has_true_cause(problem) }
+  claim is_full_list(result, problem)
   claim steps_left <= old steps_left
 
   choices = Choices.new(problem)
   var reasons = List<Reason>()
   for carrier, paths in choices.open {
+    invariant lists(
+      reasons,
+      range_list(0, carrier).filter(i => causes.is_stranded(problem.paths, problem.carriers[i])),
+      [],
+    )
+
     if paths.is_empty() { reasons.push(stranded(problem, carrier)) }
   }
 
   for limit in 0..problem.limits.size {
+    invariant lists(
+      reasons,
+      causes.stranded_carriers(problem),
+      range_list(0, limit).filter(i => causes.is_overloaded(problem, problem.limits[i])),
+    )
+
     if overload(problem, choices, limit) is some(reason) { reasons.push(reason) }
   }
 
@@ -60,7 +125,8 @@ pub fn explain(problem: Problem, edit steps_left: u64) -> List<Reason> {
 fn stranded(problem: Problem, carrier: Size) -> Reason {
   proved require carrier < problem.carriers.size
   proved require every path: Int { not may_use(problem.paths, problem.carriers[carrier], path) }
-  claim problem.is_blocked(result.carriers, result.limits)
+  claim problem.is_blocked(result.carriers, result.limits) and result.has_true_cause(problem)
+  claim result.cause is :out_of_range | :outside_pinned_path and result.carriers == [carrier]
 
   Reason {
     cause: if problem.carriers[carrier].pin is none { :out_of_range } else { :outside_pinned_path },
@@ -74,24 +140,17 @@ fn stranded(problem: Problem, carrier: Size) -> Reason {
 fn overload(problem: Problem, choices: Choices, index: Size) -> Reason? {
   proved require index < problem.limits.size and choices.is_root_of(problem)
   claim if result is some(reason) { problem.is_blocked(reason.carriers, reason.limits) }
-
-  limit = problem.limits[index]
-
-  // A stranded carrier has a reason of its own, and isn't held against any limit.
-  carriers = indexes(problem.carriers.size).filter(i => {
-    choices.is_confined(i, limit.paths) and not choices.open[i].is_empty()
-  })
-
-  confined = carriers.map(i => problem.carriers[i])
-  needed = load_of(limit.measure, confined, _ => true).needed(limit.measure)
-  if needed <= limit.budget { return none }
-  prove every routes: List<Size> {
-    if is_assignment(problem.paths, [limit], confined, routes) {
-      every i in 0..confined.size { is_under(limit, routes, i) }
-    }
+  claim (result is not none) == causes.is_overloaded(problem, problem.limits[index])
+  claim if result is some(reason) {
+    reason.cause is :over_limit(_) and reason.limits == [index] and reason.has_true_cause(problem)
   }
 
-  prove is_impossible(problem.paths, [limit], confined)
+  limit = problem.limits[index]
+  carriers = find_bound(problem, choices, limit)
+  confined = carriers.map(i => problem.carriers[i])
+  needed = least_budget(limit.measure, confined)
+  if needed <= limit.budget { return none }
+  proof overload_is_impossible(problem.paths, limit, confined)
 
   message = wording.over_limit(problem, carriers, limit, needed)
   Reason {
@@ -102,9 +161,33 @@ fn overload(problem: Problem, choices: Choices, index: Size) -> Reason? {
   }
 }
 
+// Returns the carriers that have a path, but none that's free of the limit.
+fn find_bound(problem: Problem, choices: Choices, limit: Limit) -> List<Size> {
+  proved require choices.is_root_of(problem)
+  claim result == causes.bound_carriers(problem, limit)
+  claim is_selection(result, problem.carriers.size)
+
+  prove every i, carrier in problem.carriers {
+    causes.is_bound_to(problem.paths, carrier, limit)
+      == (choices.confines(i, limit.paths) and not choices.open[i].is_empty())
+  }
+
+  all = indexes(problem.carriers.size)
+  prove all == range_list(0, problem.carriers.size)
+  all.filter(i => choices.is_confined(i, limit.paths) and not choices.open[i].is_empty())
+}
+
+fn least_budget(measure: Measure, carriers: [Carrier]) -> Int {
+  claim causes.is_enough(result, measure, carriers)
+  claim result == 0 or not causes.is_enough(result - 1, measure, carriers)
+
+  load_of(measure, carriers, _ => true).needed(measure)
+}
+
 fn joint_reason(problem: Problem, edit steps_left: u64) -> Reason {
   proved require is_impossible(problem.paths, problem.limits, problem.carriers)
-  claim problem.is_blocked(result.carriers, result.limits)
+  claim problem.is_blocked(result.carriers, result.limits) and result.has_true_cause(problem)
+  claim result.cause is :conflict | :broad_conflict
 
   Conflict { carriers, limits, is_minimal } = find_conflict(problem, edit steps_left)
   message = wording.conflict(problem, carriers, limits)
