@@ -2,7 +2,7 @@ import random
 import ./model
 import /carrierfit { fit }
 import /compile { compile }
-import /reasons { Reason }
+import /reasons { Cause, Excess, Reason }
 import /rules { Carrier }
 
 // Returns true if the model can transmit just these carriers, under just these limits.
@@ -11,8 +11,40 @@ fn part_fits(radio: model.Radio, request: [Carrier], carriers: [Size], limits: [
   smaller.can_transmit(carriers.map(i => request[i]))
 }
 
+// Returns the cause, carriers and limits of each reason that needs no search, in NOTES.md's order.
+fn plain_reasons(radio: model.Radio, request: [Carrier]) -> List<(Cause, List<Size>, List<Size>)> {
+  var reasons = List<(Cause, List<Size>, List<Size>)>()
+  for i, carrier in request {
+    if not radio.paths_for(carrier).is_empty() { continue }
+    reasons.push((if carrier.pin is none { :out_of_range } else { :outside_pinned_path }, [i], []))
+  }
+
+  for limit, budget in radio.budgets {
+    var bound = List<Size>()
+    for i, carrier in request {
+      paths = radio.paths_for(carrier)
+      if not paths.is_empty() and paths.all(path => budget.paths.has(path)) { bound.push(i) }
+    }
+
+    needed = model.use_of(budget.kind, bound.map(i => request[i])).ceil().to_int() else never
+    if needed > budget.amount {
+      reasons.push((:over_limit(Excess { needed, budget: u32(budget.amount) }), bound, [limit]))
+    }
+  }
+
+  reasons
+}
+
 fn check_refusal(radio: model.Radio, request: [Carrier], reasons: [Reason]) {
   expect not radio.can_transmit(request) and not reasons.is_empty()
+
+  plain = plain_reasons(radio, request)
+  if plain.is_empty() {
+    expect reasons.size == 1 and reasons[0].cause is :conflict | :broad_conflict
+  } else {
+    expect reasons.map(reason => (reason.cause, reason.carriers, reason.limits)) == plain
+  }
+
   for reason in reasons {
     expect reason.carriers.is_sorted() and Set.of(reason.carriers).size == reason.carriers.size
     expect not part_fits(radio, request, reason.carriers, reason.limits)
@@ -55,6 +87,27 @@ test "a request is assigned exactly when the model can transmit it" {
   }
 
   expect assigned >= 40 and refused >= 40 and conflicts >= 10
+}
+
+test "a request that's far too large gets every plain reason, in order" {
+  var rng = random.new(each(0..3)), mixed = 0
+  for _ in 0..100 {
+    radio = model.random_radio(edit rng)
+    var carriers = List<Carrier>()
+    for _ in 0..20 { carriers.append(model.random_request(edit rng, radio)) }
+    carriers[rng.below(carriers.size)].center_khz = 30
+
+    :refused(reasons) = fit(compile(radio.sheet_text()), carriers, 1000).verdict else {
+      panic("a carrier is out of range")
+    }
+
+    expect reasons.map(reason => (reason.cause, reason.carriers, reason.limits))
+      == plain_reasons(radio, carriers)
+    overloads = reasons.count(reason => reason.cause is :over_limit(_))
+    mixed += Int(overloads >= 2 and reasons.any(reason => reason.cause is :outside_pinned_path))
+  }
+
+  expect mixed >= 20
 }
 
 test "a small budget never gives a wrong verdict, or is overspent" (seed: u32, budget: u8) {

@@ -42,12 +42,21 @@ pub fn use_of(kind: Kind, carriers: [Carrier]) -> F64 {
   }
 }
 
+// Returns the paths that a carrier could use if the radio had no limits.
+pub fn Radio.paths_for(self, carrier: Carrier) -> List<Int> {
+  List.filled_by(@ranges.size, path => path).filter(path => @carries(path, carrier))
+}
+
+fn Radio.carries(self, path: Int, carrier: Carrier) -> Bool {
+  (low, high) = @ranges[path]
+  if bottom(carrier) < F64(low) or top(carrier) > F64(high) { return false }
+  carrier.pin is none or carrier.pin == path
+}
+
 pub fn Radio.allows(self, carriers: [Carrier], routes: [Size]) -> Bool {
   if routes.size != carriers.size { return false }
   for i, carrier in carriers {
-    (low, high) = @ranges[routes[i]]
-    if bottom(carrier) < F64(low) or top(carrier) > F64(high) { return false }
-    if carrier.pin is some(pin) and pin != routes[i] { return false }
+    if not @carries(routes[i], carrier) { return false }
   }
 
   for budget in @budgets {
