@@ -60,6 +60,11 @@ export fn fit(sheet: Sheet, carriers: [Carrier], max_steps: u64) -> Answer fails
     result.steps_used + carriers.size > max_steps
   }
 
+  // It only settles for a broad conflict after using half of its budget, to within a pass.
+  claim if succeeds and result.verdict is :refused(reasons) {
+    if reasons[0].cause is :broad_conflict { result.steps_used + carriers.size >= max_steps / 2 }
+  }
+
   // An assignment does no harm, even if rules.stet is wrong.
   claim if succeeds and result.verdict is :assigned(routes) {
     routes.size == carriers.size

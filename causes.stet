@@ -35,6 +35,12 @@ pub spec fn is_overloaded(problem: Problem, limit: Limit) -> Bool {
   not is_enough(limit.budget, limit.measure, bound)
 }
 
+// Says that without any one of these carriers or limits, the rest of them would fit.
+pub spec fn needs_all(problem: Problem, carriers: [Size], limits: [Size]) -> Bool {
+  every at in 0..carriers.size { problem.has_room(carriers.without(at), limits) }
+    and every at in 0..limits.size { problem.has_room(carriers, limits.without(at)) }
+}
+
 // These three list indexes, in ascending order.
 pub spec fn bound_carriers(problem: Problem, limit: Limit) -> List<Int> {
   range_list(0, problem.carriers.size)

@@ -1,8 +1,12 @@
 // Cuts an impossible problem down to the carriers and limits that make it so.
 
+part proofs/conflict
+
+import ./causes
 import ./problem { Problem, indexes, is_selection }
-import ./rules { is_impossible }
+import ./rules { Carrier, is_impossible }
 import ./search { search }
+import ./sheet { Limit, Path }
 
 // A part of a problem that has no assignment. It's minimal if it would have one without any one of
 // these carriers or limits.
@@ -13,18 +17,24 @@ pub data Conflict { carriers: List<Size>, limits: List<Size>, is_minimal: Bool }
 pub fn find_conflict(problem: Problem, edit steps_left: u64) -> Conflict {
   proved require is_impossible(problem.paths, problem.limits, problem.carriers)
   claim problem.is_blocked(result.carriers, result.limits)
+  claim if result.is_minimal { causes.needs_all(problem, result.carriers, result.limits) }
   claim steps_left <= old steps_left
+  claim result.is_minimal or steps_left <= old steps_left / 2 + problem.carriers.size
 
   var carriers = indexes(problem.carriers.size), limits = indexes(problem.limits.size)
   var is_minimal = true
 
   for at in reverse 0..problem.limits.size {
     invariant problem.is_blocked(carriers, limits) and at <= limits.size
+    invariant carriers.size <= problem.carriers.size and steps_left <= old steps_left
+    invariant is_minimal or steps_left <= old steps_left / 2 + problem.carriers.size
+    invariant if is_minimal { needs_limits(problem, carriers, limits, at) }
 
     if steps_left / 2 < u64(carriers.size) {
       return Conflict { carriers, limits, is_minimal: false }
     }
 
+    proof if is_minimal { dropping_limit_keeps_needs(problem, carriers, limits, at) }
     var fewer = copy limits
     _ = fewer.remove(at)
     match try_part(problem, carriers, fewer, edit steps_left) {
@@ -36,11 +46,17 @@ pub fn find_conflict(problem: Problem, edit steps_left: u64) -> Conflict {
 
   for at in reverse 0..problem.carriers.size {
     invariant problem.is_blocked(carriers, limits) and at <= carriers.size
+    invariant carriers.size <= problem.carriers.size and steps_left <= old steps_left
+    invariant is_minimal or steps_left <= old steps_left / 2 + problem.carriers.size
+    invariant if is_minimal {
+      needs_limits(problem, carriers, limits, 0) and needs_carriers(problem, carriers, limits, at)
+    }
 
     if steps_left / 2 < u64(carriers.size) {
       return Conflict { carriers, limits, is_minimal: false }
     }
 
+    proof if is_minimal { dropping_carrier_keeps_needs(problem, carriers, limits, at) }
     var fewer = copy carriers
     _ = fewer.remove(at)
     match try_part(problem, fewer, limits, edit steps_left) {
@@ -60,7 +76,9 @@ type Trial = possible | impossible | unknown
 fn try_part(problem: Problem, carriers: [Size], limits: [Size], edit steps_left: u64) -> Trial {
   proved require is_selection(carriers, problem.carriers.size)
     and is_selection(limits, problem.limits.size)
+  claim if result is :possible { problem.has_room(carriers, limits) }
   claim if result is :impossible { problem.is_blocked(carriers, limits) }
+  claim if result is :unknown { steps_left <= old steps_left / 2 + carriers.size }
   claim steps_left <= old steps_left
 
   part_limits = limits.map(i => problem.limits[i])

@@ -17,6 +17,14 @@ pub spec fn Problem.is_blocked(self, carriers: [Size], limits: [Size]) -> Bool {
     and is_impossible(@paths, limits.map(i => @limits[i]), carriers.map(i => @carriers[i]))
 }
 
+// Says that they do have one.
+pub spec fn Problem.has_room(self, carriers: [Size], limits: [Size]) -> Bool {
+  opaque
+  is_selection(carriers, @carriers.size)
+    and is_selection(limits, @limits.size)
+    and not is_impossible(@paths, limits.map(i => @limits[i]), carriers.map(i => @carriers[i]))
+}
+
 // Says that some indexes are in range and ascend, so that none is counted twice.
 pub spec fn is_selection(chosen: [Size], count: Int) -> Bool {
   every at, index in chosen {

@@ -60,7 +60,10 @@ pub spec fn Reason.has_true_cause(self, problem: Problem) -> Bool {
         )
         and excess.budget == limit.budget < excess.needed
     }
-    :conflict | :broad_conflict => problem.is_blocked(@carriers, @limits)
+    :conflict => {
+      problem.is_blocked(@carriers, @limits) and causes.needs_all(problem, @carriers, @limits)
+    }
+    :broad_conflict => problem.is_blocked(@carriers, @limits)
   }
 }
 
@@ -94,6 +97,9 @@ pub fn explain(problem: Problem, edit steps_left: u64) -> List<Reason> {
   claim every reason in result { reason.has_true_cause(problem) }
   claim is_full_list(result, problem)
   claim steps_left <= old steps_left
+  claim if result[0].cause is :broad_conflict {
+    steps_left <= old steps_left / 2 + problem.carriers.size
+  }
 
   choices = Choices.new(problem)
   var reasons = List<Reason>()
