@@ -6,6 +6,7 @@ must only panic explicitly
 
 import ./compile
 import ./harms
+import ./load
 import ./problem { Problem }
 import ./reasons { Reason, explain, is_full_list }
 import ./rules { Carrier, is_assignment, is_impossible }
@@ -55,6 +56,7 @@ export fn fit(sheet: Sheet, carriers: [Carrier], max_steps: u64) -> Answer fails
 
   // It keeps to its budget, and only gives up when that won't pay for another pass.
   claim terminates
+  claim never panics except [load.add_share]
   claim if succeeds { result.steps_used <= max_steps }
   claim if succeeds and result.verdict is :undecided {
     result.steps_used + carriers.size > max_steps
@@ -94,6 +96,8 @@ spec fn is_malformed(carrier: Carrier, path_count: Int) -> Bool {
 }
 
 fn decide(problem: Problem, edit steps_left: u64) -> Verdict {
+  proved require problem.has_known_pins()
+
   found = search(problem, edit steps_left) catch _ { return :undecided }
   if found is some(routes) {
     :assigned(routes)

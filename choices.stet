@@ -34,9 +34,24 @@ pub spec fn Choices.is_root_of(self, problem: Problem) -> Bool {
   }
 }
 
+// Says that these choices are for this problem, and leave every carrier a path.
+pub spec fn Choices.is_live_in(self, problem: Problem) -> Bool {
+  @open.size == problem.carriers.size
+    and every paths in @open {
+      any path: Int { paths.has(path) }
+    }
+    and @has_stale_limits_below(problem.limits.size)
+}
+
+pub spec fn Choices.has_stale_limits_below(self, count: Int) -> Bool {
+  every index: Int {
+    if @stale_limits.has(index) { index < count }
+  }
+}
+
 // Opens every path that a carrier's range and pin allow.
 pub fn Choices.new(problem: Problem) -> Choices {
-  claim result.is_root_of(problem)
+  claim result.is_root_of(problem) and result.has_stale_limits_below(problem.limits.size)
 
   Choices {
     open: problem.carriers.map(carrier => Frozen.of(usable_paths(problem.paths, carrier))),
@@ -75,6 +90,7 @@ pub fn Choices.restrict(edit self, limits: [Limit], carrier: Int, take paths: Bi
   claim @open.size == old @open.size
   claim every i in 0..@open.size { i == carrier or identical(@open[i], (old self).open[i]) }
   claim identical(@open[carrier].value, paths)
+  claim if (old self).has_stale_limits_below(limits.size) { @has_stale_limits_below(limits.size) }
 
   for index, limit in limits {
     if limit.paths.has_all(paths) and not @is_confined(carrier, limit.paths) {
@@ -93,6 +109,8 @@ pub fn Choices.close(edit self, limits: [Limit], carrier: Int, closed: BitSet) {
     @open[carrier].has(path) == ((old self).open[carrier].has(path) and not closed.has(path))
   }
 
+  claim if (old self).has_stale_limits_below(limits.size) { @has_stale_limits_below(limits.size) }
+
   var rest = copy @open[carrier].value
   rest.remove_all(closed)
   @restrict(limits, carrier, rest)
@@ -101,7 +119,8 @@ pub fn Choices.close(edit self, limits: [Limit], carrier: Int, closed: BitSet) {
 // Closes the paths that no assignment can use, as far as each limit shows that by itself. Returns
 // false if there's no assignment among these choices.
 pub fn Choices.narrow(edit self, problem: Problem, edit steps_left: u64) -> Bool fails OutOfSteps {
-  proved require @open.size == problem.carriers.size > 0
+  proved require @is_live_in(problem) and problem.carriers.size > 0
+  claim @is_live_in(problem)
   claim if succeeds {
     every routes: List<Size> {
       if (old self).holds(problem, routes) { result and @offers(routes) }
@@ -110,6 +129,7 @@ pub fn Choices.narrow(edit self, problem: Problem, edit steps_left: u64) -> Bool
 
   while @stale_limits.first_from(0) is some(index) {
     decreases steps_left
+    invariant @is_live_in(problem)
 
     @stale_limits.remove(index)
     spend(edit steps_left, problem.carriers.size)
@@ -122,12 +142,13 @@ pub fn Choices.narrow(edit self, problem: Problem, edit steps_left: u64) -> Bool
 // Returns false if the carriers that are confined to a limit break it. Otherwise closes its paths
 // to each carrier that can't join them.
 fn Choices.enforce(edit self, problem: Problem, index: Size) -> Bool {
-  proved require @open.size == problem.carriers.size
+  proved require @is_live_in(problem) and index < problem.limits.size
+  claim @is_live_in(problem)
   claim every routes: List<Size> {
     if (old self).holds(problem, routes) { result and @offers(routes) }
   }
 
-  limit = problem.limits.get(index) else panic("only the problem's own limits get stale")
+  limit = problem.limits[index]
   load = load_of(limit.measure, problem.carriers, i => @is_confined(i, limit.paths))
   prove is_load_of(load, limit.measure, problem.carriers, i => @confines(i, limit.paths))
   prove every routes: List<Size> {
@@ -141,6 +162,7 @@ fn Choices.enforce(edit self, problem: Problem, index: Size) -> Bool {
   if load.needed(limit.measure) > limit.budget { return false }
 
   for i, carrier in problem.carriers {
+    invariant @is_live_in(problem)
     invariant @open.size == old @open.size
       and every later in i..@open.size { identical(@open[later], (old self).open[later]) }
 

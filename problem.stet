@@ -10,6 +10,12 @@ pub spec fn Problem.is_solved_by(self, routes: [Size]) -> Bool {
   is_assignment(@paths, @limits, @carriers, routes)
 }
 
+pub spec fn Problem.has_known_pins(self) -> Bool {
+  every carrier in @carriers {
+    if carrier.pin is some(pin) { 0 <= pin < @paths.size }
+  }
+}
+
 // Says that the chosen carriers alone have no assignment under the chosen limits alone.
 pub spec fn Problem.is_blocked(self, carriers: [Size], limits: [Size]) -> Bool {
   is_selection(carriers, @carriers.size)

@@ -91,6 +91,7 @@ spec fn lists(reasons: [Reason], carriers: [Int], limits: [Int]) -> Bool {
 
 // Returns the reasons why a problem that's known to be impossible is so.
 pub fn explain(problem: Problem, edit steps_left: u64) -> List<Reason> {
+  proved require problem.has_known_pins()
   proved require is_impossible(problem.paths, problem.limits, problem.carriers)
   claim not result.is_empty()
   claim every reason in result { problem.is_blocked(reason.carriers, reason.limits) }
@@ -129,6 +130,7 @@ pub fn explain(problem: Problem, edit steps_left: u64) -> List<Reason> {
 
 // The reason for a carrier that has no path at all.
 fn stranded(problem: Problem, carrier: Size) -> Reason {
+  proved require problem.has_known_pins()
   proved require carrier < problem.carriers.size
   proved require every path: Int { not may_use(problem.paths, problem.carriers[carrier], path) }
   claim problem.is_blocked(result.carriers, result.limits) and result.has_true_cause(problem)
@@ -144,6 +146,7 @@ fn stranded(problem: Problem, carrier: Size) -> Reason {
 
 // Returns a reason if the carriers that have no way around a limit break it.
 fn overload(problem: Problem, choices: Choices, index: Size) -> Reason? {
+  proved require problem.has_known_pins()
   proved require index < problem.limits.size and choices.is_root_of(problem)
   claim if result is some(reason) { problem.is_blocked(reason.carriers, reason.limits) }
   claim (result is not none) == causes.is_overloaded(problem, problem.limits[index])
@@ -191,6 +194,7 @@ fn least_budget(measure: Measure, carriers: [Carrier]) -> Int {
 }
 
 fn joint_reason(problem: Problem, edit steps_left: u64) -> Reason {
+  proved require problem.has_known_pins()
   proved require is_impossible(problem.paths, problem.limits, problem.carriers)
   claim problem.is_blocked(result.carriers, result.limits) and result.has_true_cause(problem)
   claim result.cause is :conflict | :broad_conflict

@@ -11,6 +11,10 @@ import ./strategy { Strategy }
 // Choices that are yet to be searched, and the carrier whose choice led to them.
 type Branch { choices: Choices, carrier: Size? }
 
+spec fn Branch.is_of(self, problem: Problem) -> Bool {
+  @choices.is_live_in(problem) and if @carrier is some(index) { index < problem.carriers.size }
+}
+
 // Returns the index of each carrier's path, or none if there's no assignment.
 pub fn search(problem: Problem, edit steps_left: u64) -> List<Size>? fails OutOfSteps {
   claim if succeeds and result is some(routes) { problem.is_solved_by(routes) }
@@ -31,7 +35,8 @@ pub fn search(problem: Problem, edit steps_left: u64) -> List<Size>? fails OutOf
   var pending: List<Branch> = [Branch { choices: root, carrier: none }]
   while pending.pop() is some(branch) {
     decreases (steps_left, pending.size)
-    invariant every waiting in pending { waiting.choices.open.size == problem.carriers.size }
+    invariant every waiting in pending { waiting.is_of(problem) }
+    invariant strategy.dead_ends.size == problem.carriers.size
     invariant every routes: List<Size> {
       if problem.is_solved_by(routes) {
         any waiting in pending { waiting.choices.offers(routes) }
@@ -70,10 +75,10 @@ pub fn search(problem: Problem, edit steps_left: u64) -> List<Size>? fails OutOf
 // Narrows the choices, and returns true if that or a pool shows that they have no assignment.
 fn is_dead_end(problem: Problem, pools: [Pool], edit choices: Choices, edit steps_left: u64) -> Bool
     fails OutOfSteps {
-  proved require choices.open.size == problem.carriers.size > 0
+  proved require choices.is_live_in(problem) and problem.carriers.size > 0
   proved require every pool in pools { pool.is_of(problem.limits) }
   claim steps_left <= old steps_left and (succeeds or steps_left < problem.carriers.size)
-  claim choices.open.size == problem.carriers.size
+  claim choices.is_live_in(problem)
   claim if succeeds {
     every routes: List<Size> {
       if (old choices).holds(problem, routes) { not result and choices.offers(routes) }
@@ -89,5 +94,7 @@ fn is_dead_end(problem: Problem, pools: [Pool], edit choices: Choices, edit step
 }
 
 fn first_path(paths: BitSet) -> Size {
-  paths.first_from(0) else panic("a carrier's last path is never closed")
+  proved require any path: Int { paths.has(path) }
+
+  paths.first_from(0) else never
 }

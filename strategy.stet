@@ -9,36 +9,40 @@ import ./rules { Carrier }
 const first_restart = 30
 
 pub type Strategy {
-  // How many dead ends each carrier's choice has led straight to.
-  dead_ends: List<Int>,
-  patience: Int where it >= 0 = first_restart,
+  // How many dead ends each carrier's choice has led straight to. These only serve as weights, so
+  // they're floats, which can't overflow.
+  pub readonly dead_ends: List<F64>,
+  patience: Int = first_restart,
   since_restart: Int = 0,
 }
+  claim 0 <= @since_restart < @patience
 
 pub fn Strategy.new(carrier_count: Size) -> Strategy {
-  Strategy { dead_ends: List.filled(carrier_count, 0) }
-}
-
-fn Strategy.dead_ends_of(self, carrier: Size) -> edit Int {
-  @dead_ends.get(carrier) else panic("a strategy is made for its search's carriers")
+  Strategy { dead_ends: List.filled(carrier_count, 0.0) }
 }
 
 // Returns true if the search should start again, so that the carriers that have turned out to be
 // hard are placed first. Otherwise it would fail on them under every arrangement of the easy ones.
 pub fn Strategy.note_dead_end(edit self, carrier: Size?) -> Bool {
-  if carrier is some(index) { @dead_ends_of(index) += 1 }
+  proved require if carrier is some(index) { index < @dead_ends.size }
+
+  if carrier is some(index) { @dead_ends[index] += 1.0 }
   @since_restart += 1
   if @since_restart < @patience { return false }
 
-  @patience = @patience.checked_add(@patience / 2) else panic("there are under 2^62 dead ends")
+  // Any patience gives a right answer, so it can stop growing at the largest Int.
+  @patience = @patience.saturating_add(@patience / 2)
   @since_restart = 0
   true
 }
 
 // Of the carriers that still have a choice, returns the one that looks hardest to place.
 pub fn Strategy.next_carrier(self, carriers: [Carrier], choices: Choices) -> Size? {
-  proved require choices.open.size == carriers.size
-  claim if result is some(index) { index < carriers.size }
+  proved require choices.open.size == carriers.size == @dead_ends.size
+  claim if result is some(index) {
+    index < carriers.size and has_choice(choices.open[index].value)
+  }
+
   claim if result is none {
     every i in 0..carriers.size { not has_choice(choices.open[i].value) }
   }
@@ -47,7 +51,7 @@ pub fn Strategy.next_carrier(self, carriers: [Carrier], choices: Choices) -> Siz
   for i, carrier in carriers {
     if not has_choice(choices.open[i].value) { continue }
     count = choices.open[i].count()
-    paths_per_dead_end = F64(count) / (F64(@dead_ends_of(i)) + 1.0)
+    paths_per_dead_end = F64(count) / (@dead_ends[i] + 1.0)
     ease = (paths_per_dead_end, -Int(carrier.power_mw), -Int(carrier.width_khz))
     if best is some((least, _)) and least <= ease { continue }
     best = (ease, i)

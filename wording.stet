@@ -5,25 +5,25 @@ import ./problem { Problem, is_selection }
 import ./sheet { Limit, Measure }
 
 pub fn stranded(problem: Problem, index: Size) -> Text {
-  proved require index < problem.carriers.size
+  proved require index < problem.carriers.size and problem.has_known_pins()
 
   carrier = problem.carriers[index]
   extent = extent_of(carrier)
   needs = "carrier {index + 1} needs {khz(extent.low)} to {khz(extent.high)} kHz"
   pin = carrier.pin else return "{needs}, which no path covers"
-  path = problem.paths.get(pin) else panic("a request's pins are checked first")
+  path = problem.paths[pin]
   "{needs}, but is pinned to path {path.name}, which covers {path.low_khz} to {path.high_khz} kHz"
 }
 
 pub fn over_limit(problem: Problem, carriers: [Size], limit: Limit, needed: Int) -> Text {
-  proved require is_selection(carriers, problem.carriers.size)
+  proved require is_selection(carriers, problem.carriers.size) and problem.has_known_pins()
 
   "{title(limit)} allows {amount(limit.measure, limit.budget)}, but would need "
     + "{amount(limit.measure, needed)} for {carrier_list(problem, carriers)}"
 }
 
 pub fn conflict(problem: Problem, carriers: [Size], limits: [Size]) -> Text {
-  proved require is_selection(carriers, problem.carriers.size)
+  proved require is_selection(carriers, problem.carriers.size) and problem.has_known_pins()
   proved require is_selection(limits, problem.limits.size)
 
   broken = limits.map(index => {
@@ -36,12 +36,11 @@ pub fn conflict(problem: Problem, carriers: [Size], limits: [Size]) -> Text {
 
 // Pins are mentioned because lifting one may be all that's needed.
 fn carrier_list(problem: Problem, carriers: [Size]) -> Text {
-  proved require is_selection(carriers, problem.carriers.size)
+  proved require is_selection(carriers, problem.carriers.size) and problem.has_known_pins()
 
   labels = carriers.map(index => {
     pin = problem.carriers[index].pin else return "{index + 1}"
-    path = problem.paths.get(pin) else panic("a request's pins are checked first")
-    "{index + 1} (pinned to {path.name})"
+    "{index + 1} (pinned to {problem.paths[pin].name})"
   })
 
   "{if labels.size == 1 { "carrier" } else { "carriers" }} {series(labels, "and")}"
