@@ -33,6 +33,7 @@
 - Even a plainly impossible request is undecided if the budget is too small to look at it. An empty
   request fits with no steps.
 - A request's error names its first malformed carrier. If that has both mistakes, it's the width.
+- A request of 2^31 carriers or more is an error, whatever they are, since its sums could overflow.
 - Cutting a conflict down is paid for from the same budget.
 - A sheet has one product and at least one path, and a path's range ends above its start. Compiling
   stops at the first mistake.

@@ -6,7 +6,7 @@ must only panic explicitly
 
 import ./compile
 import ./harms
-import ./load
+import ./load { max_carriers }
 import ./problem { Problem }
 import ./reasons { Reason, explain, is_full_list }
 import ./rules { Carrier, is_assignment, is_impossible }
@@ -24,14 +24,24 @@ pub type Verdict =
 pub data Answer { verdict: Verdict, steps_used: u64 }
 
 // A request that makes no sense. Each case holds the index of the carrier.
-pub type RequestError = zero_width(Size) | unknown_pin(Size)
+pub type RequestError =
+  | zero_width(Size)
+  | unknown_pin(Size)
+  // The request has 2^31 carriers or more, and this is the first that's over that limit.
+  | too_many(Size)
 
 // Assigns each carrier to a path, or says why that can't be done. A step is one look at one
 // carrier. Free the answer with carrierfit_drop_Answer.
 export fn fit(sheet: Sheet, carriers: [Carrier], max_steps: u64) -> Answer fails RequestError {
   spec whole = Problem { paths: sheet.paths, limits: sheet.limits, carriers }
 
-  claim fails == carriers.any(carrier => is_malformed(carrier, sheet.paths.size))
+  claim never panics
+  claim if carriers.size >= 1 << 31 {
+    fails :too_many(i) and i == (1 << 31) - 1
+  } else {
+    not fails :too_many(_)
+      and fails == carriers.any(carrier => is_malformed(carrier, sheet.paths.size))
+  }
 
   // An error names the first malformed carrier, and a mistake that it has. Its width comes first.
   spec first_malformed = carriers.find_where(carrier => is_malformed(carrier, sheet.paths.size))
@@ -56,7 +66,6 @@ export fn fit(sheet: Sheet, carriers: [Carrier], max_steps: u64) -> Answer fails
 
   // It keeps to its budget, and only gives up when that won't pay for another pass.
   claim terminates
-  claim never panics except [load.add_share]
   claim if succeeds { result.steps_used <= max_steps }
   claim if succeeds and result.verdict is :undecided {
     result.steps_used + carriers.size > max_steps
@@ -81,6 +90,7 @@ export fn fit(sheet: Sheet, carriers: [Carrier], max_steps: u64) -> Answer fails
     }
   }
 
+  if carriers.size > max_carriers { fail :too_many(max_carriers) }
   for i, carrier in carriers {
     if carrier.width_khz == 0 { fail :zero_width(i) }
     if carrier.pin is some(pin) and not 0 <= pin < sheet.paths.size { fail :unknown_pin(i) }
@@ -96,7 +106,7 @@ spec fn is_malformed(carrier: Carrier, path_count: Int) -> Bool {
 }
 
 fn decide(problem: Problem, edit steps_left: u64) -> Verdict {
-  proved require problem.has_known_pins()
+  proved require problem.is_small_enough() and problem.has_known_pins()
 
   found = search(problem, edit steps_left) catch _ { return :undecided }
   if found is some(routes) {

@@ -119,6 +119,7 @@ pub fn Choices.close(edit self, limits: [Limit], carrier: Int, closed: BitSet) {
 // Closes the paths that no assignment can use, as far as each limit shows that by itself. Returns
 // false if there's no assignment among these choices.
 pub fn Choices.narrow(edit self, problem: Problem, edit steps_left: u64) -> Bool fails OutOfSteps {
+  proved require problem.is_small_enough()
   proved require @is_live_in(problem) and problem.carriers.size > 0
   claim @is_live_in(problem)
   claim if succeeds {
@@ -142,6 +143,7 @@ pub fn Choices.narrow(edit self, problem: Problem, edit steps_left: u64) -> Bool
 // Returns false if the carriers that are confined to a limit break it. Otherwise closes its paths
 // to each carrier that can't join them.
 fn Choices.enforce(edit self, problem: Problem, index: Size) -> Bool {
+  proved require problem.is_small_enough()
   proved require @is_live_in(problem) and index < problem.limits.size
   claim @is_live_in(problem)
   claim every routes: List<Size> {

@@ -15,6 +15,7 @@ pub data Conflict { carriers: List<Size>, limits: List<Size>, is_minimal: Bool }
 // Tries the problem without each limit and then without each carrier, and leaves out those that it
 // stays impossible without. Whatever there are no steps to try is kept.
 pub fn find_conflict(problem: Problem, edit steps_left: u64) -> Conflict {
+  proved require problem.is_small_enough()
   proved require is_impossible(problem.paths, problem.limits, problem.carriers)
   claim problem.is_blocked(result.carriers, result.limits)
   claim if result.is_minimal { causes.needs_all(problem, result.carriers, result.limits) }
@@ -74,6 +75,7 @@ type Trial = possible | impossible | unknown
 // Searches a part of the problem. It may only use half of the steps, so that one hard part doesn't
 // keep all the others from being tried.
 fn try_part(problem: Problem, carriers: [Size], limits: [Size], edit steps_left: u64) -> Trial {
+  proved require problem.is_small_enough() and carriers.size <= problem.carriers.size
   proved require is_selection(carriers, problem.carriers.size)
     and is_selection(limits, problem.limits.size)
   claim if result is :possible { problem.has_room(carriers, limits) }
@@ -93,6 +95,8 @@ fn try_part(problem: Problem, carriers: [Size], limits: [Size], edit steps_left:
 }
 
 fn classify(problem: Problem, edit steps_left: u64) -> Trial {
+  proved require problem.is_small_enough()
+
   found = search(problem, edit steps_left) catch _ { return :unknown }
   if found is none { :impossible } else { :possible }
 }

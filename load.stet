@@ -3,6 +3,9 @@
 import ./rules { Carrier, taken_by, twice_bottom, twice_top }
 import ./sheet { Measure }
 
+// The shares of any more carriers might not add up in 64 bits.
+pub const max_carriers = (1 << 31) - 1
+
 // An odd width puts a carrier's edges between two whole kilohertz, so edges are counted in halves.
 pub type HalfKhz = Int where -(1 << 32) < it < 3 << 32
 
@@ -32,11 +35,14 @@ pub data Load { total: Int = 0, extent: Extent? = none }
 
 // Returns the load of the carriers whose indexes `is_counted` accepts.
 pub fn load_of(measure: Measure, carriers: [Carrier], is_counted: pure fn(Int) -> Bool) -> Load {
+  proved require carriers.size <= max_carriers
   claim is_load_of(result, measure, carriers, is_counted)
+  claim result.total <= carriers.size * u32.max_value()
 
   var load = Load {}
   for i, carrier in carriers {
     invariant is_load_of(load, measure, carriers[..i], is_counted)
+    invariant load.total <= i * u32.max_value()
 
     if is_counted(i) { load = load.plus(measure, carrier) }
   }
@@ -67,10 +73,12 @@ pub spec fn is_load_of(
 }
 
 pub fn Load.plus(self, measure: Measure, carrier: Carrier) -> Load {
+  proved require @total <= max_carriers * u32.max_value()
+
   added = extent_of(carrier)
   before = @extent else added
   Load {
-    total: add_share(@total, share_of(measure, carrier)),
+    total: @total + share_of(measure, carrier),
     extent: Extent { low: min(before.low, added.low), high: max(before.high, added.high) },
   }
 }
@@ -80,8 +88,4 @@ pub fn Load.needed(self, measure: Measure) -> Int {
   if measure is not :span { return @total }
   extent = @extent else return 0
   (extent.high - extent.low).ceil_div(2)
-}
-
-pub fn add_share(total: Int, share: u32) -> Int {
-  total.checked_add(share) else panic("a sum has fewer than 2^31 terms")
 }

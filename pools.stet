@@ -6,7 +6,7 @@ part proofs/pools
 
 import bitset { BitSet }
 import ./choices { Choices }
-import ./load { add_share, share_of }
+import ./load { share_of }
 import ./problem { Problem, indexes }
 import ./rules { Carrier, is_under, taken_by, total_under }
 import ./sheet { Limit, Measure, Positive }
@@ -108,6 +108,7 @@ fn find_tiers(limits: [Limit]) -> List<Tier> {
 // Returns true if the pool lacks room for the carriers that have no way around it.
 pub fn Pool.is_overfull(self, problem: Problem, choices: Choices, edit steps_left: u64) -> Bool
     fails OutOfSteps {
+  proved require problem.is_small_enough()
   proved require @is_of(problem.limits) and choices.open.size == problem.carriers.size
   claim if succeeds and result {
     every routes: List<Size> { not choices.holds(problem, routes) }
@@ -143,6 +144,7 @@ type Census {
 }
 
 fn Pool.take_census(self, problem: Problem, choices: Choices) -> Census {
+  proved require problem.is_small_enough()
   proved require @is_of(problem.limits) and choices.open.size == problem.carriers.size
   claim every routes: List<Size> {
     if choices.holds(problem, routes) { result.is_met_by(self, problem.limits, routes) }
@@ -151,6 +153,7 @@ fn Pool.take_census(self, problem: Problem, choices: Choices) -> Census {
   var used = List.filled(@members.size, 0), loose = List<u32>(), reachable = BitSet.new()
   for i, carrier in problem.carriers {
     invariant loose.size == i and used.size == @members.size
+    invariant every total in used { 0 <= total <= i * u32.max_value() }
     invariant every k, share in loose {
       share == 0 or (choices.confines(k, @paths) and choices.confines(k, reachable))
     }
@@ -167,7 +170,7 @@ fn Pool.take_census(self, problem: Problem, choices: Choices) -> Census {
     spec before = loose
     share = share_of(@measure, carrier)
     if @sole_member(problem.limits, choices, i) is some(position) {
-      used[position] = add_share(used[position], share)
+      used[position] += share
       loose.push(0)
     } else if choices.is_confined(i, @paths) {
       reachable.add_all(choices.open[i].value)
@@ -217,11 +220,12 @@ fn Pool.sole_member(self, limits: [Limit], choices: Choices, carrier: Int) -> Si
   if choices.is_confined(carrier, limits[@members[position]].paths) { position } else { none }
 }
 
-fn whole_units(amounts: [u32], unit: Positive) -> Int {
+// Nothing limits how many members a pool has, so the sum is wide.
+fn whole_units(amounts: [u32], unit: Positive) -> i128 {
   claim result == amounts.sum(amount => amount / unit)
 
-  var total = 0
-  for amount in amounts { total = add_share(total, amount / unit) }
+  var total: i128 = 0
+  for amount in amounts { total += i128(amount / unit) }
   total
 }
 

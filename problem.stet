@@ -1,6 +1,6 @@
 // A set of carriers, with the paths and limits that they have to fit.
 
-import ./load { extent_of, load_of }
+import ./load { extent_of, load_of, max_carriers }
 import ./rules { Carrier, is_assignment, is_impossible, keeps, may_use }
 import ./sheet { Limit, Path }
 
@@ -9,6 +9,8 @@ pub data Problem { paths: [Path], limits: [Limit], carriers: [Carrier] }
 pub spec fn Problem.is_solved_by(self, routes: [Size]) -> Bool {
   is_assignment(@paths, @limits, @carriers, routes)
 }
+
+pub spec fn Problem.is_small_enough(self) -> Bool { @carriers.size <= max_carriers }
 
 pub spec fn Problem.has_known_pins(self) -> Bool {
   every carrier in @carriers {
@@ -40,6 +42,7 @@ pub spec fn is_selection(chosen: [Size], count: Int) -> Bool {
 
 // Returns true if `routes`, which has the index of each carrier's path, breaks no rule.
 pub fn Problem.accepts(self, routes: [Size]) -> Bool {
+  proved require @is_small_enough()
   claim result == @is_solved_by(routes)
 
   if routes.size != @carriers.size { return false }
@@ -62,6 +65,7 @@ pub fn can_use(paths: [Path], carrier: Carrier, index: Size) -> Bool {
 
 fn is_within(limit: Limit, carriers: [Carrier], routes: [Size]) -> Bool {
   require routes.size == carriers.size
+  proved require carriers.size <= max_carriers
   claim result == keeps(limit, carriers, routes)
 
   load = load_of(limit.measure, carriers, i => limit.paths.has(routes[i]))

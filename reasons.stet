@@ -5,7 +5,7 @@ part proofs/reasons
 import ./causes
 import ./choices { Choices }
 import ./conflict { Conflict, find_conflict }
-import ./load { load_of }
+import ./load { load_of, max_carriers }
 import ./problem { Problem, indexes, is_selection }
 import ./rules { Carrier, is_impossible, may_use }
 import ./sheet { Limit, Measure }
@@ -91,7 +91,7 @@ spec fn lists(reasons: [Reason], carriers: [Int], limits: [Int]) -> Bool {
 
 // Returns the reasons why a problem that's known to be impossible is so.
 pub fn explain(problem: Problem, edit steps_left: u64) -> List<Reason> {
-  proved require problem.has_known_pins()
+  proved require problem.is_small_enough() and problem.has_known_pins()
   proved require is_impossible(problem.paths, problem.limits, problem.carriers)
   claim not result.is_empty()
   claim every reason in result { problem.is_blocked(reason.carriers, reason.limits) }
@@ -146,7 +146,7 @@ fn stranded(problem: Problem, carrier: Size) -> Reason {
 
 // Returns a reason if the carriers that have no way around a limit break it.
 fn overload(problem: Problem, choices: Choices, index: Size) -> Reason? {
-  proved require problem.has_known_pins()
+  proved require problem.is_small_enough() and problem.has_known_pins()
   proved require index < problem.limits.size and choices.is_root_of(problem)
   claim if result is some(reason) { problem.is_blocked(reason.carriers, reason.limits) }
   claim (result is not none) == causes.is_overloaded(problem, problem.limits[index])
@@ -187,6 +187,7 @@ fn find_bound(problem: Problem, choices: Choices, limit: Limit) -> List<Size> {
 }
 
 fn least_budget(measure: Measure, carriers: [Carrier]) -> Int {
+  proved require carriers.size <= max_carriers
   claim causes.is_enough(result, measure, carriers)
   claim result == 0 or not causes.is_enough(result - 1, measure, carriers)
 
@@ -194,7 +195,7 @@ fn least_budget(measure: Measure, carriers: [Carrier]) -> Int {
 }
 
 fn joint_reason(problem: Problem, edit steps_left: u64) -> Reason {
-  proved require problem.has_known_pins()
+  proved require problem.is_small_enough() and problem.has_known_pins()
   proved require is_impossible(problem.paths, problem.limits, problem.carriers)
   claim problem.is_blocked(result.carriers, result.limits) and result.has_true_cause(problem)
   claim result.cause is :conflict | :broad_conflict

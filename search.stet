@@ -17,6 +17,7 @@ spec fn Branch.is_of(self, problem: Problem) -> Bool {
 
 // Returns the index of each carrier's path, or none if there's no assignment.
 pub fn search(problem: Problem, edit steps_left: u64) -> List<Size>? fails OutOfSteps {
+  proved require problem.is_small_enough()
   claim if succeeds and result is some(routes) { problem.is_solved_by(routes) }
   claim if succeeds and result is none {
     every routes: List<Size> { not problem.is_solved_by(routes) }
@@ -75,6 +76,7 @@ pub fn search(problem: Problem, edit steps_left: u64) -> List<Size>? fails OutOf
 // Narrows the choices, and returns true if that or a pool shows that they have no assignment.
 fn is_dead_end(problem: Problem, pools: [Pool], edit choices: Choices, edit steps_left: u64) -> Bool
     fails OutOfSteps {
+  proved require problem.is_small_enough()
   proved require choices.is_live_in(problem) and problem.carriers.size > 0
   proved require every pool in pools { pool.is_of(problem.limits) }
   claim steps_left <= old steps_left and (succeeds or steps_left < problem.carriers.size)

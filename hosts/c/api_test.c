@@ -1,6 +1,7 @@
 // Tests what only a C caller sees: the structs, who frees what, and sharing a sheet among threads.
 #include <pthread.h>
 #include <string.h>
+#include <sys/mman.h>
 #include "carrierfit.h"
 #include "expect.h"
 
@@ -77,6 +78,22 @@ static void test_bad_input(const carrierfit_Sheet *sheet) {
   carrierfit_drop_Answer(&answer);
 }
 
+// The carriers are pages of zeros that are never written, so they take no memory.
+static void test_too_many(const carrierfit_Sheet *sheet) {
+  size_t count = (size_t)1 << 31, size = count * sizeof(carrierfit_Carrier);
+  void *zeros = mmap(NULL, size, PROT_READ, MAP_PRIVATE | MAP_ANONYMOUS | MAP_NORESERVE, -1, 0);
+  EXPECT(zeros != MAP_FAILED);
+
+  carrierfit_AnswerOrRequestError over = carrierfit_fit(sheet, (carrierfit_CarrierSlice){zeros, count}, PLENTY);
+  EXPECT(over.kind == carrierfit_AnswerOrRequestError_failed);
+  EXPECT(over.failed.kind == carrierfit_RequestError_too_many && over.failed.too_many == INT32_MAX);
+
+  carrierfit_AnswerOrRequestError most = carrierfit_fit(sheet, (carrierfit_CarrierSlice){zeros, count - 1}, PLENTY);
+  EXPECT(most.kind == carrierfit_AnswerOrRequestError_failed);
+  EXPECT(most.failed.kind == carrierfit_RequestError_zero_width && most.failed.zero_width == 0);
+  EXPECT(munmap(zeros, size) == 0);
+}
+
 static void *ask_repeatedly(void *sheet) {
   carrierfit_Carrier carriers[] = {carrier(25), carrier(1), carrier(26), carrier(27)};
   for (int round = 0; round < 2000; round++) {
@@ -103,6 +120,7 @@ int main(void) {
   test_assignment(&compiled.ok);
   test_refusal(&compiled.ok);
   test_bad_input(&compiled.ok);
+  test_too_many(&compiled.ok);
   test_threads(&compiled.ok);
   carrierfit_drop_Sheet(&compiled.ok);
 }

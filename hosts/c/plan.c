@@ -113,7 +113,10 @@ int main(int argc, char **argv) {
     if (answer.failed.kind == carrierfit_RequestError_zero_width) {
       give_up(arguments[answer.failed.zero_width], "the width can't be 0");
     }
-    give_up(arguments[answer.failed.unknown_pin], "the sheet has no such path");
+    if (answer.failed.kind == carrierfit_RequestError_unknown_pin) {
+      give_up(arguments[answer.failed.unknown_pin], "the sheet has no such path");
+    }
+    give_up("plan", "too many carriers");
   }
 
   int status = print_verdict(&sheet, &answer.ok.verdict);
