@@ -1,6 +1,9 @@
 // Compiles the text of a capability sheet. README.md describes the format.
 
+part proofs/compile
+
 import bitset { BitSet }
+import ./grammar { Contents }
 import ./sheet { Limit, Measure, Path, Positive, Sheet }
 
 pub type Mistake =
@@ -32,11 +35,36 @@ type Draft {
 
 // Compiles a sheet from its text, which can be freed afterward.
 export fn compile(text: [u8]) -> Sheet fails SheetError {
+  spec statements = grammar.statements_in(text)
+  spec contents = grammar.contents_of(statements)
+  spec has_good_lines = every i in 0..statements.size { grammar.mistake_at(statements, i) is none }
+
+  // The sheet has what the text says and nothing else, so no limit is lost or loses a path.
+  claim if succeeds {
+    contents.products == [result.product.bytes] and contents.describes(result.paths, result.limits)
+  }
+
+  // It's an error exactly when the text has a mistake, and the error is the first of them.
+  claim succeeds == (has_good_lines and contents.products.size > 0 and contents.paths.size > 0)
+  claim if fails error {
+    if has_good_lines {
+      error.line == 0
+        and error.mistake == if contents.products.is_empty() { :no_product } else { :no_paths }
+    } else {
+      1 <= error.line <= statements.size
+        and grammar.mistake_at(statements, error.line - 1) == error.mistake
+        and every i in 0..error.line - 1 { grammar.mistake_at(statements, i) is none }
+    }
+  }
+
   claim terminates
   claim never panics
 
   var draft = Draft {}
   for index, bytes in without_byte_order_mark(text).lines() {
+    invariant draft.holds(grammar.contents_of(statements[..index]))
+    invariant every i in 0..index { grammar.mistake_at(statements, i) is none }
+
     line = index + 1
     draft.read_line(bytes) catch e {
       fail SheetError { mistake: e.mistake, line, message: "line {line}: {e.message}" }
@@ -56,6 +84,17 @@ export fn compile(text: [u8]) -> Sheet fails SheetError {
 fn without_byte_order_mark(text: [u8]) -> [u8] { text.strip_prefix([0xEF, 0xBB, 0xBF]) else text }
 
 fn Draft.read_line(edit self, bytes: [u8]) {
+  spec said = grammar.statement_on(bytes)
+  claim every above: Contents {
+    if (old self).holds(above) {
+      if fails error {
+        above.mistake_in(said) == error.mistake
+      } else {
+        above.mistake_in(said) is none and @holds(above.plus(said))
+      }
+    }
+  }
+
   (before_comment, _) = bytes.cut('#')
   statement = before_comment.utf8()
     else fail LineError { mistake: :not_utf8, message: "the text isn't UTF-8" }
@@ -93,6 +132,18 @@ fn Draft.set_product(edit self, name: Str) {
 }
 
 fn Draft.add_path(edit self, name: Str, low: Str, high: Str) {
+  spec said =
+    grammar.Statement.path(grammar.PathLine { name: name.bytes, low: low.bytes, high: high.bytes })
+  claim every above: Contents {
+    if (old self).holds(above) {
+      if fails error {
+        above.mistake_in(said) == error.mistake
+      } else {
+        above.mistake_in(said) is none and @holds(above.plus(said))
+      }
+    }
+  }
+
   if @path_indexes.has(name) {
     fail LineError { mistake: :repeated_name, message: "there's already a path {name}" }
   }
@@ -107,27 +158,76 @@ fn Draft.add_path(edit self, name: Str, low: Str, high: Str) {
 }
 
 fn Draft.add_limit(edit self, name: Str, measure: Measure, budget: Str, path_names: [Str]) {
-  if not @limit_names.add(name) {
+  claim every above: Contents {
+    every kind: grammar.Kind {
+      said = grammar.Statement.limit(grammar.LimitLine {
+        name: name.bytes,
+        kind,
+        budget: budget.bytes,
+        paths: path_names,
+      })
+
+      if (old self).holds(above) and kind.describes(measure) {
+        if fails error {
+          above.mistake_in(said) == error.mistake
+        } else {
+          above.mistake_in(said) is none and @holds(above.plus(said))
+        }
+      }
+    }
+  }
+
+  if @limit_names.has(name) {
     fail LineError { mistake: :repeated_name, message: "there's already a limit {name}" }
   }
 
-  var limit = Limit { name, measure, budget: read_number(budget), paths: BitSet.new() }
-  for path_name in path_names {
-    path = @path_indexes.get(path_name) else fail LineError {
-      mistake: :unknown_path,
-      message: "no path {path_name} is declared above",
-    }
-
-    // A repeat is probably a slip for another path, which would then escape the limit.
-    if not limit.paths.add(path) {
-      fail LineError { mistake: :repeated_name, message: "path {path_name} is listed twice" }
-    }
-  }
-
+  limit = Limit { name, measure, budget: read_number(budget), paths: @find_paths(path_names) }
+  @limit_names.add(name)
   @limits.push(limit)
 }
 
+fn Draft.find_paths(self, names: [Str]) -> BitSet {
+  claim every above: Contents {
+    if @holds(above) {
+      if fails error {
+        above.mistake_in_list(names) == error.mistake
+      } else {
+        above.mistake_in_list(names) is none
+      }
+    }
+  }
+
+  claim every above: Contents {
+    if succeeds and @holds(above) { grammar.names_just(names, result, @paths) }
+  }
+
+  var found = BitSet.new()
+  for at, name in names {
+    invariant every above: Contents {
+      if @holds(above) {
+        grammar.names_just(names[..at], found, @paths)
+          and every done in 0..at { above.may_list(names, done) }
+      }
+    }
+
+    path = @path_indexes.get(name)
+      else fail LineError { mistake: :unknown_path, message: "no path {name} is declared above" }
+
+    // A repeat is probably a slip for another path, which would then escape the limit.
+    if not found.add(path) {
+      fail LineError { mistake: :repeated_name, message: "path {name} is listed twice" }
+    }
+  }
+
+  found
+}
+
 fn read_number(word: Str) -> u32 {
+  claim if succeeds { grammar.number(word) == result }
+  claim if fails error {
+    error.mistake is :bad_number and grammar.number(word) is none
+  }
+
   if word.to_u64() is some(wide) and u32.of(wide) is some(number) { return number }
   fail LineError {
     mistake: :bad_number,
