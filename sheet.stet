@@ -39,6 +39,12 @@ export fn Sheet.path_list(self) -> [Path] { @paths }
 
 // Returns the index of the path with this name.
 export fn Sheet.find_path(self, name: [u8]) -> Size? {
+  // A caller pins a carrier by this index, so a wrong one would move it.
+  claim match result {
+    some(index) => index < @paths.size and @paths[index].name.bytes == name
+    none => every path in @paths { path.name.bytes != name }
+  }
+
   @paths.find_where(path => path.name.bytes == name)
 }
 
