@@ -110,6 +110,54 @@ test "a request that's far too large gets every plain reason, in order" {
   expect mixed >= 20
 }
 
+// Spreads a radio's paths and limits out to every 43rd place, so that a set of them takes several
+// 64-bit words. No carrier can use the paths in between, and the limits there allow nothing.
+const gap = 43
+
+fn spread_out(radio: model.Radio) -> model.Radio {
+  var wide = model.Radio { ranges: [], budgets: [] }
+  for range in radio.ranges {
+    wide.ranges.push(range)
+    wide.ranges.grow_by(gap - 1, (1000, 2000))
+  }
+
+  for budget in radio.budgets {
+    wide.budgets.push(model.Budget { ..budget, paths: budget.paths.map(path => path * gap) })
+    for unused in 1..gap {
+      wide.budgets.push(model.Budget { ..budget, amount: 0, paths: [unused] })
+    }
+  }
+
+  wide
+}
+
+test "a radio's verdict is the same among a hundred paths and limits that play no part" {
+  var rng = random.new(each(0..4)), assigned = 0, conflicts = 0
+  for _ in 0..40 {
+    radio = model.random_radio(edit rng)
+    carriers = model.random_request(edit rng, radio)
+    moved = carriers.map(carrier => Carrier { ..carrier, pin: carrier.pin.map(pin => pin * gap) })
+    match fit(compile(spread_out(radio).sheet_text()), moved, 100_000_000).verdict {
+      :assigned(routes) => {
+        expect routes.all(route => route % gap == 0)
+        expect radio.allows(carriers, routes.map(route => Size(route / gap)))
+        assigned += 1
+      }
+      :refused(reasons) => {
+        expect reasons.all(reason => reason.limits.all(limit => limit % gap == 0))
+        check_refusal(radio, carriers, reasons.map(reason => {
+          Reason { ..reason, limits: reason.limits.map(limit => Size(limit / gap)) }
+        }))
+
+        conflicts += Int(reasons[0].cause == :conflict)
+      }
+      :undecided => expect false
+    }
+  }
+
+  expect assigned >= 5 and conflicts >= 1
+}
+
 test "a small budget never gives a wrong verdict, or is overspent" (seed: u32, budget: u8) {
   var rng = random.new(seed)
   radio = model.random_radio(edit rng)
