@@ -68,7 +68,7 @@ pub fn find_pools(problem: Problem, root: Choices, edit steps_left: u64) -> List
   _ = bands.get_or_insert(everywhere.key(), everywhere)
 
   var pools = List<Pool>(), seen = Set<List<Size>>()
-  tiers = find_tiers(problem.limits)
+  tiers = find_tiers(problem, edit steps_left)
   for _, band in bands {
     spend(edit steps_left, problem.carriers.size)
     for tier in tiers {
@@ -89,15 +89,26 @@ fn Tier.has_place_for(self, limit: Limit) -> Bool {
   @measure == limit.measure and not @paths.has_any(limit.paths)
 }
 
-fn find_tiers(limits: [Limit]) -> List<Tier> {
-  claim every tier in result { all_measure(limits, tier.limits, tier.measure) }
+// Each limit is compared with each tier, so every tier beyond this many costs a pass. Otherwise a
+// sheet with thousands of limits on one path would take seconds, however small the budget.
+const free_tiers = 16
 
+fn find_tiers(problem: Problem, edit steps_left: u64) -> List<Tier> fails OutOfSteps {
+  claim if succeeds {
+    every tier in result { all_measure(problem.limits, tier.limits, tier.measure) }
+  }
+
+  limits = problem.limits
   var tiers = List<Tier>()
   for index in indexes(limits.size).sorted_by(i => limits[i].paths.count()) {
     limit = limits[index]
     if limit.measure is :span { continue }
     at = tiers.find_where(tier => tier.has_place_for(limit)) else tiers.size
-    if at == tiers.size { tiers.push(Tier { measure: limit.measure }) }
+    if at == tiers.size {
+      if at >= free_tiers { spend(edit steps_left, problem.carriers.size) }
+      tiers.push(Tier { measure: limit.measure })
+    }
+
     tiers[at].limits.push(index)
     tiers[at].paths.add_all(limit.paths)
   }

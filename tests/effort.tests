@@ -69,3 +69,8 @@ test "a search that restarts still ends with a refusal" {
   sheet = repeated(6, "path P* 100 to 200 kHz\nspan S* 2 kHz on P*")
   expect verdict(sheet, spread(7, 1)) is :refused(_)
 }
+
+test "amplifiers are still added up on paths that have dozens of other limits" {
+  sheet = antennas(16) + repeated(40, "slots S* 999 of 1* kHz on P0")
+  expect verdict(sheet, spread(33, 150)) is :refused(_)
+}

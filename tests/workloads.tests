@@ -1,0 +1,41 @@
+// Requests that grow with `size`, for test/work.sh. Each returns the steps that it used.
+
+import /carrierfit { fit }
+import /compile { compile }
+import /rules { Carrier }
+
+// `lines` is repeated for each number below `count`, which takes the place of each *.
+fn steps_used(lines: Str, count: Size, carriers: [Carrier], max_steps: Int) -> u64 {
+  var text = "product P\npath A 0 to 99999 kHz\npath B 0 to 99999 kHz\n"
+  for i in 0..count { text.add(lines.replace("*", "{i}") + "\n") }
+  fit(compile(text), carriers, u64(max_steps)).steps_used
+}
+
+// Returns carriers of one power, each at a frequency of its own.
+fn spread(count: Size, power_mw: u32, first_khz: Int = 100) -> List<Carrier> {
+  List.filled_by(count, i => Carrier { center_khz: u32(first_khz + i), width_khz: 2, power_mw })
+}
+
+const amplifiers = "amplifier A* 10 mW on A\namplifier B* 10 mW on B"
+
+// The sheet grows, and the budget doesn't.
+pub fn many_limits(size: Size) -> u64 { steps_used(amplifiers, size, spread(3, 6), 30) }
+
+pub fn many_paths(size: Size) -> u64 {
+  steps_used("path P* 0 to 999 kHz\namplifier PA* 10 mW on P*", size / 5, spread(3, 6), 30_000)
+}
+
+// The request grows, and the budget pays for the same number of passes over it.
+pub fn many_carriers(size: Size) -> u64 { steps_used(amplifiers, 1, spread(size, 0), 100 * size) }
+
+pub fn many_reasons(size: Size) -> u64 {
+  steps_used(amplifiers + " A", 4, spread(size, 6) + spread(size, 6, 100_000), 2 * size)
+}
+
+pub fn large_conflict(size: Size) -> u64 { steps_used(amplifiers, 1, spread(size, 6), 100 * size) }
+
+// Only the budget grows, and the request is too hard for it.
+pub fn long_search(size: Size) -> u64 {
+  lines = "path P* 100000 to 200000 kHz\nspan S* 2 kHz on P*"
+  steps_used(lines, 16, spread(17, 1, 150_000), 100 * size)
+}
