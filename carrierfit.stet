@@ -10,7 +10,7 @@ import ./load { max_carriers }
 import ./problem { Problem }
 import ./reasons { Reason, explain, is_full_list }
 import ./rules { Carrier, is_assignment, is_impossible }
-import ./search { search }
+import ./search { passes_made, search }
 import ./sheet { Sheet }
 
 pub type Verdict =
@@ -69,6 +69,12 @@ export fn fit(sheet: Sheet, carriers: [Carrier], max_steps: u64) -> Answer fails
   claim if succeeds { result.steps_used <= max_steps }
   claim if succeeds and result.verdict is :undecided {
     result.steps_used + carriers.size > max_steps
+  }
+
+  // Every pass that a search makes is paid for. Those that cut a conflict down have fewer carriers.
+  claim if succeeds {
+    passes_made() * (if result.verdict is :refused(_) { 1 } else { carriers.size })
+      <= result.steps_used
   }
 
   // It only settles for a broad conflict after using half of its budget, to within a pass.

@@ -128,6 +128,8 @@ pub fn Choices.narrow(edit self, problem: Problem, edit steps_left: u64) -> Bool
     }
   }
 
+  claim Choices.enforce.calls.size * problem.carriers.size == old steps_left - steps_left
+
   while @stale_limits.first_from(0) is some(index) {
     decreases steps_left
     invariant @is_live_in(problem)

@@ -5,7 +5,7 @@ part proofs/conflict
 import ./causes
 import ./problem { Problem, indexes, is_selection }
 import ./rules { Carrier, is_impossible }
-import ./search { search }
+import ./search { passes_made, search }
 import ./sheet { Limit, Path }
 
 // A part of a problem that has no assignment. It's minimal if it would have one without any one of
@@ -20,6 +20,7 @@ pub fn find_conflict(problem: Problem, edit steps_left: u64) -> Conflict {
   claim problem.is_blocked(result.carriers, result.limits)
   claim if result.is_minimal { causes.needs_all(problem, result.carriers, result.limits) }
   claim steps_left <= old steps_left
+  claim passes_made() <= old steps_left - steps_left
   claim result.is_minimal or steps_left <= old steps_left / 2 + problem.carriers.size
 
   var carriers = indexes(problem.carriers.size), limits = indexes(problem.limits.size)
@@ -27,7 +28,8 @@ pub fn find_conflict(problem: Problem, edit steps_left: u64) -> Conflict {
 
   for at in reverse 0..problem.limits.size {
     invariant problem.is_blocked(carriers, limits) and at <= limits.size
-    invariant carriers.size <= problem.carriers.size and steps_left <= old steps_left
+    invariant carriers.size <= problem.carriers.size
+      and passes_made() <= old steps_left - steps_left
     invariant is_minimal or steps_left <= old steps_left / 2 + problem.carriers.size
     invariant if is_minimal { needs_limits(problem, carriers, limits, at) }
 
@@ -47,7 +49,8 @@ pub fn find_conflict(problem: Problem, edit steps_left: u64) -> Conflict {
 
   for at in reverse 0..problem.carriers.size {
     invariant problem.is_blocked(carriers, limits) and at <= carriers.size
-    invariant carriers.size <= problem.carriers.size and steps_left <= old steps_left
+    invariant carriers.size <= problem.carriers.size
+      and passes_made() <= old steps_left - steps_left
     invariant is_minimal or steps_left <= old steps_left / 2 + problem.carriers.size
     invariant if is_minimal {
       needs_limits(problem, carriers, limits, 0) and needs_carriers(problem, carriers, limits, at)
@@ -82,6 +85,7 @@ fn try_part(problem: Problem, carriers: [Size], limits: [Size], edit steps_left:
   claim if result is :impossible { problem.is_blocked(carriers, limits) }
   claim if result is :unknown { steps_left <= old steps_left / 2 + carriers.size }
   claim steps_left <= old steps_left
+  claim passes_made() <= old steps_left - steps_left
 
   part_limits = limits.map(i => problem.limits[i])
   part_carriers = carriers.map(i => problem.carriers[i])
@@ -96,6 +100,7 @@ fn try_part(problem: Problem, carriers: [Size], limits: [Size], edit steps_left:
 
 fn classify(problem: Problem, edit steps_left: u64) -> Trial {
   proved require problem.is_small_enough()
+  claim passes_made() <= old steps_left - steps_left
 
   found = search(problem, edit steps_left) catch _ { return :unknown }
   if found is none { :impossible } else { :possible }

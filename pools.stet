@@ -125,13 +125,15 @@ pub fn Pool.is_overfull(self, problem: Problem, choices: Choices, edit steps_lef
     every routes: List<Size> { not choices.holds(problem, routes) }
   }
 
+  claim (Pool.take_census.calls.size + Census.lacks_room_in.calls.size) * problem.carriers.size
+    == old steps_left - steps_left
+
   spend(edit steps_left, problem.carriers.size)
   census = @take_census(problem, choices)
 
-  // Shares that fit in some room still do if they and the room are rounded down to whole units.
   for unit in units_to_try(census.loose) {
     spend(edit steps_left, problem.carriers.size)
-    if whole_units(census.loose, unit) > whole_units(census.spare, unit) {
+    if census.lacks_room_in(unit) {
       prove every routes: List<Size> { not choices.holds(problem, routes) } by {
         if choices.holds(problem, routes) {
           rounded_shares_fit(self, census, problem.limits, routes, unit)
@@ -152,6 +154,11 @@ type Census {
   loose: List<u32>,
   // The room that each member has for the loose carriers.
   spare: List<u32>,
+}
+
+// Shares that fit in some room still do if they and the room are rounded down to whole units.
+fn Census.lacks_room_in(self, unit: Positive) -> Bool {
+  whole_units(@loose, unit) > whole_units(@spare, unit)
 }
 
 fn Pool.take_census(self, problem: Problem, choices: Choices) -> Census {

@@ -15,6 +15,14 @@ spec fn Branch.is_of(self, problem: Problem) -> Bool {
   @choices.is_live_in(problem) and if @carrier is some(index) { index < problem.carriers.size }
 }
 
+// How many times a call has gone over the carriers to enforce a limit, check a pool or choose one.
+pub spec fn passes_made() -> Int {
+  Choices.enforce.calls.size
+    + Pool.take_census.calls.size
+    + pools.Census.lacks_room_in.calls.size
+    + Strategy.next_carrier.calls.size
+}
+
 // Returns the index of each carrier's path, or none if there's no assignment.
 pub fn search(problem: Problem, edit steps_left: u64) -> List<Size>? fails OutOfSteps {
   proved require problem.is_small_enough()
@@ -24,6 +32,8 @@ pub fn search(problem: Problem, edit steps_left: u64) -> List<Size>? fails OutOf
   }
 
   claim steps_left <= old steps_left
+  claim passes_made() * problem.carriers.size <= old steps_left - steps_left
+  claim if problem.carriers.is_empty() { passes_made() == 0 }
   claim if fails { steps_left < problem.carriers.size }
 
   if problem.carriers.is_empty() { return List<Size>() }
@@ -36,6 +46,7 @@ pub fn search(problem: Problem, edit steps_left: u64) -> List<Size>? fails OutOf
   var pending: List<Branch> = [Branch { choices: root, carrier: none }]
   while pending.pop() is some(branch) {
     decreases (steps_left, pending.size)
+    invariant passes_made() * problem.carriers.size <= old steps_left - steps_left
     invariant every waiting in pending { waiting.is_of(problem) }
     invariant strategy.dead_ends.size == problem.carriers.size
     invariant every routes: List<Size> {
@@ -80,6 +91,7 @@ fn is_dead_end(problem: Problem, pools: [Pool], edit choices: Choices, edit step
   proved require choices.is_live_in(problem) and problem.carriers.size > 0
   proved require every pool in pools { pool.is_of(problem.limits) }
   claim steps_left <= old steps_left and (succeeds or steps_left < problem.carriers.size)
+  claim passes_made() * problem.carriers.size <= old steps_left - steps_left
   claim choices.is_live_in(problem)
   claim if succeeds {
     every routes: List<Size> {
@@ -89,6 +101,8 @@ fn is_dead_end(problem: Problem, pools: [Pool], edit choices: Choices, edit step
 
   if not choices.narrow(problem, edit steps_left) { return true }
   for pool in pools {
+    invariant passes_made() * problem.carriers.size <= old steps_left - steps_left
+
     if pool.is_overfull(problem, choices, edit steps_left) { return true }
   }
 
