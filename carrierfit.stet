@@ -8,6 +8,7 @@ import ./compile
 import ./harms
 import ./load { max_carriers }
 import ./problem { Problem }
+import ./progress { steps_to_decide }
 import ./reasons { Reason, explain, is_full_list }
 import ./rules { Carrier, is_assignment, is_impossible }
 import ./search { passes_made, search }
@@ -70,6 +71,9 @@ export fn fit(sheet: Sheet, carriers: [Carrier], max_steps: u64) -> Answer fails
   claim if succeeds and result.verdict is :undecided {
     result.steps_used + carriers.size > max_steps
   }
+
+  // It can't just burn its budget, since enough steps always give a verdict.
+  claim if succeeds and result.verdict is :undecided { max_steps < steps_to_decide(whole) }
 
   // Every pass that a search makes is paid for. Those that cut a conflict down have fewer carriers.
   claim if succeeds {

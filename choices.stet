@@ -6,6 +6,7 @@ part proofs/choices
 import bitset { BitSet }
 import ./load { Load, is_load_of, load_of }
 import ./problem { Problem, can_use }
+import ./progress
 import ./rules { Carrier, is_under, may_use, taken_by, total_under }
 import ./sheet { Limit, Path }
 import ./steps { OutOfSteps, spend }
@@ -36,11 +37,39 @@ pub spec fn Choices.is_root_of(self, problem: Problem) -> Bool {
 
 // Says that these choices are for this problem, and leave every carrier a path.
 pub spec fn Choices.is_live_in(self, problem: Problem) -> Bool {
-  @open.size == problem.carriers.size
+  @open.size == problem.carriers.size and @has_only_parts_of(problem)
+}
+
+pub spec fn Choices.has_only_parts_of(self, problem: Problem) -> Bool {
+  opaque
+  every paths in @open {
+    any path: Int { paths.has(path) }
+  }
     and every paths in @open {
-      any path: Int { paths.has(path) }
+      every path: Int {
+        if paths.has(path) { 0 <= path < problem.paths.size }
+      }
     }
     and @has_stale_limits_below(problem.limits.size)
+}
+
+// The number of ways to give each carrier one of its open paths.
+pub spec fn Choices.ways(self, problem: Problem) -> Int {
+  opaque
+
+  claim result >= 0
+
+  progress.product(@open_counts(problem))
+}
+
+pub spec fn Choices.open_counts(self, problem: Problem) -> List<Int> {
+  @open.map(paths => count_below(paths.value, problem.paths.size))
+}
+
+pub spec fn count_below(set: BitSet, end: Int) -> Int {
+  claim 0 <= result <= max(end, 0)
+
+  if end <= 0 { 0 } else { count_below(set, end - 1) + Int(set.has(end - 1)) }
 }
 
 pub spec fn Choices.has_stale_limits_below(self, count: Int) -> Bool {
@@ -130,11 +159,30 @@ pub fn Choices.narrow(edit self, problem: Problem, edit steps_left: u64) -> Bool
 
   claim Choices.enforce.calls.size * problem.carriers.size == old steps_left - steps_left
 
+  // A limit is only enforced again after a way has been ruled out.
+  spec round = problem.limits.size * problem.carriers.size
+  spec first_ways = (old self).ways(problem)
+  claim @ways(problem) <= first_ways
+  claim old steps_left - steps_left <= (1 + first_ways - @ways(problem)) * round
+  claim if fails { old steps_left < first_ways * round }
+
+  spec var passes = 0
   while @stale_limits.first_from(0) is some(index) {
     decreases steps_left
-    invariant @is_live_in(problem)
+    invariant @is_live_in(problem) and @ways(problem) <= first_ways
+    invariant passes == Choices.enforce.calls.size
+    invariant passes * problem.carriers.size == old steps_left - steps_left
+    invariant passes + count_below(@stale_limits, problem.limits.size)
+      <= (1 + first_ways - @ways(problem)) * problem.limits.size
 
+    spec before = self
     @stale_limits.remove(index)
+    proof removing_lowers_count(before.stale_limits, @stale_limits, index, problem.limits.size)
+    prove @ways(problem) == before.ways(problem)
+    spec passes += 1
+    prove passes * problem.carriers.size
+      <= (1 + first_ways - @ways(problem)) * round
+      <= first_ways * round
     spend(edit steps_left, problem.carriers.size)
     if not @enforce(problem, index) { return false }
   }
@@ -148,6 +196,7 @@ fn Choices.enforce(edit self, problem: Problem, index: Size) -> Bool {
   proved require problem.is_small_enough()
   proved require @is_live_in(problem) and index < problem.limits.size
   claim @is_live_in(problem)
+  claim identical(self, old self) or @ways(problem) < (old self).ways(problem)
   claim every routes: List<Size> {
     if (old self).holds(problem, routes) { result and @offers(routes) }
   }
@@ -167,6 +216,7 @@ fn Choices.enforce(edit self, problem: Problem, index: Size) -> Bool {
 
   for i, carrier in problem.carriers {
     invariant @is_live_in(problem)
+    invariant identical(self, old self) or @ways(problem) < (old self).ways(problem)
     invariant @open.size == old @open.size
       and every later in i..@open.size { identical(@open[later], (old self).open[later]) }
 
@@ -176,7 +226,9 @@ fn Choices.enforce(edit self, problem: Problem, index: Size) -> Bool {
 
     could_join = limit.paths.has_any(@open[i].value) and not @is_confined(i, limit.paths)
     if could_join and load.plus(limit.measure, carrier).needed(limit.measure) > limit.budget {
+      spec before = self
       @close(problem.limits, i, limit.paths)
+      proof closing_rules_out_ways(problem, before, self, i)
     }
   }
 

@@ -58,8 +58,19 @@ pub fn find_pools(problem: Problem, root: Choices, edit steps_left: u64) -> List
 
   claim steps_left <= old steps_left and (succeeds or steps_left < problem.carriers.size)
 
+  // Each carrier adds at most one band, and each limit at most one tier.
+  spec most_steps = (root.open.size + 1 + problem.limits.size) * problem.carriers.size
+  claim if succeeds { result.size <= (root.open.size + 1) * problem.limits.size }
+  claim if succeeds {
+    old steps_left - steps_left <= most_steps
+  } else {
+    old steps_left < most_steps
+  }
+
   var bands = Map<List<u64>, BitSet>(), everywhere = BitSet.new()
-  for paths in root.open {
+  for carrier, paths in root.open {
+    invariant bands.size <= carrier
+
     if paths.count() < 2 { continue }
     _ = bands.get_or_insert(paths.key(), paths.value)
     everywhere.add_all(paths.value)
@@ -69,9 +80,14 @@ pub fn find_pools(problem: Problem, root: Choices, edit steps_left: u64) -> List
 
   var pools = List<Pool>(), seen = Set<List<Size>>()
   tiers = find_tiers(problem, edit steps_left)
-  for _, band in bands {
+  for done, band in bands.values() {
+    invariant pools.size <= done * tiers.size
+    invariant old steps_left - steps_left <= (problem.limits.size + done) * problem.carriers.size
+
     spend(edit steps_left, problem.carriers.size)
-    for tier in tiers {
+    for tried, tier in tiers {
+      invariant pools.size <= done * tiers.size + tried
+
       members = tier.limits.filter(i => problem.limits[i].paths.has_any(band))
       if members.size < 2 or not seen.add(members) { continue }
       pools.push(Pool.new(problem, tier.measure, members))
@@ -98,9 +114,19 @@ fn find_tiers(problem: Problem, edit steps_left: u64) -> List<Tier> fails OutOfS
     every tier in result { all_measure(problem.limits, tier.limits, tier.measure) }
   }
 
+  spec most_steps = problem.limits.size * problem.carriers.size
+  claim if succeeds { result.size <= problem.limits.size }
+  claim if succeeds {
+    old steps_left - steps_left <= most_steps
+  } else {
+    old steps_left < most_steps
+  }
+
   limits = problem.limits
   var tiers = List<Tier>()
-  for index in indexes(limits.size).sorted_by(i => limits[i].paths.count()) {
+  for done, index in indexes(limits.size).sorted_by(i => limits[i].paths.count()) {
+    invariant tiers.size <= done and old steps_left - steps_left <= done * problem.carriers.size
+
     limit = limits[index]
     if limit.measure is :span { continue }
     at = tiers.find_where(tier => tier.has_place_for(limit)) else tiers.size
@@ -127,6 +153,12 @@ pub fn Pool.is_overfull(self, problem: Problem, choices: Choices, edit steps_lef
 
   claim (Pool.take_census.calls.size + Census.lacks_room_in.calls.size) * problem.carriers.size
     == old steps_left - steps_left
+  spec most_steps = 6 * problem.carriers.size
+  claim if succeeds {
+    old steps_left - steps_left <= most_steps
+  } else {
+    old steps_left < most_steps
+  }
 
   spend(edit steps_left, problem.carriers.size)
   census = @take_census(problem, choices)
@@ -250,12 +282,17 @@ fn whole_units(amounts: [u32], unit: Positive) -> i128 {
 // A unit of 1 compares totals, and a carrier's share counts the carriers that are at least as big.
 // Each unit costs a pass, so only a few shares are tried, spread from the smallest up.
 fn units_to_try(shares: [u32]) -> List<Positive> {
+  claim result.size <= 5
+
   var distinct = shares.filter_map(share => Positive.of(share))
   distinct.sort()
   distinct.dedup()
 
   var units: List<Positive> = [1]
-  for i in 0..distinct.size by distinct.size / max_share_units + 1 {
+  stride = distinct.size / max_share_units + 1
+  for i in 0..distinct.size by stride {
+    invariant (units.size - 1) * stride <= i and units.size <= 5
+
     units.push_unique(distinct[i])
   }
 

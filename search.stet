@@ -1,12 +1,15 @@
 // Searches for an assignment, depth first. It keeps its own list of branches, since a C caller's
 // stack may be small.
 
+part proofs/search
+
 import bitset { BitSet }
-import ./choices { Choices }
+import ./choices { Choices, branches_share_the_ways, root_has_every_way }
 import ./pools { Pool, find_pools }
 import ./problem { Problem }
+import ./progress { steps_per_visit, steps_to_decide }
 import ./steps { OutOfSteps, spend }
-import ./strategy { Strategy }
+import ./strategy { Strategy, has_choice }
 
 // Choices that are yet to be searched, and the carrier whose choice led to them.
 type Branch { choices: Choices, carrier: Size? }
@@ -35,8 +38,10 @@ pub fn search(problem: Problem, edit steps_left: u64) -> List<Size>? fails OutOf
   claim passes_made() * problem.carriers.size <= old steps_left - steps_left
   claim if problem.carriers.is_empty() { passes_made() == 0 }
   claim if fails { steps_left < problem.carriers.size }
+  claim if fails { old steps_left < steps_to_decide(problem) }
 
   if problem.carriers.is_empty() { return List<Size>() }
+  proof setting_up_costs_one_visit(problem)
   spend(edit steps_left, problem.carriers.size)
   root = Choices.new(problem)
   if root.open.any(paths => paths.is_empty()) { return none }
@@ -44,10 +49,14 @@ pub fn search(problem: Problem, edit steps_left: u64) -> List<Size>? fails OutOf
   pools = find_pools(problem, root, edit steps_left)
   var strategy = Strategy.new(problem.carriers.size)
   var pending: List<Branch> = [Branch { choices: root, carrier: none }]
+  spec var visits = 1
+  proof search_starts_on_course(problem, root, strategy, pending)
   while pending.pop() is some(branch) {
     decreases (steps_left, pending.size)
     invariant passes_made() * problem.carriers.size <= old steps_left - steps_left
     invariant every waiting in pending { waiting.is_of(problem) }
+    invariant 0 <= old steps_left - steps_left <= cost_of(visits, problem)
+    invariant is_on_course(problem, strategy, visits, ways_in(pending, problem), pending.size)
     invariant strategy.dead_ends.size == problem.carriers.size
     invariant every routes: List<Size> {
       if problem.is_solved_by(routes) {
@@ -56,7 +65,12 @@ pub fn search(problem: Problem, edit steps_left: u64) -> List<Size>? fails OutOf
     }
 
     var choices = branch.choices
+    spec ways = choices.ways(problem)
+    spec other_ways = ways_in(pending, problem)
+    proof each_branch_has_a_way(pending, problem)
+    proof branch_is_affordable(problem, strategy, visits, ways, other_ways, pending.size)
     if is_dead_end(problem, pools, edit choices, edit steps_left) {
+      spec visits += ways
       should_restart = strategy.note_dead_end(branch.carrier)
       if should_restart and not pending.is_empty() {
         pending = [Branch { choices: root, carrier: none }]
@@ -69,14 +83,15 @@ pub fn search(problem: Problem, edit steps_left: u64) -> List<Size>? fails OutOf
     carrier = strategy.next_carrier(problem.carriers, choices) else {
       routes = choices.open.map(paths => first_path(paths.value))
       if problem.accepts(routes) { return routes }
+      spec visits += ways
       continue
     }
 
+    proof costs_add_up(visits, 1 + ways - choices.ways(problem), problem)
+    spec visits += 1 + ways - choices.ways(problem)
+
     // The carrier either goes on its first open path or doesn't, and the former is tried first.
-    path = BitSet.of([first_path(choices.open[carrier].value)])
-    var elsewhere = copy choices
-    elsewhere.close(problem.limits, carrier, path)
-    choices.restrict(problem.limits, carrier, path)
+    elsewhere = split(problem, edit choices, carrier)
     pending.push(Branch { choices: elsewhere, carrier })
     pending.push(Branch { choices, carrier })
   }
@@ -90,6 +105,7 @@ fn is_dead_end(problem: Problem, pools: [Pool], edit choices: Choices, edit step
   proved require problem.is_small_enough()
   proved require choices.is_live_in(problem) and problem.carriers.size > 0
   proved require every pool in pools { pool.is_of(problem.limits) }
+  proved require pools.size <= (problem.carriers.size + 1) * problem.limits.size
   claim steps_left <= old steps_left and (succeeds or steps_left < problem.carriers.size)
   claim passes_made() * problem.carriers.size <= old steps_left - steps_left
   claim choices.is_live_in(problem)
@@ -99,14 +115,50 @@ fn is_dead_end(problem: Problem, pools: [Pool], edit choices: Choices, edit step
     }
   }
 
-  if not choices.narrow(problem, edit steps_left) { return true }
-  for pool in pools {
+  // It costs a visit, and one more for each way that it rules out. That leaves a pass for the
+  // caller.
+  spec ways = (old choices).ways(problem)
+  claim 1 <= choices.ways(problem) <= ways
+  claim if succeeds {
+    old steps_left - steps_left + problem.carriers.size
+      <= cost_of(1 + ways - choices.ways(problem), problem)
+      <= cost_of(ways, problem)
+  }
+
+  claim if fails { old steps_left < cost_of(ways, problem) }
+
+  proof visits_cover_their_passes(ways, ways, pools.size, problem)
+  is_open = choices.narrow(problem, edit steps_left)
+  proof visits_cover_their_passes(1 + ways - choices.ways(problem), ways, pools.size, problem)
+  if not is_open { return true }
+
+  spec before_pools = steps_left
+  for done, pool in pools {
+    invariant before_pools - steps_left <= 6 * done * problem.carriers.size
     invariant passes_made() * problem.carriers.size <= old steps_left - steps_left
 
     if pool.is_overfull(problem, choices, edit steps_left) { return true }
   }
 
   false
+}
+
+// Leaves a carrier just its first open path, and returns the choices in which it has the others.
+fn split(problem: Problem, edit choices: Choices, carrier: Size) -> Choices {
+  proved require choices.is_live_in(problem) and carrier < problem.carriers.size
+  proved require has_choice(choices.open[carrier].value)
+  claim choices.is_live_in(problem) and result.is_live_in(problem)
+  claim choices.ways(problem) + result.ways(problem) == (old choices).ways(problem)
+  claim every routes: List<Size> {
+    if (old choices).offers(routes) { choices.offers(routes) or result.offers(routes) }
+  }
+
+  path = BitSet.of([first_path(choices.open[carrier].value)])
+  var elsewhere = copy choices
+  elsewhere.close(problem.limits, carrier, path)
+  choices.restrict(problem.limits, carrier, path)
+  proof branches_share_the_ways(problem, old choices, choices, elsewhere, carrier)
+  elsewhere
 }
 
 fn first_path(paths: BitSet) -> Size {

@@ -12,10 +12,10 @@ pub type Strategy {
   // How many dead ends each carrier's choice has led straight to. These only serve as weights, so
   // they're floats, which can't overflow.
   pub readonly dead_ends: List<F64>,
-  patience: Int = first_restart,
-  since_restart: Int = 0,
+  pub readonly patience: Int = first_restart,
+  pub readonly since_restart: Int = 0,
 }
-  claim 0 <= @since_restart < @patience
+  claim 0 <= @since_restart < @patience and @patience >= first_restart
 
 pub fn Strategy.new(carrier_count: Size) -> Strategy {
   Strategy { dead_ends: List.filled(carrier_count, 0.0) }
@@ -25,6 +25,14 @@ pub fn Strategy.new(carrier_count: Size) -> Strategy {
 // hard are placed first. Otherwise it would fail on them under every arrangement of the easy ones.
 pub fn Strategy.note_dead_end(edit self, carrier: Size?) -> Bool {
   proved require if carrier is some(index) { index < @dead_ends.size }
+  claim @dead_ends.size == old @dead_ends.size
+  claim if result {
+    old @since_restart + 1 == old @patience
+      and @since_restart == 0
+      and @patience == min(old @patience + old @patience / 2, Int.max_value())
+  } else {
+    @since_restart == old @since_restart + 1 and @patience == old @patience
+  }
 
   if carrier is some(index) { @dead_ends[index] += 1.0 }
   @since_restart += 1

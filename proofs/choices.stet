@@ -1,4 +1,4 @@
-// Why enforcing a limit loses no assignment.
+// Why enforcing a limit loses no assignment, and how closing paths changes the number of ways.
 
 part of choices
 
@@ -28,4 +28,143 @@ proof fn confined_load_is_part_of_total(
   require is_load_of(load, limit.measure, carriers, i => choices.confines(i, limit.paths))
   require choices.offers(routes)
   claim is_part_of_total(load, choices, limit, carriers, routes)
+}
+
+proof fn removing_lowers_count(before: BitSet, after: BitSet, removed: Int, end: Int) {
+  require every n: Int {
+    if after.has(n) { before.has(n) }
+  }
+
+  require before.has(removed) and not after.has(removed)
+  claim count_below(after, end) + Int(0 <= removed < end) <= count_below(before, end)
+}
+
+proof fn member_is_counted(set: BitSet, member: Int, end: Int) {
+  require set.has(member)
+  claim if 0 <= member < end { count_below(set, end) >= 1 }
+}
+
+pub spec fn is_split(whole: BitSet, left: BitSet, right: BitSet) -> Bool {
+  every n: Int { Int(whole.has(n)) == Int(left.has(n)) + Int(right.has(n)) }
+}
+
+proof fn counts_add_up(whole: BitSet, left: BitSet, right: BitSet, end: Int) {
+  require is_split(whole, left, right)
+  claim count_below(whole, end) == count_below(left, end) + count_below(right, end)
+}
+
+proof fn live_counts_are_positive(problem: Problem, choices: Choices) {
+  require choices.is_live_in(problem)
+  claim every count in choices.open_counts(problem) { count >= 1 }
+
+  prove every paths in choices.open {
+    every path: Int {
+      if paths.has(path) { count_below(paths.value, problem.paths.size) >= 1 }
+    }
+  } by {
+    member_is_counted(paths.value, path, problem.paths.size)
+  }
+}
+
+proof fn live_choices_have_a_way(problem: Problem, choices: Choices) {
+  about choices.ways(problem)
+
+  require choices.is_live_in(problem)
+
+  claim choices.ways(problem) >= 1
+
+  live_counts_are_positive(problem, choices)
+}
+
+pub spec fn differ_only_at(a: Choices, b: Choices, carrier: Int) -> Bool {
+  0 <= carrier < a.open.size == b.open.size
+    and every i in 0..a.open.size { i == carrier or identical(a.open[i], b.open[i]) }
+}
+
+spec fn Choices.ways_for_others(self, problem: Problem, carrier: Int) -> Int {
+  require 0 <= carrier < @open.size
+
+  progress.product(@open_counts(problem).without(carrier))
+}
+
+proof fn ways_follow_one_count(problem: Problem, before: Choices, after: Choices, carrier: Int) {
+  require differ_only_at(before, after, carrier)
+  claim after.ways(problem)
+    == count_below(after.open[carrier].value, problem.paths.size)
+      * before.ways_for_others(problem, carrier)
+
+  prove after.open_counts(problem).without(carrier) == before.open_counts(problem).without(carrier)
+
+  progress.factor_comes_out(after.open_counts(problem), carrier)
+}
+
+proof fn closing_rules_out_ways(problem: Problem, before: Choices, after: Choices, carrier: Int) {
+  require before.is_live_in(problem) and differ_only_at(before, after, carrier)
+  require every path: Int {
+    if after.open[carrier].has(path) { before.open[carrier].has(path) }
+  }
+
+  require any path: Int {
+    before.open[carrier].has(path) and not after.open[carrier].has(path)
+  }
+
+  claim after.ways(problem) < before.ways(problem)
+
+  had = before.open[carrier].value
+  has = after.open[carrier].value
+  prove every path: Int {
+    if had.has(path) and not has.has(path) {
+      count_below(has, problem.paths.size) < count_below(had, problem.paths.size)
+    }
+  } by {
+    removing_lowers_count(had, has, path, problem.paths.size)
+  }
+
+  prove count_below(has, problem.paths.size) < count_below(had, problem.paths.size)
+  live_counts_are_positive(problem, before)
+  prove before.ways_for_others(problem, carrier) >= 1
+  ways_follow_one_count(problem, before, before, carrier)
+  ways_follow_one_count(problem, before, after, carrier)
+}
+
+pub proof fn branches_share_the_ways(
+  problem: Problem,
+  whole: Choices,
+  left: Choices,
+  right: Choices,
+  carrier: Int,
+) {
+  require differ_only_at(whole, left, carrier) and differ_only_at(whole, right, carrier)
+  require is_split(whole.open[carrier].value, left.open[carrier].value, right.open[carrier].value)
+  claim whole.ways(problem) == left.ways(problem) + right.ways(problem)
+
+  counts_add_up(
+    whole.open[carrier].value,
+    left.open[carrier].value,
+    right.open[carrier].value,
+    problem.paths.size,
+  )
+  ways_follow_one_count(problem, whole, whole, carrier)
+  ways_follow_one_count(problem, whole, left, carrier)
+  ways_follow_one_count(problem, whole, right, carrier)
+}
+
+proof fn usable_paths_are_counted(paths: [Path], carrier: Carrier, usable: BitSet, end: Int) {
+  require every path: Int { usable.has(path) == may_use(paths, carrier, path) }
+  claim count_below(usable, end) == range_list(0, end).count(path => may_use(paths, carrier, path))
+}
+
+pub proof fn root_has_every_way(problem: Problem, root: Choices) {
+  require root.is_root_of(problem)
+  claim root.ways(problem) == progress.ways_to_place(problem)
+
+  prove every i, carrier in problem.carriers {
+    count_below(root.open[i].value, problem.paths.size)
+      == progress.usable_count(problem.paths, carrier)
+  } by {
+    usable_paths_are_counted(problem.paths, carrier, root.open[i].value, problem.paths.size)
+  }
+
+  prove root.open_counts(problem)
+    == problem.carriers.map(carrier => progress.usable_count(problem.paths, carrier))
 }

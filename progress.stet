@@ -1,0 +1,52 @@
+// Says how many steps are always enough to decide a request. None of this is built.
+
+part proofs/progress
+
+import ./problem { Problem }
+import ./rules { Carrier, may_use }
+import ./sheet { Path }
+
+// A search visits fewer than two branches for each way to place the carriers, and may do so again
+// after each restart. Setting it up costs no more than one visit.
+pub spec fn steps_to_decide(problem: Problem) -> Int {
+  opaque
+  ways = ways_to_place(problem)
+  (1 + 2 * ways + visits_after_restarts(30, ways)) * steps_per_visit(problem)
+}
+
+// The number of ways to give each carrier a path that its range and pin allow, ignoring the limits.
+pub spec fn ways_to_place(problem: Problem) -> Int {
+  opaque
+  product(problem.carriers.map(carrier => usable_count(problem.paths, carrier)))
+}
+
+pub spec fn usable_count(paths: [Path], carrier: Carrier) -> Int {
+  range_list(0, paths.size).count(path => may_use(paths, carrier, path))
+}
+
+pub spec fn product(factors: [Int]) -> Int {
+  claim if every factor in factors { factor >= 0 } { result >= 0 }
+  claim if every factor in factors { factor >= 1 } { result >= 1 }
+
+  last = factors.last() else return 1
+  product(factors[..factors.size - 1]) * last
+}
+
+// A search only restarts after `patience` dead ends, and each of those rules out a way.
+pub spec fn visits_after_restarts(patience: Int, ways: Int) -> Int {
+  require patience >= 2
+  decreases max(ways + 1 - patience, 0)
+  claim result >= 0
+
+  if patience > ways {
+    0
+  } else {
+    2 * ways + visits_after_restarts(patience + patience / 2, ways)
+  }
+}
+
+// A visit makes a pass for each limit, up to six for each pool, and one to choose a carrier.
+pub spec fn steps_per_visit(problem: Problem) -> Int {
+  most_pools = (problem.carriers.size + 1) * max(problem.limits.size, 1)
+  (problem.limits.size + 6 * most_pools + 1) * problem.carriers.size
+}

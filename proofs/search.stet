@@ -1,0 +1,97 @@
+// Why a search with enough steps reaches a verdict. Its steps are counted in visits, and it stays
+// on course to finish within those that progress.stet allows.
+
+part of search
+
+spec fn cost_of(visits: Int, problem: Problem) -> Int {
+  opaque
+  visits * steps_per_visit(problem)
+}
+
+spec fn ways_in(branches: [Branch], problem: Problem) -> Int {
+  branches.sum(branch => branch.choices.ways(problem))
+}
+
+// Says that the visits so far leave enough for the branches that are waiting, and for any restarts.
+// With 2^62 ways or more, no budget is as large as what's allowed, so there's nothing to show.
+spec fn is_on_course(
+  problem: Problem,
+  strategy: Strategy,
+  visits: Int,
+  ways_left: Int,
+  branch_count: Int,
+) -> Bool {
+  ways = progress.ways_to_place(problem)
+  visits_left =
+    2 * ways_left - branch_count + progress.visits_after_restarts(strategy.patience, ways)
+  ways >= 1 << 62
+    or (strategy.since_restart + ways_left <= ways
+      and visits + visits_left <= 1 + 2 * ways + progress.visits_after_restarts(30, ways))
+}
+
+proof fn setting_up_costs_one_visit(problem: Problem) {
+  spec pass = problem.carriers.size
+  claim pass + (pass + 1 + problem.limits.size) * pass
+    <= cost_of(1, problem)
+    <= steps_to_decide(problem)
+
+  prove progress.ways_to_place(problem) >= 0
+}
+
+proof fn search_starts_on_course(
+  problem: Problem,
+  root: Choices,
+  strategy: Strategy,
+  pending: [Branch],
+) {
+  require root.is_root_of(problem) and pending.size == 1 and identical(pending[0].choices, root)
+  require strategy.patience == 30 and strategy.since_restart == 0
+  claim root.ways(problem) == progress.ways_to_place(problem)
+  claim is_on_course(problem, strategy, 1, ways_in(pending, problem), 1)
+
+  root_has_every_way(problem, root)
+}
+
+proof fn each_branch_has_a_way(branches: [Branch], problem: Problem) {
+  require every branch in branches { branch.is_of(problem) }
+  claim ways_in(branches, problem) >= branches.size
+
+  prove every branch in branches { branch.choices.ways(problem) >= 1 }
+}
+
+proof fn branch_is_affordable(
+  problem: Problem,
+  strategy: Strategy,
+  visits: Int,
+  ways: Int,
+  other_ways: Int,
+  other_count: Int,
+) {
+  require problem.carriers.size > 0 and ways >= 1 and other_ways >= other_count >= 0
+  require is_on_course(problem, strategy, visits, other_ways + ways, other_count + 1)
+  claim cost_of(visits + ways, problem) == cost_of(visits, problem) + cost_of(ways, problem)
+  claim min(cost_of(visits + ways, problem), 1 << 64) <= steps_to_decide(problem)
+
+  prove steps_per_visit(problem) >= 2
+
+  cases progress.ways_to_place(problem) >= 1 << 62
+}
+
+proof fn costs_add_up(a: Int, b: Int, problem: Problem) {
+  claim cost_of(a + b, problem) == cost_of(a, problem) + cost_of(b, problem)
+}
+
+proof fn visits_cover_their_passes(visits: Int, most: Int, pool_count: Int, problem: Problem) {
+  spec pass = problem.carriers.size
+
+  require 1 <= visits <= most and pool_count <= (problem.carriers.size + 1) * problem.limits.size
+
+  claim visits * (problem.limits.size * pass) + 6 * pool_count * pass + pass
+    <= cost_of(visits, problem)
+    <= cost_of(most, problem)
+
+  prove pool_count <= (pass + 1) * max(problem.limits.size, 1)
+  prove problem.limits.size * pass + 6 * pool_count * pass + pass <= steps_per_visit(problem)
+  prove problem.limits.size * pass <= steps_per_visit(problem)
+  prove (visits - 1) * (problem.limits.size * pass) <= (visits - 1) * steps_per_visit(problem)
+}
