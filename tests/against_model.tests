@@ -171,6 +171,28 @@ test "a small budget never gives a wrong verdict, or is overspent" (seed: u32, b
   }
 }
 
+test "a larger budget is left unspent, and never changes a verdict" {
+  var rng = random.new(each(0..5)), total_steps: u64 = 0
+  for _ in 0..200 {
+    radio = model.random_radio(edit rng)
+    carriers = model.random_request(edit rng, radio)
+    sheet = compile(radio.sheet_text())
+    answer = fit(sheet, carriers, 20_000)
+    expect answer.verdict != :undecided and fit(sheet, carriers, u64.max_value()) == answer
+    total_steps += answer.steps_used
+
+    // With no steps to spare, a conflict may be cut down less.
+    tight = fit(sheet, carriers, answer.steps_used)
+    expect if answer.verdict is :refused(_) {
+      tight.verdict is :refused(_)
+    } else {
+      tight == answer
+    }
+  }
+
+  expect total_steps < 50_000
+}
+
 test "the largest and smallest numbers get the model's verdict" {
   most = 4294967295
   radio = model.Radio {

@@ -74,3 +74,18 @@ test "amplifiers are still added up on paths that have dozens of other limits" {
   sheet = antennas(16) + repeated(40, "slots S* 999 of 1* kHz on P0")
   expect verdict(sheet, spread(33, 150)) is :refused(_)
 }
+
+// The limit that's proved is far looser than these two.
+test "a request that needs no second thoughts takes a few passes for each carrier" {
+  count = each(4, 16, 64)
+  carriers = spread(count, each(1, 400))
+  expect verdict(antennas(count), carriers, u64(8 * count * count)) is :assigned(_)
+}
+
+test "a request with one way to place it takes a pass for each limit, and a few more" {
+  count = each(1, 16, 64)
+  var carriers = spread(count, 400)
+  for i in 0..count { carriers[i].pin = i }
+  expect verdict(antennas(count), carriers, u64((count + 3) * count)) is :assigned(_)
+  expect verdict(antennas(count), carriers, u64((count + 3) * count - 1)) is :undecided
+}
