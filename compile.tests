@@ -40,6 +40,13 @@ test "a sheet from a Windows editor compiles" {
   expect compile(text).path_list() == [Path { name: "A", low_khz: 1, high_khz: 2 }]
 }
 
+test "a CR with no LF after it is a space, and doesn't end a line or a comment" {
+  expect error_in("slots S 1 on\rA") is none
+  expect error_in("slots S 1 on A\rslots T 1 on A")
+    == (:unknown_path, "line 3: no path slots is declared above")
+  expect compile("product P\npath A 1 to 2 kHz # old\rslots S 1 on A").limits.is_empty()
+}
+
 test "a number is whole, and fits in 32 bits" {
   expect error_in("amplifier PA {each("0", "4294967295")} mW on A") is none
   word = each("-1", "+1", "1.5", "40W", "4294967296", "99999999999999999999999")
