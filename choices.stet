@@ -163,7 +163,7 @@ pub fn Choices.narrow(edit self, problem: Problem, edit steps_left: u64) -> Bool
   spec round = problem.limits.size * problem.carriers.size
   spec first_ways = (old self).ways(problem)
   claim @ways(problem) <= first_ways
-  claim old steps_left - steps_left <= (1 + first_ways - @ways(problem)) * round
+  claim 0 <= old steps_left - steps_left <= (1 + first_ways - @ways(problem)) * round
   claim if fails { old steps_left < first_ways * round }
 
   spec var passes = 0

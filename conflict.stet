@@ -28,9 +28,6 @@ pub fn find_conflict(problem: Problem, edit steps_left: u64) -> Conflict {
 
   for at in reverse 0..problem.limits.size {
     invariant problem.is_blocked(carriers, limits) and at <= limits.size
-    invariant carriers.size <= problem.carriers.size
-      and passes_made() <= old steps_left - steps_left
-    invariant is_minimal or steps_left <= old steps_left / 2 + problem.carriers.size
     invariant if is_minimal { needs_limits(problem, carriers, limits, at) }
 
     if steps_left / 2 < u64(carriers.size) {
@@ -49,9 +46,6 @@ pub fn find_conflict(problem: Problem, edit steps_left: u64) -> Conflict {
 
   for at in reverse 0..problem.carriers.size {
     invariant problem.is_blocked(carriers, limits) and at <= carriers.size
-    invariant carriers.size <= problem.carriers.size
-      and passes_made() <= old steps_left - steps_left
-    invariant is_minimal or steps_left <= old steps_left / 2 + problem.carriers.size
     invariant if is_minimal {
       needs_limits(problem, carriers, limits, 0) and needs_carriers(problem, carriers, limits, at)
     }

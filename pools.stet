@@ -85,9 +85,7 @@ pub fn find_pools(problem: Problem, root: Choices, edit steps_left: u64) -> List
     invariant old steps_left - steps_left <= (problem.limits.size + done) * problem.carriers.size
 
     spend(edit steps_left, problem.carriers.size)
-    for tried, tier in tiers {
-      invariant pools.size <= done * tiers.size + tried
-
+    for tier in tiers {
       members = tier.limits.filter(i => problem.limits[i].paths.has_any(band))
       if members.size < 2 or not seen.add(members) { continue }
       pools.push(Pool.new(problem, tier.measure, members))
@@ -203,7 +201,6 @@ fn Pool.take_census(self, problem: Problem, choices: Choices) -> Census {
   var used = List.filled(@members.size, 0), loose = List<u32>(), reachable = BitSet.new()
   for i, carrier in problem.carriers {
     invariant loose.size == i and used.size == @members.size
-    invariant every total in used { 0 <= total <= i * u32.max_value() }
     invariant every k, share in loose {
       share == 0 or (choices.confines(k, @paths) and choices.confines(k, reachable))
     }

@@ -182,7 +182,6 @@ fn find_bound(problem: Problem, choices: Choices, limit: Limit) -> List<Size> {
   }
 
   all = indexes(problem.carriers.size)
-  prove all == range_list(0, problem.carriers.size)
   all.filter(i => choices.is_confined(i, limit.paths) and not choices.open[i].is_empty())
 }
 

@@ -134,7 +134,7 @@ fn is_dead_end(problem: Problem, pools: [Pool], edit choices: Choices, edit step
 
   spec before_pools = steps_left
   for done, pool in pools {
-    invariant before_pools - steps_left <= 6 * done * problem.carriers.size
+    invariant 0 <= before_pools - steps_left <= 6 * done * problem.carriers.size
     invariant passes_made() * problem.carriers.size <= old steps_left - steps_left
 
     if pool.is_overfull(problem, choices, edit steps_left) { return true }

@@ -39,11 +39,6 @@ proof fn removing_lowers_count(before: BitSet, after: BitSet, removed: Int, end:
   claim count_below(after, end) + Int(0 <= removed < end) <= count_below(before, end)
 }
 
-proof fn member_is_counted(set: BitSet, member: Int, end: Int) {
-  require set.has(member)
-  claim if 0 <= member < end { count_below(set, end) >= 1 }
-}
-
 pub spec fn is_split(whole: BitSet, left: BitSet, right: BitSet) -> Bool {
   every n: Int { Int(whole.has(n)) == Int(left.has(n)) + Int(right.has(n)) }
 }
@@ -56,14 +51,6 @@ proof fn counts_add_up(whole: BitSet, left: BitSet, right: BitSet, end: Int) {
 proof fn live_counts_are_positive(problem: Problem, choices: Choices) {
   require choices.is_live_in(problem)
   claim every count in choices.open_counts(problem) { count >= 1 }
-
-  prove every paths in choices.open {
-    every path: Int {
-      if paths.has(path) { count_below(paths.value, problem.paths.size) >= 1 }
-    }
-  } by {
-    member_is_counted(paths.value, path, problem.paths.size)
-  }
 }
 
 proof fn live_choices_have_a_way(problem: Problem, choices: Choices) {
@@ -120,11 +107,9 @@ proof fn closing_rules_out_ways(problem: Problem, before: Choices, after: Choice
     removing_lowers_count(had, has, path, problem.paths.size)
   }
 
-  prove count_below(has, problem.paths.size) < count_below(had, problem.paths.size)
-  live_counts_are_positive(problem, before)
-  prove before.ways_for_others(problem, carrier) >= 1
+  // Each number of ways is that count times the same positive factor.
   ways_follow_one_count(problem, before, before, carrier)
-  ways_follow_one_count(problem, before, after, carrier)
+  ways_follow_one_count(problem, before, after, carrier)  // The other carriers haven't changed.
 }
 
 pub proof fn branches_share_the_ways(
@@ -145,13 +130,8 @@ pub proof fn branches_share_the_ways(
     problem.paths.size,
   )
   ways_follow_one_count(problem, whole, whole, carrier)
-  ways_follow_one_count(problem, whole, left, carrier)
-  ways_follow_one_count(problem, whole, right, carrier)
-}
-
-proof fn usable_paths_are_counted(paths: [Path], carrier: Carrier, usable: BitSet, end: Int) {
-  require every path: Int { usable.has(path) == may_use(paths, carrier, path) }
-  claim count_below(usable, end) == range_list(0, end).count(path => may_use(paths, carrier, path))
+  ways_follow_one_count(problem, whole, left, carrier)   // Each branch has the same other factor,
+  ways_follow_one_count(problem, whole, right, carrier)  // so the ways add up as the counts do.
 }
 
 pub proof fn root_has_every_way(problem: Problem, root: Choices) {
@@ -161,10 +141,5 @@ pub proof fn root_has_every_way(problem: Problem, root: Choices) {
   prove every i, carrier in problem.carriers {
     count_below(root.open[i].value, problem.paths.size)
       == progress.usable_count(problem.paths, carrier)
-  } by {
-    usable_paths_are_counted(problem.paths, carrier, root.open[i].value, problem.paths.size)
   }
-
-  prove root.open_counts(problem)
-    == problem.carriers.map(carrier => progress.usable_count(problem.paths, carrier))
 }

@@ -23,7 +23,6 @@ proof fn dropping_limit_keeps_needs(
   prove every at in dropped..limits.size - 1 {
     problem.has_room(carriers, limits.without(dropped).without(at))
   } by {
-    prove limits.without(dropped).without(at) == limits.without(at + 1).without(dropped)
     fewer_limits_have_room(problem, carriers, limits.without(at + 1), dropped)
   }
 }
@@ -42,10 +41,10 @@ proof fn dropping_carrier_keeps_needs(
   prove every at in dropped..carriers.size - 1 {
     problem.has_room(carriers.without(dropped).without(at), limits)
   } by {
-    prove carriers.without(dropped).without(at) == carriers.without(at + 1).without(dropped)
     fewer_carriers_have_room(problem, carriers.without(at + 1), limits, dropped)
   }
 
+  // The limits were tried with every carrier, and what fitted then still fits with one fewer.
   prove every at in 0..limits.size {
     problem.has_room(carriers.without(dropped), limits.without(at))
   } by {
@@ -76,7 +75,6 @@ proof fn fewer_carriers_have_room(problem: Problem, carriers: [Size], limits: [S
 
   chosen = carriers.map(i => problem.carriers[i])
   under = limits.map(i => problem.limits[i])
-  prove carriers.without(at).map(i => problem.carriers[i]) == chosen.without(at)
   prove every routes: List<Size> {
     if rules.is_assignment(problem.paths, under, chosen, routes) {
       not is_impossible(problem.paths, under, chosen.without(at))

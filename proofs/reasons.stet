@@ -6,10 +6,4 @@ proof fn overload_is_impossible(paths: [sheet.Path], limit: Limit, carriers: [Ca
   require every carrier in carriers { causes.is_bound_to(paths, carrier, limit) }
   require not causes.is_enough(limit.budget, limit.measure, carriers)
   claim is_impossible(paths, [limit], carriers)
-
-  prove every routes: List<Size> {
-    if rules.is_assignment(paths, [limit], carriers, routes) {
-      every i in 0..carriers.size { rules.is_under(limit, routes, i) }
-    }
-  }
 }

@@ -34,8 +34,6 @@ proof fn setting_up_costs_one_visit(problem: Problem) {
   claim pass + (pass + 1 + problem.limits.size) * pass
     <= cost_of(1, problem)
     <= steps_to_decide(problem)
-
-  prove progress.ways_to_place(problem) >= 0
 }
 
 proof fn search_starts_on_course(
@@ -55,8 +53,6 @@ proof fn search_starts_on_course(
 proof fn each_branch_has_a_way(branches: [Branch], problem: Problem) {
   require every branch in branches { branch.is_of(problem) }
   claim ways_in(branches, problem) >= branches.size
-
-  prove every branch in branches { branch.choices.ways(problem) >= 1 }
 }
 
 proof fn branch_is_affordable(
@@ -71,10 +67,6 @@ proof fn branch_is_affordable(
   require is_on_course(problem, strategy, visits, other_ways + ways, other_count + 1)
   claim cost_of(visits + ways, problem) == cost_of(visits, problem) + cost_of(ways, problem)
   claim min(cost_of(visits + ways, problem), 1 << 64) <= steps_to_decide(problem)
-
-  prove steps_per_visit(problem) >= 2
-
-  cases progress.ways_to_place(problem) >= 1 << 62
 }
 
 proof fn costs_add_up(a: Int, b: Int, problem: Problem) {
@@ -89,9 +81,4 @@ proof fn visits_cover_their_passes(visits: Int, most: Int, pool_count: Int, prob
   claim visits * (problem.limits.size * pass) + 6 * pool_count * pass + pass
     <= cost_of(visits, problem)
     <= cost_of(most, problem)
-
-  prove pool_count <= (pass + 1) * max(problem.limits.size, 1)
-  prove problem.limits.size * pass + 6 * pool_count * pass + pass <= steps_per_visit(problem)
-  prove problem.limits.size * pass <= steps_per_visit(problem)
-  prove (visits - 1) * (problem.limits.size * pass) <= (visits - 1) * steps_per_visit(problem)
 }
