@@ -6,9 +6,6 @@
   the caller.
 - **Must every path have an amplifier?** The spec doesn't say, so a sheet compiles without one, and
   such a path carries any power.
-- **Should a CR with no LF after it be a mistake in a sheet?** The spec gives no format. Today it's
-  a space. So if a file mixes its line ends, a limit that follows a comment or the product's name
-  and a lone CR becomes part of those, and is lost, though an editor may show it on its own line.
 
 ## Rules that must always hold
 1. When I'm told that my carriers fit, each has a path, and its full width is inside that path's
@@ -43,3 +40,4 @@
 - Names and units are case-sensitive. No two paths share a name, and no two limits do. A limit can't
   list a path twice.
 - A sheet is UTF-8, apart from its comments. A byte order mark and CR LF line ends are accepted.
+  A lone CR with text on both sides is a mistake, since a limit after it could be lost in a comment.

@@ -95,6 +95,15 @@ fn Draft.read_line(edit self, bytes: [u8]) {
     }
   }
 
+  // An editor may show what follows a lone CR on a line of its own. A limit there would be lost in
+  // a comment or the product's name.
+  if bytes.trim().has('\r') {
+    fail LineError {
+      mistake: :bad_statement,
+      message: "a line has to end with LF or CR LF, and not just CR",
+    }
+  }
+
   (before_comment, _) = bytes.cut('#')
   statement = before_comment.utf8()
     else fail LineError { mistake: :not_utf8, message: "the text isn't UTF-8" }

@@ -40,11 +40,15 @@ test "a sheet from a Windows editor compiles" {
   expect compile(text).path_list() == [Path { name: "A", low_khz: 1, high_khz: 2 }]
 }
 
-test "a CR with no LF after it is a space, and doesn't end a line or a comment" {
-  expect error_in("slots S 1 on\rA") is none
-  expect error_in("slots S 1 on A\rslots T 1 on A")
-    == (:unknown_path, "line 3: no path slots is declared above")
-  expect compile("product P\npath A 1 to 2 kHz # old\rslots S 1 on A").limits.is_empty()
+test "a limit that follows a lone CR isn't lost" {
+  first = each("product P", "# A comment.", "slots S 1 on A  # A comment.")
+  expect compile("path A 1 to 2 kHz\n{first}\ramplifier PA 1 mW on A\n") fails error
+    and error.mistake == :bad_statement
+    and error.message == "line 2: a line has to end with LF or CR LF, and not just CR"
+}
+
+test "a spare CR at either end of a line hides nothing, and is accepted" {
+  expect error_in("slots S 1 on A\r\r\n\rslots T 1 on A\r") is none
 }
 
 test "a number is whole, and fits in 32 bits" {

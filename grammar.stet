@@ -24,6 +24,7 @@ pub spec fn statements_in(text: [u8]) -> List<Statement> {
 
 pub spec fn statement_on(line: [u8]) -> Statement {
   opaque
+  if line.trim().has('\r') { return :unreadable(:bad_statement) }
   code = line.cut('#').0
   if is_utf8(code) { statement_of(code.word_list()) } else { :unreadable(:not_utf8) }
 }
