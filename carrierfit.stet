@@ -2,7 +2,7 @@
 // module and of those that it imports.
 
 // A panic would end the caller's process.
-must only panic explicitly
+must not panic
 
 import ./compile
 import ./harms

@@ -14,6 +14,12 @@ pub spec fn steps_to_decide(problem: Problem) -> Int {
   (1 + 2 * ways + visits_after_restarts(30, ways)) * steps_per_visit(problem)
 }
 
+// README.md's example, which keeps the limit from growing too loose to mean anything.
+pub proof fn small_request_needs_few_steps(problem: Problem) {
+  require problem.carriers.size == 4 and problem.limits.size == 5 and ways_to_place(problem) <= 16
+  claim steps_to_decide(problem) <= 21_000
+}
+
 // The number of ways to give each carrier a path that its range and pin allow, ignoring the limits.
 pub spec fn ways_to_place(problem: Problem) -> Int {
   opaque
