@@ -20,6 +20,7 @@ pub data Choices {
 
 // Says that each carrier's path in `routes` is still open to it.
 pub spec fn Choices.offers(self, routes: [Size]) -> Bool {
+  opaque
   routes.size == @open.size and every i, path in routes { @open[i].has(path) }
 }
 
@@ -157,13 +158,14 @@ pub fn Choices.narrow(edit self, problem: Problem, edit steps_left: u64) -> Bool
     }
   }
 
+  claim steps_left <= old steps_left and (succeeds or steps_left < problem.carriers.size)
   claim Choices.enforce.calls.size * problem.carriers.size == old steps_left - steps_left
 
   // A limit is only enforced again after a way has been ruled out.
   spec round = problem.limits.size * problem.carriers.size
   spec first_ways = (old self).ways(problem)
   claim @ways(problem) <= first_ways
-  claim 0 <= old steps_left - steps_left <= (1 + first_ways - @ways(problem)) * round
+  claim old steps_left - steps_left <= (1 + first_ways - @ways(problem)) * round
   claim if fails { old steps_left < first_ways * round }
 
   spec var passes = 0

@@ -109,6 +109,7 @@ fn Draft.read_line(edit self, bytes: [u8]) {
     else fail LineError { mistake: :not_utf8, message: "the text isn't UTF-8" }
 
   words = statement.words().list()
+  prove said == grammar.statement_of(words)  // Saying so keeps the proof quick.
   match words {
     [] => {}
     ["product", _, ..] => @set_product(words[1..].join(" "))

@@ -151,6 +151,7 @@ pub fn Pool.is_overfull(self, problem: Problem, choices: Choices, edit steps_lef
 
   claim (Pool.take_census.calls.size + Census.lacks_room_in.calls.size) * problem.carriers.size
     == old steps_left - steps_left
+  claim steps_left <= old steps_left and (succeeds or steps_left < problem.carriers.size)
   spec most_steps = 6 * problem.carriers.size
   claim if succeeds {
     old steps_left - steps_left <= most_steps

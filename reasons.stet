@@ -181,8 +181,9 @@ fn find_bound(problem: Problem, choices: Choices, limit: Limit) -> List<Size> {
       == (choices.confines(i, limit.paths) and not choices.open[i].is_empty())
   }
 
-  all = indexes(problem.carriers.size)
-  all.filter(i => choices.is_confined(i, limit.paths) and not choices.open[i].is_empty())
+  indexes(problem.carriers.size).filter(i => {
+    choices.is_confined(i, limit.paths) and not choices.open[i].is_empty()
+  })
 }
 
 fn least_budget(measure: Measure, carriers: [Carrier]) -> Int {

@@ -44,6 +44,7 @@ pub fn search(problem: Problem, edit steps_left: u64) -> List<Size>? fails OutOf
   proof setting_up_costs_one_visit(problem)
   spend(edit steps_left, problem.carriers.size)
   root = Choices.new(problem)
+  proof root_offers_every_assignment(problem, root)
   if root.open.any(paths => paths.is_empty()) { return none }
 
   pools = find_pools(problem, root, edit steps_left)
@@ -60,7 +61,7 @@ pub fn search(problem: Problem, edit steps_left: u64) -> List<Size>? fails OutOf
     invariant strategy.dead_ends.size == problem.carriers.size
     invariant every routes: List<Size> {
       if problem.is_solved_by(routes) {
-        any waiting in pending { waiting.choices.offers(routes) }
+        pending.count(waiting => waiting.choices.offers(routes)) > 0
       }
     }
 
@@ -81,7 +82,7 @@ pub fn search(problem: Problem, edit steps_left: u64) -> List<Size>? fails OutOf
 
     spend(edit steps_left, problem.carriers.size)
     carrier = strategy.next_carrier(problem.carriers, choices) else {
-      routes = choices.open.map(paths => first_path(paths.value))
+      routes = only_routes(problem, choices)
       if problem.accepts(routes) { return routes }
       spec visits += ways
       continue
@@ -159,6 +160,17 @@ fn split(problem: Problem, edit choices: Choices, carrier: Size) -> Choices {
   choices.restrict(problem.limits, carrier, path)
   proof branches_share_the_ways(problem, old choices, choices, elsewhere, carrier)
   elsewhere
+}
+
+// Returns the one way to place the carriers, once none of them has a choice.
+fn only_routes(_problem: Problem, choices: Choices) -> List<Size> {
+  proved require choices.is_live_in(_problem)
+  proved require every i in 0..choices.open.size { not has_choice(choices.open[i].value) }
+  claim every routes: List<Size> {
+    if choices.offers(routes) { routes == result }
+  }
+
+  choices.open.map(paths => first_path(paths.value))
 }
 
 fn first_path(paths: BitSet) -> Size {
