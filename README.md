@@ -68,7 +68,7 @@ int main(void) {
     }
     carrierfit_drop_Answer(&answer.ok);
   } else {
-    puts("A carrier has no width, or is pinned to a path that doesn't exist.");
+    puts("The request has a mistake, which answer.failed names.");
   }
 
   carrierfit_drop_Sheet(&sheet.ok);
@@ -95,28 +95,48 @@ running out of it ends the process unless the call is inside `carrierfit_TRY`. S
 nearly fill a radio with many alike paths stay undecided under any practical budget.
 
 ## What's proved
+For every text, with its meaning as grammar.stet defines it:
+- A compiled sheet has just the product, paths and limits that its text states, in order and with
+  their numbers. Each limit is on all the paths that its line lists, and on no others.
+- A text is an error exactly when it has a mistake, and the error has the first one's kind and line.
+- Looking up a path's name gives a path with that name, if there is one.
+
 For every compiled sheet, request and budget, with an assignment as rules.stet defines it:
 - An assignment has a path for each carrier, keeps its full width inside that path's range, leaves a
-  pinned carrier on its pin, and exceeds no amplifier, span or pool of slots.
+  pinned carrier on its pin, and exceeds no amplifier, span or pool of slots. harms.stet says each of
+  these again in other terms, which are proved too.
 - A request is only refused if it has no assignment, so running out of steps is never a refusal.
-- A refusal has at least one reason. The carriers that a reason lists have no assignment even by
-  themselves, under just the limits that it lists.
-- The steps that are counted stay within the budget. An answer is only undecided when fewer steps
-  are left than there are carriers.
-- A request is an error exactly when a carrier has no width, or is pinned to a path that doesn't
-  exist.
-- Compiling and fitting always end, and compiling never panics.
+- The carriers that a reason lists have no assignment even by themselves, under just the limits that
+  it lists.
+- A refusal gives every carrier that has no path, and then every limit that's overloaded by itself,
+  in order. If there are none, it gives one conflict.
+- A reason's cause is right. An `over_limit` has the limit's own budget, all the carriers that can
+  only use its paths, and the least budget that they'd need. A `conflict` names nothing that it
+  needn't. A `broad_conflict` is only given after half of the steps are used, to within one for each
+  carrier.
+- The steps that are counted stay within the budget. A search pays for each pass over the carriers in
+  which it enforces a limit, adds several up or chooses a carrier. That's a step for each carrier,
+  though for a refusal it's only proved to be at least one step.
+- An answer is only undecided when fewer steps are left than there are carriers, and never if the
+  budget is as large as progress.stet says. For any four carriers with two usable paths each, under
+  five limits, 21,000 steps are enough. That figure grows with the number of ways to place the
+  carriers, so it promises nothing for a large request unless most of it is pinned.
+- A request is an error exactly when it has 2^31 carriers or more, or a carrier has no width or is
+  pinned to a path that doesn't exist. The error names the first such carrier, and its mistake.
+- Compiling and fitting always end, and no call panics, so no rule is left to a check at run time.
 
-Fitting can only panic if a 64-bit counter overflows, or at a few stated assumptions, each a `panic`
-in the source, such as that a sum has fewer than 2^31 terms. Those are checked at run time. The
-proofs trust Stet's libraries and the generated C interface.
+The proofs assume that memory doesn't run out. They trust Stet's libraries, such as its bit sets and
+its splitting of text, and the generated C interface.
 
 ## What's only tested
-- That a sheet's text compiles to the paths and limits that it describes.
-- That the search reaches a verdict in a reasonable number of steps, and that steps follow the work
-  that's done.
-- A reason's cause, numbers and message, and that a `conflict` names nothing that it needn't.
+- The wording of every message, including the numbers in it.
+- That the search needs far fewer steps than the proved figure, and that a larger budget never changes
+  an assignment or a refusal into something else.
+- That all of a call's work and memory follow its steps and the size of its sheet. test/work.sh
+  measures them on six kinds of request.
 - The C caller, sharing a sheet among threads, and requests of up to 1,024 carriers.
 
-Verdicts, conflicts and numbers are compared with tests/model.tests, which tries every assignment of
-small random radios. test/hosts.sh runs the tests in hosts/c/.
+The definitions that the proofs use could be wrong, so they're tested too. Verdicts and reasons are
+compared with tests/model.tests, which tries every assignment of small random radios. Sheets of up
+to 200 paths are compiled in many layouts, with and without mistakes. test/hosts.sh runs the tests in
+hosts/c/.
