@@ -104,7 +104,8 @@ For every text, with its meaning as grammar.stet defines it:
 For every compiled sheet, request and budget, with an assignment as rules.stet defines it:
 - An assignment has a path for each carrier, keeps its full width inside that path's range, leaves a
   pinned carrier on its pin, and exceeds no amplifier, span or pool of slots. harms.stet says each of
-  these again in other terms, which are proved too.
+  these again in other terms, which are proved too. The search checks every assignment before it
+  returns one, and the proof is that this check is exact.
 - A request is only refused if it has no assignment, so running out of steps is never a refusal.
 - The carriers that a reason lists have no assignment even by themselves, under just the limits that
   it lists.
@@ -123,7 +124,7 @@ For every compiled sheet, request and budget, with an assignment as rules.stet d
   carriers, so it promises nothing for a large request unless most of it is pinned.
 - A request is an error exactly when it has 2^31 carriers or more, or a carrier has no width or is
   pinned to a path that doesn't exist. The error names the first such carrier, and its mistake.
-- Compiling and fitting always end, and no call panics, so no rule is left to a check at run time.
+- Compiling and fitting always end, and no call panics.
 
 The proofs assume that memory doesn't run out. They trust Stet's libraries, such as its bit sets and
 its splitting of text, and the generated C interface.
