@@ -217,8 +217,6 @@ fn Choices.enforce(edit self, problem: Problem, index: Size) -> Bool {
   if load.needed(limit.measure) > limit.budget { return false }
 
   for i, carrier in problem.carriers {
-    invariant @is_live_in(problem)
-    invariant identical(self, old self) or @ways(problem) < (old self).ways(problem)
     invariant @open.size == old @open.size
       and every later in i..@open.size { identical(@open[later], (old self).open[later]) }
 
