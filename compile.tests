@@ -47,6 +47,11 @@ test "a limit that follows a lone CR isn't lost" {
     and error.message == "line 2: a line has to end with LF or CR LF, and not just CR"
 }
 
+test "a limit that follows a line break from a word processor isn't lost" {
+  line_break = each("\x0b", "\u{2028}")
+  expect error_in("# A comment.{line_break}amplifier PA 1 mW on A") is some((:bad_statement, _))
+}
+
 test "a spare CR at either end of a line hides nothing, and is accepted" {
   expect error_in("slots S 1 on A\r\r\n\rslots T 1 on A\r") is none
 }
