@@ -24,9 +24,19 @@ pub spec fn statements_in(text: [u8]) -> List<Statement> {
 
 pub spec fn statement_on(line: [u8]) -> Statement {
   opaque
-  if line.trim().has('\r') { return :unreadable(:bad_statement) }
+  if has_line_break(line.trim()) { return :unreadable(:bad_statement) }
   code = line.cut('#').0
   if is_utf8(code) { statement_of(code.word_list()) } else { :unreadable(:not_utf8) }
+}
+
+// Apart from LF, these are all the characters after which Unicode requires a new line.
+spec fn has_line_break(text: [u8]) -> Bool {
+  text.contains("\r")
+    or text.contains("\x0b")
+    or text.contains("\x0c")
+    or text.contains("\u{85}")
+    or text.contains("\u{2028}")
+    or text.contains("\u{2029}")
 }
 
 pub spec fn statement_of(words: [[u8]]) -> Statement {

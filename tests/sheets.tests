@@ -138,3 +138,31 @@ test "the first mistake in a long sheet is reported, with its line" {
       and error.message.starts_with("line {line}: ")
   }
 }
+
+// Every character up to U+3000, which is the last that Unicode counts as white space.
+fn characters() -> List<Char> {
+  List.filled_by(0x3001, code => Char.of(u32(code)) else never)
+}
+
+// Takes std's word for it, and not the compiler's.
+fn ends_a_line(c: Char) -> Bool { c.is_space() and c.is_unsafe_to_print() and c != '\t' }
+
+test "no line break can hide a limit, and nothing else ends a comment" {
+  for c in characters() {
+    start = "path A 1 to 2 kHz\nproduct P"
+    limit = "amplifier PA 1 mW on A"
+    if not ends_a_line(c) {
+      expect compile("{start} # A comment.{c}{limit}").limits.is_empty()
+      continue
+    }
+
+    for above in ["", " # A comment.", "\n#", "\nslots S 1 on A"] {
+      text = "{start}{above}{c}{limit}"
+      if c == '\n' {
+        expect compile(text).limits.any(found => found.name == "PA")
+      } else {
+        expect compile(text) fails error and error.mistake == :bad_statement
+      }
+    }
+  }
+}
