@@ -95,12 +95,10 @@ fn Draft.read_line(edit self, bytes: [u8]) {
     }
   }
 
-  // An editor may show what follows a lone CR on a line of its own. A limit there would be lost in
-  // a comment or the product's name.
-  if bytes.trim().has('\r') {
+  if find_line_break(bytes.trim()) is some(name) {
     fail LineError {
       mistake: :bad_statement,
-      message: "a line has to end with LF or CR LF, and not just CR",
+      message: "a line has to end with LF or CR LF, and not {name}",
     }
   }
 
@@ -122,6 +120,25 @@ fn Draft.read_line(edit self, bytes: [u8]) {
     }
     [keyword, ..] => fail LineError { mistake: :bad_statement, message: "expected {form(keyword)}" }
   }
+}
+
+// An editor may show what follows one of these on a line of its own. A limit there would be lost in
+// a comment or the product's name. They're hard to see, so each has a name for the message.
+const line_breaks: List<(Text, Text)> = [
+  ("\r", "just CR"),
+  ("\x0b", "a vertical tab"),
+  ("\x0c", "a form feed"),
+  ("\u{85}", "U+0085"),
+  ("\u{2028}", "U+2028"),
+  ("\u{2029}", "U+2029"),
+]
+
+fn find_line_break(line: [u8]) -> Text? {
+  for (line_break, name) in line_breaks {
+    if line.contains(line_break) { return name }
+  }
+
+  none
 }
 
 table form(keyword: Str) -> Str {

@@ -48,12 +48,17 @@ test "a limit that follows a lone CR isn't lost" {
 }
 
 test "a limit that follows a line break from a word processor isn't lost" {
-  line_break = each("\x0b", "\u{2028}")
-  expect error_in("# A comment.{line_break}amplifier PA 1 mW on A") is some((:bad_statement, _))
+  (line_break, name) = each(("\x0b", "a vertical tab"), ("\u{2028}", "U+2028"))
+  expect error_in("# A comment.{line_break}amplifier PA 1 mW on A")
+    == (:bad_statement, "line 3: a line has to end with LF or CR LF, and not {name}")
 }
 
 test "a spare CR at either end of a line hides nothing, and is accepted" {
   expect error_in("slots S 1 on A\r\r\n\rslots T 1 on A\r") is none
+}
+
+test "a page break between two lines is accepted" {
+  expect error_in("\x0c\n\x0cslots S 1 on A\x0c") is none
 }
 
 test "a number is whole, and fits in 32 bits" {
