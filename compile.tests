@@ -61,6 +61,10 @@ test "a page break between two lines is accepted" {
   expect error_in("\x0c\n\x0cslots S 1 on A\x0c") is none
 }
 
+test "a path can't pass for another by having a zero byte in its name" {
+  expect error_in("path A\x00B 1 to 2 kHz") == (:bad_statement, "line 3: the text has a zero byte")
+}
+
 test "a number is whole, and fits in 32 bits" {
   expect error_in("amplifier PA {each("0", "4294967295")} mW on A") is none
   word = each("-1", "+1", "1.5", "40W", "4294967296", "99999999999999999999999")
