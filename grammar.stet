@@ -26,7 +26,8 @@ pub spec fn statement_on(line: [u8]) -> Statement {
   opaque
   if has_line_break(line.trim()) { return :unreadable(:bad_statement) }
   code = line.cut('#').0
-  if is_utf8(code) { statement_of(code.word_list()) } else { :unreadable(:not_utf8) }
+  if not is_utf8(code) { return :unreadable(:not_utf8) }
+  if code.has(0) { :unreadable(:bad_statement) } else { statement_of(code.word_list()) }
 }
 
 // Apart from LF, these are all the characters after which Unicode requires a new line.

@@ -166,3 +166,20 @@ test "no line break can hide a limit, and nothing else ends a comment" {
     }
   }
 }
+
+// Returns an error's message, or else the sheet's names, which are all that a reason quotes from
+// it.
+fn texts_from(sheet_text: [u8]) -> List<Text> {
+  sheet = compile(sheet_text) catch error { return [error.message] }
+  sheet.paths.map(path => path.name) + sheet.limits.map(limit => limit.name) + [sheet.product]
+}
+
+test "wherever a sheet has a zero byte, C is given no text that it would cut short" {
+  var rng = random.new(each(0..8))
+  (good, _) = lay_out(edit rng, draw_sheet(edit rng, 3).statements)
+  for at in 0..=good.size {
+    var damaged = copy good
+    damaged.insert(at, 0)
+    for text in texts_from(damaged) { expect not text.bytes.has(0) }
+  }
+}
