@@ -40,6 +40,7 @@
   stops at the first mistake.
 - Names and units are case-sensitive. No two paths share a name, and no two limits do. A limit can't
   list a path twice.
-- A sheet is UTF-8, apart from its comments. A byte order mark and CR LF line ends are accepted.
+- A sheet is UTF-8 with no zero byte, apart from its comments. A byte order mark and CR LF line ends
+  are accepted.
 - Any other line break is a mistake, since a limit after it could be lost in a comment. Those are a
   vertical tab, U+0085, U+2028, U+2029, and a CR or a form feed with text on both sides.

@@ -106,6 +106,11 @@ fn Draft.read_line(edit self, bytes: [u8]) {
   statement = before_comment.utf8()
     else fail LineError { mistake: :not_utf8, message: "the text isn't UTF-8" }
 
+  // C would cut a name short there, so one path could pass for another.
+  if before_comment.has(0) {
+    fail LineError { mistake: :bad_statement, message: "the text has a zero byte" }
+  }
+
   words = statement.words().list()
   prove said == grammar.statement_of(words)  // Saying so keeps the proof quick.
   match words {
