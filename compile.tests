@@ -40,6 +40,12 @@ test "a sheet from a Windows editor compiles" {
   expect compile(text).path_list() == [Path { name: "A", low_khz: 1, high_khz: 2 }]
 }
 
+test "a sheet that Windows saved as UTF-16 is said not to be UTF-8" {
+  var text: List<u8> = [0xFF, 0xFE]
+  for byte in "product P\r\npath A 1 to 2 kHz\r\n".bytes { text.extend([byte, 0]) }
+  expect compile(text) fails error and error.message == "line 1: the text isn't UTF-8"
+}
+
 test "a limit that follows a lone CR isn't lost" {
   first = each("product P", "# A comment.", "slots S 1 on A  # A comment.")
   expect compile("path A 1 to 2 kHz\n{first}\ramplifier PA 1 mW on A\n") fails error
