@@ -24,10 +24,10 @@ pub spec fn statements_in(text: [u8]) -> List<Statement> {
 
 pub spec fn statement_on(line: [u8]) -> Statement {
   opaque
-  if has_line_break(line.trim()) { return :unreadable(:bad_statement) }
   code = line.cut('#').0
   if not is_utf8(code) { return :unreadable(:not_utf8) }
-  if code.has(0) { :unreadable(:bad_statement) } else { statement_of(code.word_list()) }
+  if code.has(0) or has_line_break(line.trim()) { return :unreadable(:bad_statement) }
+  statement_of(code.word_list())
 }
 
 // Apart from LF, these are all the characters after which Unicode requires a new line.

@@ -3,7 +3,7 @@
 
 import bitset { BitSet }
 import random
-import /compile { Mistake, compile }
+import /compile { Mistake, SheetError, compile }
 import /sheet { Limit, Measure, Path, Positive }
 
 // A sheet's statements, with one space between words, and what they should compile to.
@@ -182,4 +182,17 @@ test "wherever a sheet has a zero byte, C is given no text that it would cut sho
     damaged.insert(at, 0)
     for text in texts_from(damaged) { expect not text.bytes.has(0) }
   }
+}
+
+test "a sheet in UTF-16 or UTF-32 is reported for its encoding, however its lines begin and end" {
+  unit_size = each(2, 4)
+  is_big_endian = each(false, true)
+  lines: List<Text> = [each("", "# A comment.", "product P"), "path A 1 to 2 kHz"]
+  var text = List<u8>()
+  for c in "\u{feff}{lines.join(each("\n", "\r\n", "\r"))}".chars {
+    unit = copy u32(Int(c)).le_bytes()[..unit_size]
+    text.extend(if is_big_endian { unit.reversed() } else { unit })
+  }
+
+  expect compile(text) fails SheetError { mistake: :not_utf8, line: 1, .. }
 }
