@@ -95,13 +95,6 @@ fn Draft.read_line(edit self, bytes: [u8]) {
     }
   }
 
-  if find_line_break(bytes.trim()) is some(name) {
-    fail LineError {
-      mistake: :bad_statement,
-      message: "a line has to end with LF or CR LF, and not {name}",
-    }
-  }
-
   (before_comment, _) = bytes.cut('#')
   statement = before_comment.utf8()
     else fail LineError { mistake: :not_utf8, message: "the text isn't UTF-8" }
@@ -109,6 +102,13 @@ fn Draft.read_line(edit self, bytes: [u8]) {
   // C would cut a name short there, so one path could pass for another.
   if before_comment.has(0) {
     fail LineError { mistake: :bad_statement, message: "the text has a zero byte" }
+  }
+
+  if find_line_break(bytes.trim()) is some(name) {
+    fail LineError {
+      mistake: :bad_statement,
+      message: "a line has to end with LF or CR LF, and not {name}",
+    }
   }
 
   words = statement.words().list()
