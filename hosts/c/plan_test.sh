@@ -43,3 +43,16 @@ check 2 "1,0,3: the width can't be 0" $heron 100 1,2,3 1,0,3
 check 2 '-1: expected a number of steps' $heron -1
 check 2 '/dev/null: the sheet names no product' /dev/null 100
 check 2 'sheets/missing: No such file or directory' sheets/missing 100
+
+# An answer that can't be written is an error, wherever in the output's buffer it ends.
+if [ -w /dev/full ]; then
+  carriers=
+  for count in $(seq 200); do
+    carriers="$carriers 1,2,3"
+    code=0
+    printed=$("$plan" $heron 1000 $carriers 2>&1 >/dev/full) || code=$?
+    [ "$printed (exit $code)" = 'plan: No space left on device (exit 2)' ] && continue
+    echo "FAILED: $count carriers on a full disk gave: $printed (exit $code)"
+    exit 1
+  done
+fi
