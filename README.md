@@ -10,7 +10,8 @@ This builds the library, and the small caller in hosts/c/plan.c:
     cc -O2 -iquote dist/c hosts/c/plan.c dist/c/libcarrierfit.a -pthread -o dist/plan
 
 Give it a sheet, a step budget and some carriers. Each is `CENTER_KHZ,WIDTH_KHZ,POWER_MW`, and then
-`,PATH` to pin it. It exits with 0 for assigned, 1 for refused, 2 for bad input and 3 for undecided.
+`,PATH` to pin it. It exits with 0 for assigned, 1 for refused, 2 for bad input or a failed write,
+and 3 for undecided.
 
     $ dist/plan sheets/heron.sheet 100000 1815000,20000,40000 1870000,20000,20000 2140000,20000,40000,A1
     Heron 2T dual band: assigned

@@ -120,9 +120,9 @@ int main(int argc, char **argv) {
   }
 
   int status = print_verdict(&sheet, &answer.ok.verdict);
+  if (fflush(stdout) != 0 || ferror(stdout)) give_up("plan", strerror(errno));
   carrierfit_drop_Answer(&answer.ok);
   carrierfit_drop_Sheet(&sheet);
   free(carriers);
-  if (fflush(stdout) != 0) give_up("plan", strerror(errno));
   return status;
 }
