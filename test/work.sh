@@ -3,7 +3,8 @@
 # with its sheet, but no faster. Stet counts them, so a slow machine makes no difference.
 set -eu
 
-for workload in many_limits many_paths many_carriers many_reasons large_conflict long_search; do
+for workload in many_limits many_paths many_carriers many_reasons large_conflict long_search \
+  many_closings many_trials; do
   stet eval tests/workloads.tests --cost "$workload(each(500, 2000))" | awk -v name=$workload '
     { print }
     /PANIC|fails/ { is_broken = 1 }

@@ -4,9 +4,16 @@ import /carrierfit { fit }
 import /compile { compile }
 import /rules { Carrier }
 
-// `lines` is repeated for each number below `count`, which takes the place of each *.
-fn steps_used(lines: Str, count: Size, carriers: [Carrier], max_steps: Int) -> u64 {
-  var text = "product P\npath A 0 to 99999 kHz\npath B 0 to 99999 kHz\n"
+// After `start`, `lines` is repeated for each number below `count`, which takes the place of
+// each *.
+fn steps_used(
+  lines: Str,
+  count: Size,
+  carriers: [Carrier],
+  max_steps: Int,
+  start: Str = "",
+) -> u64 {
+  var text = "product P\npath A 0 to 99999 kHz\npath B 0 to 99999 kHz\n{start}\n"
   for i in 0..count { text.add(lines.replace("*", "{i}") + "\n") }
   fit(compile(text), carriers, u64(max_steps)).steps_used
 }
@@ -38,4 +45,16 @@ pub fn large_conflict(size: Size) -> u64 { steps_used(amplifiers, 1, spread(size
 pub fn long_search(size: Size) -> u64 {
   lines = "path P* 100000 to 200000 kHz\nspan S* 2 kHz on P*"
   steps_used(lines, 16, spread(17, 1, 150_000), 100 * size)
+}
+
+// One carrier is too strong for each amplifier in turn, and the budget just pays for seeing that.
+pub fn many_closings(size: Size) -> u64 {
+  lines = "path P* 100000 to 200000 kHz\namplifier PA* 10 mW on P*"
+  steps_used(lines, size / 5, spread(1, 11, 150_000), size / 5 + 2)
+}
+
+// The conflict is plain at once, and is then tried without each amplifier of another band.
+pub fn many_trials(size: Size) -> u64 {
+  lines = "path P* 100000 to 200000 kHz\namplifier PA* 10 mW on P*"
+  steps_used(lines, size / 5, spread(1, 11), 10 * size, start: amplifiers)
 }
