@@ -58,3 +58,20 @@ pub fn many_trials(size: Size) -> u64 {
   lines = "path P* 100000 to 200000 kHz\namplifier PA* 10 mW on P*"
   steps_used(lines, size / 5, spread(1, 11), 10 * size, start: amplifiers)
 }
+
+// A sheet can gain paths that the carriers can use or that they can't, with each kind of limit.
+const growths: List<Text> = [
+  "path P* 0 to 999 kHz",
+  "path P* 0 to 999 kHz\namplifier L* 10 mW on P*",
+  "path P* 0 to 999 kHz\nspan L* 1 kHz on P*",
+  "path P* 0 to 999 kHz\nslots L* 0 on P*",
+  "path P* 100000 to 200000 kHz",
+  "path P* 100000 to 200000 kHz\namplifier L* 10 mW on P*",
+  "path P* 100000 to 200000 kHz\nspan L* 1 kHz on P*",
+  "path P* 100000 to 200000 kHz\nslots L* 1 on P*",
+]
+
+// The sheet and the budget grow together, so a step that gets slower with the sheet shows.
+pub fn any_growth(growth: Size, carrier_count: Size, power_mw: u32, size: Size) -> u64 {
+  steps_used(growths[growth], size / 5, spread(carrier_count, power_mw), 10 * size, amplifiers)
+}
