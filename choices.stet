@@ -16,6 +16,8 @@ pub data Choices {
   open: List<Frozen<BitSet>>,
   // The limits that carriers have been confined to since they were last enforced.
   stale_limits: BitSet,
+  // The limits on each path that has any, so that closing a path needn't look at all the others.
+  limits_on: Frozen<Map<Size, List<Size>>>,
 }
 
 // Says that each carrier's path in `routes` is still open to it.
@@ -51,7 +53,7 @@ pub spec fn Choices.has_only_parts_of(self, problem: Problem) -> Bool {
         if paths.has(path) { 0 <= path < problem.paths.size }
       }
     }
-    and @has_stale_limits_below(problem.limits.size)
+    and @has_limits_below(problem.limits.size)
 }
 
 // The number of ways to give each carrier one of its open paths.
@@ -73,20 +75,38 @@ pub spec fn count_below(set: BitSet, end: Int) -> Int {
   if end <= 0 { 0 } else { count_below(set, end - 1) + Int(set.has(end - 1)) }
 }
 
-pub spec fn Choices.has_stale_limits_below(self, count: Int) -> Bool {
+pub spec fn Choices.has_limits_below(self, count: Int) -> Bool {
   every index: Int {
     if @stale_limits.has(index) { index < count }
+  } and lists_only_below(@limits_on.value, count)
+}
+
+spec fn lists_only_below(limits_on: Map<Size, List<Size>>, count: Int) -> Bool {
+  every _, listed in limits_on {
+    every index in listed { index < count }
   }
 }
 
 // Opens every path that a carrier's range and pin allow.
 pub fn Choices.new(problem: Problem) -> Choices {
-  claim result.is_root_of(problem) and result.has_stale_limits_below(problem.limits.size)
+  claim result.is_root_of(problem) and result.has_limits_below(problem.limits.size)
 
   Choices {
     open: problem.carriers.map(carrier => Frozen.of(usable_paths(problem.paths, carrier))),
     stale_limits: BitSet.new().complement(problem.limits.size),
+    limits_on: Frozen.of(limits_by_path(problem.limits)),
   }
+}
+
+fn limits_by_path(limits: [Limit]) -> Map<Size, List<Size>> {
+  claim lists_only_below(result, limits.size)
+
+  var limits_on = Map<Size, List<Size>>()
+  for index, limit in limits {
+    for path in limit.paths.iter() { limits_on.get_or_insert(path, []).push(index) }
+  }
+
+  limits_on
 }
 
 fn usable_paths(paths: [Path], carrier: Carrier) -> BitSet {
@@ -116,15 +136,17 @@ pub spec fn Choices.confines(self, carrier: Int, paths: BitSet) -> Bool {
 
 // Leaves a carrier only these paths.
 pub fn Choices.restrict(edit self, limits: [Limit], carrier: Int, take paths: BitSet) {
-  proved require 0 <= carrier < @open.size
+  proved require 0 <= carrier < @open.size and @has_limits_below(limits.size)
   claim @open.size == old @open.size
   claim every i in 0..@open.size { i == carrier or identical(@open[i], (old self).open[i]) }
   claim identical(@open[carrier].value, paths)
-  claim if (old self).has_stale_limits_below(limits.size) { @has_stale_limits_below(limits.size) }
+  claim @has_limits_below(limits.size)
 
-  for index, limit in limits {
-    if limit.paths.has_all(paths) and not @is_confined(carrier, limit.paths) {
-      @stale_limits.add(index)
+  // A limit that's on all of the paths is on the first.
+  if paths.first_from(0) is some(first) and @limits_on.get(first) is some(candidates) {
+    for index in candidates {
+      covered = limits[index].paths
+      if covered.has_all(paths) and not @is_confined(carrier, covered) { @stale_limits.add(index) }
     }
   }
 
@@ -132,14 +154,14 @@ pub fn Choices.restrict(edit self, limits: [Limit], carrier: Int, take paths: Bi
 }
 
 pub fn Choices.close(edit self, limits: [Limit], carrier: Int, closed: BitSet) {
-  proved require 0 <= carrier < @open.size
+  proved require 0 <= carrier < @open.size and @has_limits_below(limits.size)
   claim @open.size == old @open.size
   claim every i in 0..@open.size { i == carrier or identical(@open[i], (old self).open[i]) }
   claim every path: Int {
     @open[carrier].has(path) == ((old self).open[carrier].has(path) and not closed.has(path))
   }
 
-  claim if (old self).has_stale_limits_below(limits.size) { @has_stale_limits_below(limits.size) }
+  claim @has_limits_below(limits.size)
 
   var rest = copy @open[carrier].value
   rest.remove_all(closed)

@@ -85,7 +85,7 @@ proof fn visits_cover_their_passes(visits: Int, most: Int, pool_count: Int, prob
 
 // The search's proof is much quicker with this step set apart.
 proof fn root_offers_every_assignment(problem: Problem, root: Choices) {
-  require root.is_root_of(problem) and root.has_stale_limits_below(problem.limits.size)
+  require root.is_root_of(problem) and root.has_limits_below(problem.limits.size)
   claim every routes: List<Size> {
     if problem.is_solved_by(routes) { root.offers(routes) }
   }
