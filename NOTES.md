@@ -34,8 +34,9 @@
   request fits with no steps.
 - A request's error names its first malformed carrier. If that has both mistakes, it's the width.
 - A request of 2^31 carriers or more is an error, whatever they are, since its sums could overflow.
-- Cutting a conflict down is paid for from the same budget. Checking a request for mistakes and
-  listing a refusal's other reasons cost no steps, so a small budget never cuts those short.
+- Cutting a conflict down is paid for from the same budget, and costs extra where it has more than
+  256 paths and limits in all. Checking a request for mistakes and listing a refusal's other reasons
+  cost no steps, so a small budget never cuts those short.
 - A sheet has one product and at least one path, and a path's range ends above its start. Compiling
   stops at the first mistake.
 - Names and units are case-sensitive. No two paths share a name, and no two limits do. A limit can't

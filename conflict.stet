@@ -88,8 +88,19 @@ fn try_part(problem: Problem, carriers: [Size], limits: [Size], edit steps_left:
   reserve = steps_left / 2
   var allowance = steps_left - reserve
   trial = classify(part, edit allowance)
-  steps_left = reserve + allowance
+
+  // If the setup takes all that's left, this is the last trial.
+  steps_left = (reserve + allowance).saturating_sub(setup_steps(part))
   trial
+}
+
+// Each trial sets a search up again, so every path or limit beyond this many costs it a pass.
+// Otherwise the trials on a large sheet would take minutes, and hardly any steps.
+const free_paths_and_limits = 256
+
+fn setup_steps(part: Problem) -> u64 {
+  passes = max(part.paths.size + part.limits.size - free_paths_and_limits, 0)
+  u64(passes).saturating_mul(u64(part.carriers.size))
 }
 
 fn classify(problem: Problem, edit steps_left: u64) -> Trial {

@@ -75,6 +75,14 @@ test "amplifiers are still added up on paths that have dozens of other limits" {
   expect verdict(sheet, spread(33, 150)) is :refused(_)
 }
 
+test "a conflict on a radio of 256 antennas is still cut down" {
+  :refused([reason]) = verdict(antennas(256), spread(1, 1) + spread(1, 401)) else {
+    panic("refused for one reason")
+  }
+
+  expect reason.cause == :conflict and reason.carriers == [1] and reason.limits.size == 256
+}
+
 // The limit that's proved is far looser than these two.
 test "a request that needs no second thoughts takes a few passes for each carrier" {
   count = each(4, 16, 64)
