@@ -2,7 +2,9 @@
 
 part proofs/conflict
 
+import bitset { BitSet }
 import ./causes
+import ./choices { Choices }
 import ./problem { Problem, indexes, is_selection }
 import ./rules { Carrier, is_impossible }
 import ./search { passes_made, search }
@@ -26,7 +28,14 @@ pub fn find_conflict(problem: Problem, edit steps_left: u64) -> Conflict {
   var carriers = indexes(problem.carriers.size), limits = indexes(problem.limits.size)
   var is_minimal = true
 
-  for at in reverse 0..problem.limits.size {
+  // Other bands may have far more limits than there are steps to try one by one.
+  in_reach = limits_in_reach(problem)
+  if in_reach.size < limits.size
+      and try_part(problem, carriers, in_reach, edit steps_left) is :impossible {
+    limits = in_reach
+  }
+
+  for at in reverse 0..limits.size {
     invariant problem.is_blocked(carriers, limits) and at <= limits.size
     invariant if is_minimal { needs_limits(problem, carriers, limits, at) }
 
@@ -65,6 +74,15 @@ pub fn find_conflict(problem: Problem, edit steps_left: u64) -> Conflict {
   }
 
   Conflict { carriers, limits, is_minimal }
+}
+
+// Returns the limits that are on a path which some carrier could use.
+fn limits_in_reach(problem: Problem) -> List<Size> {
+  claim is_selection(result, problem.limits.size)
+
+  var usable = BitSet.new()
+  for paths in Choices.new(problem).open { usable.add_all(paths.value) }
+  indexes(problem.limits.size).filter(i => problem.limits[i].paths.has_any(usable))
 }
 
 type Trial = possible | impossible | unknown

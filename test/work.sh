@@ -7,7 +7,7 @@ sizes='each(500, 2000)'
 
 list_calls() {
   for workload in many_limits many_paths many_carriers many_reasons large_conflict long_search \
-    many_closings many_trials; do
+    many_closings; do
     echo "$workload($sizes)"
   done
 

@@ -83,6 +83,15 @@ test "a conflict on a radio of 256 antennas is still cut down" {
   expect reason.cause == :conflict and reason.carriers == [1] and reason.limits.size == 256
 }
 
+test "a small budget leaves another band's limits out of a conflict" {
+  other_band = repeated(each(16, 1000), "path Q* 300 to 400 kHz\namplifier PB* 400 mW on Q*")
+  :refused([reason]) = verdict(antennas(2) + other_band, spread(1, 401), 5000) else {
+    panic("refused for one reason")
+  }
+
+  expect reason.cause == :conflict and reason.limits == [0, 1]
+}
+
 // The limit that's proved is far looser than these two.
 test "a request that needs no second thoughts takes a few passes for each carrier" {
   count = each(4, 16, 64)

@@ -53,12 +53,6 @@ pub fn many_closings(size: Size) -> u64 {
   steps_used(lines, size / 5, spread(1, 11, 150_000), size / 5 + 2)
 }
 
-// The conflict is plain at once, and is then tried without each amplifier of another band.
-pub fn many_trials(size: Size) -> u64 {
-  lines = "path P* 100000 to 200000 kHz\namplifier PA* 10 mW on P*"
-  steps_used(lines, size / 5, spread(1, 11), 10 * size, start: amplifiers)
-}
-
 // A sheet can gain paths that the carriers can use or that they can't, with each kind of limit.
 const growths: List<Text> = [
   "path P* 0 to 999 kHz",
