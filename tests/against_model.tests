@@ -110,6 +110,46 @@ test "a request that's far too large gets every plain reason, in order" {
   expect mixed >= 20
 }
 
+// Returns the names and numbers that a reason's message should give, in order.
+fn facts_of(radio: model.Radio, request: [Carrier], reason: Reason) -> List<Text> {
+  var carriers = List<Text>(), limits = List<Text>()
+  for i in reason.carriers {
+    carriers.push("{i + 1}")
+    if request[i].pin is some(pin) { carriers.push("P{pin}") }
+  }
+
+  for i in reason.limits { limits.append(["L{i}", "{radio.budgets[i].amount}"]) }
+
+  match reason.cause {
+    :conflict | :broad_conflict => carriers + limits
+    :over_limit(excess) => limits + ["{excess.needed}"] + carriers
+    :out_of_range | :outside_pinned_path => {
+      carrier = request[reason.carriers[0]]
+      needs: List<Text> = [carriers[0], "{model.bottom(carrier)}", "{model.top(carrier)}"]
+      pin = carrier.pin else return needs
+      (low, high) = radio.ranges[pin]
+      needs + ["P{pin}", "{low}", "{high}"]
+    }
+  }
+}
+
+test "a message gives its reason's own carriers, pins, limits and numbers" {
+  var rng = random.new(each(0..3)), checked = 0
+  for _ in 0..200 {
+    radio = model.random_radio(edit rng)
+    carriers = model.random_request(edit rng, radio) + model.random_request(edit rng, radio)
+    :refused(reasons) = fit(compile(radio.sheet_text()), carriers, 2000).verdict else continue
+    for reason in reasons {
+      words = reason.message.words().map(word => word.trim_chars(ascii_set("(),")))
+      facts = words.filter(word => word.bytes.any(byte => byte.is_digit()))
+      expect facts.join(" ") == facts_of(radio, carriers, reason).join(" ")
+      checked += 1
+    }
+  }
+
+  expect checked >= 100
+}
+
 // Spreads a radio's paths and limits out to every 43rd place, so that a set of them takes several
 // 64-bit words. No carrier can use the paths in between, and the limits there allow nothing.
 const gap = 43

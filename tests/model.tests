@@ -26,8 +26,8 @@ pub fn Radio.sheet_text(self) -> Text {
 }
 
 // Floats hold these halves exactly.
-fn bottom(carrier: Carrier) -> F64 { F64(carrier.center_khz) - F64(carrier.width_khz) / 2.0 }
-fn top(carrier: Carrier) -> F64 { F64(carrier.center_khz) + F64(carrier.width_khz) / 2.0 }
+pub fn bottom(carrier: Carrier) -> F64 { F64(carrier.center_khz) - F64(carrier.width_khz) / 2.0 }
+pub fn top(carrier: Carrier) -> F64 { F64(carrier.center_khz) + F64(carrier.width_khz) / 2.0 }
 
 pub fn use_of(kind: Kind, carriers: [Carrier]) -> F64 {
   match kind {
