@@ -94,6 +94,27 @@ static void test_too_many(const carrierfit_Sheet *sheet) {
   EXPECT(munmap(zeros, size) == 0);
 }
 
+// Returns false if a refusal needs more than this many bytes.
+static bool refuses_within(const carrierfit_Sheet *sheet, size_t cap) {
+  carrierfit_Carrier carriers[] = {carrier(25), carrier(1), carrier(26), carrier(27)};
+  carrierfit_Heap heap = {.limit = cap};
+  carrierfit_AnswerOrRequestError answer;
+  carrierfit_TryStatus status =
+    carrierfit_TRY(&heap, answer = carrierfit_fit(sheet, (carrierfit_CarrierSlice){carriers, 4}, PLENTY));
+  if (status == carrierfit_OUT_OF_MEMORY) return false;
+
+  EXPECT(status == carrierfit_RETURNED && answer.kind == carrierfit_AnswerOrRequestError_ok);
+  EXPECT(answer.ok.verdict.kind == carrierfit_Verdict_refused);
+  carrierfit_free_heap(&heap);
+  return true;
+}
+
+// Wherever a cap on memory stops a call, the process and the sheet have to survive.
+static void test_memory_cap(const carrierfit_Sheet *sheet) {
+  EXPECT(!refuses_within(sheet, 1) && refuses_within(sheet, 1000000));
+  for (size_t cap = 1; !refuses_within(sheet, cap); cap += 64) test_assignment(sheet);
+}
+
 static void *ask_repeatedly(void *sheet) {
   carrierfit_Carrier carriers[] = {carrier(25), carrier(1), carrier(26), carrier(27)};
   for (int round = 0; round < 2000; round++) {
@@ -121,6 +142,7 @@ int main(void) {
   test_refusal(&compiled.ok);
   test_bad_input(&compiled.ok);
   test_too_many(&compiled.ok);
+  test_memory_cap(&compiled.ok);
   test_threads(&compiled.ok);
   carrierfit_drop_Sheet(&compiled.ok);
 }
