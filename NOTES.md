@@ -5,7 +5,15 @@
   radios do put a narrow carrier inside a wide one. So they may, and keeping them apart is left to
   the caller.
 - **Must every path have an amplifier?** The spec doesn't say, so a sheet compiles without one, and
-  such a path carries any power.
+  such a path carries any power. A sheet that has lost its last lines may then compile, and allow too
+  much. Requiring an amplifier would catch some of those, and a closing statement all of them.
+- **How large can a sheet or a request be?** The spec gives no size, so none is refused, short of 2^31
+  carriers. With thousands of paths or carriers, a call can take seconds and gigabytes (README.md, Time
+  and memory). A stated maximum would let those be errors. If such sizes are real, the search needs a
+  leaner way to keep its branches.
+- **Must a crowded radio with many alike paths always get a verdict?** The spec allows undecided, so
+  the search tries alike paths one by one. Ten carriers that each need a span of their own, on nine
+  such paths, are undecided after ten million steps. Treating those paths as one would decide that.
 
 ## Rules that must always hold
 1. When I'm told that my carriers fit, each has a path, and its full width is inside that path's

@@ -89,11 +89,22 @@ Each reason for a refusal has a message, the carriers and limits that it's about
 | `conflict` | Every way to place the carriers breaks one of the limits. Without any one of these carriers or limits, the rest of them would fit. |
 | `broad_conflict` | The same, but the steps ran short while it was being cut down, so it may name more than it has to. |
 
+## Time and memory
 A step is one look at one carrier. A request for a dozen carriers usually takes a few thousand, and
-ten million take about 0.1 s on a sheet of 64 paths. Steps get slower on much larger sheets. Memory
-grows with the square of the number of carriers, to about 20 MB for 1,000 and 500 MB for 4,000, and
-running out of it ends the process unless the call is inside `carrierfit_TRY`. Some requests that
-nearly fill a radio with many alike paths stay undecided under any practical budget.
+ten million take about 0.1 s on a sheet of 64 paths. Steps get slower on much larger sheets, so ten
+million can take 1 s on 1,000 paths, and 10 s on 4,000 paths or with 4,000 limits on one path. Some
+requests that nearly fill a radio with many alike paths stay undecided under any practical budget.
+
+Memory grows with the square of the number of carriers, to about 20 MB for 1,000 on 250 paths, and
+500 MB for four times as many of each. A sheet with a limit for each path grows with the square of
+its paths, to 100 MB for 40,000. Running out of memory ends the process, unless the call is inside
+`carrierfit_TRY`, which can also cap it:
+
+    carrierfit_Heap heap = {.limit = 64 << 20};
+    if (carrierfit_TRY(&heap, answer = carrierfit_fit(&sheet.ok, carriers, 10000000)) == carrierfit_RETURNED) {
+      // Use the answer, and then free it with its heap, in place of carrierfit_drop_Answer.
+      carrierfit_free_heap(&heap);
+    }
 
 ## What's proved
 For every text, with its meaning as grammar.stet defines it:
@@ -131,12 +142,14 @@ The proofs assume that memory doesn't run out. They trust Stet's libraries, such
 its splitting of text, and the generated C interface.
 
 ## What's only tested
-- The wording of every message, including the numbers in it.
+- The wording of every message, and that its names and numbers are its reason's own.
+- That the functions which give a sheet's product, paths and limits' names return the right ones.
 - That the search needs far fewer steps than the proved figure, and that a larger budget never changes
   an assignment or a refusal into something else.
-- That all of a call's work and memory follow its steps and the size of its sheet. test/work.sh
-  measures them on six kinds of request.
-- The C caller, sharing a sheet among threads, and requests of up to 1,024 carriers.
+- That enough steps turn a `broad_conflict` into a `conflict`.
+- That a call's work and memory follow its steps and the size of its sheet. test/work.sh measures them
+  on sheets of up to 400 paths. Far larger ones cost more, as do hundreds of limits on one path.
+- The C caller, sharing a sheet among threads, capping memory, and requests of up to 1,024 carriers.
 
 The definitions that the proofs use could be wrong, so they're tested too. Verdicts and reasons are
 compared with tests/model.tests, which tries every assignment of small random radios. Sheets of up
