@@ -95,6 +95,28 @@ fn Draft.read_line(edit self, bytes: [u8]) {
     }
   }
 
+  words = statement_text(bytes).words().list()
+  prove said == grammar.statement_of(words)  // Saying so keeps the proof quick.
+  match words {
+    [] => {}
+    ["product", _, ..] => @set_product(words[1..].join(" "))
+    ["path", name, low, "to", high, "kHz"] => @add_path(name, low, high)
+    ["amplifier", name, budget, "mW", "on", _, ..] => @add_limit(name, :power, budget, words[5..])
+    ["span", name, budget, "kHz", "on", _, ..] => @add_limit(name, :span, budget, words[5..])
+    ["slots", name, budget, "on", _, ..] => @add_limit(name, :slots, budget, words[4..])
+    ["slots", name, budget, "of", width, "kHz", "on", _, ..] => {
+      @add_limit(name, :sized_slots(read_slot_width(width)), budget, words[7..])
+    }
+    [keyword, ..] => fail LineError { mistake: :bad_statement, message: "expected {form(keyword)}" }
+  }
+}
+
+// Returns a line without its comment, if its characters are safe to read.
+fn statement_text(bytes: [u8]) -> Str {
+  spec said = grammar.statement_on(bytes)
+  claim if succeeds { said == grammar.statement_of(result.bytes.word_list()) }
+  claim if fails error { said is :unreadable(mistake) and mistake == error.mistake }
+
   (before_comment, _) = bytes.cut('#')
   statement = before_comment.utf8()
     else fail LineError { mistake: :not_utf8, message: "the text isn't UTF-8" }
@@ -111,20 +133,7 @@ fn Draft.read_line(edit self, bytes: [u8]) {
     }
   }
 
-  words = statement.words().list()
-  prove said == grammar.statement_of(words)  // Saying so keeps the proof quick.
-  match words {
-    [] => {}
-    ["product", _, ..] => @set_product(words[1..].join(" "))
-    ["path", name, low, "to", high, "kHz"] => @add_path(name, low, high)
-    ["amplifier", name, budget, "mW", "on", _, ..] => @add_limit(name, :power, budget, words[5..])
-    ["span", name, budget, "kHz", "on", _, ..] => @add_limit(name, :span, budget, words[5..])
-    ["slots", name, budget, "on", _, ..] => @add_limit(name, :slots, budget, words[4..])
-    ["slots", name, budget, "of", width, "kHz", "on", _, ..] => {
-      @add_limit(name, :sized_slots(read_slot_width(width)), budget, words[7..])
-    }
-    [keyword, ..] => fail LineError { mistake: :bad_statement, message: "expected {form(keyword)}" }
-  }
+  statement
 }
 
 // An editor may show what follows one of these on a line of its own. A limit there would be lost in
