@@ -4,10 +4,10 @@
 part proofs/choices
 
 import bitset { BitSet }
-import ./load { Load, is_load_of, load_of }
+import ./load { Count, load_of }
 import ./problem { Problem, can_use }
 import ./progress
-import ./rules { Carrier, is_under, may_use, taken_by, total_under }
+import ./rules { Carrier, may_use }
 import ./sheet { Limit, Path }
 import ./steps { OutOfSteps, spend }
 
@@ -226,16 +226,8 @@ fn Choices.enforce(edit self, problem: Problem, index: Size) -> Bool {
   }
 
   limit = problem.limits[index]
-  load = load_of(limit.measure, problem.carriers, i => @is_confined(i, limit.paths))
-  prove is_load_of(load, limit.measure, problem.carriers, i => @confines(i, limit.paths))
-  prove every routes: List<Size> {
-    if @holds(problem, routes) {
-      is_part_of_total(load, self, limit, problem.carriers, routes)
-    }
-  } by {
-    confined_load_is_part_of_total(load, self, limit, problem.carriers, routes)
-  }
-
+  counts = List.filled_by(@open.size, i => Count(Int(@is_confined(i, limit.paths))))
+  load = load_of(limit.measure, problem.carriers, counts)
   if load.needed(limit.measure) > limit.budget { return false }
 
   for i, carrier in problem.carriers {
@@ -247,7 +239,7 @@ fn Choices.enforce(edit self, problem: Problem, index: Size) -> Bool {
     }
 
     could_join = limit.paths.has_any(@open[i].value) and not @is_confined(i, limit.paths)
-    if could_join and load.plus(limit.measure, carrier).needed(limit.measure) > limit.budget {
+    if could_join and load.plus(limit.measure, carrier, 1).needed(limit.measure) > limit.budget {
       spec before = self
       @close(problem.limits, i, limit.paths)
       proof closing_rules_out_ways(problem, before, self, i)

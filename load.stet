@@ -1,9 +1,9 @@
 // Works out how much of a limit some carriers take.
 
-import ./rules { Carrier, taken_by, twice_bottom, twice_top }
+import ./rules { Carrier, taken_by, total_of, twice_bottom, twice_top }
 import ./sheet { Measure }
 
-// The shares of any more carriers might not add up in 64 bits.
+// The shares of any more carriers might not add up in 128 bits.
 pub const max_carriers = (1 << 31) - 1
 
 // An odd width puts a carrier's edges between two whole kilohertz, so edges are counted in halves.
@@ -30,62 +30,63 @@ pub fn share_of(measure: Measure, carrier: Carrier) -> u32 {
   }
 }
 
-// The sum of some carriers' shares, and their outermost edges if there are any carriers.
-pub data Load { total: Int = 0, extent: Extent? = none }
+// How many times a carrier is on a limit's paths.
+pub type Count = Int where it >= 0
 
-// Returns the load of the carriers whose indexes `is_counted` accepts.
-pub fn load_of(measure: Measure, carriers: [Carrier], is_counted: pure fn(Int) -> Bool) -> Load {
-  proved require carriers.size <= max_carriers
-  claim is_load_of(result, measure, carriers, is_counted)
-  claim result.total <= carriers.size * u32.max_value()
+// No carrier adds more than this to a total.
+const most_per_carrier: i128 = 1 << 95
+
+// The sum of some carriers' shares, and their outermost edges if there are any carriers.
+pub data Load { total: i128 = 0, extent: Extent? = none }
+
+// Returns the load of the carriers, with each taken as many times as `counts` says.
+pub fn load_of(measure: Measure, carriers: [Carrier], counts: [Count]) -> Load {
+  proved require counts.size == carriers.size <= max_carriers
+  claim is_load_of(result, measure, carriers, counts)
+  claim 0 <= result.total <= carriers.size * most_per_carrier
 
   var load = Load {}
   for i, carrier in carriers {
-    invariant is_load_of(load, measure, carriers[..i], is_counted)
-    invariant load.total <= i * u32.max_value()
+    invariant is_load_of(load, measure, carriers[..i], counts)
+    invariant 0 <= load.total <= i * most_per_carrier
 
-    if is_counted(i) { load = load.plus(measure, carrier) }
+    if counts[i] > 0 { load = load.plus(measure, carrier, counts[i]) }
   }
 
   load
 }
 
-pub spec fn is_load_of(
-  load: Load,
-  measure: Measure,
-  carriers: [Carrier],
-  is_counted: fn(Int) -> Bool,
-) -> Bool {
-  indexes = range_list(0, carriers.size)
-  load.total == indexes.sum(i => if is_counted(i) { taken_by(measure, carriers[i]) } else { 0 })
+pub spec fn is_load_of(load: Load, measure: Measure, carriers: [Carrier], counts: [Int]) -> Bool {
+  counts.size >= carriers.size
+    and load.total == total_of(measure, carriers, counts)
     and match load.extent {
-      none => every i in 0..carriers.size { not is_counted(i) }
+      none => every i in 0..carriers.size { counts[i] <= 0 }
       some(extent) => {
         every i, carrier in carriers {
-          if is_counted(i) {
+          if counts[i] > 0 {
             extent.low <= twice_bottom(carrier) and twice_top(carrier) <= extent.high
           }
         }
-          and any i, carrier in carriers { is_counted(i) and twice_bottom(carrier) == extent.low }
-          and any i, carrier in carriers { is_counted(i) and twice_top(carrier) == extent.high }
+          and any i, carrier in carriers { counts[i] > 0 and twice_bottom(carrier) == extent.low }
+          and any i, carrier in carriers { counts[i] > 0 and twice_top(carrier) == extent.high }
       }
     }
 }
 
-pub fn Load.plus(self, measure: Measure, carrier: Carrier) -> Load {
-  proved require @total <= max_carriers * u32.max_value()
+pub fn Load.plus(self, measure: Measure, carrier: Carrier, count: Count) -> Load {
+  proved require @total <= max_carriers * most_per_carrier
 
   added = extent_of(carrier)
   before = @extent else added
   Load {
-    total: @total + share_of(measure, carrier),
+    total: @total + i128(count) * i128(share_of(measure, carrier)),
     extent: Extent { low: min(before.low, added.low), high: max(before.high, added.high) },
   }
 }
 
 // Returns the least budget that would be enough for this load.
-pub fn Load.needed(self, measure: Measure) -> Int {
+pub fn Load.needed(self, measure: Measure) -> i128 {
   if measure is not :span { return @total }
   extent = @extent else return 0
-  (extent.high - extent.low).ceil_div(2)
+  i128((extent.high - extent.low).ceil_div(2))
 }

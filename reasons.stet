@@ -5,14 +5,14 @@ part proofs/reasons
 import ./causes
 import ./choices { Choices }
 import ./conflict { Conflict, find_conflict }
-import ./load { load_of, max_carriers }
+import ./load { Count, load_of, max_carriers }
 import ./problem { Problem, indexes, is_selection }
 import ./rules { Carrier, is_impossible, may_use }
 import ./sheet { Limit, Measure }
 import ./wording
 
 // In the limit's own unit, which is milliwatts, kilohertz or slots.
-pub data Excess { needed: Int, budget: u32 }
+pub data Excess { needed: i128, budget: u32 }
 
 pub type Cause =
   // No path's range holds the one carrier.
@@ -186,12 +186,12 @@ fn find_bound(problem: Problem, choices: Choices, limit: Limit) -> List<Size> {
   })
 }
 
-fn least_budget(measure: Measure, carriers: [Carrier]) -> Int {
+fn least_budget(measure: Measure, carriers: [Carrier]) -> i128 {
   proved require carriers.size <= max_carriers
   claim causes.is_enough(result, measure, carriers)
   claim result == 0 or not causes.is_enough(result - 1, measure, carriers)
 
-  load_of(measure, carriers, _ => true).needed(measure)
+  load_of(measure, carriers, List.filled(carriers.size, Count(1))).needed(measure)
 }
 
 fn joint_reason(problem: Problem, edit steps_left: u64) -> Reason {

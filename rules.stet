@@ -36,17 +36,32 @@ pub spec fn may_use(paths: [Path], carrier: Carrier, path: Int) -> Bool {
 }
 
 pub spec fn keeps(limit: Limit, carriers: [Carrier], routes: [Size]) -> Bool {
-  if limit.measure is :span {
-    every i, a in carriers {
-      every j, b in carriers {
-        if is_under(limit, routes, i) and is_under(limit, routes, j) {
-          twice_top(a) - twice_bottom(b) <= 2 * limit.budget
+  allows(limit, carriers, counts_under(limit, routes))
+}
+
+// How many times each carrier is on a limit's paths.
+pub spec fn counts_under(limit: Limit, routes: [Size]) -> List<Int> {
+  routes.map(route => Int(limit.paths.has(route)))
+}
+
+// Says that a limit holds if each carrier is on its paths this many times.
+pub spec fn allows(limit: Limit, carriers: [Carrier], counts: [Int]) -> Bool {
+  counts.size == carriers.size
+    and if limit.measure is :span {
+      every i, a in carriers {
+        every j, b in carriers {
+          if counts[i] > 0 and counts[j] > 0 { twice_top(a) - twice_bottom(b) <= 2 * limit.budget }
         }
       }
+    } else {
+      total_of(limit.measure, carriers, counts) <= limit.budget
     }
-  } else {
-    total_under(limit, carriers, routes) <= limit.budget
-  }
+}
+
+pub spec fn total_of(measure: Measure, carriers: [Carrier], counts: [Int]) -> Int {
+  require counts.size >= carriers.size
+
+  range_list(0, carriers.size).sum(i => counts[i] * taken_by(measure, carriers[i]))
 }
 
 pub spec fn total_under(limit: Limit, carriers: [Carrier], routes: [Size]) -> Int {

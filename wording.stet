@@ -15,7 +15,7 @@ pub fn stranded(problem: Problem, index: Size) -> Text {
   "{needs}, but is pinned to path {path.name}, which covers {path.low_khz} to {path.high_khz} kHz"
 }
 
-pub fn over_limit(problem: Problem, carriers: [Size], limit: Limit, needed: Int) -> Text {
+pub fn over_limit(problem: Problem, carriers: [Size], limit: Limit, needed: i128) -> Text {
   proved require is_selection(carriers, problem.carriers.size) and problem.has_known_pins()
 
   "{title(limit)} allows {amount(limit.measure, limit.budget)}, but would need "
@@ -59,7 +59,7 @@ fn title(limit: Limit) -> Text {
   }
 }
 
-fn amount(measure: Measure, number: Int) -> Text {
+fn amount(measure: Measure, number: i128) -> Text {
   match measure {
     :power => "{number} mW"
     :span => "{number} kHz"

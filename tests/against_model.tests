@@ -28,7 +28,9 @@ fn plain_reasons(radio: model.Radio, request: [Carrier]) -> List<(Cause, List<Si
 
     needed = model.use_of(budget.kind, bound.map(i => request[i])).ceil().to_int() else never
     if needed > budget.amount {
-      reasons.push((:over_limit(Excess { needed, budget: u32(budget.amount) }), bound, [limit]))
+      reasons.push(
+        (:over_limit(Excess { needed: i128(needed), budget: u32(budget.amount) }), bound, [limit])
+      )
     }
   }
 

@@ -46,7 +46,8 @@ static void test_refusal(const carrierfit_Sheet *sheet) {
 
   carrierfit_Reason *reason = &answer.verdict.refused.data[0];
   EXPECT(reason->cause.kind == carrierfit_Cause_over_limit);
-  EXPECT(reason->cause.over_limit.needed == 41 && reason->cause.over_limit.budget == 40);
+  carrierfit_Excess excess = reason->cause.over_limit;
+  EXPECT(excess.needed.high == 0 && excess.needed.low == 41 && excess.budget == 40);
   EXPECT(reason->carriers.size == 1 && reason->carriers.data[0] == 1 && reason->limits.size == 1);
   carrierfit_StrOrNone name = carrierfit_Sheet_limit_name(sheet, reason->limits.data[0]);
   EXPECT(name.is_some && name.value.size == 2 && memcmp(name.value.data, "PB", 2) == 0);
