@@ -96,6 +96,7 @@ export fn fit(sheet: Sheet, carriers: [Carrier], max_steps: u64) -> Answer fails
     every limit in sheet.limits {
       not harms.overdrives_amplifier(limit, carriers, routes)
         and not harms.overstretches_span(limit, carriers, routes)
+        and not harms.crowds_antenna(limit, carriers, routes)
         and not harms.runs_out_of_slots(limit, carriers, routes)
     }
   }

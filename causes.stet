@@ -32,7 +32,7 @@ pub spec fn is_just_enough(budget: Int, measure: Measure, carriers: [Carrier]) -
 
 pub spec fn is_overloaded(problem: Problem, limit: Limit) -> Bool {
   bound = bound_carriers(problem, limit).map(i => problem.carriers[i])
-  not is_enough(limit.budget, limit.measure, bound)
+  limit.measure is not :gap and not is_enough(limit.budget, limit.measure, bound)
 }
 
 // Says that without any one of these carriers or limits, the rest of them would fit.

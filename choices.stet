@@ -4,12 +4,13 @@
 part proofs/choices
 
 import bitset { BitSet }
-import ./load { Count, load_of }
+import ./load { Count }
 import ./problem { Problem, can_use }
 import ./progress
 import ./rules { Carrier, may_use }
 import ./sheet { Limit, Path }
 import ./steps { OutOfSteps, spend }
+import ./usage { usage_of }
 
 pub data Choices {
   // Each carrier's open paths. A branch shares the sets that it hasn't changed with its parent.
@@ -227,10 +228,9 @@ fn Choices.enforce(edit self, problem: Problem, index: Size) -> Bool {
 
   limit = problem.limits[index]
   counts = List.filled_by(@open.size, i => Count(Int(@is_confined(i, limit.paths))))
-  load = load_of(limit.measure, problem.carriers, counts)
-  if load.needed(limit.measure) > limit.budget { return false }
+  usage = usage_of(limit, problem.carriers, counts) else return false
 
-  for i, carrier in problem.carriers {
+  for i in 0..problem.carriers.size {
     invariant @open.size == old @open.size
       and every later in i..@open.size { identical(@open[later], (old self).open[later]) }
 
@@ -239,7 +239,7 @@ fn Choices.enforce(edit self, problem: Problem, index: Size) -> Bool {
     }
 
     could_join = limit.paths.has_any(@open[i].value) and not @is_confined(i, limit.paths)
-    if could_join and load.plus(limit.measure, carrier, 1).needed(limit.measure) > limit.budget {
+    if could_join and not usage.has_room_for(limit, problem.carriers, i) {
       spec before = self
       @close(problem.limits, i, limit.paths)
       proof closing_rules_out_ways(problem, before, self, i)

@@ -16,6 +16,8 @@ pub type Mistake =
   | unknown_path
   | no_product
   | no_paths
+  // The line lists a path that already has an antenna.
+  | second_antenna
 
 // The first mistake in a sheet. `line` counts from 1, and is 0 for something that the whole sheet
 // lacks. `message` is for people, and includes the line.
@@ -31,6 +33,7 @@ type Draft {
   path_indexes: Map<Text, Size> = Map(),
   limits: List<Limit> = [],
   limit_names: Set<Text> = Set(),
+  paths_with_antenna: BitSet = BitSet.new(),
 }
 
 // Compiles a sheet from its text, which can be freed afterward.
@@ -103,6 +106,7 @@ fn Draft.read_line(edit self, bytes: [u8]) {
     ["path", name, low, "to", high, "kHz"] => @add_path(name, low, high)
     ["amplifier", name, budget, "mW", "on", _, ..] => @add_limit(name, :power, budget, words[5..])
     ["span", name, budget, "kHz", "on", _, ..] => @add_limit(name, :span, budget, words[5..])
+    ["antenna", name, gap, "kHz", "on", _, ..] => @add_limit(name, :gap, gap, words[5..])
     ["slots", name, budget, "on", _, ..] => @add_limit(name, :slots, budget, words[4..])
     ["slots", name, budget, "of", width, "kHz", "on", _, ..] => {
       @add_limit(name, :sized_slots(read_slot_width(width)), budget, words[7..])
@@ -161,7 +165,8 @@ table form(keyword: Str) -> Str {
   "amplifier" => "amplifier NAME POWER mW on PATHS"
   "span"      => "span NAME WIDTH kHz on PATHS"
   "slots"     => "slots NAME COUNT on PATHS, or slots NAME COUNT of WIDTH kHz on PATHS"
-  else        => "product, path, amplifier, span or slots"
+  "antenna"   => "antenna NAME GAP kHz on PATHS"
+  else        => "product, path, amplifier, span, slots or antenna"
 }
 
 fn Draft.set_product(edit self, name: Str) {
@@ -223,8 +228,20 @@ fn Draft.add_limit(edit self, name: Str, measure: Measure, budget: Str, path_nam
   }
 
   limit = Limit { name, measure, budget: read_number(budget), paths: @find_paths(path_names) }
+  if measure is :gap {
+    if path_names.first_where(listed => @has_antenna(listed)) is some(listed) {
+      fail LineError { mistake: :second_antenna, message: "path {listed} already has an antenna" }
+    }
+
+    @paths_with_antenna.add_all(limit.paths)
+  }
+
   @limit_names.add(name)
   @limits.push(limit)
+}
+
+fn Draft.has_antenna(self, path_name: Str) -> Bool {
+  @path_indexes.get(path_name) is some(path) and @paths_with_antenna.has(path)
 }
 
 fn Draft.find_paths(self, names: [Str]) -> BitSet {

@@ -79,7 +79,7 @@ test "a number is whole, and fits in 32 bits" {
 }
 
 test error_in {
-  "mixer M"                        => (:bad_statement, "line 3: expected product, path, amplifier, span or slots")
+  "mixer M"                        => (:bad_statement, "line 3: expected product, path, amplifier, span, slots or antenna")
   "product"                        => (:bad_statement, "line 3: expected product NAME")
   "path B 1 to 2 MHz"              => (:bad_statement, "line 3: expected path NAME LOW to HIGH kHz")
   "amplifier PA 40 W on A"         => (:bad_statement, "line 3: expected amplifier NAME POWER mW on PATHS")
@@ -90,7 +90,17 @@ test error_in {
   "path A 1 to 2 kHz"              => (:repeated_name, "line 3: there's already a path A")
   "slots S 1 on A\nslots S 2 on A" => (:repeated_name, "line 4: there's already a limit S")
   "slots S 1 on A A"               => (:repeated_name, "line 3: path A is listed twice")
+  "antenna X 0 on A"               => (:bad_statement, "line 3: expected antenna NAME GAP kHz on PATHS")
   "slots S 1 on A B"               => (:unknown_path, "line 3: no path B is declared above")
+}
+
+test "a path can only have one antenna" {
+  first = "path B 1 to 2 kHz\nantenna X 0 kHz on A\n"
+  expect error_in(first + "antenna Y 5 kHz on B\nspan S 1 kHz on A B") is none
+  expect error_in(first + "antenna Y 5 kHz on B A")
+    == (:second_antenna, "line 5: path A already has an antenna")
+  expect error_in(first + "antenna Y 5 kHz on A C")
+    == (:unknown_path, "line 5: no path C is declared above")
 }
 
 test "a sheet needs a product and a path, in UTF-8" {

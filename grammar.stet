@@ -15,7 +15,7 @@ pub spec type Statement =
 
 pub spec data PathLine { name: List<u8>, low: List<u8>, high: List<u8> }
 pub spec data LimitLine { name: List<u8>, kind: Kind, budget: List<u8>, paths: List<List<u8>> }
-pub spec type Kind = amplifier | span | slots | slots_of(List<u8>)
+pub spec type Kind = amplifier | span | slots | slots_of(List<u8>) | antenna
 
 pub spec fn statements_in(text: [u8]) -> List<Statement> {
   body = if text.starts_with([0xEF, 0xBB, 0xBF]) { text[3..] } else { text }
@@ -51,6 +51,8 @@ pub spec fn statement_of(words: [[u8]]) -> Statement {
     :limit(LimitLine { name: words[1], kind: :amplifier, budget: words[2], paths: words[5..] })
   } else if words.size > 5 and words[0] == "span" and words[3] == "kHz" and words[4] == "on" {
     :limit(LimitLine { name: words[1], kind: :span, budget: words[2], paths: words[5..] })
+  } else if words.size > 5 and words[0] == "antenna" and words[3] == "kHz" and words[4] == "on" {
+    :limit(LimitLine { name: words[1], kind: :antenna, budget: words[2], paths: words[5..] })
   } else if words.size > 4 and words[0] == "slots" and words[3] == "on" {
     :limit(LimitLine { name: words[1], kind: :slots, budget: words[2], paths: words[4..] })
   } else if words.size > 7
@@ -123,6 +125,7 @@ pub spec fn Kind.describes(self, measure: Measure) -> Bool {
     :span => measure is :span
     :slots => measure is :slots
     :slots_of(width) => measure is :sized_slots(khz) and number(width) == khz
+    :antenna => measure is :gap
   }
 }
 
@@ -165,7 +168,9 @@ pub spec fn Contents.mistake_in_limit(self, line: LimitLine) -> Mistake? {
   if line.kind is :slots_of(width) and (number(width) else 0) == 0 { return :bad_number }
   if @has_limit(line.name) { return :repeated_name }
   if number(line.budget) is none { return :bad_number }
-  @mistake_in_list(line.paths)
+  if @mistake_in_list(line.paths) is some(mistake) { return mistake }
+  is_second = line.kind is :antenna and any name in line.paths { @has_antenna_on(name) }
+  if is_second { :second_antenna } else { none }
 }
 
 pub spec fn Contents.mistake_in_list(self, names: [[u8]]) -> Mistake? {
@@ -190,4 +195,8 @@ pub spec fn Contents.has_path(self, name: [u8]) -> Bool {
 
 pub spec fn Contents.has_limit(self, name: [u8]) -> Bool {
   any line in @limits { line.name == name }
+}
+
+pub spec fn Contents.has_antenna_on(self, path_name: [u8]) -> Bool {
+  any line in @limits { line.kind is :antenna and line.paths.has(path_name) }
 }

@@ -33,6 +33,20 @@ pub spec fn overstretches_span(limit: Limit, carriers: [Carrier], routes: [Size]
   }
 }
 
+// Two carriers' centers are nearer than half of each one's width and the gap.
+pub spec fn crowds_antenna(limit: Limit, carriers: [Carrier], routes: [Size]) -> Bool {
+  require routes.size == carriers.size
+
+  limit.measure is :gap and any i, a in carriers {
+    any j, b in carriers {
+      i != j
+        and limit.paths.has(routes[i])
+        and limit.paths.has(routes[j])
+        and 0 <= a.center_khz - b.center_khz < (a.width_khz + b.width_khz + 1) / 2 + limit.budget
+    }
+  }
+}
+
 pub spec fn runs_out_of_slots(limit: Limit, carriers: [Carrier], routes: [Size]) -> Bool {
   require routes.size == carriers.size
 
@@ -41,7 +55,7 @@ pub spec fn runs_out_of_slots(limit: Limit, carriers: [Carrier], routes: [Size])
     :sized_slots(slot_khz) => {
       users(limit, routes).sum(i => slots_to_cover(carriers[i].width_khz, slot_khz)) > limit.budget
     }
-    :power | :span => false
+    :power | :span | :gap => false
   }
 }
 

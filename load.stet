@@ -18,13 +18,13 @@ pub fn extent_of(carrier: Carrier) -> Extent {
   Extent { low: center - carrier.width_khz, high: center + carrier.width_khz }
 }
 
-// Returns how much a carrier takes of a budget that's added up, which a span isn't.
+// Returns how much a carrier takes of a budget that's added up, which a span or a gap isn't.
 pub fn share_of(measure: Measure, carrier: Carrier) -> u32 {
   claim result == taken_by(measure, carrier)
 
   match measure {
     :power => carrier.power_mw
-    :span => 0
+    :span | :gap => 0
     :slots => 1
     :sized_slots(slot_khz) => carrier.width_khz.ceil_div(slot_khz)
   }

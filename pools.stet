@@ -126,7 +126,7 @@ fn find_tiers(problem: Problem, edit steps_left: u64) -> List<Tier> fails OutOfS
     invariant tiers.size <= done and old steps_left - steps_left <= done * problem.carriers.size
 
     limit = limits[index]
-    if limit.measure is :span { continue }
+    if limit.measure is :span | :gap { continue }
     at = tiers.find_where(tier => tier.has_place_for(limit)) else tiers.size
     if at == tiers.size {
       if at >= free_tiers { spend(edit steps_left, problem.carriers.size) }

@@ -1,8 +1,9 @@
 // A set of carriers, with the paths and limits that they have to fit.
 
-import ./load { Count, extent_of, load_of, max_carriers }
+import ./load { Count, extent_of, max_carriers }
 import ./rules { Carrier, is_assignment, is_impossible, keeps, may_use }
 import ./sheet { Limit, Path }
+import ./usage { usage_of }
 
 pub data Problem { paths: [Path], limits: [Limit], carriers: [Carrier] }
 
@@ -68,8 +69,7 @@ fn is_within(limit: Limit, carriers: [Carrier], routes: [Size]) -> Bool {
   proved require carriers.size <= max_carriers
   claim result == keeps(limit, carriers, routes)
 
-  load = load_of(limit.measure, carriers, routes.map(route => Count(Int(limit.paths.has(route)))))
-  load.needed(limit.measure) <= i128(limit.budget)
+  usage_of(limit, carriers, routes.map(route => Count(Int(limit.paths.has(route))))) is not none
 }
 
 pub fn indexes(count: Size) -> List<Size> { List.filled_by(count, i => Size(i)) }

@@ -50,6 +50,19 @@ test "a carrier takes one slot, or as many sized slots as cover it" {
   expect not fit_on_a("slots S 2 of 20 kHz on A", carriers)
 }
 
+test "carriers on an antenna may touch, but never overlap" {
+  expect fit_on_a("antenna X 0 kHz on A", [carrier(130, 10), carrier(110, 10), carrier(120, 10)])
+  close = each(carrier(120, 11), carrier(110, 2), carrier(130, 10), carrier(150, 100))
+  expect not fit_on_a("antenna X 0 kHz on A", [carrier(130, 10), carrier(110, 10), close])
+  expect fit_on_a("antenna X 0 kHz on B", [carrier(130, 10), carrier(110, 10), close])
+}
+
+test "half a kilohertz short of an antenna's gap is too close" {
+  expect fit_on_a("antenna X 10 kHz on A", [carrier(130, 10), carrier(110, 10)])
+  expect not fit_on_a("antenna X 10 kHz on A", [carrier(130, 11), carrier(110, 10)])
+  expect fit_on_a("antenna X 4294967295 kHz on A", [carrier(130, 10)])
+}
+
 test "every carrier needs a path that exists" {
   sheet = compile("product P\npath A 100 to 200 kHz")
   problem = Problem { paths: sheet.paths, limits: sheet.limits, carriers: [carrier(150, 10)] }

@@ -144,7 +144,8 @@ fn stranded(problem: Problem, carrier: Size) -> Reason {
   }
 }
 
-// Returns a reason if the carriers that have no way around a limit break it.
+// Returns a reason if the carriers that have no way around a limit break it. An antenna has no
+// budget to overload, so carriers that can't be kept apart are left to a conflict.
 fn overload(problem: Problem, choices: Choices, index: Size) -> Reason? {
   proved require problem.is_small_enough() and problem.has_known_pins()
   proved require index < problem.limits.size and choices.is_root_of(problem)
@@ -155,6 +156,7 @@ fn overload(problem: Problem, choices: Choices, index: Size) -> Reason? {
   }
 
   limit = problem.limits[index]
+  if limit.measure is :gap { return none }
   carriers = find_bound(problem, choices, limit)
   confined = carriers.map(i => problem.carriers[i])
   needed = least_budget(limit.measure, confined)

@@ -70,6 +70,17 @@ test "limits that only block a request together are a conflict" {
   ]
 }
 
+test "carriers that can't be kept apart are a conflict, even on one antenna" {
+  expect reasons_for("antenna X 3 kHz on A B", [carrier(120), carrier(250), carrier(132)]) == [
+    Reason {
+      cause: :conflict,
+      carriers: [0, 2],
+      limits: [0],
+      message: "every way to place carriers 1 and 3 breaks antenna X (3 kHz gap)",
+    },
+  ]
+}
+
 test "a conflict leaves out the carriers and limits that play no part" {
   limits = "slots S 9 on A B\namplifier PA 40 mW on A\nspan W 99 kHz on B\namplifier PB 40 mW on B"
   carriers = [carrier(175, 10, 25), carrier(120), carrier(250, 10, 25), carrier(175, 10, 25)]

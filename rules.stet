@@ -46,16 +46,27 @@ pub spec fn counts_under(limit: Limit, routes: [Size]) -> List<Int> {
 
 // Says that a limit holds if each carrier is on its paths this many times.
 pub spec fn allows(limit: Limit, carriers: [Carrier], counts: [Int]) -> Bool {
-  counts.size == carriers.size
-    and if limit.measure is :span {
+  counts.size == carriers.size and match limit.measure {
+    :span => {
       every i, a in carriers {
         every j, b in carriers {
           if counts[i] > 0 and counts[j] > 0 { twice_top(a) - twice_bottom(b) <= 2 * limit.budget }
         }
       }
-    } else {
-      total_of(limit.measure, carriers, counts) <= limit.budget
     }
+    :gap => {
+      every count in counts { count <= 1 } and every i, a in carriers {
+        every j, b in carriers {
+          if i != j and counts[i] > 0 and counts[j] > 0 { are_apart(a, b, limit.budget) }
+        }
+      }
+    }
+    :power | :slots | :sized_slots(_) => total_of(limit.measure, carriers, counts) <= limit.budget
+  }
+}
+
+pub spec fn are_apart(a: Carrier, b: Carrier, gap_khz: Int) -> Bool {
+  twice_bottom(b) - twice_top(a) >= 2 * gap_khz or twice_bottom(a) - twice_top(b) >= 2 * gap_khz
 }
 
 pub spec fn total_of(measure: Measure, carriers: [Carrier], counts: [Int]) -> Int {
@@ -78,7 +89,7 @@ pub spec fn is_under(limit: Limit, routes: [Size], carrier: Int) -> Bool {
 pub spec fn taken_by(measure: Measure, carrier: Carrier) -> Int {
   match measure {
     :power => carrier.power_mw
-    :span => 0
+    :span | :gap => 0
     :slots => 1
     :sized_slots(slot_khz) => (carrier.width_khz + slot_khz - 1) / slot_khz
   }

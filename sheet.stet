@@ -17,8 +17,11 @@ pub type Measure =
   | slots
   // Processing slots that each handle this many kilohertz, so a wider carrier takes several.
   | sized_slots(Positive)
+  // The distance between any two carriers on an antenna, edge to edge, in kilohertz.
+  | gap
 
-// A budget that's shared by all the carriers on some paths.
+// A budget that's shared by all the carriers on some paths. An antenna's is its gap, which is the
+// least that's allowed, where any other is the most.
 pub data Limit { name: Text, measure: Measure, budget: u32, paths: BitSet }
 
 // A compiled sheet. Nothing changes it, so several threads may use it at once.

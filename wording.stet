@@ -56,6 +56,7 @@ fn title(limit: Limit) -> Text {
     :power => "amplifier {limit.name}"
     :span => "span {limit.name}"
     :slots | :sized_slots(_) => "slot pool {limit.name}"
+    :gap => "antenna {limit.name}"
   }
 }
 
@@ -63,6 +64,7 @@ fn amount(measure: Measure, number: i128) -> Text {
   match measure {
     :power => "{number} mW"
     :span => "{number} kHz"
+    :gap => "{number} kHz gap"
     :slots | :sized_slots(_) => if number == 1 { "1 slot" } else { "{number} slots" }
   }
 }

@@ -20,6 +20,7 @@ fn plain_reasons(radio: model.Radio, request: [Carrier]) -> List<(Cause, List<Si
   }
 
   for limit, budget in radio.budgets {
+    if budget.kind is :antenna { continue }
     var bound = List<Size>()
     for i, carrier in request {
       paths = radio.paths_for(carrier)
@@ -69,9 +70,10 @@ fn check_refusal(radio: model.Radio, request: [Carrier], reasons: [Reason]) {
 }
 
 test "a request is assigned exactly when the model can transmit it" {
+  has_antennas = each(false, true)
   var rng = random.new(each(0..10)), assigned = 0, refused = 0, conflicts = 0
   for _ in 0..200 {
-    radio = model.random_radio(edit rng)
+    radio = model.random_radio(edit rng, has_antennas)
     carriers = model.random_request(edit rng, radio)
     match fit(compile(radio.sheet_text()), carriers, 1_000_000).verdict {
       :assigned(routes) => {
@@ -92,9 +94,10 @@ test "a request is assigned exactly when the model can transmit it" {
 }
 
 test "a request that's far too large gets every plain reason, in order" {
+  has_antennas = each(false, true)
   var rng = random.new(each(0..3)), mixed = 0
   for _ in 0..100 {
-    radio = model.random_radio(edit rng)
+    radio = model.random_radio(edit rng, has_antennas)
     var carriers = List<Carrier>()
     for _ in 0..20 { carriers.append(model.random_request(edit rng, radio)) }
     carriers[rng.below(carriers.size)].center_khz = 30
@@ -136,9 +139,10 @@ fn facts_of(radio: model.Radio, request: [Carrier], reason: Reason) -> List<Text
 }
 
 test "a message gives its reason's own carriers, pins, limits and numbers" {
+  has_antennas = each(false, true)
   var rng = random.new(each(0..3)), checked = 0
   for _ in 0..200 {
-    radio = model.random_radio(edit rng)
+    radio = model.random_radio(edit rng, has_antennas)
     carriers = model.random_request(edit rng, radio) + model.random_request(edit rng, radio)
     :refused(reasons) = fit(compile(radio.sheet_text()), carriers, 2000).verdict else continue
     for reason in reasons {
@@ -165,8 +169,9 @@ fn spread_out(radio: model.Radio) -> model.Radio {
 
   for budget in radio.budgets {
     wide.budgets.push(model.Budget { ..budget, paths: budget.paths.map(path => path * gap) })
+    kind = if budget.kind is :antenna { model.Kind.slots } else { budget.kind }
     for unused in 1..gap {
-      wide.budgets.push(model.Budget { ..budget, amount: 0, paths: [unused] })
+      wide.budgets.push(model.Budget { kind, amount: 0, paths: [unused] })
     }
   }
 
@@ -174,9 +179,10 @@ fn spread_out(radio: model.Radio) -> model.Radio {
 }
 
 test "a radio's verdict is the same among a hundred paths and limits that play no part" {
+  has_antennas = each(false, true)
   var rng = random.new(each(0..4)), assigned = 0, conflicts = 0
   for _ in 0..40 {
-    radio = model.random_radio(edit rng)
+    radio = model.random_radio(edit rng, has_antennas)
     carriers = model.random_request(edit rng, radio)
     moved = carriers.map(carrier => Carrier { ..carrier, pin: carrier.pin.map(pin => pin * gap) })
     match fit(compile(spread_out(radio).sheet_text()), moved, 100_000_000).verdict {
@@ -201,8 +207,9 @@ test "a radio's verdict is the same among a hundred paths and limits that play n
 }
 
 test "a small budget never gives a wrong verdict, or is overspent" (seed: u32, budget: u8) {
+  has_antennas = each(false, true)
   var rng = random.new(seed)
-  radio = model.random_radio(edit rng)
+  radio = model.random_radio(edit rng, has_antennas)
   carriers = model.random_request(edit rng, radio)
   answer = fit(compile(radio.sheet_text()), carriers, budget)
   expect answer.steps_used <= budget
@@ -214,9 +221,10 @@ test "a small budget never gives a wrong verdict, or is overspent" (seed: u32, b
 }
 
 test "a larger budget is left unspent, and never changes a verdict" {
+  has_antennas = each(false, true)
   var rng = random.new(each(0..5)), total_steps: u64 = 0
   for _ in 0..200 {
-    radio = model.random_radio(edit rng)
+    radio = model.random_radio(edit rng, has_antennas)
     carriers = model.random_request(edit rng, radio)
     sheet = compile(radio.sheet_text())
     answer = fit(sheet, carriers, 20_000)
@@ -232,7 +240,7 @@ test "a larger budget is left unspent, and never changes a verdict" {
     }
   }
 
-  expect total_steps < 50_000
+  expect total_steps < if has_antennas { 100_000 } else { 50_000 }
 }
 
 test "the largest and smallest numbers get the model's verdict" {

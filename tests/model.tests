@@ -4,7 +4,7 @@
 import random
 import /rules { Carrier }
 
-pub type Kind = amplifier | span | slots | sized_slots(Int)
+pub type Kind = amplifier | span | slots | sized_slots(Int) | antenna
 pub data Budget { kind: Kind, amount: Int, paths: List<Int> }
 pub data Radio { ranges: List<(Int, Int)>, budgets: List<Budget> }
 
@@ -17,6 +17,7 @@ pub fn Radio.sheet_text(self) -> Text {
       :span => "span L{i} {budget.amount} kHz"
       :slots => "slots L{i} {budget.amount}"
       :sized_slots(width) => "slots L{i} {budget.amount} of {width} kHz"
+      :antenna => "antenna L{i} {budget.amount} kHz"
     }
 
     text.add("{statement} on {budget.paths.map(path => "P{path}").join(" ")}\n")
@@ -39,7 +40,19 @@ pub fn use_of(kind: Kind, carriers: [Carrier]) -> F64 {
       for carrier in carriers { slots += (F64(carrier.width_khz) / F64(width)).ceil() }
       slots
     }
+    :antenna => panic("an antenna has no budget")
   }
+}
+
+fn Budget.allows(self, carriers: [Carrier]) -> Bool {
+  if @kind is not :antenna { return use_of(@kind, carriers) <= F64(@amount) }
+  for i, a in carriers {
+    for b in carriers[..i] {
+      if top(a) + F64(@amount) > bottom(b) and top(b) + F64(@amount) > bottom(a) { return false }
+    }
+  }
+
+  true
 }
 
 // Returns the paths that a carrier could use if the radio had no limits.
@@ -65,7 +78,7 @@ pub fn Radio.allows(self, carriers: [Carrier], routes: [Size]) -> Bool {
       if budget.paths.has(routes[i]) { users.push(carrier) }
     }
 
-    if use_of(budget.kind, users) > F64(budget.amount) { return false }
+    if not budget.allows(users) { return false }
   }
 
   true
@@ -82,7 +95,7 @@ pub fn Radio.can_transmit(self, carriers: [Carrier]) -> Bool {
 }
 
 // The numbers are small, so that ties and exact fits are common.
-pub fn random_radio(edit rng: random.Rng) -> Radio {
+pub fn random_radio(edit rng: random.Rng, has_antennas: Bool) -> Radio {
   var radio = Radio { ranges: [], budgets: [] }
   path_count = rng.between(2, 4)
   for _ in 0..path_count {
@@ -108,13 +121,32 @@ pub fn random_radio(edit rng: random.Rng) -> Radio {
         :span => rng.between(4, 16)
         :slots => rng.between(0, 3)
         :sized_slots(_) => rng.between(2, 6)
+        :antenna => never
       }
 
       radio.budgets.push(Budget { kind, amount, paths })
     }
   }
 
+  if has_antennas { radio.add_antennas(edit rng) }
   radio
+}
+
+// Most paths get an antenna, which some of them share.
+fn Radio.add_antennas(edit self, edit rng: random.Rng) {
+  var antennas = List<Budget>()
+  for path in 0..@ranges.size {
+    if rng.chance(0.15) { continue }
+    if antennas.is_empty() or rng.chance(0.7) {
+      antennas.push(Budget { kind: :antenna, amount: rng.below(3), paths: [] })
+    }
+
+    antennas[rng.below(antennas.size)].paths.push(path)
+  }
+
+  for antenna in antennas {
+    if not antenna.paths.is_empty() { @budgets.insert(rng.between(0, @budgets.size), antenna) }
+  }
 }
 
 pub fn random_request(edit rng: random.Rng, radio: Radio) -> List<Carrier> {

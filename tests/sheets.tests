@@ -34,18 +34,21 @@ fn Drawn.add_limit(edit self, edit rng: random.Rng) {
   name = name_at(@limits.size)
   budget = draw_number(edit rng, 0)
   width = Positive(draw_number(edit rng, 1))
-  (measure, start) = match rng.below(4) {
-    0 => (Measure.power, "amplifier {name} {budget} mW")
-    1 => (Measure.span, "span {name} {budget} kHz")
-    2 => (Measure.slots, "slots {name} {budget}")
-    else => (Measure.sized_slots(width), "slots {name} {budget} of {width} kHz")
-  }
-
   var listed = List.filled_by(@paths.size, i => Size(i))
   rng.shuffle(edit listed)
   listed.truncate(rng.between(1, if rng.chance(0.8) { 3 } else { listed.size }))
+  paths = BitSet.of(listed)
+  has_antenna = @limits.any(limit => limit.measure is :gap and limit.paths.has_any(paths))
+  (measure, start) = match rng.below(5) {
+    0 => (Measure.power, "amplifier {name} {budget} mW")
+    1 => (Measure.span, "span {name} {budget} kHz")
+    2 => (Measure.slots, "slots {name} {budget}")
+    3 if not has_antenna => (Measure.gap, "antenna {name} {budget} kHz")
+    else => (Measure.sized_slots(width), "slots {name} {budget} of {width} kHz")
+  }
+
   @statements.push("{start} on {listed.map(i => name_at(i)).join(" ")}")
-  @limits.push(Limit { name, measure, budget, paths: BitSet.of(listed) })
+  @limits.push(Limit { name, measure, budget, paths })
 }
 
 // Paths and limits are mixed together, and the product may be named anywhere.
@@ -108,7 +111,9 @@ const wrong_statements: List<(Text, Mistake)> = [
   ("slots X 1 of 5 MHz on on", :bad_statement),
   ("slots X 1 of 5 kHz on", :bad_statement),
   ("path X 1 to 2 kHz on", :bad_statement),
+  ("antenna X 1 mW on on", :bad_statement),
   ("on", :bad_statement),
+  ("antenna X -1 kHz on on", :bad_number),
   ("amplifier X 40,000 mW on on", :bad_number),
   ("span X 1e3 kHz on on", :bad_number),
   ("slots X 0x10 on on", :bad_number),
@@ -119,6 +124,8 @@ const wrong_statements: List<(Text, Mistake)> = [
   ("product path on Å", :repeated_name),
   ("path on 1 to 2 kHz", :repeated_name),
   ("span on 1 kHz on on", :repeated_name),
+  ("antenna on 0 kHz on on", :repeated_name),
+  ("antenna X 0 kHz on on on", :repeated_name),
   ("slots X 1 on on on", :repeated_name),
   ("slots X 1 on on ON", :unknown_path),
   ("slots X 1 on on, on", :unknown_path),
