@@ -17,8 +17,8 @@ import ./sheet { Sheet }
 pub type Verdict =
   // The steps ran out first, so the carriers may or may not fit.
   | undecided
-  // The index of each carrier's path, in the request's order.
-  | assigned(List<Size>)
+  // For each carrier in the request's order, the indexes of its paths in the sheet's order.
+  | assigned(List<List<Size>>)
   // No assignment exists, for one or more reasons.
   | refused(List<Reason>)
 
@@ -30,6 +30,7 @@ pub type RequestError =
   | unknown_pin(Size)
   // The request has 2^31 carriers or more, and this is the first that's over that limit.
   | too_many(Size)
+  | more_pins_than_branches(Size)
 
 // Assigns each carrier to a path, or says why that can't be done. A step is one look at one
 // carrier. Free the answer with carrierfit_drop_Answer.
@@ -48,6 +49,7 @@ export fn fit(sheet: Sheet, carriers: [Carrier], max_steps: u64) -> Answer fails
   spec first_malformed = carriers.find_where(carrier => is_malformed(carrier, sheet.paths.size))
   claim if fails :zero_width(i) { first_malformed == i and carriers[i].width_khz == 0 }
   claim if fails :unknown_pin(i) { first_malformed == i and carriers[i].width_khz > 0 }
+  claim if fails :more_pins_than_branches(i) { first_malformed == i and carriers[i].pins.size > 1 }
 
   // Each verdict is true, and so is each reason.
   claim if succeeds and result.verdict is :assigned(routes) {
@@ -104,7 +106,8 @@ export fn fit(sheet: Sheet, carriers: [Carrier], max_steps: u64) -> Answer fails
   if carriers.size > max_carriers { fail :too_many(max_carriers) }
   for i, carrier in carriers {
     if carrier.width_khz == 0 { fail :zero_width(i) }
-    if carrier.pin is some(pin) and not 0 <= pin < sheet.paths.size { fail :unknown_pin(i) }
+    if carrier.pins.any(pin => not 0 <= pin < sheet.paths.size) { fail :unknown_pin(i) }
+    if carrier.pins.size > 1 { fail :more_pins_than_branches(i) }
   }
 
   var steps_left = max_steps
@@ -113,7 +116,9 @@ export fn fit(sheet: Sheet, carriers: [Carrier], max_steps: u64) -> Answer fails
 }
 
 spec fn is_malformed(carrier: Carrier, path_count: Int) -> Bool {
-  carrier.width_khz == 0 or (carrier.pin is some(pin) and not 0 <= pin < path_count)
+  carrier.width_khz == 0
+    or carrier.pins.size > 1
+    or any pin in carrier.pins { not 0 <= pin < path_count }
 }
 
 fn decide(problem: Problem, edit steps_left: u64) -> Verdict {

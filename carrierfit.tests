@@ -10,25 +10,26 @@ fn two_amplifiers() -> Sheet {
     """)
 }
 
-fn carrier(power_mw: u32, center_khz: u32 = 175, pin: Int? = none) -> Carrier {
-  Carrier { center_khz, width_khz: 10, power_mw, pin }
+fn carrier(power_mw: u32, center_khz: u32 = 175, take pins: List<Int> = []) -> Carrier {
+  Carrier { center_khz, width_khz: 10, power_mw, pins }
 }
 
 test "each carrier goes on a path that covers it" {
   answer = fit(two_amplifiers(), [carrier(1, 250), carrier(1, 120)], plenty)
-  expect answer.verdict == :assigned([1, 0])
+  expect answer.verdict == :assigned([[1], [0]])
 }
 
 test "the search backs out of a first choice that leads nowhere" {
   carriers = [18, 16, 12, 12, 12, 10].map(power => carrier(u32(power)))
-  expect fit(two_amplifiers(), carriers, plenty).verdict == :assigned([0, 1, 0, 1, 1, 0])
+  expect fit(two_amplifiers(), carriers, plenty).verdict
+    == :assigned([[0], [1], [0], [1], [1], [0]])
 }
 
 test "a pinned carrier stays, even when moving it would make room" {
   sheet = two_amplifiers()
-  expect fit(sheet, [carrier(30, pin: 1), carrier(30)], plenty).verdict == :assigned([1, 0])
-  expect fit(sheet, [carrier(30), carrier(30, 120)], plenty).verdict == :assigned([1, 0])
-  expect fit(sheet, [carrier(30, pin: 0), carrier(30, 120)], plenty).verdict is :refused(_)
+  expect fit(sheet, [carrier(30, pins: [1]), carrier(30)], plenty).verdict == :assigned([[1], [0]])
+  expect fit(sheet, [carrier(30), carrier(30, 120)], plenty).verdict == :assigned([[1], [0]])
+  expect fit(sheet, [carrier(30, pins: [0]), carrier(30, 120)], plenty).verdict is :refused(_)
 }
 
 test "an empty request fits, with no steps" {
@@ -47,14 +48,15 @@ test "any budget short of what the search needs leaves it undecided" {
 
 test "a malformed carrier is an error, and not a refusal" {
   sheet = two_amplifiers()
-  expect fit(sheet, [carrier(1), carrier(1, pin: each(-1, 2))], plenty) fails :unknown_pin(1)
+  expect fit(sheet, [carrier(1), carrier(1, pins: [each(-1, 2)])], plenty) fails :unknown_pin(1)
+  expect fit(sheet, [carrier(1, pins: [0, 1])], plenty) fails :more_pins_than_branches(0)
   expect fit(sheet, [Carrier { ..carrier(1), width_khz: 0 }], plenty) fails :zero_width(0)
 }
 
 test "an error names the first malformed carrier, and its width before its pin" {
   sheet = two_amplifiers()
   budget = each(0, plenty)
-  lost = carrier(1, pin: 2)
+  lost = carrier(1, pins: [2])
   both = Carrier { ..lost, width_khz: 0 }
   expect fit(sheet, [carrier(99), carrier(1), lost, both], budget) fails :unknown_pin(2)
   expect fit(sheet, [carrier(1, 900), both, lost], budget) fails :zero_width(1)

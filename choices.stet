@@ -22,13 +22,13 @@ pub data Choices {
 }
 
 // Says that each carrier's path in `routes` is still open to it.
-pub spec fn Choices.offers(self, routes: [Size]) -> Bool {
+pub spec fn Choices.offers(self, routes: [List<Size>]) -> Bool {
   opaque
-  routes.size == @open.size and every i, path in routes { @open[i].has(path) }
+  routes.size == @open.size and every i, route in routes { route is [path] and @open[i].has(path) }
 }
 
 // Says that `routes` is an assignment among these choices.
-pub spec fn Choices.holds(self, problem: Problem, routes: [Size]) -> Bool {
+pub spec fn Choices.holds(self, problem: Problem, routes: [List<Size>]) -> Bool {
   problem.is_solved_by(routes) and @offers(routes)
 }
 
@@ -176,7 +176,7 @@ pub fn Choices.narrow(edit self, problem: Problem, edit steps_left: u64) -> Bool
   proved require @is_live_in(problem) and problem.carriers.size > 0
   claim @is_live_in(problem)
   claim if succeeds {
-    every routes: List<Size> {
+    every routes: List<List<Size>> {
       if (old self).holds(problem, routes) { result and @offers(routes) }
     }
   }
@@ -222,7 +222,7 @@ fn Choices.enforce(edit self, problem: Problem, index: Size) -> Bool {
   proved require @is_live_in(problem) and index < problem.limits.size
   claim @is_live_in(problem)
   claim identical(self, old self) or @ways(problem) < (old self).ways(problem)
-  claim every routes: List<Size> {
+  claim every routes: List<List<Size>> {
     if (old self).holds(problem, routes) { result and @offers(routes) }
   }
 
@@ -234,7 +234,7 @@ fn Choices.enforce(edit self, problem: Problem, index: Size) -> Bool {
     invariant @open.size == old @open.size
       and every later in i..@open.size { identical(@open[later], (old self).open[later]) }
 
-    invariant every routes: List<Size> {
+    invariant every routes: List<List<Size>> {
       if (old self).holds(problem, routes) { @offers(routes) }
     }
 

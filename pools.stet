@@ -8,7 +8,7 @@ import bitset { BitSet }
 import ./choices { Choices }
 import ./load { share_of }
 import ./problem { Problem, indexes }
-import ./rules { Carrier, is_under, taken_by, total_under }
+import ./rules { Carrier }
 import ./sheet { Limit, Measure, Positive }
 import ./steps { OutOfSteps, spend }
 
@@ -146,7 +146,7 @@ pub fn Pool.is_overfull(self, problem: Problem, choices: Choices, edit steps_lef
   proved require problem.is_small_enough()
   proved require @is_of(problem.limits) and choices.open.size == problem.carriers.size
   claim if succeeds and result {
-    every routes: List<Size> { not choices.holds(problem, routes) }
+    every routes: List<List<Size>> { not choices.holds(problem, routes) }
   }
 
   claim (Pool.take_census.calls.size + Census.lacks_room_in.calls.size) * problem.carriers.size
@@ -164,15 +164,7 @@ pub fn Pool.is_overfull(self, problem: Problem, choices: Choices, edit steps_lef
 
   for unit in units_to_try(census.loose) {
     spend(edit steps_left, problem.carriers.size)
-    if census.lacks_room_in(unit) {
-      prove every routes: List<Size> { not choices.holds(problem, routes) } by {
-        if choices.holds(problem, routes) {
-          rounded_shares_fit(self, census, problem.limits, routes, unit)
-        }
-      }
-
-      return true
-    }
+    if census.lacks_room_in(unit) { return true }
   }
 
   false
@@ -195,7 +187,7 @@ fn Census.lacks_room_in(self, unit: Positive) -> Bool {
 fn Pool.take_census(self, problem: Problem, choices: Choices) -> Census {
   proved require problem.is_small_enough()
   proved require @is_of(problem.limits) and choices.open.size == problem.carriers.size
-  claim every routes: List<Size> {
+  claim every routes: List<List<Size>> {
     if choices.holds(problem, routes) { result.is_met_by(self, problem.limits, routes) }
   }
 
@@ -206,16 +198,6 @@ fn Pool.take_census(self, problem: Problem, choices: Choices) -> Census {
       share == 0 or (choices.confines(k, @paths) and choices.confines(k, reachable))
     }
 
-    invariant every routes: List<Size> {
-      if choices.offers(routes) {
-        every position, index in @members {
-          used[position] + sum_under(problem.limits[index], routes, loose, 1)
-            <= total_under(problem.limits[index], problem.carriers[..i], routes)
-        }
-      }
-    }
-
-    spec before = loose
     share = share_of(@measure, carrier)
     if @sole_member(problem.limits, choices, i) is some(position) {
       used[position] += share
@@ -226,25 +208,16 @@ fn Pool.take_census(self, problem: Problem, choices: Choices) -> Census {
     } else {
       loose.push(0)
     }
-
-    // The invariant's sums each gain one term. Saying so keeps its proof quick.
-    prove every routes: List<Size> {
-      every index in @members {
-        gains_one_term(problem.limits[index], problem.carriers, routes, before, loose)
-      }
-    } by {
-      sums_gain_one_term(problem.limits[index], problem.carriers, routes, before, loose)
-    }
   }
 
   // The room in a member that no loose carrier can reach is wasted.
   var spare = List<u32>()
   for position, index in @members {
     invariant spare.size == position
-    invariant every routes: List<Size> {
+    invariant every routes: List<List<Size>> {
       if choices.holds(problem, routes) {
         every done, room in spare {
-          sum_under(problem.limits[@members[done]], routes, loose, 1) <= room
+          sum_under(problem.limits[@members[done]], routes, loose) <= room
         }
       }
     }

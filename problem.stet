@@ -7,7 +7,7 @@ import ./usage { usage_of }
 
 pub data Problem { paths: [Path], limits: [Limit], carriers: [Carrier] }
 
-pub spec fn Problem.is_solved_by(self, routes: [Size]) -> Bool {
+pub spec fn Problem.is_solved_by(self, routes: [List<Size>]) -> Bool {
   is_assignment(@paths, @limits, @carriers, routes)
 }
 
@@ -15,7 +15,7 @@ pub spec fn Problem.is_small_enough(self) -> Bool { @carriers.size <= max_carrie
 
 pub spec fn Problem.has_known_pins(self) -> Bool {
   every carrier in @carriers {
-    if carrier.pin is some(pin) { 0 <= pin < @paths.size }
+    every pin in carrier.pins { 0 <= pin < @paths.size }
   }
 }
 
@@ -41,14 +41,14 @@ pub spec fn is_selection(chosen: [Size], count: Int) -> Bool {
   }
 }
 
-// Returns true if `routes`, which has the index of each carrier's path, breaks no rule.
-pub fn Problem.accepts(self, routes: [Size]) -> Bool {
+// Returns true if `routes`, which has the indexes of each carrier's paths, breaks no rule.
+pub fn Problem.accepts(self, routes: [List<Size>]) -> Bool {
   proved require @is_small_enough()
   claim result == @is_solved_by(routes)
 
   if routes.size != @carriers.size { return false }
   for i, carrier in @carriers {
-    if not can_use(@paths, carrier, routes[i]) { return false }
+    if not (routes[i] is [path] and can_use(@paths, carrier, path)) { return false }
   }
 
   @limits.all(limit => is_within(limit, @carriers, routes))
@@ -59,17 +59,18 @@ pub fn can_use(paths: [Path], carrier: Carrier, index: Size) -> Bool {
   claim result == may_use(paths, carrier, index)
 
   path = paths.get(index) else return false
-  if carrier.pin is some(pin) and pin != index { return false }
+  if carrier.pins.any(pin => pin != index) { return false }
   extent = extent_of(carrier)
   2 * Int(path.low_khz) <= extent.low and extent.high <= 2 * Int(path.high_khz)
 }
 
-fn is_within(limit: Limit, carriers: [Carrier], routes: [Size]) -> Bool {
+fn is_within(limit: Limit, carriers: [Carrier], routes: [List<Size>]) -> Bool {
   require routes.size == carriers.size
   proved require carriers.size <= max_carriers
   claim result == keeps(limit, carriers, routes)
 
-  usage_of(limit, carriers, routes.map(route => Count(Int(limit.paths.has(route))))) is not none
+  counts = routes.map(route => Count(route.count(path => limit.paths.has(path))))
+  usage_of(limit, carriers, counts) is not none
 }
 
 pub fn indexes(count: Size) -> List<Size> { List.filled_by(count, i => Size(i)) }

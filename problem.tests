@@ -3,7 +3,9 @@ import ./compile { compile }
 // Returns whether some carriers may all go on path A, which is under the given limit.
 fn fit_on_a(limit: Str, carriers: [Carrier]) -> Bool {
   sheet = compile("product P\npath A 100 to 200 kHz\npath B 100 to 200 kHz\n{limit}")
-  Problem { paths: sheet.paths, limits: sheet.limits, carriers }.accepts(carriers.map(_ => 0))
+  Problem { paths: sheet.paths, limits: sheet.limits, carriers }.accepts(
+    carriers.map(_ => List.filled(1, Size(0)))
+  )
 }
 
 fn carrier(center_khz: u32, width_khz: u32, power_mw: u32 = 1) -> Carrier {
@@ -20,8 +22,8 @@ test "half a kilohertz outside the range is outside it" {
 }
 
 test "a pinned carrier is only accepted on its own path" {
-  expect fit_on_a("", [Carrier { ..carrier(150, 10), pin: 0 }])
-  expect not fit_on_a("", [Carrier { ..carrier(150, 10), pin: 1 }])
+  expect fit_on_a("", [Carrier { ..carrier(150, 10), pins: [0] }])
+  expect not fit_on_a("", [Carrier { ..carrier(150, 10), pins: [1] }])
 }
 
 test "an amplifier can be filled to the last milliwatt" {
@@ -66,5 +68,5 @@ test "half a kilohertz short of an antenna's gap is too close" {
 test "every carrier needs a path that exists" {
   sheet = compile("product P\npath A 100 to 200 kHz")
   problem = Problem { paths: sheet.paths, limits: sheet.limits, carriers: [carrier(150, 10)] }
-  expect not problem.accepts([]) and not problem.accepts([1]) and not problem.accepts([0, 0])
+  expect not problem.accepts([]) and not problem.accepts([[1]]) and not problem.accepts([[0], [0]])
 }

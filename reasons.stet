@@ -47,7 +47,7 @@ pub spec fn Reason.has_true_cause(self, problem: Problem) -> Bool {
         and @limits.is_empty()
         and problem.carriers.get(index) is some(carrier)
         and causes.is_stranded(problem.paths, carrier)
-        and (@cause is :out_of_range) == (carrier.pin is none)
+        and (@cause is :out_of_range) == carrier.pins.is_empty()
     }
     :over_limit(excess) => {
       @limits is [index]
@@ -137,7 +137,11 @@ fn stranded(problem: Problem, carrier: Size) -> Reason {
   claim result.cause is :out_of_range | :outside_pinned_path and result.carriers == [carrier]
 
   Reason {
-    cause: if problem.carriers[carrier].pin is none { :out_of_range } else { :outside_pinned_path },
+    cause: if problem.carriers[carrier].pins.is_empty() {
+      :out_of_range
+    } else {
+      :outside_pinned_path
+    },
     carriers: [carrier],
     limits: [],
     message: wording.stranded(problem, carrier),

@@ -8,8 +8,13 @@ fn reasons_for(limits: Str, carriers: [Carrier], steps: u64 = 10_000) -> List<Re
   explain(Problem { paths: sheet.paths, limits: sheet.limits, carriers }, edit steps_left)
 }
 
-fn carrier(center_khz: u32, width_khz: u32 = 10, power_mw: u32 = 1, pin: Int? = none) -> Carrier {
-  Carrier { center_khz, width_khz, power_mw, pin }
+fn carrier(
+  center_khz: u32,
+  width_khz: u32 = 10,
+  power_mw: u32 = 1,
+  take pins: List<Int> = [],
+) -> Carrier {
+  Carrier { center_khz, width_khz, power_mw, pins }
 }
 
 test "a carrier that no one path covers is out of range" {
@@ -26,7 +31,7 @@ test "a carrier that no one path covers is out of range" {
 }
 
 test "a pin to the wrong path is named" {
-  expect reasons_for("", [carrier(250, pin: 0)]) == [
+  expect reasons_for("", [carrier(250, pins: [0])]) == [
     Reason {
       cause: :outside_pinned_path,
       carriers: [0],
@@ -37,7 +42,7 @@ test "a pin to the wrong path is named" {
 }
 
 test "an overloaded limit is blamed on the carriers that can't avoid it" {
-  carriers = [carrier(120, 10, 30), carrier(175, 10, 30), carrier(175, 10, 11, pin: 0)]
+  carriers = [carrier(120, 10, 30), carrier(175, 10, 30), carrier(175, 10, 11, pins: [0])]
   expect reasons_for("amplifier PB 40 mW on B\namplifier PA 40 mW on A", carriers) == [
     Reason {
       cause: :over_limit(Excess { needed: 41, budget: 40 }),

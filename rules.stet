@@ -8,40 +8,51 @@ pub data Carrier {
   center_khz: u32,
   width_khz: u32,
   power_mw: u32,
-  // The index of the only path that it may use, if it's pinned to one.
-  pin: Int? = none,
+  // The indexes of the paths that it has to use.
+  pins: List<Int> = [],
 }
 
-// `routes` gives the index of each carrier's path.
+// A carrier's route is the indexes of its paths, in ascending order.
 pub spec fn is_assignment(
   paths: [Path],
   limits: [Limit],
   carriers: [Carrier],
-  routes: [Size],
+  routes: [List<Size>],
 ) -> Bool {
   routes.size == carriers.size
-    and every i, carrier in carriers { may_use(paths, carrier, routes[i]) }
+    and every i, carrier in carriers { is_route(paths, carrier, routes[i]) }
     and every limit in limits { keeps(limit, carriers, routes) }
 }
 
 pub spec fn is_impossible(paths: [Path], limits: [Limit], carriers: [Carrier]) -> Bool {
-  every routes: List<Size> { not is_assignment(paths, limits, carriers, routes) }
+  every routes: List<List<Size>> { not is_assignment(paths, limits, carriers, routes) }
+}
+
+pub spec fn is_route(paths: [Path], carrier: Carrier, route: [Size]) -> Bool {
+  route.size == 1
+    and every path in route { is_in_range(paths, carrier, path) }
+    and every pin in carrier.pins {
+      any path in route { path == pin }
+    }
 }
 
 pub spec fn may_use(paths: [Path], carrier: Carrier, path: Int) -> Bool {
+  is_in_range(paths, carrier, path) and every pin in carrier.pins { pin == path }
+}
+
+pub spec fn is_in_range(paths: [Path], carrier: Carrier, path: Int) -> Bool {
   0 <= path < paths.size
-    and (carrier.pin is none or carrier.pin == path)
     and 2 * paths[path].low_khz <= twice_bottom(carrier)
     and twice_top(carrier) <= 2 * paths[path].high_khz
 }
 
-pub spec fn keeps(limit: Limit, carriers: [Carrier], routes: [Size]) -> Bool {
+pub spec fn keeps(limit: Limit, carriers: [Carrier], routes: [List<Size>]) -> Bool {
   allows(limit, carriers, counts_under(limit, routes))
 }
 
 // How many times each carrier is on a limit's paths.
-pub spec fn counts_under(limit: Limit, routes: [Size]) -> List<Int> {
-  routes.map(route => Int(limit.paths.has(route)))
+pub spec fn counts_under(limit: Limit, routes: [List<Size>]) -> List<Int> {
+  routes.map(route => route.count(path => limit.paths.has(path)))
 }
 
 // Says that a limit holds if each carrier is on its paths this many times.
@@ -73,16 +84,6 @@ pub spec fn total_of(measure: Measure, carriers: [Carrier], counts: [Int]) -> In
   require counts.size >= carriers.size
 
   range_list(0, carriers.size).sum(i => counts[i] * taken_by(measure, carriers[i]))
-}
-
-pub spec fn total_under(limit: Limit, carriers: [Carrier], routes: [Size]) -> Int {
-  range_list(0, carriers.size).sum(i => {
-    if is_under(limit, routes, i) { taken_by(limit.measure, carriers[i]) } else { 0 }
-  })
-}
-
-pub spec fn is_under(limit: Limit, routes: [Size], carrier: Int) -> Bool {
-  0 <= carrier < routes.size and limit.paths.has(routes[carrier])
 }
 
 // How much a carrier takes of a budget that's added up.

@@ -26,12 +26,12 @@ pub spec fn passes_made() -> Int {
     + Strategy.next_carrier.calls.size
 }
 
-// Returns the index of each carrier's path, or none if there's no assignment.
-pub fn search(problem: Problem, edit steps_left: u64) -> List<Size>? fails OutOfSteps {
+// Returns the indexes of each carrier's paths, or none if there's no assignment.
+pub fn search(problem: Problem, edit steps_left: u64) -> List<List<Size>>? fails OutOfSteps {
   proved require problem.is_small_enough()
   claim if succeeds and result is some(routes) { problem.is_solved_by(routes) }
   claim if succeeds and result is none {
-    every routes: List<Size> { not problem.is_solved_by(routes) }
+    every routes: List<List<Size>> { not problem.is_solved_by(routes) }
   }
 
   claim steps_left <= old steps_left
@@ -40,7 +40,7 @@ pub fn search(problem: Problem, edit steps_left: u64) -> List<Size>? fails OutOf
   claim if fails { steps_left < problem.carriers.size }
   claim if fails { old steps_left < steps_to_decide(problem) }
 
-  if problem.carriers.is_empty() { return List<Size>() }
+  if problem.carriers.is_empty() { return List<List<Size>>() }
   proof setting_up_costs_one_visit(problem)
   spend(edit steps_left, problem.carriers.size)
   root = Choices.new(problem)
@@ -59,7 +59,7 @@ pub fn search(problem: Problem, edit steps_left: u64) -> List<Size>? fails OutOf
     invariant 0 <= old steps_left - steps_left <= cost_of(visits, problem)
     invariant is_on_course(problem, strategy, visits, ways_in(pending, problem), pending.size)
     invariant strategy.dead_ends.size == problem.carriers.size
-    invariant every routes: List<Size> {
+    invariant every routes: List<List<Size>> {
       if problem.is_solved_by(routes) {
         pending.count(waiting => waiting.choices.offers(routes)) > 0
       }
@@ -111,7 +111,7 @@ fn is_dead_end(problem: Problem, pools: [Pool], edit choices: Choices, edit step
   claim passes_made() * problem.carriers.size <= old steps_left - steps_left
   claim choices.is_live_in(problem)
   claim if succeeds {
-    every routes: List<Size> {
+    every routes: List<List<Size>> {
       if (old choices).holds(problem, routes) { not result and choices.offers(routes) }
     }
   }
@@ -150,7 +150,7 @@ fn split(problem: Problem, edit choices: Choices, carrier: Size) -> Choices {
   proved require has_choice(choices.open[carrier].value)
   claim choices.is_live_in(problem) and result.is_live_in(problem)
   claim choices.ways(problem) + result.ways(problem) == (old choices).ways(problem)
-  claim every routes: List<Size> {
+  claim every routes: List<List<Size>> {
     if (old choices).offers(routes) { choices.offers(routes) or result.offers(routes) }
   }
 
@@ -163,14 +163,14 @@ fn split(problem: Problem, edit choices: Choices, carrier: Size) -> Choices {
 }
 
 // Returns the one way to place the carriers, once none of them has a choice.
-fn only_routes(_problem: Problem, choices: Choices) -> List<Size> {
+fn only_routes(_problem: Problem, choices: Choices) -> List<List<Size>> {
   proved require choices.is_live_in(_problem)
   proved require every i in 0..choices.open.size { not has_choice(choices.open[i].value) }
-  claim every routes: List<Size> {
+  claim every routes: List<List<Size>> {
     if choices.offers(routes) { routes == result }
   }
 
-  choices.open.map(paths => first_path(paths.value))
+  choices.open.map(paths => List.filled(1, first_path(paths.value)))
 }
 
 fn first_path(paths: BitSet) -> Size {

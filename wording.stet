@@ -10,7 +10,7 @@ pub fn stranded(problem: Problem, index: Size) -> Text {
   carrier = problem.carriers[index]
   extent = extent_of(carrier)
   needs = "carrier {index + 1} needs {khz(extent.low)} to {khz(extent.high)} kHz"
-  pin = carrier.pin else return "{needs}, which no path covers"
+  pin = carrier.pins.first() else return "{needs}, which no path covers"
   path = problem.paths[pin]
   "{needs}, but is pinned to path {path.name}, which covers {path.low_khz} to {path.high_khz} kHz"
 }
@@ -39,8 +39,8 @@ fn carrier_list(problem: Problem, carriers: [Size]) -> Text {
   proved require is_selection(carriers, problem.carriers.size) and problem.has_known_pins()
 
   labels = carriers.map(index => {
-    pin = problem.carriers[index].pin else return "{index + 1}"
-    "{index + 1} (pinned to {problem.paths[pin].name})"
+    pins = problem.carriers[index].pins.map(pin => problem.paths[pin].name)
+    if pins.is_empty() { "{index + 1}" } else { "{index + 1} (pinned to {pins.join(" ")})" }
   })
 
   "{if labels.size == 1 { "carrier" } else { "carriers" }} {series(labels, "and")}"

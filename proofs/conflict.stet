@@ -57,7 +57,7 @@ proof fn fewer_limits_have_room(problem: Problem, carriers: [Size], limits: [Siz
   claim problem.has_room(carriers, limits.without(at))
 
   chosen = carriers.map(i => problem.carriers[i])
-  prove every routes: List<Size> {
+  prove every routes: List<List<Size>> {
     if rules.is_assignment(problem.paths, limits.map(i => problem.limits[i]), chosen, routes) {
       rules.is_assignment(
         problem.paths,
@@ -75,7 +75,7 @@ proof fn fewer_carriers_have_room(problem: Problem, carriers: [Size], limits: [S
 
   chosen = carriers.map(i => problem.carriers[i])
   under = limits.map(i => problem.limits[i])
-  prove every routes: List<Size> {
+  prove every routes: List<List<Size>> {
     if rules.is_assignment(problem.paths, under, chosen, routes) {
       not is_impossible(problem.paths, under, chosen.without(at))
     }
@@ -88,7 +88,7 @@ proof fn assignment_shrinks(
   paths: [Path],
   limits: [Limit],
   carriers: [Carrier],
-  routes: [Size],
+  routes: [List<Size>],
   at: Int,
 ) {
   require rules.is_assignment(paths, limits, carriers, routes) and 0 <= at < carriers.size
@@ -99,19 +99,7 @@ proof fn assignment_shrinks(
   }
 }
 
-proof fn limit_is_still_kept(limit: Limit, carriers: [Carrier], routes: [Size], at: Int) {
+proof fn limit_is_still_kept(limit: Limit, carriers: [Carrier], routes: [List<Size>], at: Int) {
   require rules.keeps(limit, carriers, routes) and 0 <= at < carriers.size == routes.size
   claim rules.keeps(limit, carriers.without(at), routes.without(at))
-
-  shares = shares_under(limit, carriers, routes)
-  prove shares_under(limit, carriers.without(at), routes.without(at)) == shares.without(at)
-  prove shares.without(at).sum() <= shares.sum()
-}
-
-spec fn shares_under(limit: Limit, carriers: [Carrier], routes: [Size]) -> List<Int> {
-  claim result.sum() == rules.total_under(limit, carriers, routes)
-
-  range_list(0, carriers.size).map(i => {
-    if rules.is_under(limit, routes, i) { rules.taken_by(limit.measure, carriers[i]) } else { 0 }
-  })
 }

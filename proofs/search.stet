@@ -86,12 +86,12 @@ proof fn visits_cover_their_passes(visits: Int, most: Int, pool_count: Int, prob
 // The search's proof is much quicker with this step set apart.
 proof fn root_offers_every_assignment(problem: Problem, root: Choices) {
   require root.is_root_of(problem) and root.has_limits_below(problem.limits.size)
-  claim every routes: List<Size> {
+  claim every routes: List<List<Size>> {
     if problem.is_solved_by(routes) { root.offers(routes) }
   }
 
   claim if root.open.any(paths => paths.is_empty()) {
-    every routes: List<Size> { not problem.is_solved_by(routes) }
+    every routes: List<List<Size>> { not problem.is_solved_by(routes) }
   } else {
     root.is_live_in(problem)
   }

@@ -16,7 +16,9 @@ fn plain_reasons(radio: model.Radio, request: [Carrier]) -> List<(Cause, List<Si
   var reasons = List<(Cause, List<Size>, List<Size>)>()
   for i, carrier in request {
     if not radio.paths_for(carrier).is_empty() { continue }
-    reasons.push((if carrier.pin is none { :out_of_range } else { :outside_pinned_path }, [i], []))
+    reasons.push(
+      (if carrier.pins.is_empty() { :out_of_range } else { :outside_pinned_path }, [i], [])
+    )
   }
 
   for limit, budget in radio.budgets {
@@ -120,7 +122,7 @@ fn facts_of(radio: model.Radio, request: [Carrier], reason: Reason) -> List<Text
   var carriers = List<Text>(), limits = List<Text>()
   for i in reason.carriers {
     carriers.push("{i + 1}")
-    if request[i].pin is some(pin) { carriers.push("P{pin}") }
+    for pin in request[i].pins { carriers.push("P{pin}") }
   }
 
   for i in reason.limits { limits.append(["L{i}", "{radio.budgets[i].amount}"]) }
@@ -131,7 +133,7 @@ fn facts_of(radio: model.Radio, request: [Carrier], reason: Reason) -> List<Text
     :out_of_range | :outside_pinned_path => {
       carrier = request[reason.carriers[0]]
       needs: List<Text> = [carriers[0], "{model.bottom(carrier)}", "{model.top(carrier)}"]
-      pin = carrier.pin else return needs
+      pin = carrier.pins.first() else return needs
       (low, high) = radio.ranges[pin]
       needs + ["P{pin}", "{low}", "{high}"]
     }
@@ -184,11 +186,11 @@ test "a radio's verdict is the same among a hundred paths and limits that play n
   for _ in 0..40 {
     radio = model.random_radio(edit rng, has_antennas)
     carriers = model.random_request(edit rng, radio)
-    moved = carriers.map(carrier => Carrier { ..carrier, pin: carrier.pin.map(pin => pin * gap) })
+    moved = carriers.map(carrier => Carrier { ..carrier, pins: carrier.pins.map(pin => pin * gap) })
     match fit(compile(spread_out(radio).sheet_text()), moved, 100_000_000).verdict {
       :assigned(routes) => {
-        expect routes.all(route => route % gap == 0)
-        expect radio.allows(carriers, routes.map(route => Size(route / gap)))
+        expect routes.all(route => route.all(path => path % gap == 0))
+        expect radio.allows(carriers, routes.map(route => route.map(path => Size(path / gap))))
         assigned += 1
       }
       :refused(reasons) => {

@@ -102,7 +102,7 @@ test "a request that needs no second thoughts takes a few passes for each carrie
 test "a request with one way to place it takes a pass for each limit, and a few more" {
   count = each(1, 16, 64)
   var carriers = spread(count, 400)
-  for i in 0..count { carriers[i].pin = i }
+  for i in 0..count { carriers[i].pins = [i] }
   expect verdict(antennas(count), carriers, u64((count + 3) * count)) is :assigned(_)
   expect verdict(antennas(count), carriers, u64((count + 3) * count - 1)) is :undecided
 }

@@ -63,19 +63,21 @@ pub fn Radio.paths_for(self, carrier: Carrier) -> List<Int> {
 fn Radio.carries(self, path: Int, carrier: Carrier) -> Bool {
   (low, high) = @ranges[path]
   if bottom(carrier) < F64(low) or top(carrier) > F64(high) { return false }
-  carrier.pin is none or carrier.pin == path
+  carrier.pins.all(pin => pin == path)
 }
 
-pub fn Radio.allows(self, carriers: [Carrier], routes: [Size]) -> Bool {
+pub fn Radio.allows(self, carriers: [Carrier], routes: [List<Size>]) -> Bool {
   if routes.size != carriers.size { return false }
   for i, carrier in carriers {
-    if not @carries(routes[i], carrier) { return false }
+    if routes[i].size != 1 or not @carries(routes[i][0], carrier) { return false }
   }
 
   for budget in @budgets {
     var users = List<Carrier>()
     for i, carrier in carriers {
-      if budget.paths.has(routes[i]) { users.push(carrier) }
+      for path in routes[i] {
+        if budget.paths.has(path) { users.push(carrier) }
+      }
     }
 
     if not budget.allows(users) { return false }
@@ -87,7 +89,7 @@ pub fn Radio.allows(self, carriers: [Carrier], routes: [Size]) -> Bool {
 pub fn Radio.can_transmit(self, carriers: [Carrier]) -> Bool {
   base = @ranges.size
   for number in 0..base.pow(carriers.size) {
-    routes = List.filled_by(carriers.size, i => Size(number / base.pow(i) % base))
+    routes = List.filled_by(carriers.size, i => List.filled(1, Size(number / base.pow(i) % base)))
     if @allows(carriers, routes) { return true }
   }
 
@@ -161,7 +163,7 @@ pub fn random_request(edit rng: random.Rng, radio: Radio) -> List<Carrier> {
       center_khz: u32(rng.between(2, 28)),
       width_khz: u32(rng.between(1, 5)),
       power_mw: u32(rng.between(0, 7)),
-      pin: if rng.chance(0.15) { rng.below(radio.ranges.size) } else { none },
+      pins: if rng.chance(0.15) { [rng.below(radio.ranges.size)] } else { [] },
     })
   }
 

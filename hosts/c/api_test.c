@@ -30,17 +30,19 @@ static carrierfit_Answer fit(const carrierfit_Sheet *sheet, const carrierfit_Car
 
 static void test_assignment(const carrierfit_Sheet *sheet) {
   carrierfit_Carrier carriers[] = {carrier(30), carrier(30)};
-  carriers[1].pin = carrierfit_Sheet_find_path(sheet, bytes_of("A"));
+  int64_t pin = carrierfit_Sheet_find_path(sheet, bytes_of("A")).value;
+  carriers[1].pins = (carrierfit_IntList){&pin, 1, 0};
   carrierfit_Answer answer = fit(sheet, carriers, 2);
   EXPECT(answer.verdict.kind == carrierfit_Verdict_assigned && answer.verdict.assigned.size == 2);
-  EXPECT(answer.verdict.assigned.data[0] == 1 && answer.verdict.assigned.data[1] == 0);
+  carrierfit_IntList *routes = answer.verdict.assigned.data;
+  EXPECT(routes[0].size == 1 && routes[0].data[0] == 1 && routes[1].size == 1 && routes[1].data[0] == 0);
   EXPECT(answer.steps_used > 0 && answer.steps_used <= PLENTY);
   carrierfit_drop_Answer(&answer);
 }
 
 static void test_refusal(const carrierfit_Sheet *sheet) {
   carrierfit_Carrier carriers[] = {carrier(1), carrier(41)};
-  carriers[1].pin = (carrierfit_IntOrNone){true, 1};
+  carriers[1].pins = (carrierfit_IntList){(int64_t[]){1}, 1, 0};
   carrierfit_Answer answer = fit(sheet, carriers, 2);
   EXPECT(answer.verdict.kind == carrierfit_Verdict_refused && answer.verdict.refused.size == 1);
 
@@ -69,7 +71,7 @@ static void test_bad_input(const carrierfit_Sheet *sheet) {
   EXPECT(!carrierfit_Sheet_limit_name(sheet, INT64_MIN).is_some);
 
   carrierfit_Carrier lost = carrier(1);
-  lost.pin = (carrierfit_IntOrNone){true, INT64_MIN};
+  lost.pins = (carrierfit_IntList){(int64_t[]){INT64_MIN}, 1, 0};
   carrierfit_AnswerOrRequestError failed = carrierfit_fit(sheet, (carrierfit_CarrierSlice){&lost, 1}, PLENTY);
   EXPECT(failed.kind == carrierfit_AnswerOrRequestError_failed);
   EXPECT(failed.failed.kind == carrierfit_RequestError_unknown_pin && failed.failed.unknown_pin == 0);
@@ -84,6 +86,10 @@ static void test_too_many(const carrierfit_Sheet *sheet) {
   size_t count = (size_t)1 << 31, size = count * sizeof(carrierfit_Carrier);
   void *zeros = mmap(NULL, size, PROT_READ, MAP_PRIVATE | MAP_ANONYMOUS | MAP_NORESERVE, -1, 0);
   EXPECT(zeros != MAP_FAILED);
+#ifdef MADV_HUGEPAGE
+  // The header looks at every carrier's pins, which is quicker with fewer pages.
+  madvise(zeros, size, MADV_HUGEPAGE);
+#endif
 
   carrierfit_AnswerOrRequestError over = carrierfit_fit(sheet, (carrierfit_CarrierSlice){zeros, count}, PLENTY);
   EXPECT(over.kind == carrierfit_AnswerOrRequestError_failed);

@@ -50,6 +50,21 @@ static bool read_number(const char **text, uint64_t max, uint64_t *number) {
   return errno == 0 && *number <= max;
 }
 
+// Reads path names that have spaces between them. Free the list's data with free.
+static carrierfit_IntList read_pins(const carrierfit_Sheet *sheet, const char *argument, const char *names) {
+  carrierfit_IntList pins = {.data = calloc(strlen(names) + 1, sizeof *pins.data)};
+  if (!pins.data) give_up("plan", "out of memory");
+  for (;;) {
+    carrierfit_Bytes name = {(const uint8_t *)names, strcspn(names, " ")};
+    carrierfit_IntOrNone path = carrierfit_Sheet_find_path(sheet, name);
+    if (!path.is_some) give_up(argument, "the sheet has no such path");
+    pins.data[pins.size++] = path.value;
+    names += name.size;
+    if (*names == '\0') return pins;
+    names += strspn(names, " ");
+  }
+}
+
 static carrierfit_Carrier read_carrier(const carrierfit_Sheet *sheet, const char *argument) {
   const char *rest = argument;
   uint64_t center, width, power;
@@ -60,11 +75,7 @@ static carrierfit_Carrier read_carrier(const carrierfit_Sheet *sheet, const char
   if (!is_valid) give_up(argument, "expected three whole numbers from 0 to 4294967295");
 
   carrierfit_Carrier carrier = {.center_khz = center, .width_khz = width, .power_mw = power};
-  if (*rest++ == ',') {
-    carrierfit_Bytes name = {(const uint8_t *)rest, strlen(rest)};
-    carrier.pin = carrierfit_Sheet_find_path(sheet, name);
-    if (!carrier.pin.is_some) give_up(argument, "the sheet has no such path");
-  }
+  if (*rest == ',') carrier.pins = read_pins(sheet, argument, rest + 1);
   return carrier;
 }
 
@@ -74,8 +85,13 @@ static int print_verdict(const carrierfit_Sheet *sheet, const carrierfit_Verdict
   case carrierfit_Verdict_assigned:
     printf("%.*s: assigned\n", TEXT(product));
     for (size_t i = 0; i < verdict->assigned.size; i++) {
-      carrierfit_Path path = carrierfit_Sheet_path_list(sheet).data[verdict->assigned.data[i]];
-      printf("  carrier %zu on path %.*s\n", i + 1, TEXT(path.name));
+      carrierfit_IntList route = verdict->assigned.data[i];
+      printf("  carrier %zu on %s", i + 1, route.size == 1 ? "path" : "paths");
+      for (size_t branch = 0; branch < route.size; branch++) {
+        carrierfit_Path path = carrierfit_Sheet_path_list(sheet).data[route.data[branch]];
+        printf(" %.*s", TEXT(path.name));
+      }
+      putchar('\n');
     }
     return ASSIGNED;
   case carrierfit_Verdict_refused:
@@ -87,6 +103,19 @@ static int print_verdict(const carrierfit_Sheet *sheet, const carrierfit_Verdict
   default:
     printf("%.*s: undecided, as the steps ran out\n", TEXT(product));
     return UNDECIDED;
+  }
+}
+
+static _Noreturn void reject_request(char **arguments, carrierfit_RequestError error) {
+  switch (error.kind) {
+  case carrierfit_RequestError_zero_width:
+    give_up(arguments[error.zero_width], "the width can't be 0");
+  case carrierfit_RequestError_unknown_pin:
+    give_up(arguments[error.unknown_pin], "the sheet has no such path");
+  case carrierfit_RequestError_more_pins_than_branches:
+    give_up(arguments[error.more_pins_than_branches], "there are more pins than branches");
+  default:
+    give_up("plan", "too many carriers");
   }
 }
 
@@ -109,20 +138,13 @@ int main(int argc, char **argv) {
 
   carrierfit_AnswerOrRequestError answer =
     carrierfit_fit(&sheet, (carrierfit_CarrierSlice){carriers, count}, max_steps);
-  if (answer.kind == carrierfit_AnswerOrRequestError_failed) {
-    if (answer.failed.kind == carrierfit_RequestError_zero_width) {
-      give_up(arguments[answer.failed.zero_width], "the width can't be 0");
-    }
-    if (answer.failed.kind == carrierfit_RequestError_unknown_pin) {
-      give_up(arguments[answer.failed.unknown_pin], "the sheet has no such path");
-    }
-    give_up("plan", "too many carriers");
-  }
+  if (answer.kind == carrierfit_AnswerOrRequestError_failed) reject_request(arguments, answer.failed);
 
   int status = print_verdict(&sheet, &answer.ok.verdict);
   if (fflush(stdout) != 0 || ferror(stdout)) give_up("plan", strerror(errno));
   carrierfit_drop_Answer(&answer.ok);
   carrierfit_drop_Sheet(&sheet);
+  for (size_t i = 0; i < count; i++) free(carriers[i].pins.data);
   free(carriers);
   return status;
 }

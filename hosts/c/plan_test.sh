@@ -38,7 +38,10 @@ check 0 'Heron 2T dual band: assigned' $heron 0
 for carrier in '' 1 1,2 1,2, 1,2,-3 1,2,3x 1,2,4294967296; do
   check 2 "$carrier: expected three whole numbers from 0 to 4294967295" $heron 100 "$carrier"
 done
-check 2 '1,2,3,Z: the sheet has no such path' $heron 100 1,2,3,Z
+for pins in Z '' 'A3 Z' 'A3 ' A3,B3; do
+  check 2 "1,2,3,$pins: the sheet has no such path" $heron 100 "1,2,3,$pins"
+done
+check 2 '1,2,3,A3  B3: there are more pins than branches' $heron 100 '1,2,3,A3  B3'
 check 2 "1,0,3: the width can't be 0" $heron 100 1,2,3 1,0,3
 check 2 '-1: expected a number of steps' $heron -1
 check 2 '/dev/null: the sheet names no product' /dev/null 100

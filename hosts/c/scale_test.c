@@ -52,7 +52,7 @@ static void *run(void *unused) {
   }
   carrierfit_Answer answer = timed_fit("exactly full", &sheet, request, UINT64_MAX);
   EXPECT(answer.verdict.kind == carrierfit_Verdict_assigned && answer.verdict.assigned.size == count);
-  for (size_t i = 0; i < count; i++) EXPECT(++carriers_on[answer.verdict.assigned.data[i]] <= 4);
+  for (size_t i = 0; i < count; i++) EXPECT(++carriers_on[answer.verdict.assigned.data[i].data[0]] <= 4);
   carrierfit_drop_Answer(&answer);
 
   carriers[count - 1].power_mw++;
