@@ -122,7 +122,7 @@ spec fn is_malformed(carrier: Carrier, path_count: Int) -> Bool {
 }
 
 fn decide(problem: Problem, edit steps_left: u64) -> Verdict {
-  proved require problem.is_small_enough() and problem.has_known_pins()
+  proved require problem.is_small_enough() and problem.is_well_formed()
 
   found = search(problem, edit steps_left) catch _ { return :undecided }
   if found is some(routes) {

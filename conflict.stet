@@ -17,7 +17,7 @@ pub data Conflict { carriers: List<Size>, limits: List<Size>, is_minimal: Bool }
 // Tries the problem without each limit and then without each carrier, and leaves out those that it
 // stays impossible without. Whatever there are no steps to try is kept.
 pub fn find_conflict(problem: Problem, edit steps_left: u64) -> Conflict {
-  proved require problem.is_small_enough()
+  proved require problem.is_small_enough() and problem.is_well_formed()
   proved require is_impossible(problem.paths, problem.limits, problem.carriers)
   claim problem.is_blocked(result.carriers, result.limits)
   claim if result.is_minimal { causes.needs_all(problem, result.carriers, result.limits) }
@@ -78,10 +78,15 @@ pub fn find_conflict(problem: Problem, edit steps_left: u64) -> Conflict {
 
 // Returns the limits that are on a path which some carrier could use.
 fn limits_in_reach(problem: Problem) -> List<Size> {
+  proved require problem.is_well_formed()
   claim is_selection(result, problem.limits.size)
 
   var usable = BitSet.new()
-  for paths in Choices.new(problem).open { usable.add_all(paths.value) }
+  for options in Choices.new(problem).options {
+    usable.add_all(options.taken)
+    usable.add_all(options.free)
+  }
+
   indexes(problem.limits.size).filter(i => problem.limits[i].paths.has_any(usable))
 }
 
@@ -90,6 +95,7 @@ type Trial = possible | impossible | unknown
 // Searches a part of the problem. It may only use half of the steps, so that one hard part doesn't
 // keep all the others from being tried.
 fn try_part(problem: Problem, carriers: [Size], limits: [Size], edit steps_left: u64) -> Trial {
+  proved require problem.is_well_formed()
   proved require problem.is_small_enough() and carriers.size <= problem.carriers.size
   proved require is_selection(carriers, problem.carriers.size)
     and is_selection(limits, problem.limits.size)
@@ -122,7 +128,7 @@ fn setup_steps(part: Problem) -> u64 {
 }
 
 fn classify(problem: Problem, edit steps_left: u64) -> Trial {
-  proved require problem.is_small_enough()
+  proved require problem.is_small_enough() and problem.is_well_formed()
   claim passes_made() <= old steps_left - steps_left
 
   found = search(problem, edit steps_left) catch _ { return :unknown }

@@ -7,6 +7,7 @@ part proofs/pools
 import bitset { BitSet }
 import ./choices { Choices }
 import ./load { share_of }
+import ./options { Options }
 import ./problem { Problem, indexes }
 import ./rules { Carrier }
 import ./sheet { Limit, Measure, Positive }
@@ -59,8 +60,8 @@ pub fn find_pools(problem: Problem, root: Choices, edit steps_left: u64) -> List
   claim steps_left <= old steps_left and (succeeds or steps_left < problem.carriers.size)
 
   // Each carrier adds at most one band, and each limit at most one tier.
-  spec most_steps = (root.open.size + 1 + problem.limits.size) * problem.carriers.size
-  claim if succeeds { result.size <= (root.open.size + 1) * problem.limits.size }
+  spec most_steps = (root.options.size + 1 + problem.limits.size) * problem.carriers.size
+  claim if succeeds { result.size <= (root.options.size + 1) * problem.limits.size }
   claim if succeeds {
     old steps_left - steps_left <= most_steps
   } else {
@@ -68,12 +69,12 @@ pub fn find_pools(problem: Problem, root: Choices, edit steps_left: u64) -> List
   }
 
   var bands = Map<List<u64>, BitSet>(), everywhere = BitSet.new()
-  for carrier, paths in root.open {
+  for carrier, options in root.options {
     invariant bands.size <= carrier
 
-    if paths.count() < 2 { continue }
-    _ = bands.get_or_insert(paths.key(), paths.value)
-    everywhere.add_all(paths.value)
+    if options.wanted == 0 { continue }
+    _ = bands.get_or_insert(options.free.key(), options.free)
+    everywhere.add_all(options.free)
   }
 
   _ = bands.get_or_insert(everywhere.key(), everywhere)
@@ -144,7 +145,7 @@ fn find_tiers(problem: Problem, edit steps_left: u64) -> List<Tier> fails OutOfS
 pub fn Pool.is_overfull(self, problem: Problem, choices: Choices, edit steps_left: u64) -> Bool
     fails OutOfSteps {
   proved require problem.is_small_enough()
-  proved require @is_of(problem.limits) and choices.open.size == problem.carriers.size
+  proved require @is_of(problem.limits) and choices.options.size == problem.carriers.size
   claim if succeeds and result {
     every routes: List<List<Size>> { not choices.holds(problem, routes) }
   }
@@ -170,92 +171,100 @@ pub fn Pool.is_overfull(self, problem: Problem, choices: Choices, edit steps_lef
   false
 }
 
-// What's left to share out in a pool. A carrier is loose if it's confined to the pool, but not yet
-// to one of its members.
+// What's left to share out in a pool. A branch is loose if it has no way around the pool, but isn't
+// yet confined to one of its members.
 type Census {
-  // Each carrier's share if it's loose, and otherwise 0.
-  loose: List<u32>,
-  // The room that each member has for the loose carriers.
+  // For each carrier.
+  loose: List<Demand>,
+  // The room that each member has for the loose branches.
   spare: List<u32>,
 }
 
+// Some branches that each take the same share.
+type Demand { branches: u32, share: u32 }
+
 // Shares that fit in some room still do if they and the room are rounded down to whole units.
+// Nothing limits how many members a pool has, so the sums are wide.
 fn Census.lacks_room_in(self, unit: Positive) -> Bool {
-  whole_units(@loose, unit) > whole_units(@spare, unit)
+  claim result
+    == (@loose.sum(demand => demand.branches * (demand.share / unit))
+      > @spare.sum(room => room / unit))
+
+  var wanted: i128 = 0, offered: i128 = 0
+  for demand in @loose {
+    wanted += i128(u64(demand.branches) * u64(demand.share / unit))
+  }
+
+  for room in @spare { offered += i128(room / unit) }
+  wanted > offered
 }
 
 fn Pool.take_census(self, problem: Problem, choices: Choices) -> Census {
-  proved require problem.is_small_enough()
-  proved require @is_of(problem.limits) and choices.open.size == problem.carriers.size
-  claim every routes: List<List<Size>> {
-    if choices.holds(problem, routes) { result.is_met_by(self, problem.limits, routes) }
-  }
+  proved require @is_of(problem.limits) and choices.options.size == problem.carriers.size
 
-  var used = List.filled(@members.size, 0), loose = List<u32>(), reachable = BitSet.new()
+  var spare = @members.map(index => problem.limits[index].budget)
+  var loose = List<Demand>(), reachable = BitSet.new()
   for i, carrier in problem.carriers {
-    invariant loose.size == i and used.size == @members.size
-    invariant every k, share in loose {
-      share == 0 or (choices.confines(k, @paths) and choices.confines(k, reachable))
-    }
-
+    options = choices.options[i].value
     share = share_of(@measure, carrier)
-    if @sole_member(problem.limits, choices, i) is some(position) {
-      used[position] += share
-      loose.push(0)
-    } else if choices.is_confined(i, @paths) {
-      reachable.add_all(choices.open[i].value)
-      loose.push(share)
-    } else {
-      loose.push(0)
-    }
+    branches = @set_aside(problem.limits, options, share, edit spare)
+    if branches > 0 { reachable.add_all(options.free) }
+    loose.push(Demand { branches, share })
   }
 
-  // The room in a member that no loose carrier can reach is wasted.
-  var spare = List<u32>()
+  // The room in a member that no loose branch can reach is wasted.
   for position, index in @members {
-    invariant spare.size == position
-    invariant every routes: List<List<Size>> {
-      if choices.holds(problem, routes) {
-        every done, room in spare {
-          sum_under(problem.limits[@members[done]], routes, loose) <= room
-        }
-      }
-    }
-
-    limit = problem.limits[index]
-    has_room = used[position] < limit.budget and limit.paths.has_any(reachable)
-    spare.push(if has_room { u32(limit.budget - used[position]) } else { 0 })
+    if not problem.limits[index].paths.has_any(reachable) { spare[position] = 0 }
   }
 
   Census { loose, spare }
 }
 
-// Returns the position of the member that a carrier is confined to, if there is one.
-fn Pool.sole_member(self, limits: [Limit], choices: Choices, carrier: Int) -> Size? {
-  proved require @is_of(limits) and 0 <= carrier < choices.open.size
-  claim if result is some(position) {
-    position < @members.size and choices.confines(carrier, limits[@members[position]].paths)
+// Takes a share out of a member's room for each of a carrier's branches that's confined to it.
+// Returns how many of its other branches are loose.
+fn Pool.set_aside(
+  self,
+  limits: [Limit],
+  options: Options,
+  share: u32,
+  edit spare: List<u32>,
+) -> u32 {
+  proved require @is_of(limits) and spare.size == @members.size
+
+  for path in options.taken.iter() {
+    position = @member_on.get(path) else continue
+    spare[position] = room_after(spare[position], Demand { branches: 1, share })
   }
 
-  position = try @member_on.get(try choices.open[carrier].first_from(0))
-  if choices.is_confined(carrier, limits[@members[position]].paths) { position } else { none }
+  position = @sole_member(limits, options.free) else return options.fewest_more_on(@paths)
+  spare[position] = room_after(spare[position], Demand { branches: options.wanted, share })
+  0
 }
 
-// Nothing limits how many members a pool has, so the sum is wide.
-fn whole_units(amounts: [u32], unit: Positive) -> i128 {
-  claim result == amounts.sum(amount => amount / unit)
+// A member that's overfull by itself has no room, and is found when its own limit is enforced.
+fn room_after(room: u32, demand: Demand) -> u32 {
+  used = u64(demand.branches) * u64(demand.share)
+  if used < room { room - u32(used) } else { 0 }
+}
 
-  var total: i128 = 0
-  for amount in amounts { total += i128(amount / unit) }
-  total
+// Returns the position of the member that's on all of these paths, if there is one.
+fn Pool.sole_member(self, limits: [Limit], paths: BitSet) -> Size? {
+  proved require @is_of(limits)
+  claim if result is some(position) {
+    position < @members.size and limits[@members[position]].paths.has_all(paths)
+  }
+
+  position = try @member_on.get(try paths.first_from(0))
+  if limits[@members[position]].paths.has_all(paths) { position } else { none }
 }
 
 // A unit of 1 compares totals, and a carrier's share counts the carriers that are at least as big.
 // Each unit costs a pass, so only a few shares are tried, spread from the smallest up.
-fn units_to_try(shares: [u32]) -> List<Positive> {
+fn units_to_try(loose: [Demand]) -> List<Positive> {
   claim result.size <= 5
 
-  var distinct = shares.filter_map(share => Positive.of(share))
+  var distinct =
+    loose.filter_map(demand => if demand.branches > 0 { Positive.of(demand.share) } else { none })
   distinct.sort()
   distinct.dedup()
 

@@ -13,9 +13,9 @@ pub spec fn Problem.is_solved_by(self, routes: [List<Size>]) -> Bool {
 
 pub spec fn Problem.is_small_enough(self) -> Bool { @carriers.size <= max_carriers }
 
-pub spec fn Problem.has_known_pins(self) -> Bool {
+pub spec fn Problem.is_well_formed(self) -> Bool {
   every carrier in @carriers {
-    every pin in carrier.pins { 0 <= pin < @paths.size }
+    carrier.pins.size <= 1 and every pin in carrier.pins { 0 <= pin < @paths.size }
   }
 }
 
@@ -59,7 +59,11 @@ pub fn can_use(paths: [Path], carrier: Carrier, index: Size) -> Bool {
   claim result == may_use(paths, carrier, index)
 
   path = paths.get(index) else return false
-  if carrier.pins.any(pin => pin != index) { return false }
+  carrier.pins.all(pin => pin == index) and covers(path, carrier)
+}
+
+// Returns true if the carrier's full width is in the path's range.
+pub fn covers(path: Path, carrier: Carrier) -> Bool {
   extent = extent_of(carrier)
   2 * Int(path.low_khz) <= extent.low and extent.high <= 2 * Int(path.high_khz)
 }
@@ -71,6 +75,12 @@ fn is_within(limit: Limit, carriers: [Carrier], routes: [List<Size>]) -> Bool {
 
   counts = routes.map(route => Count(route.count(path => limit.paths.has(path))))
   usage_of(limit, carriers, counts) is not none
+}
+
+// Returns true if the carrier has no path, or a pin that can't hold it.
+pub fn is_stranded(paths: [Path], carrier: Carrier) -> Bool {
+  carrier.pins.any(pin => not covers(paths[pin], carrier))
+    or not paths.any(path => covers(path, carrier))
 }
 
 pub fn indexes(count: Size) -> List<Size> { List.filled_by(count, i => Size(i)) }

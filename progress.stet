@@ -30,6 +30,16 @@ pub spec fn usable_count(paths: [Path], carrier: Carrier) -> Int {
   range_list(0, paths.size).count(path => may_use(paths, carrier, path))
 }
 
+// The number of ways to take `wanted` paths out of some, and leave `spare` of them.
+pub spec fn ways_to_choose(wanted: Int, spare: Int) -> Int {
+  decreases max(wanted + spare, 0)
+  claim result >= 0 and (result >= 1) == (wanted >= 0 and spare >= 0)
+
+  if wanted < 0 or spare < 0 { return 0 }
+  if wanted == 0 or spare == 0 { return 1 }
+  ways_to_choose(wanted - 1, spare) + ways_to_choose(wanted, spare - 1)
+}
+
 pub spec fn product(factors: [Int]) -> Int {
   claim if every factor in factors { factor >= 0 } { result >= 0 }
   claim if every factor in factors { factor >= 1 } { result >= 1 }

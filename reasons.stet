@@ -6,7 +6,7 @@ import ./causes
 import ./choices { Choices }
 import ./conflict { Conflict, find_conflict }
 import ./load { Count, load_of, max_carriers }
-import ./problem { Problem, indexes, is_selection }
+import ./problem { Problem, indexes, is_selection, is_stranded }
 import ./rules { Carrier, is_impossible, may_use }
 import ./sheet { Limit, Measure }
 import ./wording
@@ -91,7 +91,7 @@ spec fn lists(reasons: [Reason], carriers: [Int], limits: [Int]) -> Bool {
 
 // Returns the reasons why a problem that's known to be impossible is so.
 pub fn explain(problem: Problem, edit steps_left: u64) -> List<Reason> {
-  proved require problem.is_small_enough() and problem.has_known_pins()
+  proved require problem.is_small_enough() and problem.is_well_formed()
   proved require is_impossible(problem.paths, problem.limits, problem.carriers)
   claim not result.is_empty()
   claim every reason in result { problem.is_blocked(reason.carriers, reason.limits) }
@@ -104,14 +104,16 @@ pub fn explain(problem: Problem, edit steps_left: u64) -> List<Reason> {
 
   choices = Choices.new(problem)
   var reasons = List<Reason>()
-  for carrier, paths in choices.open {
+  for carrier in 0..problem.carriers.size {
     invariant lists(
       reasons,
       range_list(0, carrier).filter(i => causes.is_stranded(problem.paths, problem.carriers[i])),
       [],
     )
 
-    if paths.is_empty() { reasons.push(stranded(problem, carrier)) }
+    if is_stranded(problem.paths, problem.carriers[carrier]) {
+      reasons.push(stranded(problem, carrier))
+    }
   }
 
   for limit in 0..problem.limits.size {
@@ -130,7 +132,7 @@ pub fn explain(problem: Problem, edit steps_left: u64) -> List<Reason> {
 
 // The reason for a carrier that has no path at all.
 fn stranded(problem: Problem, carrier: Size) -> Reason {
-  proved require problem.has_known_pins()
+  proved require problem.is_well_formed()
   proved require carrier < problem.carriers.size
   proved require every path: Int { not may_use(problem.paths, problem.carriers[carrier], path) }
   claim problem.is_blocked(result.carriers, result.limits) and result.has_true_cause(problem)
@@ -151,7 +153,7 @@ fn stranded(problem: Problem, carrier: Size) -> Reason {
 // Returns a reason if the carriers that have no way around a limit break it. An antenna has no
 // budget to overload, so carriers that can't be kept apart are left to a conflict.
 fn overload(problem: Problem, choices: Choices, index: Size) -> Reason? {
-  proved require problem.is_small_enough() and problem.has_known_pins()
+  proved require problem.is_small_enough() and problem.is_well_formed()
   proved require index < problem.limits.size and choices.is_root_of(problem)
   claim if result is some(reason) { problem.is_blocked(reason.carriers, reason.limits) }
   claim (result is not none) == causes.is_overloaded(problem, problem.limits[index])
@@ -182,13 +184,9 @@ fn find_bound(problem: Problem, choices: Choices, limit: Limit) -> List<Size> {
   claim result == causes.bound_carriers(problem, limit)
   claim is_selection(result, problem.carriers.size)
 
-  prove every i, carrier in problem.carriers {
-    causes.is_bound_to(problem.paths, carrier, limit)
-      == (choices.confines(i, limit.paths) and not choices.open[i].is_empty())
-  }
-
   indexes(problem.carriers.size).filter(i => {
-    choices.is_confined(i, limit.paths) and not choices.open[i].is_empty()
+    choices.options[i].fewest_on(limit.paths) > 0
+      and not is_stranded(problem.paths, problem.carriers[i])
   })
 }
 
@@ -201,7 +199,7 @@ fn least_budget(measure: Measure, carriers: [Carrier]) -> i128 {
 }
 
 fn joint_reason(problem: Problem, edit steps_left: u64) -> Reason {
-  proved require problem.is_small_enough() and problem.has_known_pins()
+  proved require problem.is_small_enough() and problem.is_well_formed()
   proved require is_impossible(problem.paths, problem.limits, problem.carriers)
   claim problem.is_blocked(result.carriers, result.limits) and result.has_true_cause(problem)
   claim result.cause is :conflict | :broad_conflict

@@ -36,6 +36,12 @@ pub spec fn is_route(paths: [Path], carrier: Carrier, route: [Size]) -> Bool {
     }
 }
 
+pub spec fn is_ascending(route: [Size]) -> Bool {
+  every at, path in route {
+    every earlier in 0..at { route[earlier] < path }
+  }
+}
+
 pub spec fn may_use(paths: [Path], carrier: Carrier, path: Int) -> Bool {
   is_in_range(paths, carrier, path) and every pin in carrier.pins { pin == path }
 }

@@ -6,10 +6,10 @@ part proofs/search
 import bitset { BitSet }
 import ./choices { Choices, branches_share_the_ways, root_has_every_way }
 import ./pools { Pool, find_pools }
-import ./problem { Problem }
+import ./problem { Problem, is_stranded }
 import ./progress { steps_per_visit, steps_to_decide }
 import ./steps { OutOfSteps, spend }
-import ./strategy { Strategy, has_choice }
+import ./strategy { Strategy }
 
 // Choices that are yet to be searched, and the carrier whose choice led to them.
 type Branch { choices: Choices, carrier: Size? }
@@ -28,7 +28,7 @@ pub spec fn passes_made() -> Int {
 
 // Returns the indexes of each carrier's paths, or none if there's no assignment.
 pub fn search(problem: Problem, edit steps_left: u64) -> List<List<Size>>? fails OutOfSteps {
-  proved require problem.is_small_enough()
+  proved require problem.is_small_enough() and problem.is_well_formed()
   claim if succeeds and result is some(routes) { problem.is_solved_by(routes) }
   claim if succeeds and result is none {
     every routes: List<List<Size>> { not problem.is_solved_by(routes) }
@@ -43,9 +43,9 @@ pub fn search(problem: Problem, edit steps_left: u64) -> List<List<Size>>? fails
   if problem.carriers.is_empty() { return List<List<Size>>() }
   proof setting_up_costs_one_visit(problem)
   spend(edit steps_left, problem.carriers.size)
+  if problem.carriers.any(carrier => is_stranded(problem.paths, carrier)) { return none }
   root = Choices.new(problem)
   proof root_offers_every_assignment(problem, root)
-  if root.open.any(paths => paths.is_empty()) { return none }
 
   pools = find_pools(problem, root, edit steps_left)
   var strategy = Strategy.new(problem.carriers.size)
@@ -66,7 +66,7 @@ pub fn search(problem: Problem, edit steps_left: u64) -> List<List<Size>>? fails
     }
 
     var choices = branch.choices
-    spec ways = choices.ways(problem)
+    spec ways = choices.ways()
     spec other_ways = ways_in(pending, problem)
     proof each_branch_has_a_way(pending, problem)
     proof branch_is_affordable(problem, strategy, visits, ways, other_ways, pending.size)
@@ -82,16 +82,16 @@ pub fn search(problem: Problem, edit steps_left: u64) -> List<List<Size>>? fails
 
     spend(edit steps_left, problem.carriers.size)
     carrier = strategy.next_carrier(problem.carriers, choices) else {
-      routes = only_routes(problem, choices)
+      routes = only_routes(choices)
       if problem.accepts(routes) { return routes }
       spec visits += ways
       continue
     }
 
-    proof costs_add_up(visits, 1 + ways - choices.ways(problem), problem)
-    spec visits += 1 + ways - choices.ways(problem)
+    proof costs_add_up(visits, 1 + ways - choices.ways(), problem)
+    spec visits += 1 + ways - choices.ways()
 
-    // The carrier either goes on its first open path or doesn't, and the former is tried first.
+    // The carrier either goes on its first free path or doesn't, and the former is tried first.
     elsewhere = split(problem, edit choices, carrier)
     pending.push(Branch { choices: elsewhere, carrier })
     pending.push(Branch { choices, carrier })
@@ -118,11 +118,11 @@ fn is_dead_end(problem: Problem, pools: [Pool], edit choices: Choices, edit step
 
   // It costs a visit, and one more for each way that it rules out. That leaves a pass for the
   // caller.
-  spec ways = (old choices).ways(problem)
-  claim 1 <= choices.ways(problem) <= ways
+  spec ways = (old choices).ways()
+  claim 1 <= choices.ways() <= ways
   claim if succeeds {
     old steps_left - steps_left + problem.carriers.size
-      <= cost_of(1 + ways - choices.ways(problem), problem)
+      <= cost_of(1 + ways - choices.ways(), problem)
       <= cost_of(ways, problem)
   }
 
@@ -130,7 +130,7 @@ fn is_dead_end(problem: Problem, pools: [Pool], edit choices: Choices, edit step
 
   proof visits_cover_their_passes(ways, ways, pools.size, problem)
   is_open = choices.narrow(problem, edit steps_left)
-  proof visits_cover_their_passes(1 + ways - choices.ways(problem), ways, pools.size, problem)
+  proof visits_cover_their_passes(1 + ways - choices.ways(), ways, pools.size, problem)
   if not is_open { return true }
 
   spec before_pools = steps_left
@@ -144,37 +144,31 @@ fn is_dead_end(problem: Problem, pools: [Pool], edit choices: Choices, edit step
   false
 }
 
-// Leaves a carrier just its first open path, and returns the choices in which it has the others.
+// Gives a carrier its first free path, and returns the choices in which it doesn't take that.
 fn split(problem: Problem, edit choices: Choices, carrier: Size) -> Choices {
   proved require choices.is_live_in(problem) and carrier < problem.carriers.size
-  proved require has_choice(choices.open[carrier].value)
+  proved require choices.options[carrier].wanted > 0
   claim choices.is_live_in(problem) and result.is_live_in(problem)
-  claim choices.ways(problem) + result.ways(problem) == (old choices).ways(problem)
+  claim choices.ways() + result.ways() == (old choices).ways()
   claim every routes: List<List<Size>> {
     if (old choices).offers(routes) { choices.offers(routes) or result.offers(routes) }
   }
 
-  path = BitSet.of([first_path(choices.open[carrier].value)])
+  options = choices.options[carrier].value
+  path = options.free.first_from(0) else never
   var elsewhere = copy choices
-  elsewhere.close(problem.limits, carrier, path)
-  choices.restrict(problem.limits, carrier, path)
-  proof branches_share_the_ways(problem, old choices, choices, elsewhere, carrier)
+  elsewhere.restrict(problem.limits, carrier, options.avoiding(BitSet.of([path])))
+  choices.restrict(problem.limits, carrier, options.taking(path))
+  proof branches_share_the_ways(old choices, choices, elsewhere, carrier)
   elsewhere
 }
 
-// Returns the one way to place the carriers, once none of them has a choice.
-fn only_routes(_problem: Problem, choices: Choices) -> List<List<Size>> {
-  proved require choices.is_live_in(_problem)
-  proved require every i in 0..choices.open.size { not has_choice(choices.open[i].value) }
+// Returns the one way to place the carriers, once all their branches have paths.
+fn only_routes(choices: Choices) -> List<List<Size>> {
+  proved require every options in choices.options { options.wanted == 0 }
   claim every routes: List<List<Size>> {
     if choices.offers(routes) { routes == result }
   }
 
-  choices.open.map(paths => List.filled(1, first_path(paths.value)))
-}
-
-fn first_path(paths: BitSet) -> Size {
-  proved require any path: Int { paths.has(path) }
-
-  paths.first_from(0) else never
+  choices.options.map(options => options.taken.list())
 }

@@ -1,7 +1,6 @@
 // Decides what a search tries next. That changes how soon it gets an answer, and which assignment
 // it finds, but never whether there is one.
 
-import bitset { BitSet }
 import ./choices { Choices }
 import ./rules { Carrier }
 
@@ -46,20 +45,17 @@ pub fn Strategy.note_dead_end(edit self, carrier: Size?) -> Bool {
 
 // Of the carriers that still have a choice, returns the one that looks hardest to place.
 pub fn Strategy.next_carrier(self, carriers: [Carrier], choices: Choices) -> Size? {
-  proved require choices.open.size == carriers.size == @dead_ends.size
-  claim if result is some(index) {
-    index < carriers.size and has_choice(choices.open[index].value)
-  }
-
+  proved require choices.options.size == carriers.size == @dead_ends.size
+  claim if result is some(index) { index < carriers.size and choices.options[index].wanted > 0 }
   claim if result is none {
-    every i in 0..carriers.size { not has_choice(choices.open[i].value) }
+    every options in choices.options { options.wanted == 0 }
   }
 
   var best: (Ease, Size)? = none
   for i, carrier in carriers {
-    if not has_choice(choices.open[i].value) { continue }
-    count = choices.open[i].count()
-    paths_per_dead_end = F64(count) / (@dead_ends[i] + 1.0)
+    options = choices.options[i].value
+    if options.wanted == 0 { continue }
+    paths_per_dead_end = (F64(options.spare) + 1.0) / (@dead_ends[i] + 1.0)
     ease = (paths_per_dead_end, -Int(carrier.power_mw), -Int(carrier.width_khz))
     if best is some((least, _)) and least <= ease { continue }
     best = (ease, i)
@@ -69,8 +65,3 @@ pub fn Strategy.next_carrier(self, carriers: [Carrier], choices: Choices) -> Siz
 }
 
 type Ease = (F64, Int, Int)
-
-pub fn has_choice(paths: BitSet) -> Bool {
-  first = paths.first_from(0) else return false
-  paths.first_from(first + 1) is not none
-}

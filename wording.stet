@@ -5,7 +5,7 @@ import ./problem { Problem, is_selection }
 import ./sheet { Limit, Measure }
 
 pub fn stranded(problem: Problem, index: Size) -> Text {
-  proved require index < problem.carriers.size and problem.has_known_pins()
+  proved require index < problem.carriers.size and problem.is_well_formed()
 
   carrier = problem.carriers[index]
   extent = extent_of(carrier)
@@ -16,14 +16,14 @@ pub fn stranded(problem: Problem, index: Size) -> Text {
 }
 
 pub fn over_limit(problem: Problem, carriers: [Size], limit: Limit, needed: i128) -> Text {
-  proved require is_selection(carriers, problem.carriers.size) and problem.has_known_pins()
+  proved require is_selection(carriers, problem.carriers.size) and problem.is_well_formed()
 
   "{title(limit)} allows {amount(limit.measure, limit.budget)}, but would need "
     + "{amount(limit.measure, needed)} for {carrier_list(problem, carriers)}"
 }
 
 pub fn conflict(problem: Problem, carriers: [Size], limits: [Size]) -> Text {
-  proved require is_selection(carriers, problem.carriers.size) and problem.has_known_pins()
+  proved require is_selection(carriers, problem.carriers.size) and problem.is_well_formed()
   proved require is_selection(limits, problem.limits.size)
 
   broken = limits.map(index => {
@@ -36,7 +36,7 @@ pub fn conflict(problem: Problem, carriers: [Size], limits: [Size]) -> Text {
 
 // Pins are mentioned because lifting one may be all that's needed.
 fn carrier_list(problem: Problem, carriers: [Size]) -> Text {
-  proved require is_selection(carriers, problem.carriers.size) and problem.has_known_pins()
+  proved require is_selection(carriers, problem.carriers.size) and problem.is_well_formed()
 
   labels = carriers.map(index => {
     pins = problem.carriers[index].pins.map(pin => problem.paths[pin].name)

@@ -11,107 +11,56 @@ proof fn removing_lowers_count(before: BitSet, after: BitSet, removed: Int, end:
   claim count_below(after, end) + Int(0 <= removed < end) <= count_below(before, end)
 }
 
-pub spec fn is_split(whole: BitSet, left: BitSet, right: BitSet) -> Bool {
-  every n: Int { Int(whole.has(n)) == Int(left.has(n)) + Int(right.has(n)) }
-}
-
-proof fn counts_add_up(whole: BitSet, left: BitSet, right: BitSet, end: Int) {
-  require is_split(whole, left, right)
-  claim count_below(whole, end) == count_below(left, end) + count_below(right, end)
-}
-
-proof fn live_counts_are_positive(problem: Problem, choices: Choices) {
-  require choices.is_live_in(problem)
-  claim every count in choices.open_counts(problem) { count >= 1 }
-}
-
 proof fn live_choices_have_a_way(problem: Problem, choices: Choices) {
-  about choices.ways(problem)
+  about choices.ways(), choices.is_live_in(problem)
 
   require choices.is_live_in(problem)
 
-  claim choices.ways(problem) >= 1
-
-  live_counts_are_positive(problem, choices)
+  claim choices.ways() >= 1
 }
 
 pub spec fn differ_only_at(a: Choices, b: Choices, carrier: Int) -> Bool {
-  0 <= carrier < a.open.size == b.open.size
-    and every i in 0..a.open.size { i == carrier or identical(a.open[i], b.open[i]) }
+  0 <= carrier < a.options.size == b.options.size
+    and every i in 0..a.options.size { i == carrier or identical(a.options[i], b.options[i]) }
 }
 
-spec fn Choices.ways_for_others(self, problem: Problem, carrier: Int) -> Int {
-  require 0 <= carrier < @open.size
+spec fn Choices.ways_for_others(self, carrier: Int) -> Int {
+  require 0 <= carrier < @options.size
 
-  progress.product(@open_counts(problem).without(carrier))
+  progress.product(@ways_for_each().without(carrier))
 }
 
-proof fn ways_follow_one_count(problem: Problem, before: Choices, after: Choices, carrier: Int) {
+proof fn ways_follow_one_carrier(before: Choices, after: Choices, carrier: Int) {
   require differ_only_at(before, after, carrier)
-  claim after.ways(problem)
-    == count_below(after.open[carrier].value, problem.paths.size)
-      * before.ways_for_others(problem, carrier)
+  claim after.ways() == after.options[carrier].ways() * before.ways_for_others(carrier)
 
-  prove after.open_counts(problem).without(carrier) == before.open_counts(problem).without(carrier)
+  prove after.ways_for_each().without(carrier) == before.ways_for_each().without(carrier)
 
-  progress.factor_comes_out(after.open_counts(problem), carrier)
+  progress.factor_comes_out(after.ways_for_each(), carrier)
 }
 
-proof fn closing_rules_out_ways(problem: Problem, before: Choices, after: Choices, carrier: Int) {
-  require before.is_live_in(problem) and differ_only_at(before, after, carrier)
-  require every path: Int {
-    if after.open[carrier].has(path) { before.open[carrier].has(path) }
-  }
+proof fn closing_rules_out_ways(before: Choices, after: Choices, carrier: Int) {
+  require before.ways() >= 1 and differ_only_at(before, after, carrier)
+  require after.options[carrier].ways() < before.options[carrier].ways()
+  claim after.ways() < before.ways()
 
-  require any path: Int {
-    before.open[carrier].has(path) and not after.open[carrier].has(path)
-  }
-
-  claim after.ways(problem) < before.ways(problem)
-
-  had = before.open[carrier].value
-  has = after.open[carrier].value
-  prove every path: Int {
-    if had.has(path) and not has.has(path) {
-      count_below(has, problem.paths.size) < count_below(had, problem.paths.size)
-    }
-  } by {
-    removing_lowers_count(had, has, path, problem.paths.size)
-  }
-
-  // Each number of ways is that count times the same positive factor.
-  ways_follow_one_count(problem, before, before, carrier)
-  ways_follow_one_count(problem, before, after, carrier)  // The other carriers haven't changed.
+  // Each number of ways is that carrier's times the same positive factor.
+  ways_follow_one_carrier(before, before, carrier)
+  ways_follow_one_carrier(before, after, carrier)  // The other carriers haven't changed.
 }
 
-pub proof fn branches_share_the_ways(
-  problem: Problem,
-  whole: Choices,
-  left: Choices,
-  right: Choices,
-  carrier: Int,
-) {
+pub proof fn branches_share_the_ways(whole: Choices, left: Choices, right: Choices, carrier: Int) {
   require differ_only_at(whole, left, carrier) and differ_only_at(whole, right, carrier)
-  require is_split(whole.open[carrier].value, left.open[carrier].value, right.open[carrier].value)
-  claim whole.ways(problem) == left.ways(problem) + right.ways(problem)
+  require whole.options[carrier].ways()
+    == left.options[carrier].ways() + right.options[carrier].ways()
+  claim whole.ways() == left.ways() + right.ways()
 
-  counts_add_up(
-    whole.open[carrier].value,
-    left.open[carrier].value,
-    right.open[carrier].value,
-    problem.paths.size,
-  )
-  ways_follow_one_count(problem, whole, whole, carrier)
-  ways_follow_one_count(problem, whole, left, carrier)   // Each branch has the same other factor,
-  ways_follow_one_count(problem, whole, right, carrier)  // so the ways add up as the counts do.
+  ways_follow_one_carrier(whole, whole, carrier)
+  ways_follow_one_carrier(whole, left, carrier)   // Each branch has the same other factor,
+  ways_follow_one_carrier(whole, right, carrier)  // so the ways add up as that carrier's do.
 }
 
 pub proof fn root_has_every_way(problem: Problem, root: Choices) {
   require root.is_root_of(problem)
-  claim root.ways(problem) == progress.ways_to_place(problem)
-
-  prove every i, carrier in problem.carriers {
-    count_below(root.open[i].value, problem.paths.size)
-      == progress.usable_count(problem.paths, carrier)
-  }
+  claim root.ways() == progress.ways_to_place(problem)
 }

@@ -9,7 +9,7 @@ spec fn cost_of(visits: Int, problem: Problem) -> Int {
 }
 
 spec fn ways_in(branches: [Branch], problem: Problem) -> Int {
-  branches.sum(branch => branch.choices.ways(problem))
+  branches.sum(branch => branch.choices.ways())
 }
 
 // Says that the visits so far leave enough for the branches that are waiting, and for any restarts.
@@ -44,7 +44,7 @@ proof fn search_starts_on_course(
 ) {
   require root.is_root_of(problem) and pending.size == 1 and identical(pending[0].choices, root)
   require strategy.patience == 30 and strategy.since_restart == 0
-  claim root.ways(problem) == progress.ways_to_place(problem)
+  claim root.ways() == progress.ways_to_place(problem)
   claim is_on_course(problem, strategy, 1, ways_in(pending, problem), 1)
 
   root_has_every_way(problem, root)
@@ -88,11 +88,5 @@ proof fn root_offers_every_assignment(problem: Problem, root: Choices) {
   require root.is_root_of(problem) and root.has_limits_below(problem.limits.size)
   claim every routes: List<List<Size>> {
     if problem.is_solved_by(routes) { root.offers(routes) }
-  }
-
-  claim if root.open.any(paths => paths.is_empty()) {
-    every routes: List<List<Size>> { not problem.is_solved_by(routes) }
-  } else {
-    root.is_live_in(problem)
   }
 }

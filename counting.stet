@@ -1,0 +1,35 @@
+// Counts the members of sets of paths. A BitSet's own counts are faster, but proofs don't know
+// them.
+
+import bitset { BitSet }
+
+// How many numbers pass a test, of all those that a set or a route could have.
+pub spec fn how_many(is_counted: fn(Int) -> Bool) -> Int { count_up_to(1 << 57, is_counted) }
+
+pub spec fn count_up_to(end: Int, is_counted: fn(Int) -> Bool) -> Int {
+  range_list(0, end).count(is_counted)
+}
+
+pub spec fn size_of(set: BitSet) -> Int { how_many(n => set.has(n)) }
+pub spec fn overlap(a: BitSet, b: BitSet) -> Int { how_many(n => a.has(n) and b.has(n)) }
+
+// The sets skip over each other's gaps, so this is quick if either is small.
+pub fn count_shared(a: BitSet, b: BitSet) -> Size {
+  claim result == overlap(a, b)
+
+  var count = 0, from = 0
+  while a.first_from(from) is some(member) {
+    decreases (1 << 57) - from
+    invariant 0 <= count <= from <= (1 << 56) + 1
+    invariant count == count_up_to(from, n => a.has(n) and b.has(n))
+
+    if b.has(member) {
+      count += 1
+      from = member + 1
+    } else {
+      from = b.first_from(member) else break
+    }
+  }
+
+  Size(count)
+}

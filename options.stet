@@ -1,0 +1,84 @@
+// Where one carrier's branches may still go. They're alike, so it only matters which paths they
+// take, and not which branch takes which.
+
+import bitset { BitSet }
+import ./counting { count_shared, how_many, overlap, size_of }
+import ./load { Count }
+import ./progress { ways_to_choose }
+import ./rules { is_ascending }
+
+pub type Options {
+  // The paths that have a branch.
+  pub readonly taken: BitSet,
+  // The paths that the other branches may choose from.
+  pub readonly free: BitSet,
+  // How many of the free paths have to be taken, and how many will be left over. If there are too
+  // few of them, `spare` is negative.
+  pub readonly wanted: u32,
+  pub readonly spare: Int,
+}
+  claim @wanted + @spare == size_of(@free) and (@wanted == 0) == (@spare == 0)
+  claim every path: Int { not (@taken.has(path) and @free.has(path)) }
+
+pub spec fn Options.offers(self, route: [Size]) -> Bool {
+  opaque
+  is_completion(route, @taken, @free, @wanted)
+}
+
+// Says that a route has all the taken paths, `wanted` of the free ones and no others.
+pub spec fn is_completion(route: [Size], taken: BitSet, free: BitSet, wanted: Int) -> Bool {
+  is_ascending(route)
+    and every path: Size {
+      if taken.has(path) { route.has(path) }
+    }
+    and every path in route { taken.has(path) or free.has(path) }
+    and route.count(path => free.has(path)) == wanted
+}
+
+pub spec fn Options.ways(self) -> Int { ways_to_choose(@wanted, @spare) }
+
+// Takes the free paths at once if all of them are wanted, and drops them if none is.
+pub fn Options.new(take taken: BitSet, take free: BitSet, wanted: u32, spare: Int) -> Options {
+  proved require wanted + spare == size_of(free)
+  proved require every path: Int { not (taken.has(path) and free.has(path)) }
+
+  if wanted > 0 and spare != 0 { return Options { taken, free, wanted, spare } }
+  if wanted > 0 { taken.add_all(free) }
+  Options { taken, free: BitSet.new(), wanted: 0, spare: 0 }
+}
+
+// Returns the fewest branches that can end up on these paths.
+pub fn Options.fewest_on(self, paths: BitSet) -> Count {
+  count_shared(@taken, paths) + @fewest_more_on(paths)
+}
+
+// The same, for just the branches that have no path yet.
+pub fn Options.fewest_more_on(self, paths: BitSet) -> u32 {
+  claim result == max(overlap(@free, paths) - @spare, 0)
+
+  if paths.has_all(@free) { return @wanted }
+  if @wanted == 1 { return 0 }
+  u32(max(count_shared(@free, paths) - @spare, 0))
+}
+
+// Returns true if another branch could go on these paths, but needn't.
+pub fn Options.can_avoid(self, paths: BitSet) -> Bool {
+  paths.has_any(@free) and @fewest_more_on(paths) == 0
+}
+
+// Returns the options in which no more branches go on these paths.
+pub fn Options.avoiding(self, paths: BitSet) -> Options {
+  var free = copy @free
+  free.remove_all(paths)
+  Options.new(@taken, free, @wanted, @spare - count_shared(@free, paths))
+}
+
+// Returns the options in which a branch goes on this path.
+pub fn Options.taking(self, path: Size) -> Options {
+  proved require @free.has(path) and @wanted > 0
+
+  var taken = copy @taken, free = copy @free
+  taken.add(path)
+  free.remove(path)
+  Options.new(taken, free, @wanted - 1, @spare)
+}
