@@ -4,13 +4,14 @@
 // A panic would end the caller's process.
 must not panic
 
+import bitset { BitSet }
 import ./compile
 import ./harms
 import ./load { max_carriers }
-import ./problem { Problem }
+import ./problem { Problem, branch_count }
 import ./progress { steps_to_decide }
 import ./reasons { Reason, explain, is_full_list }
-import ./rules { Carrier, is_assignment, is_impossible }
+import ./rules { Carrier, branches_of, is_assignment, is_impossible }
 import ./search { passes_made, search }
 import ./sheet { Sheet }
 
@@ -30,10 +31,12 @@ pub type RequestError =
   | unknown_pin(Size)
   // The request has 2^31 carriers or more, and this is the first that's over that limit.
   | too_many(Size)
+  | zero_branches(Size)
   | more_pins_than_branches(Size)
+  | repeated_pin(Size)
 
-// Assigns each carrier to a path, or says why that can't be done. A step is one look at one
-// carrier. Free the answer with carrierfit_drop_Answer.
+// Assigns each carrier's branches to paths, or says why that can't be done. A step is one look at
+// one carrier. Free the answer with carrierfit_drop_Answer.
 export fn fit(sheet: Sheet, carriers: [Carrier], max_steps: u64) -> Answer fails RequestError {
   spec whole = Problem { paths: sheet.paths, limits: sheet.limits, carriers }
 
@@ -45,11 +48,11 @@ export fn fit(sheet: Sheet, carriers: [Carrier], max_steps: u64) -> Answer fails
       and fails == carriers.any(carrier => is_malformed(carrier, sheet.paths.size))
   }
 
-  // An error names the first malformed carrier, and a mistake that it has. Its width comes first.
+  // An error names the first malformed carrier, and the first mistake that it has.
   spec first_malformed = carriers.find_where(carrier => is_malformed(carrier, sheet.paths.size))
-  claim if fails :zero_width(i) { first_malformed == i and carriers[i].width_khz == 0 }
-  claim if fails :unknown_pin(i) { first_malformed == i and carriers[i].width_khz > 0 }
-  claim if fails :more_pins_than_branches(i) { first_malformed == i and carriers[i].pins.size > 1 }
+  claim if carriers.size < 1 << 31 and fails error {
+    first_malformed is some(i) and error_in(carriers[i], i, sheet.paths.size) == error
+  }
 
   // Each verdict is true, and so is each reason.
   claim if succeeds and result.verdict is :assigned(routes) {
@@ -98,6 +101,7 @@ export fn fit(sheet: Sheet, carriers: [Carrier], max_steps: u64) -> Answer fails
     every limit in sheet.limits {
       not harms.overdrives_amplifier(limit, carriers, routes)
         and not harms.overstretches_span(limit, carriers, routes)
+        and not harms.shares_antenna(limit, routes)
         and not harms.crowds_antenna(limit, carriers, routes)
         and not harms.runs_out_of_slots(limit, carriers, routes)
     }
@@ -107,7 +111,9 @@ export fn fit(sheet: Sheet, carriers: [Carrier], max_steps: u64) -> Answer fails
   for i, carrier in carriers {
     if carrier.width_khz == 0 { fail :zero_width(i) }
     if carrier.pins.any(pin => not 0 <= pin < sheet.paths.size) { fail :unknown_pin(i) }
-    if carrier.pins.size > 1 { fail :more_pins_than_branches(i) }
+    if branch_count(carrier) == 0 { fail :zero_branches(i) }
+    if carrier.pins.size > branch_count(carrier) { fail :more_pins_than_branches(i) }
+    if has_repeat(carrier.pins) { fail :repeated_pin(i) }
   }
 
   var steps_left = max_steps
@@ -116,9 +122,27 @@ export fn fit(sheet: Sheet, carriers: [Carrier], max_steps: u64) -> Answer fails
 }
 
 spec fn is_malformed(carrier: Carrier, path_count: Int) -> Bool {
-  carrier.width_khz == 0
-    or carrier.pins.size > 1
-    or any pin in carrier.pins { not 0 <= pin < path_count }
+  error_in(carrier, 0, path_count) is not none
+}
+
+spec fn error_in(carrier: Carrier, index: Size, path_count: Int) -> RequestError? {
+  if carrier.width_khz == 0 { return :zero_width(index) }
+  if any pin in carrier.pins { not 0 <= pin < path_count } { return :unknown_pin(index) }
+  if branches_of(carrier) == 0 { return :zero_branches(index) }
+  if carrier.pins.size > branches_of(carrier) { return :more_pins_than_branches(index) }
+  if carrier.pins.all_distinct(pin => pin) { none } else { :repeated_pin(index) }
+}
+
+fn has_repeat(pins: [Int]) -> Bool {
+  proved require every pin in pins { Size.of(pin) is not none }
+  claim result != pins.all_distinct(pin => pin)
+
+  var seen = BitSet.new()
+  for pin in pins {
+    if not seen.add(Size(pin)) { return true }
+  }
+
+  false
 }
 
 fn decide(problem: Problem, edit steps_left: u64) -> Verdict {

@@ -61,3 +61,23 @@ test "an error names the first malformed carrier, and its width before its pin" 
   expect fit(sheet, [carrier(99), carrier(1), lost, both], budget) fails :unknown_pin(2)
   expect fit(sheet, [carrier(1, 900), both, lost], budget) fails :zero_width(1)
 }
+
+test "a carrier's mistakes are judged in order" {
+  sheet = two_amplifiers()
+  var wrong = Carrier { ..carrier(1, pins: [1, 1, 2]), width_khz: 0, branches: 0 }
+  expect fit(sheet, [wrong], 0) fails :zero_width(0)
+  wrong.width_khz = 1
+  expect fit(sheet, [wrong], 0) fails :unknown_pin(0)
+  wrong.pins = [1, 0, 1]
+  expect fit(sheet, [wrong], 0) fails :zero_branches(0)
+  wrong.branches = 2
+  expect fit(sheet, [wrong], 0) fails :more_pins_than_branches(0)
+  wrong.branches = 3
+  expect fit(sheet, [wrong], 0) fails :repeated_pin(0)
+}
+
+test "a carrier's paths are listed in the sheet's order, whatever the order of its pins" {
+  both = Carrier { ..carrier(40), branches: 2, pins: each([], [1], [1, 0]) }
+  expect fit(two_amplifiers(), [both], plenty).verdict == :assigned([[0, 1]])
+  expect fit(two_amplifiers(), [both, carrier(1)], plenty).verdict is :refused(_)
+}

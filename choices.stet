@@ -5,7 +5,7 @@ part proofs/choices
 
 import bitset { BitSet }
 import ./options { Options }
-import ./problem { Problem, covers }
+import ./problem { Problem, branch_count, covers }
 import ./progress
 import ./rules { Carrier }
 import ./sheet { Limit, Path }
@@ -101,7 +101,7 @@ fn limits_by_path(limits: [Limit]) -> Map<Size, List<Size>> {
 
 fn first_options(paths: [Path], carrier: Carrier) -> Options {
   pinned = BitSet.of(carrier.pins.map(pin => Size(pin)))
-  wanted = u32(1 - carrier.pins.size)
+  wanted = u32(branch_count(carrier) - carrier.pins.size)
   var free = BitSet.new(), count = 0
   for path in 0..paths.size {
     if wanted > 0 and covers(paths[path], carrier) and not pinned.has(path) {

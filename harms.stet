@@ -6,9 +6,11 @@ part proofs/harms
 import ./rules { Carrier }
 import ./sheet { Limit, Path }
 
-// The carrier isn't moved off a pin, and doesn't reach outside a path.
+// The carrier has all its branches, one to a path. It isn't moved off a pin, and doesn't reach
+// outside a path.
 pub spec fn is_placed_safely(carrier: Carrier, paths: [Path], route: [Size]) -> Bool {
-  route.size == 1
+  route.size == (carrier.branches else 1)
+    and every at in 1..route.size { route[at - 1] < route[at] }
     and every pin in carrier.pins { route.count(path => path == pin) == 1 }
     and every path in route {
       path < paths.size
@@ -32,6 +34,15 @@ pub spec fn overstretches_span(limit: Limit, carriers: [Carrier], routes: [List<
       is_on(limit, routes[i])
         and is_on(limit, routes[j])
         and a.center_khz - b.center_khz + (a.width_khz + b.width_khz + 1) / 2 > limit.budget
+    }
+  }
+}
+
+// Two branches of one carrier are on the same antenna.
+pub spec fn shares_antenna(limit: Limit, routes: [List<Size>]) -> Bool {
+  limit.measure is :gap and any route in routes {
+    any at, path in route {
+      limit.paths.has(path) and any earlier in 0..at { limit.paths.has(route[earlier]) }
     }
   }
 }

@@ -18,7 +18,7 @@ pub fn extent_of(carrier: Carrier) -> Extent {
   Extent { low: center - carrier.width_khz, high: center + carrier.width_khz }
 }
 
-// Returns how much a carrier takes of a budget that's added up, which a span or a gap isn't.
+// Returns how much a branch takes of a budget that's added up, which a span or a gap isn't.
 pub fn share_of(measure: Measure, carrier: Carrier) -> u32 {
   claim result == taken_by(measure, carrier)
 
@@ -30,7 +30,7 @@ pub fn share_of(measure: Measure, carrier: Carrier) -> u32 {
   }
 }
 
-// How many times a carrier is on a limit's paths.
+// How many branches a carrier has on a limit's paths.
 pub type Count = Int where it >= 0
 
 // No carrier adds more than this to a total.

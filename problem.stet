@@ -1,7 +1,8 @@
 // A set of carriers, with the paths and limits that they have to fit.
 
+import bitset { BitSet }
 import ./load { Count, extent_of, max_carriers }
-import ./rules { Carrier, is_assignment, is_impossible, keeps, may_use }
+import ./rules { Carrier, branches_of, is_assignment, is_impossible, is_route, keeps }
 import ./sheet { Limit, Path }
 import ./usage { usage_of }
 
@@ -14,9 +15,13 @@ pub spec fn Problem.is_solved_by(self, routes: [List<Size>]) -> Bool {
 pub spec fn Problem.is_small_enough(self) -> Bool { @carriers.size <= max_carriers }
 
 pub spec fn Problem.is_well_formed(self) -> Bool {
-  every carrier in @carriers {
-    carrier.pins.size <= 1 and every pin in carrier.pins { 0 <= pin < @paths.size }
-  }
+  every carrier in @carriers { makes_sense(@paths, carrier) }
+}
+
+pub spec fn makes_sense(paths: [Path], carrier: Carrier) -> Bool {
+  max(carrier.pins.size, 1) <= branches_of(carrier)
+    and carrier.pins.all_distinct(pin => pin)
+    and every pin in carrier.pins { 0 <= pin < paths.size }
 }
 
 // Says that the chosen carriers alone have no assignment under the chosen limits alone.
@@ -48,19 +53,26 @@ pub fn Problem.accepts(self, routes: [List<Size>]) -> Bool {
 
   if routes.size != @carriers.size { return false }
   for i, carrier in @carriers {
-    if not (routes[i] is [path] and can_use(@paths, carrier, path)) { return false }
+    if not can_use(@paths, carrier, routes[i]) { return false }
   }
 
   @limits.all(limit => is_within(limit, @carriers, routes))
 }
 
-// Returns true if the carrier's pin allows the path, and its full width is in the path's range.
-pub fn can_use(paths: [Path], carrier: Carrier, index: Size) -> Bool {
-  claim result == may_use(paths, carrier, index)
+// Returns true if each branch has a path of its own whose range holds it, and each pin is kept.
+fn can_use(paths: [Path], carrier: Carrier, route: [Size]) -> Bool {
+  claim result == is_route(paths, carrier, route)
 
-  path = paths.get(index) else return false
-  carrier.pins.all(pin => pin == index) and covers(path, carrier)
+  for at, index in route {
+    if at > 0 and route[at - 1] >= index { return false }
+    if index >= paths.size or not covers(paths[index], carrier) { return false }
+  }
+
+  used = BitSet.of(route)
+  route.size == branch_count(carrier) and carrier.pins.all(pin => used.has(pin))
 }
+
+pub fn branch_count(carrier: Carrier) -> u32 { carrier.branches else 1 }
 
 // Returns true if the carrier's full width is in the path's range.
 pub fn covers(path: Path, carrier: Carrier) -> Bool {
@@ -75,12 +87,6 @@ fn is_within(limit: Limit, carriers: [Carrier], routes: [List<Size>]) -> Bool {
 
   counts = routes.map(route => Count(route.count(path => limit.paths.has(path))))
   usage_of(limit, carriers, counts) is not none
-}
-
-// Returns true if the carrier has no path, or a pin that can't hold it.
-pub fn is_stranded(paths: [Path], carrier: Carrier) -> Bool {
-  carrier.pins.any(pin => not covers(paths[pin], carrier))
-    or not paths.any(path => covers(path, carrier))
 }
 
 pub fn indexes(count: Size) -> List<Size> { List.filled_by(count, i => Size(i)) }

@@ -70,3 +70,18 @@ test "every carrier needs a path that exists" {
   problem = Problem { paths: sheet.paths, limits: sheet.limits, carriers: [carrier(150, 10)] }
   expect not problem.accepts([]) and not problem.accepts([[1]]) and not problem.accepts([[0], [0]])
 }
+
+test "a carrier needs all its branches, on paths and antennas of their own" {
+  sheet = compile("""
+    product P
+    path A 100 to 200 kHz
+    path B 100 to 200 kHz
+    path C 100 to 200 kHz
+    path D 100 to 200 kHz
+    antenna X 0 kHz on B C
+    """)
+  carriers = [Carrier { ..carrier(150, 10), branches: 2 }]
+  problem = Problem { paths: sheet.paths, limits: sheet.limits, carriers }
+  expect problem.accepts([[0, 2]])
+  expect not problem.accepts([each([0], [0, 0], [2, 0], [1, 2], [0, 1, 3])])
+}

@@ -3,7 +3,7 @@
 part proofs/progress
 
 import ./problem { Problem }
-import ./rules { Carrier, may_use }
+import ./rules { Carrier, branches_of, is_in_range }
 import ./sheet { Path }
 
 // A search visits fewer than two branches for each way to place the carriers, and may do so again
@@ -20,14 +20,16 @@ pub proof fn small_request_needs_few_steps(problem: Problem) {
   claim steps_to_decide(problem) <= 21_000
 }
 
-// The number of ways to give each carrier a path that its range and pin allow, ignoring the limits.
+// The number of ways to give each carrier paths that its range and pins allow, ignoring the limits.
 pub spec fn ways_to_place(problem: Problem) -> Int {
   opaque
-  product(problem.carriers.map(carrier => usable_count(problem.paths, carrier)))
+  product(problem.carriers.map(carrier => ways_for(problem.paths, carrier)))
 }
 
-pub spec fn usable_count(paths: [Path], carrier: Carrier) -> Int {
-  range_list(0, paths.size).count(path => may_use(paths, carrier, path))
+pub spec fn ways_for(paths: [Path], carrier: Carrier) -> Int {
+  if any pin in carrier.pins { not is_in_range(paths, carrier, pin) } { return 0 }
+  usable = range_list(0, paths.size).count(path => is_in_range(paths, carrier, path))
+  ways_to_choose(branches_of(carrier) - carrier.pins.size, usable - branches_of(carrier))
 }
 
 // The number of ways to take `wanted` paths out of some, and leave `spare` of them.

@@ -5,27 +5,34 @@ part proofs/reasons
 import ./causes
 import ./choices { Choices }
 import ./conflict { Conflict, find_conflict }
-import ./load { Count, load_of, max_carriers }
-import ./problem { Problem, indexes, is_selection, is_stranded }
-import ./rules { Carrier, is_impossible, may_use }
-import ./sheet { Limit, Measure }
+import ./load { load_of }
+import ./problem { Problem, branch_count }
+import ./reach { first_bad_pin, is_stranded, reach_of }
+import ./rules { Carrier, branches_of, is_impossible }
+import ./sheet { Limit }
 import ./wording
 
 // In the limit's own unit, which is milliwatts, kilohertz or slots.
 pub data Excess { needed: i128, budget: u32 }
 
+// A path that has no antenna counts as one that's available.
+pub data Shortage { needed: u32, available: Int }
+
 pub type Cause =
   // No path's range holds the one carrier.
   | out_of_range
-  // The one carrier is pinned to a path whose range doesn't hold it.
-  | outside_pinned_path
-  // The carriers can only use paths that are under the one limit, and need more than it allows.
+  // The one carrier is pinned to the path with this index, whose range doesn't hold it.
+  | outside_pinned_path(Size)
+  // The carriers have branches with no way around the one limit, which need more than it allows.
   | over_limit(Excess)
   // Every way to place the carriers breaks at least one of the limits. Without any one of these
   // carriers or limits, the rest would fit.
   | conflict
   // A conflict that there weren't enough steps to cut down, so it may name more than it has to.
   | broad_conflict
+  // The one carrier has more branches than there are antennas for it. The limits are those
+  // antennas.
+  | too_few_antennas(Shortage)
 
 // Some carriers that couldn't all be placed, even if the request had no others and the sheet had
 // only these limits.
@@ -42,12 +49,10 @@ pub data Reason {
 // Says that a reason has the right cause and numbers for the carriers and limits that it names.
 pub spec fn Reason.has_true_cause(self, problem: Problem) -> Bool {
   match @cause {
-    :out_of_range | :outside_pinned_path => {
+    :out_of_range | :outside_pinned_path(_) | :too_few_antennas(_) => {
       @carriers is [index]
-        and @limits.is_empty()
         and problem.carriers.get(index) is some(carrier)
-        and causes.is_stranded(problem.paths, carrier)
-        and (@cause is :out_of_range) == carrier.pins.is_empty()
+        and @is_own_reason_of(problem, carrier)
     }
     :over_limit(excess) => {
       @limits is [index]
@@ -55,7 +60,8 @@ pub spec fn Reason.has_true_cause(self, problem: Problem) -> Bool {
         and @carriers == causes.bound_carriers(problem, limit)
         and causes.is_just_enough(
           excess.needed,
-          limit.measure,
+          limit,
+          problem.paths,
           @carriers.map(i => problem.carriers[i]),
         )
         and excess.budget == limit.budget < excess.needed
@@ -65,6 +71,24 @@ pub spec fn Reason.has_true_cause(self, problem: Problem) -> Bool {
     }
     :broad_conflict => problem.is_blocked(@carriers, @limits)
   }
+}
+
+// A carrier's own reason is the first of these that applies.
+spec fn Reason.is_own_reason_of(self, problem: Problem, carrier: Carrier) -> Bool {
+  if causes.first_bad_pin(problem.paths, carrier) is some(pin) {
+    @cause is :outside_pinned_path(path) and path == pin and @limits.is_empty()
+  } else if causes.has_no_path(problem.paths, carrier) {
+    @cause is :out_of_range and @limits.is_empty()
+  } else {
+    @cause is :too_few_antennas(shortage)
+      and shortage.available == causes.antenna_count(problem, carrier)
+      and shortage.available < shortage.needed == branches_of(carrier)
+      and @limits == causes.antennas_for(problem, carrier)
+  }
+}
+
+spec fn Cause.is_own(self) -> Bool {
+  self is :out_of_range | :outside_pinned_path(_) | :too_few_antennas(_)
 }
 
 // Says that there's a reason for each stranded carrier and then for each overloaded limit, in order
@@ -82,7 +106,7 @@ pub spec fn is_full_list(reasons: [Reason], problem: Problem) -> Bool {
 spec fn lists(reasons: [Reason], carriers: [Int], limits: [Int]) -> Bool {
   reasons.size == carriers.size + limits.size and every at, reason in reasons {
     if at < carriers.size {
-      reason.cause is :out_of_range | :outside_pinned_path and reason.carriers == [carriers[at]]
+      reason.cause.is_own() and reason.carriers == [carriers[at]]
     } else {
       reason.cause is :over_limit(_) and reason.limits == [limits[at - carriers.size]]
     }
@@ -102,20 +126,22 @@ pub fn explain(problem: Problem, edit steps_left: u64) -> List<Reason> {
     steps_left <= old steps_left / 2 + problem.carriers.size
   }
 
-  choices = Choices.new(problem)
-  var reasons = List<Reason>()
+  var reasons = List<Reason>(), others = List<Size>()
   for carrier in 0..problem.carriers.size {
     invariant lists(
       reasons,
-      range_list(0, carrier).filter(i => causes.is_stranded(problem.paths, problem.carriers[i])),
+      range_list(0, carrier).filter(i => causes.is_stranded(problem, problem.carriers[i])),
       [],
     )
 
-    if is_stranded(problem.paths, problem.carriers[carrier]) {
-      reasons.push(stranded(problem, carrier))
+    if is_stranded(problem, problem.carriers[carrier]) {
+      reasons.push(own_reason(problem, carrier))
+    } else {
+      others.push(carrier)
     }
   }
 
+  choices = Choices.new(problem)
   for limit in 0..problem.limits.size {
     invariant lists(
       reasons,
@@ -123,36 +149,43 @@ pub fn explain(problem: Problem, edit steps_left: u64) -> List<Reason> {
       range_list(0, limit).filter(i => causes.is_overloaded(problem, problem.limits[i])),
     )
 
-    if overload(problem, choices, limit) is some(reason) { reasons.push(reason) }
+    if overload(problem, choices, others, limit) is some(reason) { reasons.push(reason) }
   }
 
   if reasons.is_empty() { reasons.push(joint_reason(problem, edit steps_left)) }
   reasons
 }
 
-// The reason for a carrier that has no path at all.
-fn stranded(problem: Problem, carrier: Size) -> Reason {
-  proved require problem.is_well_formed()
-  proved require carrier < problem.carriers.size
-  proved require every path: Int { not may_use(problem.paths, problem.carriers[carrier], path) }
+fn own_reason(problem: Problem, index: Size) -> Reason {
+  proved require problem.is_well_formed() and index < problem.carriers.size
+  proved require causes.is_stranded(problem, problem.carriers[index])
   claim problem.is_blocked(result.carriers, result.limits) and result.has_true_cause(problem)
-  claim result.cause is :out_of_range | :outside_pinned_path and result.carriers == [carrier]
+  claim result.cause.is_own() and result.carriers == [index]
+
+  carrier = problem.carriers[index]
+  if first_bad_pin(problem.paths, carrier) is some(pin) {
+    message = wording.outside_pin(problem, index, pin)
+    return Reason { cause: :outside_pinned_path(pin), carriers: [index], limits: [], message }
+  }
+
+  reach = reach_of(problem, carrier)
+  if reach.size() == 0 {
+    message = wording.out_of_range(problem, index)
+    return Reason { cause: :out_of_range, carriers: [index], limits: [], message }
+  }
 
   Reason {
-    cause: if problem.carriers[carrier].pins.is_empty() {
-      :out_of_range
-    } else {
-      :outside_pinned_path
-    },
-    carriers: [carrier],
-    limits: [],
-    message: wording.stranded(problem, carrier),
+    cause: :too_few_antennas(Shortage { needed: branch_count(carrier), available: reach.size() }),
+    carriers: [index],
+    limits: reach.antennas,
+    message: wording.too_few_antennas(problem, index, reach),
   }
 }
 
-// Returns a reason if the carriers that have no way around a limit break it. An antenna has no
-// budget to overload, so carriers that can't be kept apart are left to a conflict.
-fn overload(problem: Problem, choices: Choices, index: Size) -> Reason? {
+// Returns a reason if the branches that have no way around a limit break it. `others` are the
+// carriers that have no reason of their own. An antenna has no budget to overload, so carriers that
+// can't be kept apart are left to a conflict.
+fn overload(problem: Problem, choices: Choices, others: [Size], index: Size) -> Reason? {
   proved require problem.is_small_enough() and problem.is_well_formed()
   proved require index < problem.limits.size and choices.is_root_of(problem)
   claim if result is some(reason) { problem.is_blocked(reason.carriers, reason.limits) }
@@ -163,9 +196,10 @@ fn overload(problem: Problem, choices: Choices, index: Size) -> Reason? {
 
   limit = problem.limits[index]
   if limit.measure is :gap { return none }
-  carriers = find_bound(problem, choices, limit)
+  carriers = others.filter(i => choices.options[i].fewest_on(limit.paths) > 0)
   confined = carriers.map(i => problem.carriers[i])
-  needed = least_budget(limit.measure, confined)
+  counts = carriers.map(i => choices.options[i].fewest_on(limit.paths))
+  needed = load_of(limit.measure, confined, counts).needed(limit.measure)
   if needed <= limit.budget { return none }
   proof overload_is_impossible(problem.paths, limit, confined)
 
@@ -176,26 +210,6 @@ fn overload(problem: Problem, choices: Choices, index: Size) -> Reason? {
     limits: [index],
     message,
   }
-}
-
-// Returns the carriers that have a path, but none that's free of the limit.
-fn find_bound(problem: Problem, choices: Choices, limit: Limit) -> List<Size> {
-  proved require choices.is_root_of(problem)
-  claim result == causes.bound_carriers(problem, limit)
-  claim is_selection(result, problem.carriers.size)
-
-  indexes(problem.carriers.size).filter(i => {
-    choices.options[i].fewest_on(limit.paths) > 0
-      and not is_stranded(problem.paths, problem.carriers[i])
-  })
-}
-
-fn least_budget(measure: Measure, carriers: [Carrier]) -> i128 {
-  proved require carriers.size <= max_carriers
-  claim causes.is_enough(result, measure, carriers)
-  claim result == 0 or not causes.is_enough(result - 1, measure, carriers)
-
-  load_of(measure, carriers, List.filled(carriers.size, Count(1))).needed(measure)
 }
 
 fn joint_reason(problem: Problem, edit steps_left: u64) -> Reason {

@@ -33,7 +33,7 @@ test "a carrier that no one path covers is out of range" {
 test "a pin to the wrong path is named" {
   expect reasons_for("", [carrier(250, pins: [0])]) == [
     Reason {
-      cause: :outside_pinned_path,
+      cause: :outside_pinned_path(0),
       carriers: [0],
       limits: [],
       message: "carrier 1 needs 245 to 255 kHz, but is pinned to path A, which covers 100 to 200 kHz",

@@ -8,11 +8,13 @@ pub data Carrier {
   center_khz: u32,
   width_khz: u32,
   power_mw: u32,
-  // The indexes of the paths that it has to use.
+  // How many paths it's sent from at once, each with its full width and power. None means one.
+  branches: u32? = none,
+  // The indexes of paths that each have to get one of its branches.
   pins: List<Int> = [],
 }
 
-// A carrier's route is the indexes of its paths, in ascending order.
+// A carrier's route is the indexes of its branches' paths, in ascending order.
 pub spec fn is_assignment(
   paths: [Path],
   limits: [Limit],
@@ -29,7 +31,8 @@ pub spec fn is_impossible(paths: [Path], limits: [Limit], carriers: [Carrier]) -
 }
 
 pub spec fn is_route(paths: [Path], carrier: Carrier, route: [Size]) -> Bool {
-  route.size == 1
+  route.size == branches_of(carrier)
+    and is_ascending(route)
     and every path in route { is_in_range(paths, carrier, path) }
     and every pin in carrier.pins {
       any path in route { path == pin }
@@ -42,9 +45,7 @@ pub spec fn is_ascending(route: [Size]) -> Bool {
   }
 }
 
-pub spec fn may_use(paths: [Path], carrier: Carrier, path: Int) -> Bool {
-  is_in_range(paths, carrier, path) and every pin in carrier.pins { pin == path }
-}
+pub spec fn branches_of(carrier: Carrier) -> Int { carrier.branches else 1 }
 
 pub spec fn is_in_range(paths: [Path], carrier: Carrier, path: Int) -> Bool {
   0 <= path < paths.size
@@ -56,12 +57,12 @@ pub spec fn keeps(limit: Limit, carriers: [Carrier], routes: [List<Size>]) -> Bo
   allows(limit, carriers, counts_under(limit, routes))
 }
 
-// How many times each carrier is on a limit's paths.
+// How many branches each carrier has on a limit's paths.
 pub spec fn counts_under(limit: Limit, routes: [List<Size>]) -> List<Int> {
   routes.map(route => route.count(path => limit.paths.has(path)))
 }
 
-// Says that a limit holds if each carrier is on its paths this many times.
+// Says that a limit holds if each carrier has this many branches on its paths.
 pub spec fn allows(limit: Limit, carriers: [Carrier], counts: [Int]) -> Bool {
   counts.size == carriers.size and match limit.measure {
     :span => {
@@ -92,7 +93,7 @@ pub spec fn total_of(measure: Measure, carriers: [Carrier], counts: [Int]) -> In
   range_list(0, carriers.size).sum(i => counts[i] * taken_by(measure, carriers[i]))
 }
 
-// How much a carrier takes of a budget that's added up.
+// How much a branch takes of a budget that's added up.
 pub spec fn taken_by(measure: Measure, carrier: Carrier) -> Int {
   match measure {
     :power => carrier.power_mw

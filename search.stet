@@ -6,8 +6,9 @@ part proofs/search
 import bitset { BitSet }
 import ./choices { Choices, branches_share_the_ways, root_has_every_way }
 import ./pools { Pool, find_pools }
-import ./problem { Problem, is_stranded }
+import ./problem { Problem }
 import ./progress { steps_per_visit, steps_to_decide }
+import ./reach { is_stranded }
 import ./steps { OutOfSteps, spend }
 import ./strategy { Strategy }
 
@@ -43,7 +44,7 @@ pub fn search(problem: Problem, edit steps_left: u64) -> List<List<Size>>? fails
   if problem.carriers.is_empty() { return List<List<Size>>() }
   proof setting_up_costs_one_visit(problem)
   spend(edit steps_left, problem.carriers.size)
-  if problem.carriers.any(carrier => is_stranded(problem.paths, carrier)) { return none }
+  if problem.carriers.any(carrier => is_stranded(problem, carrier)) { return none }
   root = Choices.new(problem)
   proof root_offers_every_assignment(problem, root)
 

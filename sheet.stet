@@ -13,7 +13,7 @@ pub type Measure =
   | power
   // The distance from the lowest edge of any carrier to the highest, in kilohertz.
   | span
-  // Processing slots, of which each carrier takes one.
+  // Processing slots, of which each branch takes one.
   | slots
   // Processing slots that each handle this many kilohertz, so a wider carrier takes several.
   | sized_slots(Positive)

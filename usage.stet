@@ -15,7 +15,7 @@ pub spec fn Usage.is_of(self, limit: Limit, carriers: [Carrier], counts: [Int]) 
   }
 }
 
-// Returns none if the limit is broken by having each carrier this many times on its paths.
+// Returns none if the limit is broken by this many of each carrier's branches.
 pub fn usage_of(limit: Limit, carriers: [Carrier], counts: [Count]) -> Usage? {
   proved require counts.size == carriers.size <= max_carriers
   claim (result is not none) == allows(limit, carriers, counts)
@@ -31,7 +31,7 @@ pub fn usage_of(limit: Limit, carriers: [Carrier], counts: [Count]) -> Usage? {
   }
 }
 
-// Returns false if one more of this carrier would break the limit.
+// Returns false if one more branch of this carrier would break the limit.
 pub fn Usage.has_room_for(self, limit: Limit, carriers: [Carrier], index: Size) -> Bool {
   proved require index < carriers.size
 

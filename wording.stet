@@ -1,18 +1,38 @@
 // The messages that go with a refusal's reasons.
 
 import ./load { HalfKhz, extent_of }
-import ./problem { Problem, is_selection }
+import ./problem { Problem, branch_count, is_selection }
+import ./reach { Reach }
 import ./sheet { Limit, Measure }
 
-pub fn stranded(problem: Problem, index: Size) -> Text {
-  proved require index < problem.carriers.size and problem.is_well_formed()
+pub fn out_of_range(problem: Problem, index: Size) -> Text {
+  proved require index < problem.carriers.size
 
-  carrier = problem.carriers[index]
-  extent = extent_of(carrier)
-  needs = "carrier {index + 1} needs {khz(extent.low)} to {khz(extent.high)} kHz"
-  pin = carrier.pins.first() else return "{needs}, which no path covers"
+  "{needs(problem, index)}, which no path covers"
+}
+
+pub fn outside_pin(problem: Problem, index: Size, pin: Size) -> Text {
+  proved require index < problem.carriers.size and pin < problem.paths.size
+
   path = problem.paths[pin]
-  "{needs}, but is pinned to path {path.name}, which covers {path.low_khz} to {path.high_khz} kHz"
+  "{needs(problem, index)}, but is pinned to path {path.name}, "
+    + "which covers {path.low_khz} to {path.high_khz} kHz"
+}
+
+fn needs(problem: Problem, index: Size) -> Text {
+  proved require index < problem.carriers.size
+
+  extent = extent_of(problem.carriers[index])
+  "carrier {index + 1} needs {khz(extent.low)} to {khz(extent.high)} kHz"
+}
+
+pub fn too_few_antennas(problem: Problem, index: Size, reach: Reach) -> Text {
+  proved require index < problem.carriers.size and is_selection(reach.antennas, problem.limits.size)
+
+  var counted = reach.antennas.map(antenna => title(problem.limits[antenna]))
+  if reach.bare_paths > 0 { counted.push("each path that has no antenna") }
+  "carrier {index + 1} has too few antennas: it needs {branch_count(problem.carriers[index])} "
+    + "and has {reach.size()}, counting {series(counted, "and")}"
 }
 
 pub fn over_limit(problem: Problem, carriers: [Size], limit: Limit, needed: i128) -> Text {

@@ -3,7 +3,7 @@
 part of reasons
 
 proof fn overload_is_impossible(paths: [sheet.Path], limit: Limit, carriers: [Carrier]) {
-  require every carrier in carriers { causes.is_bound_to(paths, carrier, limit) }
-  require not causes.is_enough(limit.budget, limit.measure, carriers)
+  require every carrier in carriers { causes.fewest_under(limit, paths, carrier) > 0 }
+  require not causes.is_enough(limit.budget, limit, paths, carriers)
   claim is_impossible(paths, [limit], carriers)
 }

@@ -2,7 +2,7 @@ import random
 import ./model
 import /carrierfit { fit }
 import /compile { compile }
-import /reasons { Cause, Excess, Reason }
+import /reasons { Cause, Excess, Reason, Shortage }
 import /rules { Carrier }
 
 // Returns true if the model can transmit just these carriers, under just these limits.
@@ -11,29 +11,49 @@ fn part_fits(radio: model.Radio, request: [Carrier], carriers: [Size], limits: [
   smaller.can_transmit(carriers.map(i => request[i]))
 }
 
+// Returns the cause and limits of a carrier's own reason, if it has one.
+fn own_reason(radio: model.Radio, carrier: Carrier) -> (Cause, List<Size>)? {
+  for pin in carrier.pins {
+    if not radio.carries(pin, carrier) { return (:outside_pinned_path(Size(pin)), []) }
+  }
+
+  paths = radio.paths_for(carrier)
+  if paths.is_empty() { return (:out_of_range, []) }
+
+  owners: List<Size> = paths.filter_map(path => {
+    radio.budgets.find_where(budget => budget.kind is :antenna and budget.paths.has(path))
+  })
+
+  antennas = Set.of(owners).keys().sorted()
+  available = antennas.size + paths.size - owners.size
+  if available >= model.branches(carrier) { return none }
+  (:too_few_antennas(Shortage { needed: u32(model.branches(carrier)), available }), antennas)
+}
+
+// Returns a copy of the carrier for each branch that all of its routes put under a budget.
+fn bound_branches(radio: model.Radio, budget: model.Budget, carrier: Carrier) -> List<Carrier> {
+  counts = radio.routes_for(carrier).map(route => route.count(path => budget.paths.has(path)))
+  List.filled(counts.min() else panic("the carrier has a route"), carrier)
+}
+
 // Returns the cause, carriers and limits of each reason that needs no search, in NOTES.md's order.
 fn plain_reasons(radio: model.Radio, request: [Carrier]) -> List<(Cause, List<Size>, List<Size>)> {
-  var reasons = List<(Cause, List<Size>, List<Size>)>()
+  var reasons = List<(Cause, List<Size>, List<Size>)>(), others = List<Size>()
   for i, carrier in request {
-    if not radio.paths_for(carrier).is_empty() { continue }
-    reasons.push(
-      (if carrier.pins.is_empty() { :out_of_range } else { :outside_pinned_path }, [i], [])
-    )
+    match own_reason(radio, carrier) {
+      some((cause, limits)) => reasons.push((cause, [i], limits))
+      none => others.push(i)
+    }
   }
 
   for limit, budget in radio.budgets {
     if budget.kind is :antenna { continue }
-    var bound = List<Size>()
-    for i, carrier in request {
-      paths = radio.paths_for(carrier)
-      if not paths.is_empty() and paths.all(path => budget.paths.has(path)) { bound.push(i) }
-    }
-
-    needed = model.use_of(budget.kind, bound.map(i => request[i])).ceil().to_int() else never
+    bound = others.filter(i => not bound_branches(radio, budget, request[i]).is_empty())
+    branches = bound.flat_map(i => bound_branches(radio, budget, request[i]))
+    needed = model.use_of(budget.kind, branches).ceil().to_int() else never
     if needed > budget.amount {
-      reasons.push(
-        (:over_limit(Excess { needed: i128(needed), budget: u32(budget.amount) }), bound, [limit])
-      )
+      excess = Excess { needed: i128(needed), budget: u32(budget.amount) }
+      reasons.push((:over_limit(excess), bound, [limit]))
     }
   }
 
@@ -65,7 +85,8 @@ fn check_refusal(radio: model.Radio, request: [Carrier], reasons: [Reason]) {
 
     if reason.cause is :over_limit(excess) {
       budget = radio.budgets[reason.limits[0]]
-      needed = model.use_of(budget.kind, reason.carriers.map(i => request[i]))
+      branches = reason.carriers.flat_map(i => bound_branches(radio, budget, request[i]))
+      needed = model.use_of(budget.kind, branches)
       expect F64(excess.needed) == needed.ceil() and excess.budget == budget.amount
     }
   }
@@ -73,10 +94,11 @@ fn check_refusal(radio: model.Radio, request: [Carrier], reasons: [Reason]) {
 
 test "a request is assigned exactly when the model can transmit it" {
   has_antennas = each(false, true)
+  has_branches = each(false, true)
   var rng = random.new(each(0..10)), assigned = 0, refused = 0, conflicts = 0
   for _ in 0..200 {
     radio = model.random_radio(edit rng, has_antennas)
-    carriers = model.random_request(edit rng, radio)
+    carriers = model.random_request(edit rng, radio, has_branches)
     match fit(compile(radio.sheet_text()), carriers, 1_000_000).verdict {
       :assigned(routes) => {
         expect radio.allows(carriers, routes)
@@ -97,11 +119,15 @@ test "a request is assigned exactly when the model can transmit it" {
 
 test "a request that's far too large gets every plain reason, in order" {
   has_antennas = each(false, true)
+  has_branches = each(false, true)
   var rng = random.new(each(0..3)), mixed = 0
   for _ in 0..100 {
     radio = model.random_radio(edit rng, has_antennas)
     var carriers = List<Carrier>()
-    for _ in 0..20 { carriers.append(model.random_request(edit rng, radio)) }
+    for _ in 0..20 {
+      carriers.append(model.random_request(edit rng, radio, has_branches))
+    }
+
     carriers[rng.below(carriers.size)].center_khz = 30
 
     :refused(reasons) = fit(compile(radio.sheet_text()), carriers, 1000).verdict else {
@@ -111,7 +137,7 @@ test "a request that's far too large gets every plain reason, in order" {
     expect reasons.map(reason => (reason.cause, reason.carriers, reason.limits))
       == plain_reasons(radio, carriers)
     overloads = reasons.count(reason => reason.cause is :over_limit(_))
-    mixed += Int(overloads >= 2 and reasons.any(reason => reason.cause is :outside_pinned_path))
+    mixed += Int(overloads >= 2 and reasons.any(reason => reason.cause is :outside_pinned_path(_)))
   }
 
   expect mixed >= 20
@@ -130,10 +156,14 @@ fn facts_of(radio: model.Radio, request: [Carrier], reason: Reason) -> List<Text
   match reason.cause {
     :conflict | :broad_conflict => carriers + limits
     :over_limit(excess) => limits + ["{excess.needed}"] + carriers
-    :out_of_range | :outside_pinned_path => {
+    :too_few_antennas(shortage) => {
+      numbers: List<Text> = [carriers[0], "{shortage.needed}", "{shortage.available}"]
+      numbers + reason.limits.map(i => "L{i}")
+    }
+    :out_of_range | :outside_pinned_path(_) => {
       carrier = request[reason.carriers[0]]
       needs: List<Text> = [carriers[0], "{model.bottom(carrier)}", "{model.top(carrier)}"]
-      pin = carrier.pins.first() else return needs
+      :outside_pinned_path(pin) = reason.cause else return needs
       (low, high) = radio.ranges[pin]
       needs + ["P{pin}", "{low}", "{high}"]
     }
@@ -142,10 +172,12 @@ fn facts_of(radio: model.Radio, request: [Carrier], reason: Reason) -> List<Text
 
 test "a message gives its reason's own carriers, pins, limits and numbers" {
   has_antennas = each(false, true)
+  has_branches = each(false, true)
   var rng = random.new(each(0..3)), checked = 0
   for _ in 0..200 {
     radio = model.random_radio(edit rng, has_antennas)
-    carriers = model.random_request(edit rng, radio) + model.random_request(edit rng, radio)
+    carriers = model.random_request(edit rng, radio, has_branches)
+      + model.random_request(edit rng, radio, has_branches)
     :refused(reasons) = fit(compile(radio.sheet_text()), carriers, 2000).verdict else continue
     for reason in reasons {
       words = reason.message.words().map(word => word.trim_chars(ascii_set("(),")))
@@ -182,10 +214,11 @@ fn spread_out(radio: model.Radio) -> model.Radio {
 
 test "a radio's verdict is the same among a hundred paths and limits that play no part" {
   has_antennas = each(false, true)
+  has_branches = each(false, true)
   var rng = random.new(each(0..4)), assigned = 0, conflicts = 0
   for _ in 0..40 {
     radio = model.random_radio(edit rng, has_antennas)
-    carriers = model.random_request(edit rng, radio)
+    carriers = model.random_request(edit rng, radio, has_branches)
     moved = carriers.map(carrier => Carrier { ..carrier, pins: carrier.pins.map(pin => pin * gap) })
     match fit(compile(spread_out(radio).sheet_text()), moved, 100_000_000).verdict {
       :assigned(routes) => {
@@ -196,7 +229,13 @@ test "a radio's verdict is the same among a hundred paths and limits that play n
       :refused(reasons) => {
         expect reasons.all(reason => reason.limits.all(limit => limit % gap == 0))
         check_refusal(radio, carriers, reasons.map(reason => {
-          Reason { ..reason, limits: reason.limits.map(limit => Size(limit / gap)) }
+          var near = Reason { ..reason, limits: reason.limits.map(limit => Size(limit / gap)) }
+          if reason.cause is :outside_pinned_path(pin) {
+            expect pin % gap == 0
+            near.cause = :outside_pinned_path(Size(pin / gap))
+          }
+
+          near
         }))
 
         conflicts += Int(reasons[0].cause == :conflict)
@@ -210,9 +249,10 @@ test "a radio's verdict is the same among a hundred paths and limits that play n
 
 test "a small budget never gives a wrong verdict, or is overspent" (seed: u32, budget: u8) {
   has_antennas = each(false, true)
+  has_branches = each(false, true)
   var rng = random.new(seed)
   radio = model.random_radio(edit rng, has_antennas)
-  carriers = model.random_request(edit rng, radio)
+  carriers = model.random_request(edit rng, radio, has_branches)
   answer = fit(compile(radio.sheet_text()), carriers, budget)
   expect answer.steps_used <= budget
   match answer.verdict {
@@ -224,10 +264,11 @@ test "a small budget never gives a wrong verdict, or is overspent" (seed: u32, b
 
 test "a larger budget is left unspent, and never changes a verdict" {
   has_antennas = each(false, true)
+  has_branches = each(false, true)
   var rng = random.new(each(0..5)), total_steps: u64 = 0
   for _ in 0..200 {
     radio = model.random_radio(edit rng, has_antennas)
-    carriers = model.random_request(edit rng, radio)
+    carriers = model.random_request(edit rng, radio, has_branches)
     sheet = compile(radio.sheet_text())
     answer = fit(sheet, carriers, 20_000)
     expect answer.verdict != :undecided and fit(sheet, carriers, u64.max_value()) == answer
@@ -242,7 +283,7 @@ test "a larger budget is left unspent, and never changes a verdict" {
     }
   }
 
-  expect total_steps < if has_antennas { 100_000 } else { 50_000 }
+  expect total_steps < if has_antennas or has_branches { 100_000 } else { 50_000 }
 }
 
 test "the largest and smallest numbers get the model's verdict" {
@@ -254,7 +295,7 @@ test "the largest and smallest numbers get the model's verdict" {
     })
       + [
         model.Budget {
-          kind: each(model.Kind.span, :sized_slots(1), :sized_slots(most)),
+          kind: each(model.Kind.span, :antenna, :sized_slots(1), :sized_slots(most)),
           amount: most,
           paths: [0, 1],
         },
@@ -265,6 +306,7 @@ test "the largest and smallest numbers get the model's verdict" {
     center_khz: each(0, 2147483647, 2147483648, 4294967295),
     width_khz: each(1, 4294967294, 4294967295),
     power_mw: each(0, 2147483648, 4294967295),
+    branches: each(1, 2, 4294967295),
   }
 
   carriers = List.filled(each(1..=3), carrier)

@@ -55,23 +55,38 @@ fn Budget.allows(self, carriers: [Carrier]) -> Bool {
   true
 }
 
-// Returns the paths that a carrier could use if the radio had no limits.
+pub fn branches(carrier: Carrier) -> Int { carrier.branches else 1 }
+
+// Returns the paths whose ranges hold a carrier.
 pub fn Radio.paths_for(self, carrier: Carrier) -> List<Int> {
   List.filled_by(@ranges.size, path => path).filter(path => @carries(path, carrier))
 }
 
-fn Radio.carries(self, path: Int, carrier: Carrier) -> Bool {
+pub fn Radio.carries(self, path: Int, carrier: Carrier) -> Bool {
   (low, high) = @ranges[path]
-  if bottom(carrier) < F64(low) or top(carrier) > F64(high) { return false }
-  carrier.pins.all(pin => pin == path)
+  F64(low) <= bottom(carrier) and top(carrier) <= F64(high)
+}
+
+// Returns every route that a carrier could take if the radio had no limits.
+pub fn Radio.routes_for(self, carrier: Carrier) -> List<List<Size>> {
+  var subsets: List<List<Size>> = [[]]
+  for path in @paths_for(carrier) { subsets.append(subsets.map(subset => subset + [Size(path)])) }
+  subsets.filter(route => {
+    route.size == branches(carrier) and carrier.pins.all(pin => route.has(Size(pin)))
+  })
 }
 
 pub fn Radio.allows(self, carriers: [Carrier], routes: [List<Size>]) -> Bool {
   if routes.size != carriers.size { return false }
   for i, carrier in carriers {
-    if routes[i].size != 1 or not @carries(routes[i][0], carrier) { return false }
+    if not @routes_for(carrier).has(routes[i]) { return false }
   }
 
+  @keeps_budgets(carriers, routes)
+}
+
+// Each branch counts as a carrier, so two on one antenna overlap.
+fn Radio.keeps_budgets(self, carriers: [Carrier], routes: [List<Size>]) -> Bool {
   for budget in @budgets {
     var users = List<Carrier>()
     for i, carrier in carriers {
@@ -87,10 +102,18 @@ pub fn Radio.allows(self, carriers: [Carrier], routes: [List<Size>]) -> Bool {
 }
 
 pub fn Radio.can_transmit(self, carriers: [Carrier]) -> Bool {
-  base = @ranges.size
-  for number in 0..base.pow(carriers.size) {
-    routes = List.filled_by(carriers.size, i => List.filled(1, Size(number / base.pow(i) % base)))
-    if @allows(carriers, routes) { return true }
+  choices = carriers.map(carrier => @routes_for(carrier))
+  var ways = 1
+  for routes in choices { ways *= routes.size }
+
+  for number in 0..ways {
+    var rest = number, routes = List<List<Size>>()
+    for choice in choices {
+      routes.push(choice[rest % choice.size])
+      rest /= choice.size
+    }
+
+    if @keeps_budgets(carriers, routes) { return true }
   }
 
   false
@@ -151,9 +174,9 @@ fn Radio.add_antennas(edit self, edit rng: random.Rng) {
   }
 }
 
-pub fn random_request(edit rng: random.Rng, radio: Radio) -> List<Carrier> {
+pub fn random_request(edit rng: random.Rng, radio: Radio, has_branches: Bool) -> List<Carrier> {
   var carriers = List<Carrier>()
-  for _ in 0..rng.between(1, 6) {
+  for _ in 0..rng.between(1, if has_branches { 4 } else { 6 }) {
     if rng.chance(0.3) and rng.choice(carriers) is some(twin) {
       carriers.push(twin)
       continue
@@ -165,7 +188,20 @@ pub fn random_request(edit rng: random.Rng, radio: Radio) -> List<Carrier> {
       power_mw: u32(rng.between(0, 7)),
       pins: if rng.chance(0.15) { [rng.below(radio.ranges.size)] } else { [] },
     })
+
+    if has_branches {
+      add_branches(edit rng, radio, edit carriers[carriers.size - 1])
+    }
   }
 
   carriers
+}
+
+fn add_branches(edit rng: random.Rng, radio: Radio, edit carrier: Carrier) {
+  count = rng.choice([1, 1, 1, 2, 2, 2, 2, 3]) else never
+  carrier.branches = u32(count)
+  carrier.power_mw /= u32(count)
+  while carrier.pins.size < count and rng.chance(0.1) {
+    carrier.pins.push_unique(rng.below(radio.ranges.size))
+  }
 }
