@@ -56,6 +56,27 @@ static void test_refusal(const carrierfit_Sheet *sheet) {
   carrierfit_drop_Answer(&answer);
 }
 
+static void test_branches(const carrierfit_Sheet *sheet) {
+  carrierfit_Carrier wide = carrier(40);
+  wide.branches = (carrierfit_U32OrNone){true, 2};
+  wide.pins = (carrierfit_IntList){(int64_t[]){1, 0}, 2, 0};
+  carrierfit_Answer answer = fit(sheet, &wide, 1);
+  EXPECT(answer.verdict.kind == carrierfit_Verdict_assigned);
+  carrierfit_IntList route = answer.verdict.assigned.data[0];
+  EXPECT(route.size == 2 && route.data[0] == 0 && route.data[1] == 1);
+  carrierfit_drop_Answer(&answer);
+
+  // Memory doesn't grow with the branches that are asked for.
+  wide.branches.value = UINT32_MAX;
+  carrierfit_Heap heap = {.limit = 1000000};
+  EXPECT(carrierfit_TRY(&heap, answer = fit(sheet, &wide, 1)) == carrierfit_RETURNED);
+  EXPECT(answer.verdict.kind == carrierfit_Verdict_refused && answer.verdict.refused.size == 1);
+  carrierfit_Cause cause = answer.verdict.refused.data[0].cause;
+  EXPECT(cause.kind == carrierfit_Cause_too_few_antennas);
+  EXPECT(cause.too_few_antennas.needed == UINT32_MAX && cause.too_few_antennas.available == 2);
+  carrierfit_free_heap(&heap);
+}
+
 // None of these may stop the process.
 static void test_bad_input(const carrierfit_Sheet *sheet) {
   carrierfit_SheetOrSheetError compiled = carrierfit_compile(bytes_of("\nproduct \xff"));
@@ -147,6 +168,7 @@ int main(void) {
   EXPECT(compiled.kind == carrierfit_SheetOrSheetError_ok);
   test_assignment(&compiled.ok);
   test_refusal(&compiled.ok);
+  test_branches(&compiled.ok);
   test_bad_input(&compiled.ok);
   test_too_many(&compiled.ok);
   test_memory_cap(&compiled.ok);

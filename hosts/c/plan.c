@@ -8,7 +8,7 @@
 
 enum { ASSIGNED, REFUSED, BAD_INPUT, UNDECIDED };
 
-static const char usage[] = "usage: plan SHEET MAX_STEPS [CENTER_KHZ,WIDTH_KHZ,POWER_MW[,PATH]]...";
+static const char usage[] = "usage: plan SHEET MAX_STEPS [CENTER_KHZ,WIDTH_KHZ,POWER_MW[xBRANCHES][,PATHS]]...";
 
 // The library's text has no zero byte after it.
 #define TEXT(text) (int)(text).size, (text).data
@@ -70,11 +70,20 @@ static carrierfit_Carrier read_carrier(const carrierfit_Sheet *sheet, const char
   uint64_t center, width, power;
   bool is_valid = read_number(&rest, UINT32_MAX, &center)
     && *rest++ == ',' && read_number(&rest, UINT32_MAX, &width)
-    && *rest++ == ',' && read_number(&rest, UINT32_MAX, &power)
-    && (*rest == '\0' || *rest == ',');
+    && *rest++ == ',' && read_number(&rest, UINT32_MAX, &power);
+  bool has_branches = is_valid && rest[0] == 'x' && isdigit((unsigned char)rest[1]);
+  is_valid = is_valid && (has_branches || *rest == '\0' || *rest == ',');
   if (!is_valid) give_up(argument, "expected three whole numbers from 0 to 4294967295");
 
   carrierfit_Carrier carrier = {.center_khz = center, .width_khz = width, .power_mw = power};
+  if (has_branches) {
+    rest++;
+    uint64_t branches;
+    if (!read_number(&rest, UINT32_MAX, &branches) || (*rest != '\0' && *rest != ',')) {
+      give_up(argument, "expected a number of branches from 1 to 4294967295");
+    }
+    carrier.branches = (carrierfit_U32OrNone){true, branches};
+  }
   if (*rest == ',') carrier.pins = read_pins(sheet, argument, rest + 1);
   return carrier;
 }
@@ -112,8 +121,12 @@ static _Noreturn void reject_request(char **arguments, carrierfit_RequestError e
     give_up(arguments[error.zero_width], "the width can't be 0");
   case carrierfit_RequestError_unknown_pin:
     give_up(arguments[error.unknown_pin], "the sheet has no such path");
+  case carrierfit_RequestError_zero_branches:
+    give_up(arguments[error.zero_branches], "the number of branches can't be 0");
   case carrierfit_RequestError_more_pins_than_branches:
     give_up(arguments[error.more_pins_than_branches], "there are more pins than branches");
+  case carrierfit_RequestError_repeated_pin:
+    give_up(arguments[error.repeated_pin], "a pin is repeated");
   default:
     give_up("plan", "too many carriers");
   }

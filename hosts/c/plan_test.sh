@@ -47,6 +47,97 @@ check 2 '-1: expected a number of steps' $heron -1
 check 2 '/dev/null: the sheet names no product' /dev/null 100
 check 2 'sheets/missing: No such file or directory' sheets/missing 100
 
+for carrier in 1,2,3x4294967296 1,2,3x2x2 1,2,3x1.5 '1,2,3x2 A3'; do
+  check 2 "$carrier: expected a number of branches from 1 to 4294967295" $heron 100 "$carrier"
+done
+
+scratch=$(mktemp -d)
+trap 'rm -r "$scratch"' EXIT
+plenty=10000000
+for gap in 0 200; do
+  { cat $heron; echo "antenna A $gap kHz on A3 A1"; echo "antenna B $gap kHz on B3 B1"; } >"$scratch/gap$gap"
+done
+
+# Copies of a carrier can't share an antenna, but can share a path that has none.
+copy=1815000,20000,20000
+check 0 'Heron 2T dual band: assigned
+  carrier 1 on path A3
+  carrier 2 on path B3' "$scratch/gap0" $plenty $copy $copy
+check 1 'Heron 2T dual band: refused
+  every way to place carriers 1, 2 and 3 breaks antenna A (0 kHz gap) or antenna B (0 kHz gap)' \
+  "$scratch/gap0" $plenty $copy $copy $copy
+check 0 'Heron 2T dual band: assigned
+  carrier 1 on path A3
+  carrier 2 on path A3
+  carrier 3 on path A3' $heron $plenty $copy $copy $copy
+
+# Every branch counts against every budget.
+check 0 'Heron 2T dual band: assigned
+  carrier 1 on paths A3 B3
+  carrier 2 on paths A1 B1' "$scratch/gap0" $plenty 1815000,20000,40000x2 2140000,20000,20000x2
+check 1 'Heron 2T dual band: refused
+  amplifier PA-A allows 60000 mW, but would need 60001 mW for carriers 1 and 2
+  amplifier PA-B allows 60000 mW, but would need 60001 mW for carriers 1 and 2' \
+  "$scratch/gap0" $plenty 1815000,20000,40000x2 2140000,20000,20001x2
+check 1 'Heron 2T dual band: refused
+  slot pool DSP allows 8 slots, but would need 10 slots for carriers 1 and 2' \
+  "$scratch/gap0" $plenty 1815000,20000,40000x2 2140000,20001,20000x2
+
+# A gap is kept to half a kilohertz.
+check 0 'Heron 2T dual band: assigned
+  carrier 1 on paths A3 B3
+  carrier 2 on paths A3 B3' "$scratch/gap200" $plenty 1815000,20000,10000x2 1830200,10000,10000x2
+check 1 'Heron 2T dual band: refused
+  every way to place carriers 1 and 2 breaks antenna A (200 kHz gap)' \
+  "$scratch/gap200" $plenty 1815000,20000,10000x2 1830200,10001,10000x2
+
+# A carrier with a reason of its own isn't held against the amplifiers.
+for branches in 3 4294967295; do
+  check 1 "Heron 2T dual band: refused
+  carrier 1 has too few antennas: it needs $branches and has 2, counting antenna A and antenna B
+  carrier 2 needs 1897500 to 1902500 kHz, which no path covers" \
+    "$scratch/gap0" $plenty 1815000,20000,70000x$branches 1900000,5000,1000x2
+done
+
+# Without antennas, each path counts as one.
+check 0 'Heron 2T dual band: assigned
+  carrier 1 on paths A3 B3' $heron $plenty ${copy}x2
+check 1 'Heron 2T dual band: refused
+  carrier 1 has too few antennas: it needs 3 and has 2, counting each path that has no antenna' \
+  $heron $plenty ${copy}x3
+check 1 'Heron 2T dual band: refused
+  carrier 1 needs 1805000 to 1825000 kHz, but is pinned to path A1, which covers 2110000 to 2170000 kHz' \
+  $heron $plenty "${copy}x2,A3 A1"
+
+# Two paths of one antenna can only take one branch between them.
+three=$scratch/three
+{
+  echo 'product Three'
+  printf 'path %s 0 to 100000 kHz\n' P Q R
+  echo 'antenna X 0 kHz on P Q'
+  echo 'antenna Y 0 kHz on R'
+} >"$three"
+check 0 'Three: assigned
+  carrier 1 on paths Q R' "$three" $plenty 50000,10000,1x2,Q
+check 1 'Three: refused
+  carrier 1 has too few antennas: it needs 3 and has 2, counting antenna X and antenna Y' \
+  "$three" $plenty 50000,10000,1x3
+check 1 'Three: refused
+  every way to place carrier 1 (pinned to P Q) breaks antenna X (0 kHz gap)' "$three" $plenty '50000,10000,1x2,P Q'
+check 2 "50000,10000,1x0: the number of branches can't be 0" "$three" $plenty 50000,10000,1x0
+check 2 '50000,10000,1x1,P R: there are more pins than branches' "$three" $plenty '50000,10000,1x1,P R'
+check 2 '50000,10000,1x2,P P: a pin is repeated' "$three" $plenty '50000,10000,1x2,P P'
+echo 'antenna Z 0 kHz on R' >>"$three"
+check 2 "$three: line 7: path R already has an antenna" "$three" $plenty
+
+# README.md shows these.
+check 0 'Egret 2T: assigned
+  carrier 1 on paths A3 B3
+  carrier 2 on paths A1 B1' sheets/egret.sheet 100000 1815000,20000,40000x2 '2140000,20000,20000x2,A1 B1'
+check 1 'Egret 2T: refused
+  every way to place carriers 1 and 2 breaks antenna A (200 kHz gap) or antenna B (200 kHz gap)' \
+  sheets/egret.sheet 100000 1815000,20000,40000x2 1830000,10000,10000
+
 # An answer that can't be written is an error, wherever in the output's buffer it ends.
 if [ -w /dev/full ]; then
   carriers=
