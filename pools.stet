@@ -1,21 +1,20 @@
 // Adds up several limits of one kind, to see that carriers don't fit without trying every way to
 // share them out. Nine carriers of 25 W don't fit eight amplifiers of 40 W, though each amplifier
-// alone sees nothing wrong.
+// alone sees nothing wrong. Nor do nine branches at one frequency fit eight antennas.
 
 part proofs/pools
 
 import bitset { BitSet }
 import ./choices { Choices }
-import ./load { share_of }
 import ./options { Options }
 import ./problem { Problem, indexes }
-import ./rules { Carrier }
+import ./resources { Resource, busy_spots }
 import ./sheet { Limit, Measure, Positive }
 import ./steps { OutOfSteps, spend }
 
-// Limits with one measure, and the paths that are under them.
+// Limits that have one resource, and the paths that are under them.
 pub type Pool {
-  measure: Measure,
+  resource: Resource,
   // Indexes into the problem's limits.
   members: List<Size>,
   paths: BitSet,
@@ -25,19 +24,23 @@ pub type Pool {
   claim every _, position in @member_on { position < @members.size }
 
 pub spec fn Pool.is_of(self, limits: [Limit]) -> Bool {
-  all_measure(limits, @members, @measure) and every path: Int {
+  all_have(limits, @members, @resource) and every path: Int {
     if @paths.has(path) {
       any index in @members { limits[index].paths.has(path) }
     }
   }
 }
 
+spec fn all_have(limits: [Limit], chosen: [Size], resource: Resource) -> Bool {
+  every index in chosen { index < limits.size and resource.is_in(limits[index]) }
+}
+
 spec fn all_measure(limits: [Limit], chosen: [Size], measure: Measure) -> Bool {
   every index in chosen { index < limits.size and limits[index].measure == measure }
 }
 
-fn Pool.new(problem: Problem, measure: Measure, take members: List<Size>) -> Pool {
-  proved require all_measure(problem.limits, members, measure)
+fn Pool.new(problem: Problem, resource: Resource, take members: List<Size>) -> Pool {
+  proved require all_have(problem.limits, members, resource)
   claim result.is_of(problem.limits)
 
   var paths = BitSet.new(), member_on = Map<Size, Size>()
@@ -46,7 +49,7 @@ fn Pool.new(problem: Problem, measure: Measure, take members: List<Size>) -> Poo
     for path in problem.limits[index].paths.iter() { member_on[path] = position }
   }
 
-  Pool { measure, members, paths, member_on }
+  Pool { resource, members, paths, member_on }
 }
 
 // Returns the pools that are worth checking. Each band gets its own, since room in one band is no
@@ -73,8 +76,10 @@ pub fn find_pools(problem: Problem, root: Choices, edit steps_left: u64) -> List
     invariant bands.size <= carrier
 
     if options.wanted == 0 { continue }
-    _ = bands.get_or_insert(options.free.key(), options.free)
-    everywhere.add_all(options.free)
+    var band = copy options.free
+    band.add_all(options.taken)
+    _ = bands.get_or_insert(band.key(), band)
+    everywhere.add_all(band)
   }
 
   _ = bands.get_or_insert(everywhere.key(), everywhere)
@@ -82,18 +87,47 @@ pub fn find_pools(problem: Problem, root: Choices, edit steps_left: u64) -> List
   var pools = List<Pool>(), seen = Set<List<Size>>()
   tiers = find_tiers(problem, edit steps_left)
   for done, band in bands.values() {
-    invariant pools.size <= done * tiers.size
+    invariant pools.size <= done * problem.limits.size
     invariant old steps_left - steps_left <= (problem.limits.size + done) * problem.carriers.size
 
     spend(edit steps_left, problem.carriers.size)
     for tier in tiers {
       members = tier.limits.filter(i => problem.limits[i].paths.has_any(band))
       if members.size < 2 or not seen.add(members) { continue }
-      pools.push(Pool.new(problem, tier.measure, members))
+      for resource in resources_of(problem, root, tier.measure, members) {
+        pools.push(Pool.new(problem, resource, members))
+      }
     }
   }
 
   pools
+}
+
+// Each pool costs passes at every turn of a search, so only this many frequencies get one.
+const max_spots = 8
+
+// Returns what's worth adding up over some limits with one measure.
+fn resources_of(
+  problem: Problem,
+  root: Choices,
+  measure: Measure,
+  members: [Size],
+) -> List<Resource> {
+  proved require root.options.size == problem.carriers.size
+  proved require all_measure(problem.limits, members, measure) and members.size > 0
+  claim result.size <= members.size
+  claim every resource in result { all_have(problem.limits, members, resource) }
+
+  if measure is not :gap { return [:budget(measure)] }
+
+  var paths = BitSet.new(), gap_khz = u32.max_value()
+  for index in members {
+    paths.add_all(problem.limits[index].paths)
+    gap_khz = min(gap_khz, problem.limits[index].budget)
+  }
+
+  spots = busy_spots(problem.carriers, root, paths, gap_khz)
+  spots.first_items(min(max_spots, members.size)).map(spot => Resource.frequency(spot))
 }
 
 // Limits with one measure and no path in common, such as all the amplifiers, or all the power
@@ -127,7 +161,7 @@ fn find_tiers(problem: Problem, edit steps_left: u64) -> List<Tier> fails OutOfS
     invariant tiers.size <= done and old steps_left - steps_left <= done * problem.carriers.size
 
     limit = limits[index]
-    if limit.measure is :span | :gap { continue }
+    if limit.measure is :span { continue }
     at = tiers.find_where(tier => tier.has_place_for(limit)) else tiers.size
     if at == tiers.size {
       if at >= free_tiers { spend(edit steps_left, problem.carriers.size) }
@@ -202,11 +236,15 @@ fn Census.lacks_room_in(self, unit: Positive) -> Bool {
 fn Pool.take_census(self, problem: Problem, choices: Choices) -> Census {
   proved require @is_of(problem.limits) and choices.options.size == problem.carriers.size
 
-  var spare = @members.map(index => problem.limits[index].budget)
+  var spare = @members.map(index => @resource.room_in(problem.limits[index]))
   var loose = List<Demand>(), reachable = BitSet.new()
   for i, carrier in problem.carriers {
     options = choices.options[i].value
-    share = share_of(@measure, carrier)
+    share = @resource.share_for(carrier) else {
+      loose.push(Demand { branches: 0, share: 0 })
+      continue
+    }
+
     branches = @set_aside(problem.limits, options, share, edit spare)
     if branches > 0 { reachable.add_all(options.free) }
     loose.push(Demand { branches, share })

@@ -1,0 +1,77 @@
+// Radios with 16 or 32 antennas, whose carriers have several branches. Each of these requests has
+// to get its verdict.
+
+import random
+import /carrierfit { Verdict, fit }
+import /compile { compile }
+import /rules { Carrier }
+
+const bands: List<Text> = ["1805000 to 1880000", "2110000 to 2170000", "2620000 to 2690000"]
+
+// Antenna n has paths 3n to 3n + 2, one for each band. Limit 2n is its amplifier, and it's 2n + 1.
+fn verdict(antennas: Int, carriers: [Carrier], gap_khz: Int = 0) -> Verdict {
+  var text = "product Array\n"
+  for n in 0..antennas {
+    for band, range in bands { text.add("path P{n}-{band} {range} kHz\n") }
+    text.add("amplifier PA{n} 80000 mW on P{n}-0 P{n}-1 P{n}-2\n")
+    text.add("antenna A{n} {gap_khz} kHz on P{n}-0 P{n}-1 P{n}-2\n")
+  }
+
+  fit(compile(text), carriers, 10_000_000).verdict
+}
+
+fn copies(count: Size, center_khz: u32, power_mw: u32, branches: Int) -> List<Carrier> {
+  List.filled(count, Carrier { center_khz, width_khz: 20000, power_mw, branches: u32(branches) })
+}
+
+// Returns the power that each antenna sends, if the carriers are assigned.
+fn powers(antennas: Size, carriers: [Carrier]) -> List<Int>? {
+  :assigned(routes) = verdict(antennas, carriers) else return none
+  var totals = List.filled(antennas, 0)
+  for i, route in routes {
+    for path in route { totals[path / 3] += carriers[i].power_mw }
+  }
+
+  totals
+}
+
+test "three bands are each sent from every antenna" {
+  count = each(16, 32)
+  carriers = copies(1, 1815000, 30000, count)
+    + copies(1, 2140000, 30000, count)
+    + copies(1, 2650000, 20000, count)
+  expect powers(count, carriers) == List.filled(count, 80000)
+}
+
+test "carriers at one frequency can take every antenna, and no more" {
+  count = each(16, 32)
+  expect powers(count, copies(count / 4, 1815000, 5000, 4)) == List.filled(count, 5000)
+
+  :refused([reason]) = verdict(count, copies(count / 4 + 1, 1815000, 5000, 4)) else {
+    panic("refused for one reason")
+  }
+
+  expect reason.cause == :conflict and reason.carriers.size == count / 4 + 1
+  expect reason.limits == List.filled_by(count, n => Size(2 * n + 1))
+}
+
+test "carriers that are only too close because of the gap are counted together" {
+  carriers = copies(4, 1815000, 5000, 4) + copies(5, 1835199, 5000, 4)
+  expect verdict(32, carriers, 199) is :assigned(_)
+  expect verdict(32, carriers, 200) is :refused(_)
+}
+
+test "every amplifier can be filled exactly, in any order, but not a milliwatt further" {
+  count = each(16, 32)
+  var carriers = copies(count / 4, 1815000, 40000, 4)
+    + copies(count / 8, 1835000, 20000, 8)
+    + copies(count / 16, 2140000, 20000, 16)
+  var rng = random.new(count)
+  for _ in 0..10 {
+    expect powers(count, carriers) == List.filled(count, 80000)
+    rng.shuffle(edit carriers)
+  }
+
+  carriers[0].power_mw += 1
+  expect verdict(count, carriers) is :refused(_)
+}
