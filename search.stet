@@ -24,7 +24,7 @@ pub spec fn passes_made() -> Int {
   Choices.enforce.calls.size
     + Pool.take_census.calls.size
     + pools.Census.lacks_room_in.calls.size
-    + Strategy.next_carrier.calls.size
+    + Strategy.next_move.calls.size
 }
 
 // Returns the indexes of each carrier's paths, or none if there's no assignment.
@@ -49,7 +49,7 @@ pub fn search(problem: Problem, edit steps_left: u64) -> List<List<Size>>? fails
   proof root_offers_every_assignment(problem, root)
 
   pools = find_pools(problem, root, edit steps_left)
-  var strategy = Strategy.new(problem.carriers.size)
+  var strategy = Strategy.new(problem)
   var pending: List<Branch> = [Branch { choices: root, carrier: none }]
   spec var visits = 1
   proof search_starts_on_course(problem, root, strategy, pending)
@@ -82,7 +82,7 @@ pub fn search(problem: Problem, edit steps_left: u64) -> List<List<Size>>? fails
     }
 
     spend(edit steps_left, problem.carriers.size)
-    carrier = strategy.next_carrier(problem.carriers, choices) else {
+    move = strategy.next_move(problem, choices) else {
       routes = only_routes(choices)
       if problem.accepts(routes) { return routes }
       spec visits += ways
@@ -92,10 +92,10 @@ pub fn search(problem: Problem, edit steps_left: u64) -> List<List<Size>>? fails
     proof costs_add_up(visits, 1 + ways - choices.ways(), problem)
     spec visits += 1 + ways - choices.ways()
 
-    // The carrier either goes on its first free path or doesn't, and the former is tried first.
-    elsewhere = split(problem, edit choices, carrier)
-    pending.push(Branch { choices: elsewhere, carrier })
-    pending.push(Branch { choices, carrier })
+    // The carrier either takes the path or doesn't, and the former is tried first.
+    elsewhere = split(problem, edit choices, move.carrier, move.path)
+    pending.push(Branch { choices: elsewhere, carrier: move.carrier })
+    pending.push(Branch { choices, carrier: move.carrier })
   }
 
   none
@@ -145,10 +145,10 @@ fn is_dead_end(problem: Problem, pools: [Pool], edit choices: Choices, edit step
   false
 }
 
-// Gives a carrier its first free path, and returns the choices in which it doesn't take that.
-fn split(problem: Problem, edit choices: Choices, carrier: Size) -> Choices {
+// Gives a carrier one of its free paths, and returns the choices in which it doesn't take that.
+fn split(problem: Problem, edit choices: Choices, carrier: Size, path: Size) -> Choices {
   proved require choices.is_live_in(problem) and carrier < problem.carriers.size
-  proved require choices.options[carrier].wanted > 0
+  proved require choices.options[carrier].free.has(path)
   claim choices.is_live_in(problem) and result.is_live_in(problem)
   claim choices.ways() + result.ways() == (old choices).ways()
   claim every routes: List<List<Size>> {
@@ -156,7 +156,6 @@ fn split(problem: Problem, edit choices: Choices, carrier: Size) -> Choices {
   }
 
   options = choices.options[carrier].value
-  path = options.free.first_from(0) else never
   var elsewhere = copy choices
   elsewhere.restrict(problem.limits, carrier, options.avoiding(BitSet.of([path])))
   choices.restrict(problem.limits, carrier, options.taking(path))

@@ -75,3 +75,48 @@ test "every amplifier can be filled exactly, in any order, but not a milliwatt f
   carriers[0].power_mw += 1
   expect verdict(count, carriers) is :refused(_)
 }
+
+test "amplifiers are filled exactly by carriers whose branches don't line up" {
+  carriers = copies(1, 1835000, 20000, 16)
+    + copies(1, 1835000, 20000, 8)
+    + copies(1, 1855000, 20000, 24)
+    + copies(1, 2120000, 20000, 24)
+    + copies(1, 2120000, 20000, 4)
+    + copies(1, 2160000, 20000, 8)
+    + copies(1, 2630000, 20000, 20)
+    + copies(1, 2670000, 20000, 24)
+  var rng = random.new(each(0..8)), shuffled = copy carriers
+  rng.shuffle(edit shuffled)
+  expect powers(32, shuffled) == List.filled(32, 80000)
+}
+
+// Returns carriers at a few frequencies, which each take every antenna, and 80000 mW in all.
+fn layers(edit rng: random.Rng, antennas: Int) -> List<Carrier> {
+  var centers: List<u32> = [1815000, 1835000, 1855000, 2120000, 2140000, 2630000, 2650000]
+  rng.shuffle(edit centers)
+
+  var carriers = List<Carrier>(), power_left = 80000
+  for at, center in centers[..4] {
+    power = if at == 3 { power_left } else { 5000 * rng.between(0, power_left / 5000) }
+    power_left -= power
+    var antennas_left = antennas
+    while antennas_left > 0 {
+      branches = min(rng.between(1, 16), antennas_left)
+      carriers.append(copies(1, center, u32(power), branches))
+      antennas_left -= branches
+    }
+  }
+
+  rng.shuffle(edit carriers)
+  carriers
+}
+
+test "any frequencies that each take every antenna can fill the amplifiers, and take no more" {
+  count = each(16, 32)
+  var rng = random.new(each(0..10))
+  var carriers = layers(edit rng, count)
+  expect powers(count, carriers) == List.filled(count, 80000)
+
+  carriers.append(copies(1, carriers[0].center_khz + 19999, 0, 1))
+  expect verdict(count, carriers) is :refused(_)
+}
