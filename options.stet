@@ -48,22 +48,24 @@ pub fn Options.new(take taken: BitSet, take free: BitSet, wanted: u32, spare: In
 }
 
 // Returns the fewest branches that can end up on these paths.
-pub fn Options.fewest_on(self, paths: BitSet) -> Count {
-  count_shared(@taken, paths) + @fewest_more_on(paths)
+pub inline fn Options.fewest_on(self, paths: BitSet) -> Count {
+  // Most carriers have nothing on most limits, which is quicker to see than to count.
+  placed = if paths.has_any(@taken) { count_shared(@taken, paths) } else { 0 }
+  placed + @fewest_more_on(paths)
 }
 
 // The same, for just the branches that have no path yet.
 pub fn Options.fewest_more_on(self, paths: BitSet) -> u32 {
   claim result == max(overlap(@free, paths) - @spare, 0)
 
-  if paths.has_all(@free) { return @wanted }
+  if @wanted == 0 or paths.has_all(@free) { return @wanted }
   if @wanted == 1 { return 0 }
   u32(max(count_shared(@free, paths) - @spare, 0))
 }
 
 // Returns true if another branch could go on these paths, but needn't.
-pub fn Options.can_avoid(self, paths: BitSet) -> Bool {
-  paths.has_any(@free) and @fewest_more_on(paths) == 0
+pub inline fn Options.can_avoid(self, paths: BitSet) -> Bool {
+  @wanted > 0 and paths.has_any(@free) and @fewest_more_on(paths) == 0
 }
 
 // Returns the options in which no more branches go on these paths.

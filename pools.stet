@@ -226,7 +226,9 @@ fn Census.lacks_room_in(self, unit: Positive) -> Bool {
 
   var wanted: i128 = 0, offered: i128 = 0
   for demand in @loose {
-    wanted += i128(u64(demand.branches) * u64(demand.share / unit))
+    if demand.branches > 0 {
+      wanted += i128(u64(demand.branches) * u64(demand.share / unit))
+    }
   }
 
   for room in @spare { offered += i128(room / unit) }

@@ -155,10 +155,9 @@ fn split(problem: Problem, edit choices: Choices, carrier: Size, path: Size) -> 
     if (old choices).offers(routes) { choices.offers(routes) or result.offers(routes) }
   }
 
-  options = choices.options[carrier].value
   var elsewhere = copy choices
-  elsewhere.restrict(problem.limits, carrier, options.avoiding(BitSet.of([path])))
-  choices.restrict(problem.limits, carrier, options.taking(path))
+  elsewhere.restrict(problem.limits, carrier, choices.options[carrier].avoiding(BitSet.of([path])))
+  choices.restrict(problem.limits, carrier, choices.options[carrier].taking(path))
   proof branches_share_the_ways(old choices, choices, elsewhere, carrier)
   elsewhere
 }
