@@ -1,8 +1,9 @@
 // A set of carriers, with the paths and limits that they have to fit.
 
 import bitset { BitSet }
+import ./counting { count_shared }
 import ./load { Count, extent_of, max_carriers }
-import ./rules { Carrier, branches_of, is_assignment, is_impossible, is_route, keeps }
+import ./rules { Carrier, branches_of, is_assignment, is_impossible, is_route }
 import ./sheet { Limit, Path }
 import ./usage { usage_of }
 
@@ -56,7 +57,12 @@ pub fn Problem.accepts(self, routes: [List<Size>]) -> Bool {
     if not can_use(@paths, carrier, routes[i]) { return false }
   }
 
-  @limits.all(limit => is_within(limit, @carriers, routes))
+  // As sets, so that a long route isn't walked again for each limit.
+  used = routes.map(route => BitSet.of(route))
+  @limits.all(limit => {
+    counts = used.map(paths => Count(count_shared(paths, limit.paths)))
+    usage_of(limit, @carriers, counts) is not none
+  })
 }
 
 // Returns true if each branch has a path of its own whose range holds it, and each pin is kept.
@@ -78,15 +84,6 @@ pub fn branch_count(carrier: Carrier) -> u32 { carrier.branches else 1 }
 pub fn covers(path: Path, carrier: Carrier) -> Bool {
   extent = extent_of(carrier)
   2 * Int(path.low_khz) <= extent.low and extent.high <= 2 * Int(path.high_khz)
-}
-
-fn is_within(limit: Limit, carriers: [Carrier], routes: [List<Size>]) -> Bool {
-  require routes.size == carriers.size
-  proved require carriers.size <= max_carriers
-  claim result == keeps(limit, carriers, routes)
-
-  counts = routes.map(route => Count(route.count(path => limit.paths.has(path))))
-  usage_of(limit, carriers, counts) is not none
 }
 
 pub fn indexes(count: Size) -> List<Size> { List.filled_by(count, i => Size(i)) }

@@ -7,11 +7,11 @@ sizes='each(500, 2000)'
 
 list_calls() {
   for workload in many_limits many_paths many_carriers many_reasons large_conflict long_search \
-    many_closings; do
+    many_closings crowded_antennas many_pins too_many_branches; do
     echo "$workload($sizes)"
   done
 
-  for growth in $(seq 0 7); do
+  for growth in $(seq 0 9); do
     for carriers in '1, 1' '1, 11' '3, 6'; do echo "any_growth($growth, $carriers, $sizes)"; done
   done
 }

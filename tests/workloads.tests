@@ -53,6 +53,34 @@ pub fn many_closings(size: Size) -> u64 {
   steps_used(lines, size / 5, spread(1, 11, 150_000), size / 5 + 2)
 }
 
+// The carriers all fit on either of two antennas, and half of them are pinned there.
+pub fn crowded_antennas(size: Size) -> u64 {
+  carriers = List.filled_by(size, i => Carrier {
+    center_khz: u32(100 + i * 7 % size * 2),
+    width_khz: 2,
+    power_mw: 1,
+    pins: if i % 2 == 0 { [0] } else { [] },
+  })
+
+  steps_used("antenna X 0 kHz on A\nantenna Y 0 kHz on B", 1, carriers, 100 * size)
+}
+
+const antenna = "path P* 100000 to 200000 kHz\nantenna X* 0 kHz on P*"
+
+// One carrier is pinned to every antenna.
+pub fn many_pins(size: Size) -> u64 {
+  var carriers = spread(1, 1, 150_000)
+  carriers[0].branches = u32(size / 5)
+  carriers[0].pins = List.filled_by(size / 5, i => i + 2)
+  steps_used(antenna, size / 5, carriers, size)
+}
+
+pub fn too_many_branches(size: Size) -> u64 {
+  var carriers = spread(1, 1, 150_000)
+  carriers[0].branches = u32(size * size)
+  steps_used(antenna, size / 5, carriers, 1)
+}
+
 // A sheet can gain paths that the carriers can use or that they can't, with each kind of limit.
 const growths: List<Text> = [
   "path P* 0 to 999 kHz",
@@ -63,6 +91,8 @@ const growths: List<Text> = [
   "path P* 100000 to 200000 kHz\namplifier L* 10 mW on P*",
   "path P* 100000 to 200000 kHz\nspan L* 1 kHz on P*",
   "path P* 100000 to 200000 kHz\nslots L* 1 on P*",
+  "path P* 0 to 999 kHz\nantenna L* 0 kHz on P*",
+  antenna,
 ]
 
 // The sheet and the budget grow together, so a step that gets slower with the sheet shows.
