@@ -214,7 +214,8 @@ fn Choices.enforce(edit self, problem: Problem, index: Size) -> Bool {
       if (old self).holds(problem, routes) { @offers(routes) }
     }
 
-    if @options[i].can_avoid(limit.paths) and not usage.has_room_for(limit, problem.carriers, i) {
+    if @options[i].can_avoid(limit.paths)
+        and not usage.has_room_for(limit, problem.carriers, counts, i) {
       spec before = self
       @restrict(problem.limits, i, @options[i].avoiding(limit.paths))
       proof closing_rules_out_ways(before, self, i)

@@ -1,7 +1,11 @@
 // Counts the members of sets of paths. A BitSet's own counts are faster, but proofs don't know
 // them.
 
+part proofs/counting
+
 import bitset { BitSet }
+import ./rules { includes, is_ascending }
+import ./sheet { Limit }
 
 // How many numbers pass a test, of all those that a set or a route could have.
 pub spec fn how_many(is_counted: fn(Int) -> Bool) -> Int { count_up_to(1 << 57, is_counted) }
@@ -24,12 +28,16 @@ pub fn count_shared(a: BitSet, b: BitSet) -> Size {
     invariant count == count_up_to(from, n => a.has(n) and b.has(n))
 
     if b.has(member) {
+      proof gap_adds_nothing(from, member, n => a.has(n) and b.has(n))
       count += 1
       from = member + 1
     } else {
-      from = b.first_from(member) else break
+      next = b.first_from(member) else break
+      proof gap_adds_nothing(from, next, n => a.has(n) and b.has(n))
+      from = next
     }
   }
 
+  proof gap_adds_nothing(from, 1 << 57, n => a.has(n) and b.has(n))
   Size(count)
 }

@@ -43,7 +43,7 @@ pub data Load { total: i128 = 0, extent: Extent? = none }
 pub fn load_of(measure: Measure, carriers: [Carrier], counts: [Count]) -> Load {
   proved require counts.size == carriers.size <= max_carriers
   claim is_load_of(result, measure, carriers, counts)
-  claim 0 <= result.total <= carriers.size * most_per_carrier
+  claim result.can_grow()
 
   var load = Load {}
   for i, carrier in carriers {
@@ -73,8 +73,10 @@ pub spec fn is_load_of(load: Load, measure: Measure, carriers: [Carrier], counts
     }
 }
 
+pub spec fn Load.can_grow(self) -> Bool { 0 <= @total <= max_carriers * most_per_carrier }
+
 pub fn Load.plus(self, measure: Measure, carrier: Carrier, count: Count) -> Load {
-  proved require @total <= max_carriers * most_per_carrier
+  proved require @can_grow()
 
   added = extent_of(carrier)
   before = @extent else added

@@ -3,7 +3,9 @@
 import bitset { BitSet }
 import ./counting { count_shared }
 import ./load { Count, extent_of, max_carriers }
-import ./rules { Carrier, branches_of, is_assignment, is_impossible, is_route }
+import ./rules {
+  Carrier, branches_of, includes, is_ascending, is_assignment, is_impossible, is_route, keeps,
+}
 import ./sheet { Limit, Path }
 import ./usage { usage_of }
 
@@ -59,10 +61,24 @@ pub fn Problem.accepts(self, routes: [List<Size>]) -> Bool {
 
   // As sets, so that a long route isn't walked again for each limit.
   used = routes.map(route => BitSet.of(route))
-  @limits.all(limit => {
-    counts = used.map(paths => Count(count_shared(paths, limit.paths)))
-    usage_of(limit, @carriers, counts) is not none
-  })
+  @limits.all(limit => is_within(limit, @carriers, routes, used))
+}
+
+fn is_within(limit: Limit, carriers: [Carrier], _routes: [List<Size>], used: [BitSet]) -> Bool {
+  proved require _routes.size == used.size and used.size == carriers.size <= max_carriers
+  proved require every i, route in _routes {
+    is_ascending(route) and every path: Int { used[i].has(path) == includes(route, path) }
+  }
+
+  claim result == keeps(limit, carriers, _routes)
+
+  counts = used.map(paths => Count(count_shared(paths, limit.paths)))
+  prove every i, route in _routes { counts[i] == route.count(path => limit.paths.has(path)) } by {
+    counting.route_counts_as_set(route, used[i], limit.paths)
+  }
+
+  prove counts == rules.counts_under(limit, _routes)
+  usage_of(limit, carriers, counts) is not none
 }
 
 // Returns true if each branch has a path of its own whose range holds it, and each pin is kept.
@@ -70,6 +86,8 @@ fn can_use(paths: [Path], carrier: Carrier, route: [Size]) -> Bool {
   claim result == is_route(paths, carrier, route)
 
   for at, index in route {
+    invariant is_ascending(route[..at])
+
     if at > 0 and route[at - 1] >= index { return false }
     if index >= paths.size or not covers(paths[index], carrier) { return false }
   }

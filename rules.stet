@@ -34,9 +34,11 @@ pub spec fn is_route(paths: [Path], carrier: Carrier, route: [Size]) -> Bool {
   route.size == branches_of(carrier)
     and is_ascending(route)
     and every path in route { is_in_range(paths, carrier, path) }
-    and every pin in carrier.pins {
-      any path in route { path == pin }
-    }
+    and every pin in carrier.pins { includes(route, pin) }
+}
+
+pub spec fn includes(route: [Size], path: Int) -> Bool {
+  any listed in route { listed == path }
 }
 
 pub spec fn is_ascending(route: [Size]) -> Bool {

@@ -58,7 +58,7 @@ pub fn search(problem: Problem, edit steps_left: u64) -> List<List<Size>>? fails
     invariant passes_made() * problem.carriers.size <= old steps_left - steps_left
     invariant every waiting in pending { waiting.is_of(problem) }
     invariant 0 <= old steps_left - steps_left <= cost_of(visits, problem)
-    invariant is_on_course(problem, strategy, visits, ways_in(pending, problem), pending.size)
+    invariant is_on_course(problem, strategy, visits, ways_in(pending), pending.size)
     invariant strategy.dead_ends.size == problem.carriers.size
     invariant every routes: List<List<Size>> {
       if problem.is_solved_by(routes) {
@@ -68,7 +68,7 @@ pub fn search(problem: Problem, edit steps_left: u64) -> List<List<Size>>? fails
 
     var choices = branch.choices
     spec ways = choices.ways()
-    spec other_ways = ways_in(pending, problem)
+    spec other_ways = ways_in(pending)
     proof each_branch_has_a_way(pending, problem)
     proof branch_is_affordable(problem, strategy, visits, ways, other_ways, pending.size)
     if is_dead_end(problem, pools, edit choices, edit steps_left) {

@@ -8,9 +8,7 @@ spec fn cost_of(visits: Int, problem: Problem) -> Int {
   visits * steps_per_visit(problem)
 }
 
-spec fn ways_in(branches: [Branch], problem: Problem) -> Int {
-  branches.sum(branch => branch.choices.ways())
-}
+spec fn ways_in(branches: [Branch]) -> Int { branches.sum(branch => branch.choices.ways()) }
 
 // Says that the visits so far leave enough for the branches that are waiting, and for any restarts.
 // With 2^62 ways or more, no budget is as large as what's allowed, so there's nothing to show.
@@ -45,14 +43,14 @@ proof fn search_starts_on_course(
   require root.is_root_of(problem) and pending.size == 1 and identical(pending[0].choices, root)
   require strategy.patience == 30 and strategy.since_restart == 0
   claim root.ways() == progress.ways_to_place(problem)
-  claim is_on_course(problem, strategy, 1, ways_in(pending, problem), 1)
+  claim is_on_course(problem, strategy, 1, ways_in(pending), 1)
 
   root_has_every_way(problem, root)
 }
 
 proof fn each_branch_has_a_way(branches: [Branch], problem: Problem) {
   require every branch in branches { branch.is_of(problem) }
-  claim ways_in(branches, problem) >= branches.size
+  claim ways_in(branches) >= branches.size
 }
 
 proof fn branch_is_affordable(

@@ -1,0 +1,79 @@
+// How counting the items of a list relates to counting the members of a set.
+
+part of counting
+
+pub proof fn gap_adds_nothing(from: Int, to: Int, is_counted: fn(Int) -> Bool) {
+  require 0 <= from <= to and every n in from..to { not is_counted(n) }
+  decreases to
+  claim count_up_to(to, is_counted) == count_up_to(from, is_counted)
+
+  if from < to { gap_adds_nothing(from, to - 1, is_counted) }
+}
+
+// `is_member` accepts just the numbers in the list that `is_counted` accepts.
+pub proof fn list_counts_as_set(
+  numbers: [Int],
+  is_counted: fn(Int) -> Bool,
+  is_member: fn(Int) -> Bool,
+  end: Int,
+) {
+  require numbers.all_distinct(n => n) and every n in numbers { 0 <= n < end }
+  require every n in 0..end { is_member(n) == (numbers.has(n) and is_counted(n)) }
+  claim numbers.count(is_counted) == count_up_to(end, is_member)
+
+  each_item_counts_once(numbers, is_counted, end)
+  count_same(range_list(0, end), is_member, n => numbers.has(n) and is_counted(n))
+}
+
+proof fn each_item_counts_once(numbers: [Int], is_counted: fn(Int) -> Bool, end: Int) {
+  require numbers.all_distinct(n => n) and every n in numbers { 0 <= n < end }
+  claim numbers.count(is_counted) == count_up_to(end, n => numbers.has(n) and is_counted(n))
+
+  last = numbers.last() else return
+  rest = numbers[..numbers.size - 1]
+  prove not rest.has(last)
+  each_item_counts_once(rest, is_counted, end)
+  count_differs_at(
+    range_list(0, end),
+    last,
+    n => numbers.has(n) and is_counted(n),
+    n => rest.has(n) and is_counted(n),
+  )
+}
+
+pub proof fn route_counts_as_set(route: [Size], used: BitSet, paths: BitSet) {
+  require is_ascending(route) and every n: Int { used.has(n) == includes(route, n) }
+  claim route.count(path => paths.has(path)) == overlap(used, paths)
+
+  list_counts_as_set(route, n => paths.has(n), n => used.has(n) and paths.has(n), 1 << 57)
+}
+
+// Adding up limit by limit counts each path at least once, if it's under any of them.
+pub proof fn limits_cover_paths(
+  route: [Size],
+  limits: [Limit],
+  is_covered: fn(Int) -> Bool,
+  count_for: fn(Limit) -> Int,
+) {
+  require every path in route {
+    if is_covered(path) {
+      any limit in limits { limit.paths.has(path) }
+    }
+  }
+
+  require every limit in limits {
+    count_for(limit) >= route.count(path => is_covered(path) and limit.paths.has(path))
+  }
+
+  claim route.count(path => is_covered(path)) <= limits.sum(count_for)
+
+  sum_by_rows_or_columns(
+    route,
+    limits,
+    (path, limit) => Int(is_covered(path) and limit.paths.has(path)),
+    path => limits.sum(limit => Int(is_covered(path) and limit.paths.has(path))),
+    limit => route.count(path => is_covered(path) and limit.paths.has(path)),
+  )
+  prove route.count(path => is_covered(path))
+    <= route.sum(path => limits.sum(limit => Int(is_covered(path) and limit.paths.has(path))))
+}
