@@ -4,13 +4,15 @@
 part proofs/choices
 
 import bitset { BitSet }
-import ./options { Options }
-import ./problem { Problem, branch_count, covers }
+import ./causes
+import ./counting { count_up_to, how_many, overlap, size_of }
+import ./options { Options, is_completion, route_has_the_fewest }
+import ./problem { Problem, branch_count, covers, makes_sense }
 import ./progress
-import ./rules { Carrier }
+import ./rules { Carrier, branches_of, includes, is_in_range, is_route }
 import ./sheet { Limit, Path }
 import ./steps { OutOfSteps, spend }
-import ./usage { usage_of }
+import ./usage { fewer_branches_are_allowed, plus_one, usage_of }
 
 pub data Choices {
   // Each carrier's options. A branch of the search shares those that it hasn't changed.
@@ -34,7 +36,22 @@ pub spec fn Choices.holds(self, problem: Problem, routes: [List<Size>]) -> Bool 
 
 // Says that these are the choices before any limit has closed a path.
 pub spec fn Choices.is_root_of(self, problem: Problem) -> Bool {
-  @options.size == problem.carriers.size
+  @options.size == problem.carriers.size and every i, carrier in problem.carriers {
+    are_first_options(@options[i].value, problem.paths, carrier)
+  }
+}
+
+// Says that some options have all of a carrier's routes, and count them and their branches rightly.
+pub spec fn are_first_options(options: Options, paths: [Path], carrier: Carrier) -> Bool {
+  opaque
+  every route: List<Size> {
+    if is_route(paths, carrier, route) { options.offers(route) }
+  }
+    and if causes.first_bad_pin(paths, carrier) is none {
+      options.ways() == progress.ways_for(paths, carrier) and every limit: Limit {
+        options.fewest(limit.paths) == causes.fewest_under(limit, paths, carrier)
+      }
+    }
 }
 
 // Says that these choices are for this problem, and leave every carrier enough paths.
@@ -100,14 +117,40 @@ fn limits_by_path(limits: [Limit]) -> Map<Size, List<Size>> {
 }
 
 fn first_options(paths: [Path], carrier: Carrier) -> Options {
+  proved require makes_sense(paths, carrier)
+  claim are_first_options(result, paths, carrier)
+
   pinned = BitSet.of(carrier.pins.map(pin => Size(pin)))
   wanted = u32(branch_count(carrier) - carrier.pins.size)
+  prove every n: Int { pinned.has(n) == carrier.pins.has(n) }
   var free = BitSet.new(), count = 0
   for path in 0..paths.size {
+    invariant count == count_up_to(path, n => wanted > 0 and is_unpinned(paths, carrier, n))
+    invariant every n: Int {
+      free.has(n) == (n < path and wanted > 0 and is_unpinned(paths, carrier, n))
+    }
+
     if wanted > 0 and covers(paths[path], carrier) and not pinned.has(path) {
       free.add(path)
       count += 1
     }
+  }
+
+  spec start = Start { paths, carrier, pinned, free }
+  proof free_paths_are_counted(start)
+  prove every route: List<Size> {
+    if is_route(paths, carrier, route) { is_completion(route, pinned, free, wanted) }
+  } by {
+    route_completes_the_pins(start, route)
+  }
+
+  prove every limit: Limit {
+    if causes.first_bad_pin(paths, carrier) is none {
+      overlap(pinned, limit.paths) + max(overlap(free, limit.paths) - (count - wanted), 0)
+        == causes.fewest_under(limit, paths, carrier)
+    }
+  } by {
+    fewest_follow_the_rule(start, limit)
   }
 
   Options.new(pinned, free, wanted, count - wanted)
@@ -204,19 +247,38 @@ fn Choices.enforce(edit self, problem: Problem, index: Size) -> Bool {
 
   limit = problem.limits[index]
   counts = @options.map(options => options.fewest_on(limit.paths))
+  prove every routes: List<List<Size>> {
+    if @holds(problem, routes) { rules.allows(limit, problem.carriers, counts) }
+  } by {
+    fewest_are_allowed(self, limit, problem.carriers, counts, routes)
+  }
+
   usage = usage_of(limit, problem.carriers, counts) else return false
 
   for i in 0..problem.carriers.size {
     invariant @options.size == old @options.size
       and every later in i..@options.size { identical(@options[later], (old self).options[later]) }
 
+    invariant @is_live_in(problem)
+    invariant identical(self, old self) or @ways() < (old self).ways()
     invariant every routes: List<List<Size>> {
       if (old self).holds(problem, routes) { @offers(routes) }
     }
 
     if @options[i].can_avoid(limit.paths)
         and not usage.has_room_for(limit, problem.carriers, counts, i) {
+      prove every routes: List<List<Size>> {
+        if (old self).holds(problem, routes) { @options[i].more_on(routes[i], limit.paths) == 0 }
+      } by {
+        full_limit_is_avoided(old self, limit, problem.carriers, counts, routes, i)
+      }
+
       spec before = self
+      proof progress.fewer_paths_have_fewer_ways(
+        @options[i].wanted,
+        @options[i].spare - overlap(@options[i].free, limit.paths),
+        @options[i].spare,
+      )
       @restrict(problem.limits, i, @options[i].avoiding(limit.paths))
       proof closing_rules_out_ways(before, self, i)
     }

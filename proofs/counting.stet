@@ -10,6 +10,19 @@ pub proof fn gap_adds_nothing(from: Int, to: Int, is_counted: fn(Int) -> Bool) {
   if from < to { gap_adds_nothing(from, to - 1, is_counted) }
 }
 
+pub proof fn counts_add_up(
+  end: Int,
+  whole: fn(Int) -> Bool,
+  left: fn(Int) -> Bool,
+  right: fn(Int) -> Bool,
+) {
+  require every n in 0..end { Int(whole(n)) == Int(left(n)) + Int(right(n)) }
+  decreases max(end, 0)
+  claim count_up_to(end, whole) == count_up_to(end, left) + count_up_to(end, right)
+
+  if end > 0 { counts_add_up(end - 1, whole, left, right) }
+}
+
 // `is_member` accepts just the numbers in the list that `is_counted` accepts.
 pub proof fn list_counts_as_set(
   numbers: [Int],
