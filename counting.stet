@@ -17,6 +17,10 @@ pub spec fn count_up_to(end: Int, is_counted: fn(Int) -> Bool) -> Int {
 pub spec fn size_of(set: BitSet) -> Int { how_many(n => set.has(n)) }
 pub spec fn overlap(a: BitSet, b: BitSet) -> Int { how_many(n => a.has(n) and b.has(n)) }
 
+pub spec fn overlap_below(a: BitSet, b: BitSet, end: Int) -> Int {
+  count_up_to(end, n => a.has(n) and b.has(n))
+}
+
 // The sets skip over each other's gaps, so this is quick if either is small.
 pub fn count_shared(a: BitSet, b: BitSet) -> Size {
   claim result == overlap(a, b)
@@ -25,19 +29,19 @@ pub fn count_shared(a: BitSet, b: BitSet) -> Size {
   while a.first_from(from) is some(member) {
     decreases (1 << 57) - from
     invariant 0 <= count <= from <= (1 << 56) + 1
-    invariant count == count_up_to(from, n => a.has(n) and b.has(n))
+    invariant count == overlap_below(a, b, from)
 
     if b.has(member) {
-      proof gap_adds_nothing(from, member, n => a.has(n) and b.has(n))
+      proof overlap_skips_gap(a, b, from, member)
       count += 1
       from = member + 1
     } else {
       next = b.first_from(member) else break
-      proof gap_adds_nothing(from, next, n => a.has(n) and b.has(n))
+      proof overlap_skips_gap(a, b, from, next)
       from = next
     }
   }
 
-  proof gap_adds_nothing(from, 1 << 57, n => a.has(n) and b.has(n))
+  proof overlap_skips_gap(a, b, from, 1 << 57)
   Size(count)
 }

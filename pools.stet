@@ -6,9 +6,11 @@ part proofs/pools
 
 import bitset { BitSet }
 import ./choices { Choices }
-import ./options { Options }
+import ./counting { overlap, overlap_below }
+import ./options { Options, route_has_the_fewest }
 import ./problem { Problem, indexes }
 import ./resources { Resource, busy_spots }
+import ./rules
 import ./sheet { Limit, Measure, Positive }
 import ./steps { OutOfSteps, spend }
 
@@ -24,11 +26,13 @@ pub type Pool {
   claim every _, position in @member_on { position < @members.size }
 
 pub spec fn Pool.is_of(self, limits: [Limit]) -> Bool {
-  all_have(limits, @members, @resource) and every path: Int {
-    if @paths.has(path) {
-      any index in @members { limits[index].paths.has(path) }
+  all_have(limits, @members, @resource)
+    and every path: Int {
+      if @paths.has(path) {
+        any index in @members { limits[index].paths.has(path) }
+      }
     }
-  }
+    and every path, position in @member_on { limits[@members[position]].paths.has(path) }
 }
 
 spec fn all_have(limits: [Limit], chosen: [Size], resource: Resource) -> Bool {
@@ -36,7 +40,8 @@ spec fn all_have(limits: [Limit], chosen: [Size], resource: Resource) -> Bool {
 }
 
 spec fn all_measure(limits: [Limit], chosen: [Size], measure: Measure) -> Bool {
-  every index in chosen { index < limits.size and limits[index].measure == measure }
+  measure is not :span
+    and every index in chosen { index < limits.size and limits[index].measure == measure }
 }
 
 fn Pool.new(problem: Problem, resource: Resource, take members: List<Size>) -> Pool {
@@ -56,6 +61,7 @@ fn Pool.new(problem: Problem, resource: Resource, take members: List<Size>) -> P
 // help to the carriers of another.
 pub fn find_pools(problem: Problem, root: Choices, edit steps_left: u64) -> List<Pool>
     fails OutOfSteps {
+  proved require root.options.size == problem.carriers.size
   claim if succeeds {
     every pool in result { pool.is_of(problem.limits) }
   }
@@ -91,7 +97,9 @@ pub fn find_pools(problem: Problem, root: Choices, edit steps_left: u64) -> List
     invariant old steps_left - steps_left <= (problem.limits.size + done) * problem.carriers.size
 
     spend(edit steps_left, problem.carriers.size)
-    for tier in tiers {
+    for at, tier in tiers {
+      invariant pools.size <= done * problem.limits.size + limits_in(tiers[..at])
+
       members = tier.limits.filter(i => problem.limits[i].paths.has_any(band))
       if members.size < 2 or not seen.add(members) { continue }
       for resource in resources_of(problem, root, tier.measure, members) {
@@ -121,7 +129,9 @@ fn resources_of(
   if measure is not :gap { return [:budget(measure)] }
 
   var paths = BitSet.new(), gap_khz = u32.max_value()
-  for index in members {
+  for done, index in members {
+    invariant every earlier in members[..done] { gap_khz <= problem.limits[earlier].budget }
+
     paths.add_all(problem.limits[index].paths)
     gap_khz = min(gap_khz, problem.limits[index].budget)
   }
@@ -133,6 +143,8 @@ fn resources_of(
 // Limits with one measure and no path in common, such as all the amplifiers, or all the power
 // supplies that feed pairs of them.
 type Tier { measure: Measure, limits: List<Size> = [], paths: BitSet = BitSet.new() }
+
+spec fn limits_in(tiers: [Tier]) -> Int { tiers.sum(tier => tier.limits.size) }
 
 fn Tier.has_place_for(self, limit: Limit) -> Bool {
   @measure == limit.measure and not @paths.has_any(limit.paths)
@@ -148,7 +160,7 @@ fn find_tiers(problem: Problem, edit steps_left: u64) -> List<Tier> fails OutOfS
   }
 
   spec most_steps = problem.limits.size * problem.carriers.size
-  claim if succeeds { result.size <= problem.limits.size }
+  claim if succeeds { limits_in(result) <= problem.limits.size }
   claim if succeeds {
     old steps_left - steps_left <= most_steps
   } else {
@@ -158,7 +170,8 @@ fn find_tiers(problem: Problem, edit steps_left: u64) -> List<Tier> fails OutOfS
   limits = problem.limits
   var tiers = List<Tier>()
   for done, index in indexes(limits.size).sorted_by(i => limits[i].paths.count()) {
-    invariant tiers.size <= done and old steps_left - steps_left <= done * problem.carriers.size
+    invariant limits_in(tiers) <= done
+      and old steps_left - steps_left <= done * problem.carriers.size
 
     limit = limits[index]
     if limit.measure is :span { continue }
@@ -199,7 +212,15 @@ pub fn Pool.is_overfull(self, problem: Problem, choices: Choices, edit steps_lef
 
   for unit in units_to_try(census.loose) {
     spend(edit steps_left, problem.carriers.size)
-    if census.lacks_room_in(unit) { return true }
+    if census.lacks_room_in(unit) {
+      prove every routes: List<List<Size>> { not choices.holds(problem, routes) } by {
+        if choices.holds(problem, routes) {
+          census_is_met(self, census, problem, choices, routes, unit)
+        }
+      }
+
+      return true
+    }
   }
 
   false
@@ -237,19 +258,37 @@ fn Census.lacks_room_in(self, unit: Positive) -> Bool {
 
 fn Pool.take_census(self, problem: Problem, choices: Choices) -> Census {
   proved require @is_of(problem.limits) and choices.options.size == problem.carriers.size
+  claim result.is_of(self, problem, choices)
 
   var spare = @members.map(index => @resource.room_in(problem.limits[index]))
   var loose = List<Demand>(), reachable = BitSet.new()
   for i, carrier in problem.carriers {
-    options = choices.options[i].value
-    share = @resource.share_for(carrier) else {
-      loose.push(Demand { branches: 0, share: 0 })
-      continue
+    invariant loose.size == i and spare.size == @members.size
+    invariant are_demands(loose, self, problem, choices)
+    invariant every k, demand in loose {
+      demand.branches == 0 or reachable.has_all(choices.options[k].free)
     }
 
-    branches = @set_aside(problem.limits, options, share, edit spare)
-    if branches > 0 { reachable.add_all(options.free) }
-    loose.push(Demand { branches, share })
+    invariant every position, index in @members {
+      spare[position] >= @room_left_in(problem.limits[index], choices, loose)
+    }
+
+    options = choices.options[i].value
+    var demand = Demand { branches: 0, share: 0 }
+    if @resource.share_for(carrier) is some(share) {
+      demand = Demand { branches: @set_aside(problem.limits, options, share, edit spare), share }
+    }
+
+    if demand.branches > 0 { reachable.add_all(options.free) }
+    prove every index in @members {
+      @room_left_in(problem.limits[index], choices, loose + [demand])
+        == @room_left_in(problem.limits[index], choices, loose)
+          - demand.share * confined_to(problem.limits[index], options, demand.branches)
+    } by {
+      room_loses_one_term(self, problem.limits[index], choices, loose, demand)
+    }
+
+    loose.push(demand)
   }
 
   // The room in a member that no loose branch can reach is wasted.
@@ -270,10 +309,38 @@ fn Pool.set_aside(
   edit spare: List<u32>,
 ) -> u32 {
   proved require @is_of(limits) and spare.size == @members.size
+  claim spare.size == @members.size and (result == 0 or result == options.fewest_more(@paths))
+  claim every position, index in @members {
+    spare[position] >= (old spare)[position] - share * confined_to(limits[index], options, result)
+  }
 
-  for path in options.taken.iter() {
+  var from = 0
+  while options.taken.first_from(from) is some(path) {
+    decreases (1 << 57) - from
+    invariant spare.size == @members.size and 0 <= from <= 1 << 57
+    invariant every position, index in @members {
+      spare[position]
+        >= (old spare)[position] - share * overlap_below(options.taken, limits[index].paths, from)
+    }
+
+    prove every index in @members {
+      overlap_below(options.taken, limits[index].paths, path + 1)
+        == overlap_below(options.taken, limits[index].paths, from)
+          + Int(limits[index].paths.has(path))
+    } by {
+      counting.overlap_skips_gap(options.taken, limits[index].paths, from, path)
+    }
+
+    from = path + 1
     position = @member_on.get(path) else continue
     spare[position] = room_after(spare[position], Demand { branches: 1, share })
+  }
+
+  prove every index in @members {
+    overlap_below(options.taken, limits[index].paths, from)
+      == overlap(options.taken, limits[index].paths)
+  } by {
+    counting.overlap_skips_gap(options.taken, limits[index].paths, from, 1 << 57)
   }
 
   position = @sole_member(limits, options.free) else return options.fewest_more_on(@paths)

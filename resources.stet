@@ -1,9 +1,11 @@
 // What the members of a pool each have some of, and how much of it a branch takes.
 
+part proofs/resources
+
 import bitset { BitSet }
 import ./choices { Choices }
 import ./load { HalfKhz, extent_of, share_of }
-import ./rules { Carrier }
+import ./rules { Carrier, allows, taken_by, twice_bottom, twice_top }
 import ./sheet { Limit, Measure }
 
 pub type Resource =
@@ -18,8 +20,18 @@ pub data Spot { at: HalfKhz, gap_khz: u32 }
 
 pub spec fn Resource.is_in(self, limit: Limit) -> Bool {
   match self {
-    :budget(measure) => limit.measure == measure
+    :budget(measure) => limit.measure == measure and measure is not :span | :gap
     :frequency(spot) => limit.measure is :gap and spot.gap_khz <= limit.budget
+  }
+}
+
+pub spec fn Resource.share(self, carrier: Carrier) -> Int {
+  claim result >= 0
+
+  match self {
+    :budget(measure) => taken_by(measure, carrier)
+    :frequency(spot) =>
+      Int(twice_bottom(carrier) <= spot.at < twice_top(carrier) + 2 * spot.gap_khz)
   }
 }
 
@@ -29,6 +41,8 @@ pub fn Resource.room_in(self, limit: Limit) -> u32 {
 
 // Returns none if the carrier has nothing to do with this resource.
 pub fn Resource.share_for(self, carrier: Carrier) -> u32? {
+  claim (result else 0) == @share(carrier)
+
   match self {
     :budget(measure) => share_of(measure, carrier)
     :frequency(spot) => {

@@ -10,6 +10,14 @@ pub proof fn gap_adds_nothing(from: Int, to: Int, is_counted: fn(Int) -> Bool) {
   if from < to { gap_adds_nothing(from, to - 1, is_counted) }
 }
 
+pub proof fn overlap_skips_gap(a: BitSet, b: BitSet, from: Int, to: Int) {
+  require 0 <= from <= to <= 1 << 57 and every n in from..to { not (a.has(n) and b.has(n)) }
+  claim overlap_below(a, b, to) == overlap_below(a, b, from)
+  claim overlap_below(a, b, to + 1) == overlap_below(a, b, from) + Int(a.has(to) and b.has(to))
+
+  gap_adds_nothing(from, to, n => a.has(n) and b.has(n))
+}
+
 pub proof fn counts_add_up(
   end: Int,
   whole: fn(Int) -> Bool,
