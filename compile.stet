@@ -241,6 +241,10 @@ fn Draft.add_limit(edit self, name: Str, measure: Measure, budget: Str, path_nam
 }
 
 fn Draft.has_antenna(self, path_name: Str) -> Bool {
+  claim every above: Contents {
+    if @holds(above) { result == above.has_antenna_on(path_name.bytes) }
+  }
+
   @path_indexes.get(path_name) is some(path) and @paths_with_antenna.has(path)
 }
 

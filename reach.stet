@@ -1,10 +1,12 @@
 // Finds the carriers that couldn't be placed even if they were alone, and no budget applied.
 
+part proofs/reach
+
 import bitset { BitSet }
 import ./causes
 import ./counting { count_shared }
 import ./problem { Problem, branch_count, covers, indexes }
-import ./rules { Carrier, is_in_range }
+import ./rules { Carrier, is_in_range, is_route }
 import ./sheet { Path }
 
 // Where a carrier's branches could go: the antennas that have a path whose range holds it, and the
@@ -22,7 +24,40 @@ pub fn reach_of(problem: Problem, carrier: Carrier) -> Reach {
     problem.limits[i].measure is :gap and problem.limits[i].paths.has_any(usable)
   })
 
-  for index in antennas { usable.remove_all(problem.limits[index].paths) }
+  prove every limit in problem.limits {
+    causes.serves(limit, problem.paths, carrier)
+      == (limit.measure is :gap and limit.paths.has_any(usable))
+  }
+
+  prove antennas == causes.antennas_for(problem, carrier) by {
+    filter_same(
+      range_list(0, problem.limits.size),
+      i => causes.serves(problem.limits[i], problem.paths, carrier),
+      i => problem.limits[i].measure is :gap and problem.limits[i].paths.has_any(usable),
+    )
+  }
+
+  for done, index in antennas {
+    invariant every path: Int {
+      usable.has(path)
+        == (is_in_range(problem.paths, carrier, path)
+          and every earlier in antennas[..done] { not problem.limits[earlier].paths.has(path) })
+    }
+
+    usable.remove_all(problem.limits[index].paths)
+  }
+
+  prove every i, limit in problem.limits {
+    if causes.serves(limit, problem.paths, carrier) { antennas.has(i) }
+  }
+
+  prove every path: Int {
+    usable.has(path)
+      == (is_in_range(problem.paths, carrier, path)
+        and not causes.has_antenna(problem.limits, path))
+  }
+
+  proof counting.overlap_skips_gap(usable, usable, problem.paths.size, 1 << 57)
   Reach { antennas, bare_paths: count_shared(usable, usable) }
 }
 
@@ -53,6 +88,7 @@ pub fn is_stranded(problem: Problem, carrier: Carrier) -> Bool {
   if first_bad_pin(problem.paths, carrier) is not none { return true }
 
   // Any path is enough for one branch, and that's much quicker to see.
+  proof any_path_gives_an_antenna(problem, carrier)
   if branch_count(carrier) == 1 { return not problem.paths.any(path => covers(path, carrier)) }
   reach_of(problem, carrier).size() < branch_count(carrier)
 }

@@ -4,12 +4,16 @@ part proofs/reasons
 
 import ./causes
 import ./choices { Choices }
+import ./counting
 import ./conflict { Conflict, find_conflict }
-import ./load { load_of }
-import ./problem { Problem, branch_count }
-import ./reach { first_bad_pin, is_stranded, reach_of }
+import ./load { Count, load_of, max_carriers }
+import ./problem { Problem, branch_count, indexes, is_selection, makes_sense }
+import ./reach {
+  any_path_gives_an_antenna, each_branch_needs_an_antenna, first_bad_pin, is_stranded, reach_of,
+}
 import ./rules { Carrier, branches_of, is_impossible }
-import ./sheet { Limit }
+import ./sheet { Limit, Path }
+import ./usage
 import ./wording
 
 // In the limit's own unit, which is milliwatts, kilohertz or slots.
@@ -126,7 +130,8 @@ pub fn explain(problem: Problem, edit steps_left: u64) -> List<Reason> {
     steps_left <= old steps_left / 2 + problem.carriers.size
   }
 
-  var reasons = List<Reason>(), others = List<Size>()
+  stranded = problem.carriers.map(carrier => is_stranded(problem, carrier))
+  var reasons = List<Reason>()
   for carrier in 0..problem.carriers.size {
     invariant lists(
       reasons,
@@ -134,11 +139,7 @@ pub fn explain(problem: Problem, edit steps_left: u64) -> List<Reason> {
       [],
     )
 
-    if is_stranded(problem, problem.carriers[carrier]) {
-      reasons.push(own_reason(problem, carrier))
-    } else {
-      others.push(carrier)
-    }
+    if stranded[carrier] { reasons.push(own_reason(problem, carrier)) }
   }
 
   choices = Choices.new(problem)
@@ -149,7 +150,7 @@ pub fn explain(problem: Problem, edit steps_left: u64) -> List<Reason> {
       range_list(0, limit).filter(i => causes.is_overloaded(problem, problem.limits[i])),
     )
 
-    if overload(problem, choices, others, limit) is some(reason) { reasons.push(reason) }
+    if overload(problem, choices, stranded, limit) is some(reason) { reasons.push(reason) }
   }
 
   if reasons.is_empty() { reasons.push(joint_reason(problem, edit steps_left)) }
@@ -168,12 +169,14 @@ fn own_reason(problem: Problem, index: Size) -> Reason {
     return Reason { cause: :outside_pinned_path(pin), carriers: [index], limits: [], message }
   }
 
+  proof any_path_gives_an_antenna(problem, carrier)
   reach = reach_of(problem, carrier)
   if reach.size() == 0 {
     message = wording.out_of_range(problem, index)
     return Reason { cause: :out_of_range, carriers: [index], limits: [], message }
   }
 
+  proof too_few_antennas_block(problem, index, reach.antennas)
   Reason {
     cause: :too_few_antennas(Shortage { needed: branch_count(carrier), available: reach.size() }),
     carriers: [index],
@@ -182,12 +185,13 @@ fn own_reason(problem: Problem, index: Size) -> Reason {
   }
 }
 
-// Returns a reason if the branches that have no way around a limit break it. `others` are the
-// carriers that have no reason of their own. An antenna has no budget to overload, so carriers that
-// can't be kept apart are left to a conflict.
-fn overload(problem: Problem, choices: Choices, others: [Size], index: Size) -> Reason? {
+// Returns a reason if the branches that have no way around a limit break it. The stranded carriers
+// are left out. An antenna has no budget to overload, so carriers that can't be kept apart are left
+// to a conflict.
+fn overload(problem: Problem, choices: Choices, stranded: [Bool], index: Size) -> Reason? {
   proved require problem.is_small_enough() and problem.is_well_formed()
   proved require index < problem.limits.size and choices.is_root_of(problem)
+  proved require stranded == problem.carriers.map(carrier => causes.is_stranded(problem, carrier))
   claim if result is some(reason) { problem.is_blocked(reason.carriers, reason.limits) }
   claim (result is not none) == causes.is_overloaded(problem, problem.limits[index])
   claim if result is some(reason) {
@@ -196,10 +200,10 @@ fn overload(problem: Problem, choices: Choices, others: [Size], index: Size) -> 
 
   limit = problem.limits[index]
   if limit.measure is :gap { return none }
-  carriers = others.filter(i => choices.options[i].fewest_on(limit.paths) > 0)
+  carriers = find_bound(problem, choices, stranded, limit)
   confined = carriers.map(i => problem.carriers[i])
   counts = carriers.map(i => choices.options[i].fewest_on(limit.paths))
-  needed = load_of(limit.measure, confined, counts).needed(limit.measure)
+  needed = least_budget(limit, problem.paths, confined, counts)
   if needed <= limit.budget { return none }
   proof overload_is_impossible(problem.paths, limit, confined)
 
@@ -210,6 +214,45 @@ fn overload(problem: Problem, choices: Choices, others: [Size], index: Size) -> 
     limits: [index],
     message,
   }
+}
+
+// Returns the carriers that aren't stranded, and must put a branch under the limit.
+fn find_bound(problem: Problem, choices: Choices, stranded: [Bool], limit: Limit) -> List<Size> {
+  proved require choices.is_root_of(problem)
+  proved require stranded == problem.carriers.map(carrier => causes.is_stranded(problem, carrier))
+  claim result == causes.bound_carriers(problem, limit)
+  claim is_selection(result, problem.carriers.size)
+  claim every i in result {
+    choices.options[i].fewest(limit.paths)
+      == causes.fewest_under(limit, problem.paths, problem.carriers[i])
+  }
+
+  prove every i, carrier in problem.carriers {
+    stranded[i]
+      or choices.options[i].fewest(limit.paths)
+        == causes.fewest_under(limit, problem.paths, carrier)
+  }
+
+  prove every i, carrier in problem.carriers {
+    causes.is_bound_to(problem, carrier, limit)
+      == (not stranded[i] and choices.options[i].fewest(limit.paths) > 0)
+  }
+
+  indexes(problem.carriers.size).filter(i => {
+    not stranded[i] and choices.options[i].fewest_on(limit.paths) > 0
+  })
+}
+
+fn least_budget(limit: Limit, _paths: [Path], carriers: [Carrier], counts: [Count]) -> i128 {
+  proved require counts.size == carriers.size <= max_carriers
+  proved require every i, carrier in carriers {
+    counts[i] == causes.fewest_under(limit, _paths, carrier) and counts[i] > 0
+  }
+
+  claim causes.is_enough(result, limit, _paths, carriers)
+  claim result == 0 or not causes.is_enough(result - 1, limit, _paths, carriers)
+
+  load_of(limit.measure, carriers, counts).needed(limit.measure)
 }
 
 fn joint_reason(problem: Problem, edit steps_left: u64) -> Reason {

@@ -4,7 +4,9 @@
 part proofs/search
 
 import bitset { BitSet }
+import ./causes
 import ./choices { Choices, branches_share_the_ways, root_has_every_way }
+import ./options { one_path_can_be_avoided, only_route }
 import ./pools { Pool, find_pools }
 import ./problem { Problem }
 import ./progress { steps_per_visit, steps_to_decide }
@@ -44,9 +46,14 @@ pub fn search(problem: Problem, edit steps_left: u64) -> List<List<Size>>? fails
   if problem.carriers.is_empty() { return List<List<Size>>() }
   proof setting_up_costs_one_visit(problem)
   spend(edit steps_left, problem.carriers.size)
+  proof stranded_carrier_has_no_assignment(problem)
   if problem.carriers.any(carrier => is_stranded(problem, carrier)) { return none }
   root = Choices.new(problem)
   proof root_offers_every_assignment(problem, root)
+
+  // This only finds more than `is_stranded` does if two antennas share a path, which a sheet can't
+  // say.
+  if root.options.any(options => options.spare < 0) { return none }
 
   pools = find_pools(problem, root, edit steps_left)
   var strategy = Strategy.new(problem)
@@ -155,8 +162,10 @@ fn split(problem: Problem, edit choices: Choices, carrier: Size, path: Size) -> 
     if (old choices).offers(routes) { choices.offers(routes) or result.offers(routes) }
   }
 
+  alone = BitSet.of([path])
+  proof one_path_can_be_avoided(choices.options[carrier].value, alone, path)
   var elsewhere = copy choices
-  elsewhere.restrict(problem.limits, carrier, choices.options[carrier].avoiding(BitSet.of([path])))
+  elsewhere.restrict(problem.limits, carrier, choices.options[carrier].avoiding(alone))
   choices.restrict(problem.limits, carrier, choices.options[carrier].taking(path))
   proof branches_share_the_ways(old choices, choices, elsewhere, carrier)
   elsewhere
@@ -169,5 +178,14 @@ fn only_routes(choices: Choices) -> List<List<Size>> {
     if choices.offers(routes) { routes == result }
   }
 
-  choices.options.map(options => options.taken.list())
+  listed = choices.options.map(options => options.taken.list())
+  prove every routes: List<List<Size>> {
+    every i, route in routes {
+      if choices.offers(routes) { route == listed[i] }
+    }
+  } by {
+    only_route(choices.options[i].value, route, listed[i])
+  }
+
+  listed
 }

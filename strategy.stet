@@ -3,6 +3,7 @@
 
 import bitset { BitSet }
 import ./choices { Choices }
+import ./options { Options, wanted_path_is_free }
 import ./problem { Problem }
 import ./sheet { Limit }
 
@@ -71,7 +72,13 @@ pub fn Strategy.next_move(self, problem: Problem, choices: Choices) -> Move? {
   antenna = if @goes_by_antenna { first_open_antenna(problem.limits, choices) } else { none }
   var best: (Ease, Size)? = none
   for i, carrier in problem.carriers {
+    invariant match best {
+      some((_, index)) => index < i and can_move(choices.options[index].value, antenna)
+      none => every done in 0..i { not can_move(choices.options[done].value, antenna) }
+    }
+
     options = choices.options[i].value
+    proof wanted_path_is_free(options)
     if options.wanted == 0 { continue }
     if antenna is some(limit) and not limit.paths.has_any(options.free) { continue }
     paths_per_dead_end = (F64(options.spare) + 1.0) / (@dead_ends[i] + 1.0)
@@ -81,6 +88,7 @@ pub fn Strategy.next_move(self, problem: Problem, choices: Choices) -> Move? {
   }
 
   carrier = (try best).1
+  proof wanted_path_is_free(choices.options[carrier].value)
   var paths = copy choices.options[carrier].free
   if antenna is some(limit) { paths.retain_all(limit.paths) }
   Move { carrier, path: paths.first_from(0) else never }
@@ -88,9 +96,29 @@ pub fn Strategy.next_move(self, problem: Problem, choices: Choices) -> Move? {
 
 type Ease = (F64, Int, Int)
 
+spec fn can_move(options: Options, antenna: Limit?) -> Bool {
+  match antenna {
+    some(limit) => limit.paths.has_any(options.free)
+    none => options.wanted > 0
+  }
+}
+
 // Returns the first antenna that some carrier may still take or leave.
 fn first_open_antenna(limits: [Limit], choices: Choices) -> read Limit? {
+  claim if result is some(limit) {
+    any options in choices.options { limit.paths.has_any(options.free) }
+  }
+
   var free = BitSet.new()
-  for options in choices.options { free.add_all(options.free) }
+  for options in choices.options {
+    invariant every path: Int {
+      if free.has(path) {
+        any other in choices.options { other.free.has(path) }
+      }
+    }
+
+    free.add_all(options.free)
+  }
+
   limits.first_where(limit => limit.measure is :gap and limit.paths.has_any(free))
 }

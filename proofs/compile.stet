@@ -15,4 +15,12 @@ spec fn Draft.holds(self, contents: Contents) -> Bool {
     and every name in @limit_names {
       any limit in @limits { limit.name == name }
     }
+    and @knows_its_antennas()
+}
+
+spec fn Draft.knows_its_antennas(self) -> Bool {
+  every path: Int {
+    @paths_with_antenna.has(path)
+      == any limit in @limits { limit.measure is :gap and limit.paths.has(path) }
+  }
 }

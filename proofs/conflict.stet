@@ -102,4 +102,17 @@ proof fn assignment_shrinks(
 proof fn limit_is_still_kept(limit: Limit, carriers: [Carrier], routes: [List<Size>], at: Int) {
   require rules.keeps(limit, carriers, routes) and 0 <= at < carriers.size == routes.size
   claim rules.keeps(limit, carriers.without(at), routes.without(at))
+
+  counts = rules.counts_under(limit, routes)
+  prove rules.counts_under(limit, routes.without(at)) == counts.without(at)
+  shares = shares_of(limit, carriers, counts)
+  prove shares_of(limit, carriers.without(at), counts.without(at)) == shares.without(at)
+  prove shares.without(at).sum() <= shares.sum()
+}
+
+spec fn shares_of(limit: Limit, carriers: [Carrier], counts: [Int]) -> List<Int> {
+  require counts.size == carriers.size
+  claim result.sum() == rules.total_of(limit.measure, carriers, counts)
+
+  range_list(0, carriers.size).map(i => counts[i] * rules.taken_by(limit.measure, carriers[i]))
 }

@@ -2,12 +2,87 @@
 
 part of harms
 
+proof fn route_is_safe(carrier: Carrier, paths: [Path], route: [Size]) {
+  about is_placed_safely(carrier, paths, route)
+
+  require rules.is_route(paths, carrier, route)
+
+  claim is_placed_safely(carrier, paths, route)
+}
+
+proof fn branches_add_up(limit: Limit, carriers: [Carrier], routes: [List<Size>]) {
+  require routes.size == carriers.size
+  claim add_up(limit, routes, i => rules.taken_by(limit.measure, carriers[i]))
+    == rules.total_of(limit.measure, carriers, rules.counts_under(limit, routes))
+
+  prove every i, route in routes {
+    route.sum(path => if limit.paths.has(path) {
+      rules.taken_by(limit.measure, carriers[i])
+    } else {
+      0
+    }) == rules.counts_under(limit, routes)[i] * rules.taken_by(limit.measure, carriers[i])
+  } by {
+    amount_repeats(limit, route, rules.taken_by(limit.measure, carriers[i]))
+  }
+}
+
+proof fn amount_repeats(limit: Limit, route: [Size], amount: Int) {
+  claim route.sum(path => if limit.paths.has(path) { amount } else { 0 })
+    == route.count(path => limit.paths.has(path)) * amount
+}
+
 proof fn kept_amplifier_has_power(limit: Limit, carriers: [Carrier], routes: [List<Size>]) {
   about overdrives_amplifier(limit, carriers, routes)
 
   require routes.size == carriers.size and rules.keeps(limit, carriers, routes)
 
   claim not overdrives_amplifier(limit, carriers, routes)
+
+  branches_add_up(limit, carriers, routes)
+}
+
+proof fn kept_span_is_short(limit: Limit, carriers: [Carrier], routes: [List<Size>]) {
+  about overstretches_span(limit, carriers, routes)
+
+  require routes.size == carriers.size and rules.keeps(limit, carriers, routes)
+
+  claim not overstretches_span(limit, carriers, routes)
+
+  prove every i, route in routes {
+    is_on(limit, route) == (rules.counts_under(limit, routes)[i] > 0)
+  }
+}
+
+proof fn kept_antenna_has_its_gaps(limit: Limit, carriers: [Carrier], routes: [List<Size>]) {
+  about crowds_antenna(limit, carriers, routes)
+
+  require routes.size == carriers.size and rules.keeps(limit, carriers, routes)
+
+  claim not crowds_antenna(limit, carriers, routes) and not shares_antenna(limit, routes)
+
+  prove every i, route in routes {
+    is_on(limit, route) == (rules.counts_under(limit, routes)[i] > 0)
+  }
+
+  if limit.measure is :gap {
+    prove every i, route in routes { has_one_at_most(limit, route) } by {
+      prove rules.counts_under(limit, routes)[i] <= 1
+      one_branch_shares_nothing(limit, route)
+    }
+  }
+}
+
+spec fn has_one_at_most(limit: Limit, route: [Size]) -> Bool {
+  every at, path in route {
+    every earlier in 0..at {
+      not (limit.paths.has(path) and limit.paths.has(route[earlier]))
+    }
+  }
+}
+
+proof fn one_branch_shares_nothing(limit: Limit, route: [Size]) {
+  require route.count(path => limit.paths.has(path)) <= 1
+  claim has_one_at_most(limit, route)
 }
 
 proof fn kept_pool_has_slots(limit: Limit, carriers: [Carrier], routes: [List<Size>]) {
@@ -16,4 +91,11 @@ proof fn kept_pool_has_slots(limit: Limit, carriers: [Carrier], routes: [List<Si
   require routes.size == carriers.size and rules.keeps(limit, carriers, routes)
 
   claim not runs_out_of_slots(limit, carriers, routes)
+
+  branches_add_up(limit, carriers, routes)
+  if limit.measure is :sized_slots(slot_khz) {
+    prove every carrier in carriers {
+      slots_to_cover(carrier.width_khz, slot_khz) == rules.taken_by(limit.measure, carrier)
+    }
+  }
 }

@@ -10,7 +10,7 @@ proof fn overlap_is_part(set: BitSet, paths: BitSet) {
   prove size_of(set) == overlap(set, paths) + how_many(n => set.has(n) and not paths.has(n))
 }
 
-pub proof fn one_fewer(before: BitSet, after: BitSet, path: Size) {
+proof fn one_fewer(before: BitSet, after: BitSet, path: Size) {
   require before.has(path) and every n: Int { after.has(n) == (before.has(n) and n != path) }
   claim size_of(after) == size_of(before) - 1
 
@@ -58,6 +58,32 @@ pub proof fn route_has_the_fewest(options: Options, route: [Size], paths: BitSet
     <= size_of(free) - overlap(free, paths)
   prove options.wanted
     == options.more_on(route, paths) + route.count(n => free.has(n) and not paths.has(n))
+}
+
+pub proof fn offered_route_has_paths(options: Options, route: [Size]) {
+  require options.offers(route)
+  claim options.spare >= 0
+
+  route_has_the_fewest(options, route, options.taken)
+  prove options.more_on(route, options.taken) == 0
+}
+
+pub proof fn wanted_path_is_free(options: Options) {
+  require options.spare >= 0
+  claim (options.wanted > 0) == any path: Int { options.free.has(path) }
+
+  overlap_is_part(options.free, options.free)
+}
+
+pub proof fn one_path_can_be_avoided(options: Options, alone: BitSet, path: Size) {
+  require options.spare >= 0 and options.free.has(path)
+  require every n: Int { alone.has(n) == (n == path) }
+  claim options.could_avoid(alone) and overlap(options.free, alone) == 1
+  claim every route: List<Size> { includes(route, path) or options.more_on(route, alone) == 0 }
+
+  overlap_is_part(options.free, alone)
+  counting.overlap_skips_gap(options.free, alone, 0, path)
+  counting.overlap_skips_gap(options.free, alone, path + 1, 1 << 57)
 }
 
 // Once every branch has a path, there's only one route.

@@ -41,6 +41,7 @@ proof fn search_starts_on_course(
   pending: [Branch],
 ) {
   require root.is_root_of(problem) and pending.size == 1 and identical(pending[0].choices, root)
+  require every carrier in problem.carriers { not causes.is_stranded(problem, carrier) }
   require strategy.patience == 30 and strategy.since_restart == 0
   claim root.ways() == progress.ways_to_place(problem)
   claim is_on_course(problem, strategy, 1, ways_in(pending), 1)
@@ -86,5 +87,32 @@ proof fn root_offers_every_assignment(problem: Problem, root: Choices) {
   require root.is_root_of(problem) and root.has_limits_below(problem.limits.size)
   claim every routes: List<List<Size>> {
     if problem.is_solved_by(routes) { root.offers(routes) }
+  }
+
+  claim if root.options.any(options => options.spare < 0) {
+    every routes: List<List<Size>> { not problem.is_solved_by(routes) }
+  } else {
+    root.is_live_in(problem)
+  }
+
+  prove every routes: List<List<Size>> {
+    every i, route in routes {
+      if problem.is_solved_by(routes) {
+        root.options[i].offers(route) and root.options[i].spare >= 0
+      }
+    }
+  } by {
+    prove root.options[i].offers(route)
+    options.offered_route_has_paths(root.options[i].value, route)
+  }
+}
+
+proof fn stranded_carrier_has_no_assignment(problem: Problem) {
+  claim every routes: List<List<Size>> {
+    every i, carrier in problem.carriers {
+      if problem.is_solved_by(routes) { not causes.is_stranded(problem, carrier) }
+    }
+  } by {
+    reach.assigned_carrier_is_not_stranded(problem, routes, i)
   }
 }
