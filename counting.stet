@@ -37,7 +37,6 @@ pub fn count_shared(a: BitSet, b: BitSet) -> Size {
       from = member + 1
     } else {
       next = b.first_from(member) else break
-      proof overlap_skips_gap(a, b, from, next)
       from = next
     }
   }

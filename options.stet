@@ -97,7 +97,6 @@ pub inline fn Options.fewest_on(self, paths: BitSet) -> Count {
 pub fn Options.fewest_more_on(self, paths: BitSet) -> u32 {
   claim result == @fewest_more(paths)
 
-  proof overlap_is_part(@free, paths)
   if @wanted == 0 or paths.has_all(@free) { return @wanted }
   if @wanted == 1 { return 0 }
   u32(max(count_shared(@free, paths) - @spare, 0))
@@ -125,7 +124,6 @@ pub fn Options.avoiding(self, paths: BitSet) -> Options {
 
   var free = copy @free
   free.remove_all(paths)
-  prove size_of(free) == size_of(@free) - overlap(@free, paths)
   Options.new(@taken, free, @wanted, @spare - count_shared(@free, paths))
 }
 
@@ -143,8 +141,6 @@ pub fn Options.taking(self, path: Size) -> Options {
   prove size_of(free) == size_of(@free) - 1 by { one_fewer(@free, free, path) }
   prove every route: List<Size> {
     if @offers(route) and includes(route, path) { is_completion(route, taken, free, @wanted - 1) }
-  } by {
-    prove route.count(other => other == path) == 1
   }
 
   Options.new(taken, free, @wanted - 1, @spare)

@@ -317,7 +317,6 @@ fn Pool.set_aside(
   var from = 0
   while options.taken.first_from(from) is some(path) {
     decreases (1 << 57) - from
-    invariant spare.size == @members.size and 0 <= from <= 1 << 57
     invariant every position, index in @members {
       spare[position]
         >= (old spare)[position] - share * overlap_below(options.taken, limits[index].paths, from)

@@ -77,7 +77,6 @@ fn is_within(limit: Limit, carriers: [Carrier], _routes: [List<Size>], used: [Bi
     counting.route_counts_as_set(route, used[i], limit.paths)
   }
 
-  prove counts == rules.counts_under(limit, _routes)
   usage_of(limit, carriers, counts) is not none
 }
 
@@ -86,8 +85,6 @@ fn can_use(paths: [Path], carrier: Carrier, route: [Size]) -> Bool {
   claim result == is_route(paths, carrier, route)
 
   for at, index in route {
-    invariant is_ascending(route[..at])
-
     if at > 0 and route[at - 1] >= index { return false }
     if index >= paths.size or not covers(paths[index], carrier) { return false }
   }

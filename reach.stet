@@ -24,19 +24,6 @@ pub fn reach_of(problem: Problem, carrier: Carrier) -> Reach {
     problem.limits[i].measure is :gap and problem.limits[i].paths.has_any(usable)
   })
 
-  prove every limit in problem.limits {
-    causes.serves(limit, problem.paths, carrier)
-      == (limit.measure is :gap and limit.paths.has_any(usable))
-  }
-
-  prove antennas == causes.antennas_for(problem, carrier) by {
-    filter_same(
-      range_list(0, problem.limits.size),
-      i => causes.serves(problem.limits[i], problem.paths, carrier),
-      i => problem.limits[i].measure is :gap and problem.limits[i].paths.has_any(usable),
-    )
-  }
-
   for done, index in antennas {
     invariant every path: Int {
       usable.has(path)

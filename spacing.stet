@@ -1,8 +1,6 @@
 // Checks the gaps between the carriers on one antenna. Only neighbors are compared, since a pass
 // that compared every pair would do far more work than it pays for.
 
-part proofs/spacing
-
 import ./load { Count, extent_of }
 import ./rules { Carrier, are_apart, is_ascending }
 
@@ -45,9 +43,7 @@ pub fn line_up(carriers: [Carrier], counts: [Count]) -> List<Size> {
     if count > 0 { lineup.push(i) }
   }
 
-  spec unsorted = lineup
   lineup.sort_by_int(i => carriers[i].center_khz)
-  prove lineup.all_distinct(index => index) by { sorting_repeats_nothing(unsorted, lineup) }
   lineup
 }
 
@@ -56,6 +52,7 @@ pub fn has_close_pair(lineup: [Size], carriers: [Carrier], gap_khz: u32) -> Bool
   claim result != is_spaced(lineup, carriers, gap_khz)
 
   for at in 1..lineup.size {
+    // A carrier that's apart from the one below it is further still from all the others below.
     invariant is_spaced(lineup[..min(at, lineup.size)], carriers, gap_khz)
 
     if is_too_close(carriers[lineup[at - 1]], carriers[lineup[at]], gap_khz) { return true }

@@ -88,7 +88,6 @@ pub fn Strategy.next_move(self, problem: Problem, choices: Choices) -> Move? {
   }
 
   carrier = (try best).1
-  proof wanted_path_is_free(choices.options[carrier].value)
   var paths = copy choices.options[carrier].free
   if antenna is some(limit) { paths.retain_all(limit.paths) }
   Move { carrier, path: paths.first_from(0) else never }

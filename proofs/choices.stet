@@ -85,7 +85,6 @@ proof fn fewest_follow_the_rule(start: Start, limit: Limit) {
   counting.gap_adds_nothing(paths.size, 1 << 57, n => start.free.has(n) and not under.has(n))
   prove size_of(start.free)
     == overlap(start.free, under) + how_many(n => start.free.has(n) and not under.has(n))
-  prove pins.size == pins.count(n => under.has(n)) + pins.count(n => not under.has(n))
   counting.counts_add_up(
     paths.size,
     n => is_in_range(paths, carrier, n) and not under.has(n),

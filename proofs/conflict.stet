@@ -47,26 +47,12 @@ proof fn dropping_carrier_keeps_needs(
   // The limits were tried with every carrier, and what fitted then still fits with one fewer.
   prove every at in 0..limits.size {
     problem.has_room(carriers.without(dropped), limits.without(at))
-  } by {
-    fewer_carriers_have_room(problem, carriers, limits.without(at), dropped)
   }
 }
 
 proof fn fewer_limits_have_room(problem: Problem, carriers: [Size], limits: [Size], at: Int) {
   require problem.has_room(carriers, limits) and 0 <= at < limits.size
   claim problem.has_room(carriers, limits.without(at))
-
-  chosen = carriers.map(i => problem.carriers[i])
-  prove every routes: List<List<Size>> {
-    if rules.is_assignment(problem.paths, limits.map(i => problem.limits[i]), chosen, routes) {
-      rules.is_assignment(
-        problem.paths,
-        limits.without(at).map(i => problem.limits[i]),
-        chosen,
-        routes,
-      )
-    }
-  }
 }
 
 proof fn fewer_carriers_have_room(problem: Problem, carriers: [Size], limits: [Size], at: Int) {

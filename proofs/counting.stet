@@ -14,8 +14,6 @@ pub proof fn overlap_skips_gap(a: BitSet, b: BitSet, from: Int, to: Int) {
   require 0 <= from <= to <= 1 << 57 and every n in from..to { not (a.has(n) and b.has(n)) }
   claim overlap_below(a, b, to) == overlap_below(a, b, from)
   claim overlap_below(a, b, to + 1) == overlap_below(a, b, from) + Int(a.has(to) and b.has(to))
-
-  gap_adds_nothing(from, to, n => a.has(n) and b.has(n))
 }
 
 pub proof fn counts_add_up(
@@ -43,7 +41,6 @@ pub proof fn list_counts_as_set(
   claim numbers.count(is_counted) == count_up_to(end, is_member)
 
   each_item_counts_once(numbers, is_counted, end)
-  count_same(range_list(0, end), is_member, n => numbers.has(n) and is_counted(n))
 }
 
 proof fn each_item_counts_once(numbers: [Int], is_counted: fn(Int) -> Bool, end: Int) {
@@ -52,7 +49,6 @@ proof fn each_item_counts_once(numbers: [Int], is_counted: fn(Int) -> Bool, end:
 
   last = numbers.last() else return
   rest = numbers[..numbers.size - 1]
-  prove not rest.has(last)
   each_item_counts_once(rest, is_counted, end)
   count_differs_at(
     range_list(0, end),

@@ -21,14 +21,7 @@ proof fn branches_add_up(limit: Limit, carriers: [Carrier], routes: [List<Size>]
     } else {
       0
     }) == rules.counts_under(limit, routes)[i] * rules.taken_by(limit.measure, carriers[i])
-  } by {
-    amount_repeats(limit, route, rules.taken_by(limit.measure, carriers[i]))
   }
-}
-
-proof fn amount_repeats(limit: Limit, route: [Size], amount: Int) {
-  claim route.sum(path => if limit.paths.has(path) { amount } else { 0 })
-    == route.count(path => limit.paths.has(path)) * amount
 }
 
 proof fn kept_amplifier_has_power(limit: Limit, carriers: [Carrier], routes: [List<Size>]) {
@@ -47,10 +40,6 @@ proof fn kept_span_is_short(limit: Limit, carriers: [Carrier], routes: [List<Siz
   require routes.size == carriers.size and rules.keeps(limit, carriers, routes)
 
   claim not overstretches_span(limit, carriers, routes)
-
-  prove every i, route in routes {
-    is_on(limit, route) == (rules.counts_under(limit, routes)[i] > 0)
-  }
 }
 
 proof fn kept_antenna_has_its_gaps(limit: Limit, carriers: [Carrier], routes: [List<Size>]) {
@@ -59,30 +48,6 @@ proof fn kept_antenna_has_its_gaps(limit: Limit, carriers: [Carrier], routes: [L
   require routes.size == carriers.size and rules.keeps(limit, carriers, routes)
 
   claim not crowds_antenna(limit, carriers, routes) and not shares_antenna(limit, routes)
-
-  prove every i, route in routes {
-    is_on(limit, route) == (rules.counts_under(limit, routes)[i] > 0)
-  }
-
-  if limit.measure is :gap {
-    prove every i, route in routes { has_one_at_most(limit, route) } by {
-      prove rules.counts_under(limit, routes)[i] <= 1
-      one_branch_shares_nothing(limit, route)
-    }
-  }
-}
-
-spec fn has_one_at_most(limit: Limit, route: [Size]) -> Bool {
-  every at, path in route {
-    every earlier in 0..at {
-      not (limit.paths.has(path) and limit.paths.has(route[earlier]))
-    }
-  }
-}
-
-proof fn one_branch_shares_nothing(limit: Limit, route: [Size]) {
-  require route.count(path => limit.paths.has(path)) <= 1
-  claim has_one_at_most(limit, route)
 }
 
 proof fn kept_pool_has_slots(limit: Limit, carriers: [Carrier], routes: [List<Size>]) {

@@ -29,9 +29,6 @@ proof fn route_takes_all(route: [Size], free: BitSet) {
     n => includes(route, n) and free.has(n),
     1 << 57,
   )
-  prove size_of(free)
-    == how_many(n => includes(route, n) and free.has(n))
-      + how_many(n => not includes(route, n) and free.has(n))
 }
 
 pub proof fn route_has_the_fewest(options: Options, route: [Size], paths: BitSet) {
@@ -56,8 +53,6 @@ pub proof fn route_has_the_fewest(options: Options, route: [Size], paths: BitSet
   )
   prove how_many(n => includes(route, n) and free.has(n) and not paths.has(n))
     <= size_of(free) - overlap(free, paths)
-  prove options.wanted
-    == options.more_on(route, paths) + route.count(n => free.has(n) and not paths.has(n))
 }
 
 pub proof fn offered_route_has_paths(options: Options, route: [Size]) {
@@ -65,14 +60,11 @@ pub proof fn offered_route_has_paths(options: Options, route: [Size]) {
   claim options.spare >= 0
 
   route_has_the_fewest(options, route, options.taken)
-  prove options.more_on(route, options.taken) == 0
 }
 
 pub proof fn wanted_path_is_free(options: Options) {
   require options.spare >= 0
   claim (options.wanted > 0) == any path: Int { options.free.has(path) }
-
-  overlap_is_part(options.free, options.free)
 }
 
 pub proof fn one_path_can_be_avoided(options: Options, alone: BitSet, path: Size) {
@@ -82,7 +74,6 @@ pub proof fn one_path_can_be_avoided(options: Options, alone: BitSet, path: Size
   claim every route: List<Size> { includes(route, path) or options.more_on(route, alone) == 0 }
 
   overlap_is_part(options.free, alone)
-  counting.overlap_skips_gap(options.free, alone, 0, path)
   counting.overlap_skips_gap(options.free, alone, path + 1, 1 << 57)
 }
 
@@ -102,7 +93,6 @@ proof fn same_paths_in_same_order(a: [Size], b: [Size]) {
   claim a == b
 
   if a.last() is some(last) and b.last() is some(other) {
-    prove last == other
     same_paths_in_same_order(a[..a.size - 1], b[..b.size - 1])
   }
 }

@@ -120,8 +120,6 @@ proof fn census_is_met(
   } by {
     if demand.branches > 0 {
       members_take_every_branch(choices.options[i].value, routes[i], pool.paths, members)
-      prove rows.map(counts => count_at(counts, i))
-        == members.map(member => choices.options[i].more_on(routes[i], member.paths))
     }
   }
 

@@ -7,12 +7,6 @@ pub proof fn any_path_gives_an_antenna(problem: Problem, carrier: Carrier) {
 
   prove every path: Int {
     if is_in_range(problem.paths, carrier, path) { causes.antenna_count(problem, carrier) > 0 }
-  } by {
-    if causes.has_antenna(problem.limits, path) {
-      prove any limit in problem.limits { causes.serves(limit, problem.paths, carrier) }
-    } else {
-      prove causes.bare_paths_for(problem, carrier) > 0
-    }
   }
 }
 

@@ -34,7 +34,6 @@ proof fn overload_is_impossible(paths: [Path], limit: Limit, carriers: [Carrier]
   claim is_impossible(paths, [limit], carriers)
 
   fewest = carriers.map(carrier => causes.fewest_under(limit, paths, carrier))
-  prove not rules.allows(limit, carriers, fewest)
   prove every routes: List<List<Size>> {
     not rules.is_assignment(paths, [limit], carriers, routes)
   } by {

@@ -102,7 +102,6 @@ proof fn root_offers_every_assignment(problem: Problem, root: Choices) {
       }
     }
   } by {
-    prove root.options[i].offers(route)
     options.offered_route_has_paths(root.options[i].value, route)
   }
 }

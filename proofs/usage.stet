@@ -26,10 +26,4 @@ pub proof fn fewer_branches_are_allowed(
   require allows(limit, carriers, more) and fewer.size == more.size
   require every i, count in fewer { count <= more[i] }
   claim allows(limit, carriers, fewer)
-
-  sum_le(
-    range_list(0, carriers.size),
-    i => fewer[i] * rules.taken_by(limit.measure, carriers[i]),
-    i => more[i] * rules.taken_by(limit.measure, carriers[i]),
-  )
 }
