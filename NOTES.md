@@ -36,9 +36,10 @@ None.
   their own. An antenna is never listed as overloaded.
 - Refusals name whole carriers, and a conflict is cut down by whole carriers. Leaving an antenna out of
   a conflict also lets one carrier's branches share it.
-- On a radio of 16 or 32 alike antennas, ten million steps give a verdict on a request that fills the
-  antennas or their amplifiers with carriers of several branches, or asks for more antennas at one
-  frequency than there are. Other crowded requests on many alike paths may stay undecided.
+- On a radio of 16 or 32 alike antennas, ten million steps give a verdict on a request whose carriers
+  take every antenna at each of a few frequencies, even if that fills each amplifier exactly. They also
+  refuse one that wants more antennas at a frequency, or more power in all, than there is. Other
+  crowded requests on many alike paths may stay undecided.
 - Even a plainly impossible request is undecided if the budget is too small to look at it. An empty
   request fits with no steps.
 - A request's error names its first malformed carrier. If that has several mistakes, it's the first of

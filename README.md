@@ -1,6 +1,6 @@
 # carrierfit
 A library for C programs that tells whether a radio can transmit a set of carriers. It compiles the
-product's capability sheet, and then assigns each requested carrier to a signal path or explains
+product's capability sheet, and then assigns each requested carrier to signal paths or explains
 which limit blocks the request. Configuring the equipment stays with the caller.
 
 ## Try it
@@ -9,9 +9,9 @@ This builds the library, and the small caller in hosts/c/plan.c:
     stet release carrierfit.stet --lib c -o dist/c
     cc -O2 -iquote dist/c hosts/c/plan.c dist/c/libcarrierfit.a -pthread -o dist/plan
 
-Give it a sheet, a step budget and some carriers. Each is `CENTER_KHZ,WIDTH_KHZ,POWER_MW`, and then
-`,PATH` to pin it. It exits with 0 for assigned, 1 for refused, 2 for bad input or a failed write,
-and 3 for undecided.
+Give it a sheet, a step budget and some carriers. Each is `CENTER_KHZ,WIDTH_KHZ,POWER_MW`, then
+`xBRANCHES` if it has several, and then `,PATHS` to pin it, with spaces between them. It exits with 0
+for assigned, 1 for refused, 2 for bad input or a failed write, and 3 for undecided.
 
     $ dist/plan sheets/heron.sheet 100000 1815000,20000,40000 1870000,20000,20000 2140000,20000,40000,A1
     Heron 2T dual band: assigned
@@ -23,6 +23,38 @@ and 3 for undecided.
     Heron 2T dual band: refused
       every way to place carriers 1, 2 and 4 breaks amplifier PA-A (60000 mW) or amplifier PA-B (60000 mW)
 
+## Several antennas
+A carrier that's sent from several antennas at once has a *branch* for each. Every branch takes the
+carrier's full width and power, and its own slots, under each limit on its path. No two of a carrier's
+branches share a path or an antenna. Each pin gets one branch, and the others are free.
+
+sheets/egret.sheet has two antennas:
+
+    product Egret 2T
+
+    path A3 1805000 to 1880000 kHz
+    path B3 1805000 to 1880000 kHz
+    path A1 2110000 to 2170000 kHz
+    path B1 2110000 to 2170000 kHz
+
+    amplifier PA-A 60000 mW on A3 A1
+    amplifier PA-B 60000 mW on B3 B1
+
+    antenna A 200 kHz on A3 A1
+    antenna B 200 kHz on B3 B1
+
+The first request sends a carrier in each band from both antennas. In the second, the new carrier
+would touch the other on either antenna, and they have to be 200 kHz apart.
+
+    $ dist/plan sheets/egret.sheet 100000 1815000,20000,40000x2 "2140000,20000,20000x2,A1 B1"
+    Egret 2T: assigned
+      carrier 1 on paths A3 B3
+      carrier 2 on paths A1 B1
+
+    $ dist/plan sheets/egret.sheet 100000 1815000,20000,40000x2 1830000,10000,10000
+    Egret 2T: refused
+      every way to place carriers 1 and 2 breaks antenna A (200 kHz gap) or antenna B (200 kHz gap)
+
 ## Sheets
 A sheet has one statement on each line, and `#` begins a comment.
 
@@ -30,14 +62,15 @@ A sheet has one statement on each line, and `#` begins a comment.
 |-|-|
 | `product NAME` | The product's name, which may have several words. |
 | `path NAME LOW to HIGH kHz` | A signal path, and the range that it can transmit in, including both ends. |
-| `amplifier NAME POWER mW on PATHS` | The carriers on these paths have at most this much power in all. |
+| `amplifier NAME POWER mW on PATHS` | The branches on these paths have at most this much power in all. |
 | `span NAME WIDTH kHz on PATHS` | From the lowest edge of a carrier on these paths to the highest is at most this far. |
-| `slots NAME COUNT on PATHS` | These paths share this many processing slots, and a carrier takes one. |
-| `slots NAME COUNT of WIDTH kHz on PATHS` | The same, but a carrier takes as many slots as are needed to cover its width. |
+| `slots NAME COUNT on PATHS` | These paths share this many processing slots, and a branch takes one. |
+| `slots NAME COUNT of WIDTH kHz on PATHS` | The same, but a branch takes as many slots as are needed to cover its width. |
+| `antenna NAME GAP kHz on PATHS` | Any two carriers on these paths are at least this far apart, edge to edge. With 0 they may touch. |
 
-Amplifiers, spans and slots are all *limits*. `PATHS` is one or more paths that are declared above,
-with spaces between them, and a path may be under any number of limits. Numbers are whole, from 0 to
-4294967295.
+Amplifiers, spans, slots and antennas are all *limits*. `PATHS` is one or more paths that are declared
+above, with spaces between them. A path may be under any number of limits, but only one antenna.
+Numbers are whole, from 0 to 4294967295.
 
 ## Calling it from C
 dist/c/carrierfit.h documents each type and function.
@@ -76,6 +109,15 @@ int main(void) {
 }
 ```
 
+A carrier has one branch and no pins unless it says otherwise. An assignment has a list for each
+carrier, with the indexes of its paths in the sheet's order.
+
+```c
+int64_t pins[] = {carrierfit_Sheet_find_path(&sheet.ok, (carrierfit_Bytes){(const uint8_t *)"A", 1}).value};
+carrier.branches = (carrierfit_U32OrNone){.is_some = true, .value = 2};
+carrier.pins = (carrierfit_IntList){.data = pins, .size = 1};
+```
+
 Several threads may use one sheet at once. Text has no zero byte after it. Indexes count from 0, but
 messages count carriers from 1.
 
@@ -83,20 +125,29 @@ Each reason for a refusal has a message, the carriers and limits that it's about
 
 | Cause | What it means |
 |-|-|
+| `outside_pinned_path` | The carrier is pinned to a path whose range doesn't hold it. It has that path's index. |
 | `out_of_range` | No path's range holds the carrier. |
-| `outside_pinned_path` | The carrier is pinned to a path whose range doesn't hold it. |
-| `over_limit` | The carriers have no way around the limit, and need more than it allows. It has both numbers. |
+| `too_few_antennas` | The carrier has more branches than there are antennas with a path that holds it, where such a path with no antenna counts as one. It has both numbers, and the limits are those antennas. |
+| `over_limit` | The carriers have branches with no way around the limit, which need more than it allows. It has both numbers, and `needed` takes 128 bits. The limit is never an antenna. |
 | `conflict` | Every way to place the carriers breaks one of the limits. Without any one of these carriers or limits, the rest of them would fit. |
 | `broad_conflict` | The same, but the steps ran short while it was being cut down, so it may name more than it has to. |
 
 ## Time and memory
 A step is one look at one carrier. A request for a dozen carriers usually takes a few thousand, and
 ten million take about 0.1 s on a sheet of 64 paths. Steps get slower on much larger sheets, so ten
-million can take 1 s on 1,000 paths, and 10 s on 4,000 paths or with 4,000 limits on one path. Some
-requests that nearly fill a radio with many alike paths stay undecided under any practical budget.
+million can take 1 s on 1,000 paths, and 10 s on 4,000 paths or with 4,000 limits on one path.
 
-Memory grows with the square of the number of carriers, to about 20 MB for 1,000 on 250 paths, and
-500 MB for four times as many of each. A sheet with a limit for each path grows with the square of
+A look at a carrier covers all of its branches, so ten million steps can take 1 s on 32 antennas.
+Placing one carrier on 2,000 of 4,000 antennas takes 0.6 s, and on 10,000 of 20,000 takes minutes.
+Asking for more branches than there are antennas costs nothing extra.
+
+Some requests that nearly fill a radio with many alike paths stay undecided under any practical budget.
+One is a carrier that's too strong for what the others must leave of each amplifier, though not for
+what they leave in all.
+
+Memory grows with the square of the number of carriers, to about 25 MB for 1,000 on 250 paths, and
+550 MB for four times as many of each. If they have several branches, it follows carriers times
+branches in all. A sheet with a limit for each path grows with the square of
 its paths, to 100 MB for 40,000. Running out of memory ends the process, unless the call is inside
 `carrierfit_TRY`, which can also cap it:
 
@@ -110,32 +161,36 @@ its paths, to 100 MB for 40,000. Running out of memory ends the process, unless 
 For every text, with its meaning as grammar.stet defines it:
 - A compiled sheet has just the product, paths and limits that its text states, in order and with
   their numbers. Each limit is on all the paths that its line lists, and on no others.
-- A text is an error exactly when it has a mistake, and the error has the first one's kind and line.
+- A text is an error exactly when it has a mistake, such as a second antenna on a path, and the error
+  has the first one's kind and line.
 - Looking up a path's name gives a path with that name, if there is one.
 
 For every compiled sheet, request and budget, with an assignment as rules.stet defines it:
-- An assignment has a path for each carrier, keeps its full width inside that path's range, leaves a
-  pinned carrier on its pin, and exceeds no amplifier, span or pool of slots. harms.stet says each of
-  these again in other terms, which are proved too. The search checks every assignment before it
-  returns one, and the proof is that this check is exact.
+- An assignment gives each carrier all its branches, on different paths and antennas, in the sheet's
+  order. It keeps each one's full width inside its path's range, keeps every pin, and exceeds no
+  amplifier, span or pool of slots with every branch counted. No two carriers on an antenna are closer
+  than its gap. harms.stet says each of these again in other terms, which are proved too. The search
+  checks every assignment before it returns one, and the proof is that this check is exact.
 - A request is only refused if it has no assignment, so running out of steps is never a refusal.
 - The carriers that a reason lists have no assignment even by themselves, under just the limits that
   it lists.
-- A refusal gives every carrier that has no path, and then every limit that's overloaded by itself,
-  in order. If there are none, it gives one conflict.
-- A reason's cause is right. An `over_limit` has the limit's own budget, all the carriers that can
-  only use its paths, and the least budget that they'd need. A `conflict` names nothing that it
-  needn't. A `broad_conflict` is only given after half of the steps are used, to within one for each
-  carrier.
+- A refusal gives every carrier that has a reason of its own, and then every limit that's overloaded
+  by itself, in order. If there are none, it gives one conflict.
+- A reason's cause is right. A carrier's own is the first of the three that applies, and
+  `too_few_antennas` has the right numbers and antennas. An `over_limit` has the limit's own budget,
+  all the other carriers that must put a branch under it, and the least budget that their fewest
+  branches would need. A `conflict` names nothing that it needn't. A `broad_conflict` is only given
+  after half of the steps are used, to within one for each carrier.
 - The steps that are counted stay within the budget. A search pays for each pass over the carriers in
   which it enforces a limit, adds several up or chooses a carrier. That's a step for each carrier,
   though for a refusal it's only proved to be at least one step.
 - An answer is only undecided when fewer steps are left than there are carriers, and never if the
-  budget is as large as progress.stet says. For any four carriers with two usable paths each, under
-  five limits, 21,000 steps are enough. That figure grows with the number of ways to place the
-  carriers, so it promises nothing for a large request unless most of it is pinned.
-- A request is an error exactly when it has 2^31 carriers or more, or a carrier has no width or is
-  pinned to a path that doesn't exist. The error names the first such carrier, and its mistake.
+  budget is as large as progress.stet says. For any four carriers with one branch and two usable
+  paths each, under five limits, 21,000 steps are enough. That figure grows with the number of ways to
+  place the carriers, so it promises nothing for a large request unless most of it is pinned.
+- A request is an error exactly when it has 2^31 carriers or more, or a carrier has no width, a pin
+  to a path that doesn't exist, no branches, more pins than branches or a repeated pin. The error names
+  the first such carrier, and the first of those mistakes that it has.
 - Compiling and fitting always end, and no call panics.
 
 The proofs assume that memory doesn't run out. They trust Stet's libraries, such as its bit sets and
@@ -146,12 +201,16 @@ its splitting of text, and the generated C interface.
 - That the functions which give a sheet's product, paths and limits' names return the right ones.
 - That the search needs far fewer steps than the proved figure, and that a larger budget never changes
   an assignment or a refusal into something else.
+- That ten million steps decide the requests to 16 and 32 antennas in tests/arrays.tests, which fill
+  the antennas or the amplifiers exactly, or ask for just too much.
 - That enough steps turn a `broad_conflict` into a `conflict`.
 - That a call's work and memory follow its steps and the size of its sheet. test/work.sh measures them
-  on sheets of up to 400 paths. Far larger ones cost more, as do hundreds of limits on one path.
+  on sheets of up to 400 paths. Far larger ones cost more, as do hundreds of limits on one path
+  and hundreds of branches that have a choice of paths.
 - The C caller, sharing a sheet among threads, capping memory, and requests of up to 1,024 carriers.
 
 The definitions that the proofs use could be wrong, so they're tested too. Verdicts and reasons are
-compared with tests/model.tests, which tries every assignment of small random radios. Sheets of up
+compared with tests/model.tests, which tries every assignment of small random radios, with and without
+antennas and branches. Sheets of up
 to 200 paths are compiled in many layouts, with and without mistakes. test/hosts.sh runs the tests in
 hosts/c/.

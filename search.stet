@@ -14,7 +14,8 @@ import ./reach { is_stranded }
 import ./steps { OutOfSteps, spend }
 import ./strategy { Strategy }
 
-// Choices that are yet to be searched, and the carrier whose choice led to them.
+// A branch of the search, and not of a carrier: choices that are yet to be searched, and the
+// carrier whose choice led to them.
 type Branch { choices: Choices, carrier: Size? }
 
 spec fn Branch.is_of(self, problem: Problem) -> Bool {
