@@ -1,7 +1,11 @@
 # Notes
 
 ## Open questions about the spec
-None.
+- When carriers can't all stay, should the answer be that of the same request without present paths
+  even on a tight budget? It can't always be, since finding that they can't stay takes steps, and
+  rule 7 outranks it. So the rest of the search gets the steps that are left. If those run short, the
+  answer may be undecided, or its conflict cut down differently, where the same budget would have
+  been enough without present paths.
 
 ## Rules that must always hold
 1. When I'm told that my carriers fit, each has all its branches, on different paths and antennas,
@@ -17,12 +21,19 @@ None.
    that it names.
 7. A search ends, and takes no more steps than I allowed.
 8. A mistake in a sheet or a request is reported. It's never guessed at, and never crashes my tool.
+9. If my new carriers can be added without moving any that's on air, I'm never given an assignment
+   that moves one.
+10. Saying where my carriers are today never gets a request refused that would fit.
 
 ## Other rules
 - A carrier's frequency is its center. An odd width puts its edges on half kilohertz, which are
   compared exactly. A span's `needed` is then rounded up.
 - A branch is never split between paths, even if their ranges meet.
 - Different carriers may overlap on a path that has no antenna.
+- A pin outranks a present path. A carrier whose pins leave too few branches for its present paths is
+  moved, and that's no error. A path may be both, and then takes one branch.
+- If the steps run out before it's known whether every carrier can stay, the answer is undecided, even
+  if an assignment that moves one would be easy to find.
 - A carrier of 0 mW is allowed, and still takes its span and slots.
 - The same sheet, request and budget always give the same answer. If several assignments exist, no
   particular one is promised.
@@ -43,7 +54,8 @@ None.
 - Even a plainly impossible request is undecided if the budget is too small to look at it. An empty
   request fits with no steps.
 - A request's error names its first malformed carrier. If that has several mistakes, it's the first of
-  these: a zero width, an unknown pin, zero branches, more pins than branches, and a repeated pin.
+  these: a zero width, an unknown pin, zero branches, more pins than branches, a repeated pin, an
+  unknown present path, more present paths than branches, and a repeated present path.
 - A request of 2^31 carriers or more is an error, whatever they are, since its sums could overflow.
   Sheets and requests have no other maximum size.
 - Cutting a conflict down is paid for from the same budget, and costs extra where it has more than
