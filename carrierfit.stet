@@ -34,6 +34,9 @@ pub type RequestError =
   | zero_branches(Size)
   | more_pins_than_branches(Size)
   | repeated_pin(Size)
+  | unknown_present_path(Size)
+  | more_present_paths_than_branches(Size)
+  | repeated_present_path(Size)
 
 // Assigns each carrier's branches to paths, or says why that can't be done. A step is one look at
 // one carrier. Free the answer with carrierfit_drop_Answer.
@@ -114,6 +117,11 @@ export fn fit(sheet: Sheet, carriers: [Carrier], max_steps: u64) -> Answer fails
     if branch_count(carrier) == 0 { fail :zero_branches(i) }
     if carrier.pins.size > branch_count(carrier) { fail :more_pins_than_branches(i) }
     if has_repeat(carrier.pins) { fail :repeated_pin(i) }
+
+    present = carrier.present_paths
+    if present.any(path => not 0 <= path < sheet.paths.size) { fail :unknown_present_path(i) }
+    if present.size > branch_count(carrier) { fail :more_present_paths_than_branches(i) }
+    if has_repeat(present) { fail :repeated_present_path(i) }
   }
 
   var steps_left = max_steps
@@ -130,16 +138,21 @@ spec fn error_in(carrier: Carrier, index: Size, path_count: Int) -> RequestError
   if any pin in carrier.pins { not 0 <= pin < path_count } { return :unknown_pin(index) }
   if branches_of(carrier) == 0 { return :zero_branches(index) }
   if carrier.pins.size > branches_of(carrier) { return :more_pins_than_branches(index) }
-  if carrier.pins.all_distinct(pin => pin) { none } else { :repeated_pin(index) }
+  if not carrier.pins.all_distinct(pin => pin) { return :repeated_pin(index) }
+
+  present = carrier.present_paths
+  if any path in present { not 0 <= path < path_count } { return :unknown_present_path(index) }
+  if present.size > branches_of(carrier) { return :more_present_paths_than_branches(index) }
+  if present.all_distinct(path => path) { none } else { :repeated_present_path(index) }
 }
 
-fn has_repeat(pins: [Int]) -> Bool {
-  proved require every pin in pins { Size.of(pin) is not none }
-  claim result != pins.all_distinct(pin => pin)
+fn has_repeat(paths: [Int]) -> Bool {
+  proved require every path in paths { Size.of(path) is not none }
+  claim result != paths.all_distinct(path => path)
 
   var seen = BitSet.new()
-  for pin in pins {
-    if not seen.add(Size(pin)) { return true }
+  for path in paths {
+    if not seen.add(Size(path)) { return true }
   }
 
   false

@@ -65,6 +65,7 @@ test "an error names the first malformed carrier, and its width before its pin" 
 test "a carrier's mistakes are judged in order" {
   sheet = two_amplifiers()
   var wrong = Carrier { ..carrier(1, pins: [1, 1, 2]), width_khz: 0, branches: 0 }
+  wrong.present_paths = [0, 0, 0, each(-1, 2)]
   expect fit(sheet, [wrong], 0) fails :zero_width(0)
   wrong.width_khz = 1
   expect fit(sheet, [wrong], 0) fails :unknown_pin(0)
@@ -74,6 +75,17 @@ test "a carrier's mistakes are judged in order" {
   expect fit(sheet, [wrong], 0) fails :more_pins_than_branches(0)
   wrong.branches = 3
   expect fit(sheet, [wrong], 0) fails :repeated_pin(0)
+  wrong.pins = [1]
+  expect fit(sheet, [wrong], 0) fails :unknown_present_path(0)
+  wrong.present_paths = [0, 1, 0, 0]
+  expect fit(sheet, [wrong], 0) fails :more_present_paths_than_branches(0)
+  wrong.present_paths = [0, 1, 0]
+  expect fit(sheet, [wrong], 0) fails :repeated_present_path(0)
+}
+
+test "a bad present path is named before a later carrier's mistakes" {
+  carriers = [carrier(1), Carrier { ..carrier(1), present_paths: [2] }, carrier(1, pins: [2])]
+  expect fit(two_amplifiers(), carriers, plenty) fails :unknown_present_path(1)
 }
 
 test "a carrier's paths are listed in the sheet's order, whatever the order of its pins" {

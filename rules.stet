@@ -12,6 +12,8 @@ pub data Carrier {
   branches: u32? = none,
   // The indexes of paths that each have to get one of its branches.
   pins: List<Int> = [],
+  // The indexes of the paths that it's on today, in any order. A new carrier has none.
+  present_paths: List<Int> = [],
 }
 
 // A carrier's route is the indexes of its branches' paths, in ascending order.
