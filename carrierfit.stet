@@ -12,8 +12,9 @@ import ./problem { Problem, branch_count }
 import ./progress { steps_to_decide }
 import ./reasons { Reason, explain, is_full_list }
 import ./rules { Carrier, branches_of, is_assignment, is_impossible }
-import ./search { passes_made, search }
+import ./search { passes_made }
 import ./sheet { Sheet }
+import ./staying { search_staying_first }
 
 pub type Verdict =
   // The steps ran out first, so the carriers may or may not fit.
@@ -38,8 +39,9 @@ pub type RequestError =
   | more_present_paths_than_branches(Size)
   | repeated_present_path(Size)
 
-// Assigns each carrier's branches to paths, or says why that can't be done. A step is one look at
-// one carrier. Free the answer with carrierfit_drop_Answer.
+// Assigns each carrier's branches to paths, or says why that can't be done. It only moves carriers
+// off their present paths if they can't all stay. A step is one look at one carrier. Free the
+// answer with carrierfit_drop_Answer.
 export fn fit(sheet: Sheet, carriers: [Carrier], max_steps: u64) -> Answer fails RequestError {
   spec whole = Problem { paths: sheet.paths, limits: sheet.limits, carriers }
 
@@ -161,7 +163,7 @@ fn has_repeat(paths: [Int]) -> Bool {
 fn decide(problem: Problem, edit steps_left: u64) -> Verdict {
   proved require problem.is_small_enough() and problem.is_well_formed()
 
-  found = search(problem, edit steps_left) catch _ { return :undecided }
+  found = search_staying_first(problem, edit steps_left) catch _ { return :undecided }
   if found is some(routes) {
     :assigned(routes)
   } else {

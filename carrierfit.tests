@@ -93,3 +93,32 @@ test "a carrier's paths are listed in the sheet's order, whatever the order of i
   expect fit(two_amplifiers(), [both], plenty).verdict == :assigned([[0, 1]])
   expect fit(two_amplifiers(), [both, carrier(1)], plenty).verdict is :refused(_)
 }
+
+fn on_air(power_mw: u32, take present_paths: List<Int>) -> Carrier {
+  Carrier { ..carrier(power_mw), present_paths }
+}
+
+test "a carrier stays on its present path, and is only moved to make room" {
+  sheet = two_amplifiers()
+  path = Size(each(0, 1))
+  expect fit(sheet, [on_air(10, [path]), carrier(35)], plenty).verdict
+    == :assigned([[path], [1 - path]])
+  expect fit(sheet, [on_air(10, [path]), carrier(35, 120)], plenty).verdict == :assigned([[1], [0]])
+}
+
+test "a pin outranks a present path, and a path that's both takes one branch" {
+  sheet = two_amplifiers()
+  expect fit(sheet, [Carrier { ..on_air(1, [0]), pins: [1] }], plenty).verdict == :assigned([[1]])
+  expect fit(sheet, [Carrier { ..on_air(1, [0]), pins: [0] }, on_air(1, [1])], plenty).verdict
+    == :assigned([[0], [1]])
+}
+
+test "running out of steps never moves a carrier that could stay" {
+  var carriers = [18, 16, 12, 12, 12, 10].map(power => carrier(u32(power)))
+  carriers[5].present_paths = [1]
+  full = fit(two_amplifiers(), carriers, plenty)
+  expect full.verdict is :assigned(routes) and routes[5] == [1]
+  for budget in 0..full.steps_used {
+    expect fit(two_amplifiers(), carriers, budget).verdict == :undecided
+  }
+}

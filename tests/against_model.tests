@@ -286,6 +286,58 @@ test "a larger budget is left unspent, and never changes a verdict" {
   expect total_steps < if has_antennas or has_branches { 100_000 } else { 50_000 }
 }
 
+fn all_stay(carriers: [Carrier], routes: [List<Size>]) -> Bool {
+  for i, carrier in carriers {
+    if not model.stays(carrier, routes[i]) { return false }
+  }
+
+  true
+}
+
+test "carriers stay if the model can leave them, and otherwise their present paths change nothing" {
+  has_antennas = each(false, true)
+  has_branches = each(false, true)
+  var rng = random.new(each(0..3)), rescued = 0, moved = 0, refused = 0
+  for _ in 0..500 {
+    radio = model.random_radio(edit rng, has_antennas)
+    fresh = model.random_request(edit rng, radio, has_branches)
+    carriers = model.put_on_air(edit rng, radio, fresh)
+    sheet = compile(radio.sheet_text())
+    verdict = fit(sheet, carriers, 1_000_000).verdict
+    fresh_verdict = fit(sheet, fresh, 1_000_000).verdict
+    if radio.can_leave_in_place(carriers) {
+      expect verdict is :assigned(routes)
+        and radio.allows(carriers, routes)
+        and all_stay(carriers, routes)
+      rescued += Int(fresh_verdict is :assigned(others) and not all_stay(carriers, others))
+    } else {
+      expect verdict == fresh_verdict and verdict != :undecided
+      if verdict is :assigned(_) { moved += 1 } else { refused += 1 }
+    }
+  }
+
+  expect rescued >= 10 and moved >= 10 and refused >= 40
+}
+
+test "a small budget never moves carriers needlessly, or refuses them" (seed: u32, budget: u8) {
+  has_antennas = each(false, true)
+  has_branches = each(false, true)
+  var rng = random.new(seed)
+  radio = model.random_radio(edit rng, has_antennas)
+  fresh = model.random_request(edit rng, radio, has_branches)
+  carriers = model.put_on_air(edit rng, radio, fresh)
+  answer = fit(compile(radio.sheet_text()), carriers, budget)
+  expect answer.steps_used <= budget
+  match answer.verdict {
+    :assigned(routes) => {
+      expect radio.allows(carriers, routes)
+      expect all_stay(carriers, routes) == radio.can_leave_in_place(carriers)
+    }
+    :refused(reasons) => check_refusal(radio, fresh, reasons)
+    :undecided => expect answer.steps_used + u64(carriers.size) > budget
+  }
+}
+
 test "the largest and smallest numbers get the model's verdict" {
   most = 4294967295
   radio = model.Radio {

@@ -102,7 +102,19 @@ fn Radio.keeps_budgets(self, carriers: [Carrier], routes: [List<Size>]) -> Bool 
 }
 
 pub fn Radio.can_transmit(self, carriers: [Carrier]) -> Bool {
-  choices = carriers.map(carrier => @routes_for(carrier))
+  @has_assignment_among(carriers, carriers.map(carrier => @routes_for(carrier)))
+}
+
+pub fn stays(carrier: Carrier, route: [Size]) -> Bool {
+  carrier.present_paths.all(path => route.has(Size(path)))
+}
+
+pub fn Radio.can_leave_in_place(self, carriers: [Carrier]) -> Bool {
+  choices = carriers.map(carrier => @routes_for(carrier).filter(route => stays(carrier, route)))
+  @has_assignment_among(carriers, choices)
+}
+
+fn Radio.has_assignment_among(self, carriers: [Carrier], choices: [List<List<Size>>]) -> Bool {
   var ways = 1
   for routes in choices { ways *= routes.size }
 
@@ -204,4 +216,16 @@ fn add_branches(edit rng: random.Rng, radio: Radio, edit carrier: Carrier) {
   while carrier.pins.size < count and rng.chance(0.1) {
     carrier.pins.push_unique(rng.below(radio.ranges.size))
   }
+}
+
+// Says that some of the carriers are on air, on any paths at all.
+pub fn put_on_air(edit rng: random.Rng, radio: Radio, request: [Carrier]) -> List<Carrier> {
+  var carriers = copy request
+  for edit carrier in carriers {
+    while carrier.present_paths.size < branches(carrier) and rng.chance(0.6) {
+      carrier.present_paths.push_unique(rng.below(radio.ranges.size))
+    }
+  }
+
+  carriers
 }
