@@ -33,3 +33,9 @@ fn pin_in_place(carrier: Carrier) -> Carrier {
   for path in carrier.present_paths { paths.add(Size(path)) }
   Carrier { ..carrier, pins: paths.list().map(path => Int(path)) }
 }
+
+// Returns true if a carrier is moved by the paths that it was assigned, because they leave out one
+// of its present paths.
+export fn is_moved(carrier: Carrier, route: [Int]) -> Bool {
+  carrier.present_paths.any(path => not route.has(path))
+}

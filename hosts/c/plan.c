@@ -8,7 +8,14 @@
 
 enum { ASSIGNED, REFUSED, BAD_INPUT, UNDECIDED };
 
-static const char usage[] = "usage: plan SHEET MAX_STEPS [CENTER_KHZ,WIDTH_KHZ,POWER_MW[xBRANCHES][,PATHS]]...";
+static const char usage[] =
+  "usage: plan SHEET MAX_STEPS [CENTER_KHZ,WIDTH_KHZ,POWER_MW[xBRANCHES][,PATHS] [@PRESENT_PATHS]]...";
+
+// The index of a path that the sheet doesn't have.
+enum { NO_PATH = -1 };
+
+// The arguments that a carrier was read from, for its errors.
+typedef struct { const char *carrier, *present_paths; } Source;
 
 // The library's text has no zero byte after it.
 #define TEXT(text) (int)(text).size, (text).data
@@ -51,16 +58,15 @@ static bool read_number(const char **text, uint64_t max, uint64_t *number) {
 }
 
 // Reads path names that have spaces between them. Free the list's data with free.
-static carrierfit_IntList read_pins(const carrierfit_Sheet *sheet, const char *argument, const char *names) {
-  carrierfit_IntList pins = {.data = calloc(strlen(names) + 1, sizeof *pins.data)};
-  if (!pins.data) give_up("plan", "out of memory");
+static carrierfit_IntList read_paths(const carrierfit_Sheet *sheet, const char *names) {
+  carrierfit_IntList paths = {.data = calloc(strlen(names) + 1, sizeof *paths.data)};
+  if (!paths.data) give_up("plan", "out of memory");
   for (;;) {
     carrierfit_Bytes name = {(const uint8_t *)names, strcspn(names, " ")};
     carrierfit_IntOrNone path = carrierfit_Sheet_find_path(sheet, name);
-    if (!path.is_some) give_up(argument, "the sheet has no such path");
-    pins.data[pins.size++] = path.value;
+    paths.data[paths.size++] = path.is_some ? path.value : NO_PATH;
     names += name.size;
-    if (*names == '\0') return pins;
+    if (*names == '\0') return paths;
     names += strspn(names, " ");
   }
 }
@@ -84,11 +90,35 @@ static carrierfit_Carrier read_carrier(const carrierfit_Sheet *sheet, const char
     }
     carrier.branches = (carrierfit_U32OrNone){true, branches};
   }
-  if (*rest == ',') carrier.pins = read_pins(sheet, argument, rest + 1);
+  if (*rest == ',') carrier.pins = read_paths(sheet, rest + 1);
+  for (size_t i = 0; i < carrier.pins.size; i++) {
+    if (carrier.pins.data[i] == NO_PATH) give_up(argument, "the sheet has no such path");
+  }
   return carrier;
 }
 
-static int print_verdict(const carrierfit_Sheet *sheet, const carrierfit_Verdict *verdict) {
+// Returns the number of carriers. An unknown present path is left for the library to report, after
+// its carrier's other mistakes.
+static size_t read_request(const carrierfit_Sheet *sheet, char **arguments, carrierfit_Carrier *carriers,
+                           Source *sources) {
+  size_t count = 0;
+  for (const char *argument; (argument = *arguments); arguments++) {
+    if (argument[0] != '@') {
+      carriers[count] = read_carrier(sheet, argument);
+      sources[count++] = (Source){.carrier = argument};
+      continue;
+    }
+
+    if (count == 0 || sources[count - 1].present_paths) give_up(argument, "expected a carrier just before this");
+    if (argument[1] == '\0') give_up(argument, "expected the names of present paths");
+    carriers[count - 1].present_paths = read_paths(sheet, argument + 1);
+    sources[count - 1].present_paths = argument;
+  }
+  return count;
+}
+
+static int print_verdict(const carrierfit_Sheet *sheet, const carrierfit_Carrier *carriers,
+                         const carrierfit_Verdict *verdict) {
   carrierfit_Str product = carrierfit_Sheet_product_name(sheet);
   switch (verdict->kind) {
   case carrierfit_Verdict_assigned:
@@ -100,7 +130,7 @@ static int print_verdict(const carrierfit_Sheet *sheet, const carrierfit_Verdict
         carrierfit_Path path = carrierfit_Sheet_path_list(sheet).data[route.data[branch]];
         printf(" %.*s", TEXT(path.name));
       }
-      putchar('\n');
+      puts(carrierfit_is_moved(&carriers[i], (carrierfit_IntSlice){route.data, route.size}) ? " (moved)" : "");
     }
     return ASSIGNED;
   case carrierfit_Verdict_refused:
@@ -115,18 +145,25 @@ static int print_verdict(const carrierfit_Sheet *sheet, const carrierfit_Verdict
   }
 }
 
-static _Noreturn void reject_request(char **arguments, carrierfit_RequestError error) {
+static _Noreturn void reject_request(const Source *sources, carrierfit_RequestError error) {
   switch (error.kind) {
   case carrierfit_RequestError_zero_width:
-    give_up(arguments[error.zero_width], "the width can't be 0");
+    give_up(sources[error.zero_width].carrier, "the width can't be 0");
   case carrierfit_RequestError_unknown_pin:
-    give_up(arguments[error.unknown_pin], "the sheet has no such path");
+    give_up(sources[error.unknown_pin].carrier, "the sheet has no such path");
   case carrierfit_RequestError_zero_branches:
-    give_up(arguments[error.zero_branches], "the number of branches can't be 0");
+    give_up(sources[error.zero_branches].carrier, "the number of branches can't be 0");
   case carrierfit_RequestError_more_pins_than_branches:
-    give_up(arguments[error.more_pins_than_branches], "there are more pins than branches");
+    give_up(sources[error.more_pins_than_branches].carrier, "there are more pins than branches");
   case carrierfit_RequestError_repeated_pin:
-    give_up(arguments[error.repeated_pin], "a pin is repeated");
+    give_up(sources[error.repeated_pin].carrier, "a pin is repeated");
+  case carrierfit_RequestError_unknown_present_path:
+    give_up(sources[error.unknown_present_path].present_paths, "the sheet has no such present path");
+  case carrierfit_RequestError_more_present_paths_than_branches:
+    give_up(sources[error.more_present_paths_than_branches].present_paths,
+            "there are more present paths than branches");
+  case carrierfit_RequestError_repeated_present_path:
+    give_up(sources[error.repeated_present_path].present_paths, "a present path is repeated");
   default:
     give_up("plan", "too many carriers");
   }
@@ -143,21 +180,24 @@ int main(int argc, char **argv) {
   if (!read_number(&rest, UINT64_MAX, &max_steps) || *rest) give_up(argv[2], "expected a number of steps");
 
   carrierfit_Sheet sheet = load_sheet(argv[1]);
-  char **arguments = argv + 3;
-  size_t count = argc - 3;
-  carrierfit_Carrier *carriers = calloc(count + 1, sizeof *carriers);
-  if (!carriers) give_up("plan", "out of memory");
-  for (size_t i = 0; i < count; i++) carriers[i] = read_carrier(&sheet, arguments[i]);
+  carrierfit_Carrier *carriers = calloc(argc, sizeof *carriers);
+  Source *sources = calloc(argc, sizeof *sources);
+  if (!carriers || !sources) give_up("plan", "out of memory");
+  size_t count = read_request(&sheet, argv + 3, carriers, sources);
 
   carrierfit_AnswerOrRequestError answer =
     carrierfit_fit(&sheet, (carrierfit_CarrierSlice){carriers, count}, max_steps);
-  if (answer.kind == carrierfit_AnswerOrRequestError_failed) reject_request(arguments, answer.failed);
+  if (answer.kind == carrierfit_AnswerOrRequestError_failed) reject_request(sources, answer.failed);
 
-  int status = print_verdict(&sheet, &answer.ok.verdict);
+  int status = print_verdict(&sheet, carriers, &answer.ok.verdict);
   if (fflush(stdout) != 0 || ferror(stdout)) give_up("plan", strerror(errno));
   carrierfit_drop_Answer(&answer.ok);
   carrierfit_drop_Sheet(&sheet);
-  for (size_t i = 0; i < count; i++) free(carriers[i].pins.data);
+  for (size_t i = 0; i < count; i++) {
+    free(carriers[i].pins.data);
+    free(carriers[i].present_paths.data);
+  }
   free(carriers);
+  free(sources);
   return status;
 }

@@ -127,8 +127,58 @@ check 1 'Three: refused
 check 2 "50000,10000,1x0: the number of branches can't be 0" "$three" $plenty 50000,10000,1x0
 check 2 '50000,10000,1x1,P R: there are more pins than branches' "$three" $plenty '50000,10000,1x1,P R'
 check 2 '50000,10000,1x2,P P: a pin is repeated' "$three" $plenty '50000,10000,1x2,P P'
+
+# A carrier stays if it gets all of its present paths, whatever others it gets.
+for present in @Q '@R Q'; do
+  check 0 'Three: assigned
+  carrier 1 on paths Q R' "$three" $plenty 50000,10000,1x2 "$present"
+done
+check 0 'Three: assigned
+  carrier 1 on paths P R (moved)' "$three" $plenty 50000,10000,1x2 '@P Q'
+
 echo 'antenna Z 0 kHz on R' >>"$three"
 check 2 "$three: line 7: path R already has an antenna" "$three" $plenty
+
+# Carriers that are on air are only moved if they can't all stay.
+egret=sheets/egret.sheet
+check 0 'Egret 2T: assigned
+  carrier 1 on path A3
+  carrier 2 on path B1' $egret $plenty 1815000,20000,20000 @A3 2140000,20000,50000
+check 0 'Egret 2T: assigned
+  carrier 1 on path B3
+  carrier 2 on path A1' $egret $plenty 1815000,20000,20000 @B3 2140000,20000,50000
+check 0 'Egret 2T: assigned
+  carrier 1 on path A3
+  carrier 2 on path B3
+  carrier 3 on path A1' $egret $plenty 1815000,20000,30000 @A3 1870000,20000,30000 @B3 2140000,20000,30000
+check 0 'Egret 2T: assigned
+  carrier 1 on path B3 (moved)
+  carrier 2 on path B3
+  carrier 3 on path A1' $egret $plenty 1815000,20000,30000 @A3 1870000,20000,30000 @B3 2140000,20000,30001
+check 0 'Egret 2T: assigned
+  carrier 1 on path A1 (moved)' $egret $plenty 2140000,20000,20000 @A3
+check 0 'Egret 2T: assigned
+  carrier 1 on path B3 (moved)' $egret $plenty 1815000,20000,20000,B3 @A3
+
+# A refusal doesn't take present paths for pins.
+check 1 'Egret 2T: refused
+  every way to place carriers 1 and 2 breaks amplifier PA-A (60000 mW) or amplifier PA-B (60000 mW)' \
+  $egret $plenty 1815000,20000,40000x2 '@B3 A3' 2140000,20000,20001 @A1
+check 1 'Egret 2T: refused
+  carrier 1 needs 1897500 to 1902500 kHz, which no path covers' $egret $plenty 1900000,5000,1000 @A3
+
+for present in @Z '@A3 B3 Z' '@A3 ' '@ '; do
+  check 2 "$present: the sheet has no such present path" $egret $plenty 1815000,20000,1 "$present"
+done
+check 2 '@A3 B3: there are more present paths than branches' $egret $plenty 1815000,20000,1 '@A3 B3'
+check 2 '@A3 A3: a present path is repeated' $egret $plenty 1815000,20000,1x2 '@A3 A3'
+for present in '@A3 B3' @Z; do
+  check 2 "1815000,0,1: the width can't be 0" $egret $plenty 1815000,0,1 "$present"
+done
+check 2 "1,0,3: the width can't be 0" $egret $plenty 1,2,3 @A3 1,0,3 1,2,3 @Z
+check 2 '@A3: expected a carrier just before this' $egret $plenty @A3 1815000,20000,1
+check 2 '@B3: expected a carrier just before this' $egret $plenty 1815000,20000,1x2 @A3 @B3
+check 2 '@: expected the names of present paths' $egret $plenty 1815000,20000,1 @
 
 # README.md shows these.
 check 0 'Egret 2T: assigned
