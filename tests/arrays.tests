@@ -120,3 +120,45 @@ test "any frequencies that each take every antenna can fill the amplifiers, and 
   carriers.append(copies(1, carriers[0].center_khz + 19999, 0, 1))
   expect verdict(count, carriers) is :refused(_)
 }
+
+test "new carriers fill a working radio exactly, and move none that's on air" {
+  var carriers = copies(4, 1835000, 20000, 8) + copies(2, 2140000, 20000, 16)
+  for k in 0..8 {
+    present_paths = [k, k + 8, k + 16, k + 24].map(antenna => 3 * antenna)
+    carriers.push(Carrier { ..copies(1, 1815000, 40000, 4)[0], present_paths })
+  }
+
+  :assigned(routes) = verdict(32, carriers) else panic("assigned")
+  expect routes[6..] == carriers[6..].map(carrier => carrier.present_paths.map(path => Size(path)))
+  expect powers(32, carriers) == List.filled(32, 80000)
+}
+
+test "a full radio keeps its carriers, unless they clash or there's one too many" {
+  count = each(16, 32)
+  var rng = random.new(each(0..5))
+  fresh = layers(edit rng, count)
+  :assigned(fresh_routes) = verdict(count, fresh) else panic("assigned")
+
+  // The antennas are alike, so any order of them is an assignment. Some branches are new.
+  var order = List.filled_by(count, n => n), carriers = copy fresh
+  rng.shuffle(edit order)
+  for i, route in fresh_routes {
+    for path in route {
+      if rng.chance(0.7) {
+        carriers[i].present_paths.push(3 * order[path / 3] + path % 3)
+      }
+    }
+  }
+
+  :assigned(routes) = verdict(count, carriers) else panic("assigned")
+  for i, carrier in carriers {
+    expect carrier.present_paths.all(path => routes[i].has(Size(path)))
+  }
+
+  extra = copies(1, fresh[0].center_khz + 19999, 0, 1)
+  expect verdict(count, carriers + extra) == verdict(count, fresh + extra)
+
+  // Carriers at one frequency can't share the first antenna.
+  for i, route in fresh_routes { carriers[i].present_paths = [route[0] % 3] }
+  expect verdict(count, carriers) == :assigned(fresh_routes)
+}

@@ -75,6 +75,20 @@ pub fn many_pins(size: Size) -> u64 {
   steps_used(antenna, size / 5, carriers, size)
 }
 
+// One carrier is on air on every antenna.
+pub fn many_present_paths(size: Size) -> u64 {
+  var carriers = spread(1, 1, 150_000)
+  carriers[0].branches = u32(size / 5)
+  carriers[0].present_paths = List.filled_by(size / 5, i => i + 2)
+  steps_used(antenna, size / 5, carriers, size)
+}
+
+// Every carrier is on air on one path, which can't hold them all.
+pub fn many_moves(size: Size) -> u64 {
+  carriers = spread(size, 1).map(carrier => Carrier { ..carrier, present_paths: [0] })
+  steps_used("amplifier PA 10 mW on A", 1, carriers, 100 * size)
+}
+
 pub fn too_many_branches(size: Size) -> u64 {
   var carriers = spread(1, 1, 150_000)
   carriers[0].branches = u32(size * size)
