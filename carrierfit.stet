@@ -9,12 +9,12 @@ import ./compile
 import ./harms
 import ./load { max_carriers }
 import ./problem { Problem, branch_count }
-import ./progress { steps_to_decide }
+import ./progress { steps_for_request }
 import ./reasons { Reason, explain, is_full_list }
-import ./rules { Carrier, branches_of, is_assignment, is_impossible }
+import ./rules { Carrier, branches_of, is_assignment, is_impossible, moves_none }
 import ./search { passes_made }
 import ./sheet { Sheet }
-import ./staying { search_staying_first }
+import ./staying { has_known_present_paths, search_staying_first }
 
 pub type Verdict =
   // The steps ran out first, so the carriers may or may not fit.
@@ -70,6 +70,15 @@ export fn fit(sheet: Sheet, carriers: [Carrier], max_steps: u64) -> Answer fails
       and every reason in reasons { whole.is_blocked(reason.carriers, reason.limits) }
   }
 
+  // If any assignment leaves every carrier where it is, this one does.
+  claim if succeeds and result.verdict is :assigned(routes) {
+    every others: List<List<Size>> {
+      if whole.is_solved_by(others) and moves_none(carriers, others) {
+        moves_none(carriers, routes)
+      }
+    }
+  }
+
   // A refusal leaves no reason out, and each has the right cause and numbers.
   claim if succeeds and result.verdict is :refused(reasons) {
     is_full_list(reasons, whole) and every reason in reasons { reason.has_true_cause(whole) }
@@ -83,7 +92,7 @@ export fn fit(sheet: Sheet, carriers: [Carrier], max_steps: u64) -> Answer fails
   }
 
   // It can't just burn its budget, since enough steps always give a verdict.
-  claim if succeeds and result.verdict is :undecided { max_steps < steps_to_decide(whole) }
+  claim if succeeds and result.verdict is :undecided { max_steps < steps_for_request(whole) }
 
   // Every pass that a search makes is paid for. Those that cut a conflict down have fewer carriers.
   claim if succeeds {
@@ -112,6 +121,21 @@ export fn fit(sheet: Sheet, carriers: [Carrier], max_steps: u64) -> Answer fails
     }
   }
 
+  // Calls are never dropped needlessly, and saying where carriers are never gets them refused.
+  claim if succeeds
+      and result.verdict is :assigned(routes)
+      and harms.drops_calls(carriers, routes) {
+    every others: List<List<Size>> {
+      if whole.is_solved_by(others) { harms.drops_calls(carriers, others) }
+    }
+  }
+
+  claim if succeeds and result.verdict is :refused(_) {
+    every others: List<Carrier> {
+      if harms.ask_the_same(carriers, others) { is_impossible(sheet.paths, sheet.limits, others) }
+    }
+  }
+
   if carriers.size > max_carriers { fail :too_many(max_carriers) }
   for i, carrier in carriers {
     if carrier.width_khz == 0 { fail :zero_width(i) }
@@ -126,6 +150,7 @@ export fn fit(sheet: Sheet, carriers: [Carrier], max_steps: u64) -> Answer fails
     if has_repeat(present) { fail :repeated_present_path(i) }
   }
 
+  proof staying.present_paths_block_nothing(sheet.paths, sheet.limits, carriers)
   var steps_left = max_steps
   verdict = decide(Problem { paths: sheet.paths, limits: sheet.limits, carriers }, edit steps_left)
   Answer { verdict, steps_used: max_steps - steps_left }
@@ -162,6 +187,9 @@ fn has_repeat(paths: [Int]) -> Bool {
 
 fn decide(problem: Problem, edit steps_left: u64) -> Verdict {
   proved require problem.is_small_enough() and problem.is_well_formed()
+  proved require every carrier in problem.carriers {
+    has_known_present_paths(problem.paths, carrier)
+  }
 
   found = search_staying_first(problem, edit steps_left) catch _ { return :undecided }
   if found is some(routes) {

@@ -19,6 +19,22 @@ pub spec fn is_placed_safely(carrier: Carrier, paths: [Path], route: [Size]) -> 
     }
 }
 
+// Some carrier is left with no branch on a path that it's on today.
+pub spec fn drops_calls(carriers: [Carrier], routes: [List<Size>]) -> Bool {
+  any i, carrier in carriers {
+    i < routes.size and any present in carrier.present_paths {
+      every path in routes[i] { path != present }
+    }
+  }
+}
+
+// Two requests ask for the same carriers, and only differ in where they say those are today.
+pub spec fn ask_the_same(a: [Carrier], b: [Carrier]) -> Bool {
+  a.size == b.size and every i, carrier in a {
+    identical(b[i], Carrier { ..carrier, present_paths: b[i].present_paths })
+  }
+}
+
 pub spec fn overdrives_amplifier(limit: Limit, carriers: [Carrier], routes: [List<Size>]) -> Bool {
   require routes.size == carriers.size
 

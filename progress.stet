@@ -14,6 +14,12 @@ pub spec fn steps_to_decide(problem: Problem) -> Int {
   (1 + 2 * ways + visits_after_restarts(30, ways)) * steps_per_visit(problem)
 }
 
+// A request with present paths may take two searches, and the first has no more ways to try.
+pub spec fn steps_for_request(problem: Problem) -> Int {
+  is_all_new = every carrier in problem.carriers { carrier.present_paths.is_empty() }
+  if is_all_new { steps_to_decide(problem) } else { 2 * steps_to_decide(problem) }
+}
+
 // README.md's example, which keeps the limit from growing too loose to mean anything.
 pub proof fn small_request_needs_few_steps(problem: Problem) {
   require problem.carriers.size == 4 and problem.limits.size == 5 and ways_to_place(problem) <= 16

@@ -32,6 +32,14 @@ pub spec fn is_impossible(paths: [Path], limits: [Limit], carriers: [Carrier]) -
   every routes: List<List<Size>> { not is_assignment(paths, limits, carriers, routes) }
 }
 
+pub spec fn moves_none(carriers: [Carrier], routes: [List<Size>]) -> Bool {
+  routes.size == carriers.size and every i, carrier in carriers { stays(carrier, routes[i]) }
+}
+
+pub spec fn stays(carrier: Carrier, route: [Size]) -> Bool {
+  every path in carrier.present_paths { includes(route, path) }
+}
+
 pub spec fn is_route(paths: [Path], carrier: Carrier, route: [Size]) -> Bool {
   route.size == branches_of(carrier)
     and is_ascending(route)

@@ -43,6 +43,7 @@ pub fn search(problem: Problem, edit steps_left: u64) -> List<List<Size>>? fails
   claim if problem.carriers.is_empty() { passes_made() == 0 }
   claim if fails { steps_left < problem.carriers.size }
   claim if fails { old steps_left < steps_to_decide(problem) }
+  claim old steps_left - steps_left <= steps_to_decide(problem)
 
   if problem.carriers.is_empty() { return List<List<Size>>() }
   proof setting_up_costs_one_visit(problem)

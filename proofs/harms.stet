@@ -64,3 +64,11 @@ proof fn kept_pool_has_slots(limit: Limit, carriers: [Carrier], routes: [List<Si
     }
   }
 }
+
+proof fn staying_drops_no_calls(carriers: [Carrier], routes: [List<Size>]) {
+  about drops_calls(carriers, routes)
+
+  require routes.size == carriers.size
+
+  claim drops_calls(carriers, routes) != rules.moves_none(carriers, routes)
+}
