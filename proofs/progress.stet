@@ -39,7 +39,6 @@ pub proof fn fewer_ways_need_no_more_steps(smaller: Problem, problem: Problem) {
     smaller.carriers.map(carrier => ways_for(smaller.paths, carrier)),
     problem.carriers.map(carrier => ways_for(problem.paths, carrier)),
   )
-  prove 0 <= ways_to_place(smaller) <= ways_to_place(problem)
   restarts_grow(30, ways_to_place(smaller), ways_to_place(problem))
   prove steps_per_visit(smaller) == steps_per_visit(problem) >= 0
 }

@@ -82,7 +82,6 @@ proof fn pinning_adds_no_ways(paths: [Path], pinned: Carrier, carrier: Carrier) 
 
   pigeonhole(carrier.pins, pin => pin, pinned.pins)
   usable = range_list(0, paths.size).count(path => rules.is_in_range(paths, carrier, path))
-  prove usable == range_list(0, paths.size).count(path => rules.is_in_range(paths, pinned, path))
   progress.fewer_branches_have_no_more_ways(
     branches_of(carrier) - pinned.pins.size,
     branches_of(carrier) - carrier.pins.size,
