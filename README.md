@@ -55,6 +55,30 @@ would touch the other on either antenna, and they have to be 200 kHz apart.
     Egret 2T: refused
       every way to place carriers 1 and 2 breaks antenna A (200 kHz gap) or antenna B (200 kHz gap)
 
+## Adding to a working radio
+Moving a carrier that's on air drops its calls. So a carrier may list its *present paths*, which it's
+on today, in any order. It *stays* if it's assigned all of them, and otherwise it's *moved*. It may
+list fewer than it has branches, and a new carrier lists none. In the small caller they're an argument
+that begins with `@`, straight after the carrier, as in `1815000,20000,20000x2 "@A3 B3"`.
+
+If every carrier can stay, they all do. In the first request, the new carrier goes on the amplifier
+that has room. In the second, neither has room until a carrier is moved.
+
+    $ dist/plan sheets/egret.sheet 100000 1815000,20000,20000 @A3 2140000,20000,50000
+    Egret 2T: assigned
+      carrier 1 on path A3
+      carrier 2 on path B1
+
+    $ dist/plan sheets/egret.sheet 100000 1815000,20000,30000 @A3 1870000,20000,30000 @B3 2140000,20000,40000
+    Egret 2T: assigned
+      carrier 1 on path B3 (moved)
+      carrier 2 on path B3
+      carrier 3 on path A1
+
+If they can't all stay, the request is searched again as if it had no present paths, with the steps
+that are left. Any carriers may then be moved, and not just the fewest, so pin those that mustn't be.
+That happens even if just one can't stay, as when its new frequency is outside its present path's range.
+
 ## Sheets
 A sheet has one statement on each line, and `#` begins a comment.
 
@@ -109,13 +133,20 @@ int main(void) {
 }
 ```
 
-A carrier has one branch and no pins unless it says otherwise. An assignment has a list for each
-carrier, with the indexes of its paths in the sheet's order.
+A carrier has one branch, no pins and no present paths unless it says otherwise. An assignment has a
+list for each carrier, with the indexes of its paths in the sheet's order.
 
 ```c
 int64_t pins[] = {carrierfit_Sheet_find_path(&sheet.ok, (carrierfit_Bytes){(const uint8_t *)"A", 1}).value};
 carrier.branches = (carrierfit_U32OrNone){.is_some = true, .value = 2};
 carrier.pins = (carrierfit_IntList){.data = pins, .size = 1};
+```
+
+`present_paths` is a list like `pins`, and `carrierfit_is_moved` tells whether a carrier stayed:
+
+```c
+carrierfit_IntList route = verdict->assigned.data[0];
+if (carrierfit_is_moved(&carrier, (carrierfit_IntSlice){route.data, route.size})) puts("It's moved.");
 ```
 
 Several threads may use one sheet at once. Text has no zero byte after it. Indexes count from 0, but
@@ -171,7 +202,10 @@ For every compiled sheet, request and budget, with an assignment as rules.stet d
   amplifier, span or pool of slots with every branch counted. No two carriers on an antenna are closer
   than its gap. harms.stet says each of these again in other terms, which are proved too. The search
   checks every assignment before it returns one, and the proof is that this check is exact.
-- A request is only refused if it has no assignment, so running out of steps is never a refusal.
+- If any assignment leaves every carrier on all its present paths, no assignment that moves one is
+  given, however small the budget. `carrierfit_is_moved` is true exactly when a present path is left out.
+- A request is only refused if it has no assignment, so running out of steps is never a refusal. It
+  would have none with other present paths either, or with none.
 - The carriers that a reason lists have no assignment even by themselves, under just the limits that
   it lists.
 - A refusal gives every carrier that has a reason of its own, and then every limit that's overloaded
@@ -186,11 +220,13 @@ For every compiled sheet, request and budget, with an assignment as rules.stet d
   though for a refusal it's only proved to be at least one step.
 - An answer is only undecided when fewer steps are left than there are carriers, and never if the
   budget is as large as progress.stet says. For any four carriers with one branch and two usable
-  paths each, under five limits, 21,000 steps are enough. That figure grows with the number of ways to
-  place the carriers, so it promises nothing for a large request unless most of it is pinned.
+  paths each, under five limits, 21,000 steps are enough, or twice that with present paths. That figure
+  grows with the number of ways to place the carriers, so it promises nothing for a large request
+  unless most of it is pinned.
 - A request is an error exactly when it has 2^31 carriers or more, or a carrier has no width, a pin
-  to a path that doesn't exist, no branches, more pins than branches or a repeated pin. The error names
-  the first such carrier, and the first of those mistakes that it has.
+  to a path that doesn't exist, no branches, more pins than branches, a repeated pin, a present path
+  that doesn't exist, more present paths than branches or a repeated one. The error names the first
+  such carrier, and the first of those mistakes that it has.
 - Compiling and fitting always end, and no call panics.
 
 The proofs assume that memory doesn't run out. They trust Stet's libraries, such as its bit sets and
@@ -202,7 +238,9 @@ its splitting of text, and the generated C interface.
 - That the search needs far fewer steps than the proved figure, and that a larger budget never changes
   an assignment or a refusal into something else.
 - That ten million steps decide the requests to 16 and 32 antennas in tests/arrays.tests, which fill
-  the antennas or the amplifiers exactly, or ask for just too much.
+  the antennas or the amplifiers exactly, or ask for just too much, with and without present paths.
+- That carriers which can't all stay get the very assignment or reasons that they would without
+  present paths, given enough steps.
 - That enough steps turn a `broad_conflict` into a `conflict`.
 - That a call's work and memory follow its steps and the size of its sheet. test/work.sh measures them
   on sheets of up to 400 paths. Far larger ones cost more, as do hundreds of limits on one path
@@ -211,6 +249,5 @@ its splitting of text, and the generated C interface.
 
 The definitions that the proofs use could be wrong, so they're tested too. Verdicts and reasons are
 compared with tests/model.tests, which tries every assignment of small random radios, with and without
-antennas and branches. Sheets of up
-to 200 paths are compiled in many layouts, with and without mistakes. test/hosts.sh runs the tests in
-hosts/c/.
+antennas, branches and present paths. Sheets of up to 200 paths are compiled in many layouts, with and
+without mistakes. test/hosts.sh runs the tests in hosts/c/.

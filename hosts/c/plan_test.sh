@@ -187,6 +187,13 @@ check 0 'Egret 2T: assigned
 check 1 'Egret 2T: refused
   every way to place carriers 1 and 2 breaks antenna A (200 kHz gap) or antenna B (200 kHz gap)' \
   sheets/egret.sheet 100000 1815000,20000,40000x2 1830000,10000,10000
+check 0 'Egret 2T: assigned
+  carrier 1 on path A3
+  carrier 2 on path B1' $egret 100000 1815000,20000,20000 @A3 2140000,20000,50000
+check 0 'Egret 2T: assigned
+  carrier 1 on path B3 (moved)
+  carrier 2 on path B3
+  carrier 3 on path A1' $egret 100000 1815000,20000,30000 @A3 1870000,20000,30000 @B3 2140000,20000,40000
 
 # An answer that can't be written is an error, wherever in the output's buffer it ends.
 if [ -w /dev/full ]; then
