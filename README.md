@@ -192,41 +192,56 @@ its paths, to 100 MB for 40,000. Running out of memory ends the process, unless 
 For every text, with its meaning as grammar.stet defines it:
 - A compiled sheet has just the product, paths and limits that its text states, in order and with
   their numbers. Each limit is on all the paths that its line lists, and on no others.
-- A text is an error exactly when it has a mistake, such as a second antenna on a path, and the error
-  has the first one's kind and line.
-- Looking up a path's name gives a path with that name, if there is one.
+- A text is an error exactly when it has a mistake, such as a second antenna on a path. The error has
+  the first mistake's kind and line. A sheet that's cut short may have no mistake, and just lack limits.
+- Looking up a path's name gives a path with that name, or nothing if the sheet has none.
 
 For every compiled sheet, request and budget, with an assignment as rules.stet defines it:
-- An assignment gives each carrier all its branches, on different paths and antennas, in the sheet's
-  order. It keeps each one's full width inside its path's range, keeps every pin, and exceeds no
-  amplifier, span or pool of slots with every branch counted. No two carriers on an antenna are closer
-  than its gap. harms.stet says each of these again in other terms, which are proved too. The search
-  checks every assignment before it returns one, and the proof is that this check is exact.
-- If any assignment leaves every carrier on all its present paths, no assignment that moves one is
-  given, however small the budget. `carrierfit_is_moved` is true exactly when a present path is left out.
-- A request is only refused if it has no assignment, so running out of steps is never a refusal. It
-  would have none with other present paths either, or with none.
-- The carriers that a reason lists have no assignment even by themselves, under just the limits that
-  it lists.
-- A refusal gives every carrier that has a reason of its own, and then every limit that's overloaded
-  by itself, in order. If there are none, it gives one conflict.
-- A reason's cause is right. A carrier's own is the first of the three that applies, and
-  `too_few_antennas` has the right numbers and antennas. An `over_limit` has the limit's own budget,
-  all the other carriers that must put a branch under it, and the least budget that their fewest
-  branches would need. A `conflict` names nothing that it needn't. A `broad_conflict` is only given
-  after half of the steps are used, to within one for each carrier.
-- The steps that are counted stay within the budget. A search pays for each pass over the carriers in
-  which it enforces a limit, adds several up or chooses a carrier. That's a step for each carrier,
-  though for a refusal it's only proved to be at least one step.
-- An answer is only undecided when fewer steps are left than there are carriers, and never if the
-  budget is as large as progress.stet says. For any four carriers with one branch and two usable
-  paths each, under five limits, 21,000 steps are enough, or twice that with present paths. That figure
-  grows with the number of ways to place the carriers, so it promises nothing for a large request
-  unless most of it is pinned.
-- A request is an error exactly when it has 2^31 carriers or more, or a carrier has no width, a pin
-  to a path that doesn't exist, no branches, more pins than branches, a repeated pin, a present path
-  that doesn't exist, more present paths than branches or a repeated one. The error names the first
-  such carrier, and the first of those mistakes that it has.
+
+**Assignments**
+- Each carrier gets all its branches, on different paths and antennas, listed in the sheet's order.
+  Every pin is kept, and the carrier's full width is inside the range of each of its paths.
+- No amplifier, span or pool of slots is exceeded, with every branch counted. No two carriers on an
+  antenna are closer than its gap.
+- If every carrier can stay on its present paths, you're never given an assignment that moves one.
+  If they can't all stay, any of them may be moved.
+- `carrierfit_is_moved` is true exactly when a present path is left out.
+
+The search checks the first two rules on every assignment before it returns one, and that check is
+proved to be exact. harms.stet states them again in other terms, which are proved too.
+
+**Refusals**
+- A request is only refused if it has no assignment, even with carriers moved. So neither present
+  paths nor running out of steps can get a request refused that would fit.
+- The carriers that a reason lists wouldn't fit even by themselves, under just the limits that it lists.
+- A refusal lists every carrier that's outside a pinned path, out of range or short of antennas, in
+  order, with the first of those causes that applies. A shortage has the right numbers and antennas.
+- It then lists every amplifier, span and pool of slots that the remaining carriers must overload, in
+  order. Each `over_limit` has what the limit allows, the carriers that must use it, and the least that
+  they'd need. "Must" goes by ranges, pins and one branch to a path. It ignores antennas and the other
+  limits, so raising the limit to `needed` may not be enough.
+- If there's nothing to list, it gives one conflict. A `conflict` names no carrier or limit that it
+  could do without. A `broad_conflict` may, and is only given once about half of the steps are used.
+
+**Steps**
+- A call counts no more steps than its budget. How long a step takes isn't proved.
+- Each pass that a search makes over the carriers, to apply limits or to choose the next one, counts a
+  step for each carrier. For a refusal, it's only proved that each pass counts at least one step.
+- An answer is only undecided when fewer steps are left than there are carriers.
+- A large enough budget always gives a verdict, and progress.stet says how large. On a sheet with five
+  limits, 21,000 steps are enough for any four carriers with one branch and two usable paths each, or
+  twice that with present paths.
+
+That figure grows with the number of ways to place the carriers. On 32 antennas, it's out of reach
+even for two carriers with many unpinned branches. So a request that fits may still be undecided, even
+one where every carrier could stay. Present paths can also make a request undecided that's quickly
+assigned without them.
+
+**Errors**
+- A request is an error exactly when it has 2^31 carriers or more, or a carrier has a mistake. The
+  mistakes are no width, a pin to a path that doesn't exist, no branches, more pins than branches, a
+  repeated pin, a present path that doesn't exist, more present paths than branches and a repeated one.
+  The error names the first such carrier, and the first of those mistakes that it has.
 - Compiling and fitting always end, and no call panics.
 
 The proofs assume that memory doesn't run out. They trust Stet's libraries, such as its bit sets and
@@ -239,6 +254,7 @@ its splitting of text, and the generated C interface.
   an assignment or a refusal into something else.
 - That ten million steps decide the requests to 16 and 32 antennas in tests/arrays.tests, which fill
   the antennas or the amplifiers exactly, or ask for just too much, with and without present paths.
+  Others of that kind can stay undecided when carriers at one frequency differ in power (REVIEWS.md).
 - That carriers which can't all stay get the very assignment or reasons that they would without
   present paths, given enough steps.
 - That enough steps turn a `broad_conflict` into a `conflict`.
