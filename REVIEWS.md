@@ -73,3 +73,77 @@ The documents allow the first five of these, but each could hurt a user.
    reason is that PA "would need 11 mW for carrier 1". Carrier 2 has to use R too, so it takes 41 mW.
 6. **README.md's C example of a pin doesn't check `is_some`.** Copied with a misspelled path name, it
    pins the carrier to the sheet's first path, and the request is assigned with no error.
+
+## 2027-01-08, a second review, of c45f1b5
+Two bugs were found. One leaves a request undecided that's promised a refusal, and the other is a small
+one in the order of errors. No assignment or refusal was seen to be wrong.
+
+This looked where the review above didn't, on the release build, from C:
+- 7,600 requests to 4 to 32 antennas, most with spans or slots, either random or built from a known
+  assignment. None that was built to fit was refused, and all on 4 or 8 antennas were decided.
+- NOTES.md's promises for 16 and 32 antennas, on twelve kinds of sheet. They have gaps, shuffled lines,
+  two paths to a band, overlapping ranges, shared supplies and the like. Only the one below failed.
+- 6,000 small requests, each under up to 39 budgets. A larger budget never changed an assignment or a
+  finished reason. Each message named its reason's own carriers and limits.
+- Four threads on one sheet while memory caps stop their calls, answers that outlive their sheet, and an
+  answer's lists passed back as pins and present paths. Valgrind saw no leak, bad access or race.
+- README.md's commands and its C program, which all print what it shows.
+
+### Bug 1: a request for more power than the radio has is undecided
+**Input:** each of 32 alike antennas has two amplifiers of 40 W, and a cap on its upper band. The
+request doesn't use that band.
+
+    { echo product Twin; for n in $(seq 32); do
+      echo "path L$n 1805000 to 1880000 kHz"
+      echo "path M$n 2110000 to 2170000 kHz"
+      echo "path X$n 1805000 to 1880000 kHz"
+      echo "amplifier PA$n 40000 mW on L$n M$n"
+      echo "amplifier PB$n 40000 mW on X$n"
+      echo "amplifier cap$n 30000 mW on M$n"
+      echo "antenna A$n 0 kHz on L$n M$n X$n"
+    done; } > twin.sheet
+    dist/plan twin.sheet 10000000 1815000,20000,40000x32 1835000,20000,40000x32 1855000,20000,20000x16
+
+**The right answer** is refused. The request wants 2,880 W, and the radio has 2,560 W. NOTES.md says that
+on 16 or 32 alike antennas, ten million steps refuse one that wants "more power in all than there is".
+
+**The program** prints `Twin: undecided, as the steps ran out`, and does so with 100 million steps too.
+A billion refuse it, in about three minutes. Without the `cap` lines, a thousand steps refuse it.
+
+Of 100 random requests for too much power, 40 were undecided on this sheet, and 34 on 16 antennas.
+Without the `cap` lines, none was.
+
+### Bug 2: the small caller reports an unknown pin ahead of earlier mistakes
+**Input:**
+
+    dist/plan sheets/egret.sheet 1000 1815000,0,1 1815000,20000,1,Z
+
+**The right answer** is `1815000,0,1: the width can't be 0`. NOTES.md says that a request's error names
+its first malformed carrier, and that a zero width comes before an unknown pin. The caller does answer
+that way if the unknown name is a present path, as in `1815000,0,1 1815000,20000,1 @Z`.
+
+**The program** prints `1815000,20000,1,Z: the sheet has no such path`. It also reports the pin for the
+one carrier `1815000,0,1,Z`. The mistake that it names is real, so the harm is small.
+
+### For the owner to decide
+The documents allow these, but each could hurt a user. array.sheet is the one in the review above, and
+`$THREE` is `2630000,20000,60000x8 2670000,20000,30000x16 1835000,20000,60000x16`. That needs 40
+amplifiers, since no two of its branches can share one.
+
+1. **On large radios, a refusal often blames limits that play no part.** With ten million steps,
+   `$THREE` on array.sheet is refused for 31 amplifiers and 29 antennas, though it's refused just as well
+   on a sheet with no antennas. That's a `broad_conflict`, but its message reads like any conflict's, so
+   the small caller's user can't tell. Of random refusals on that sheet, 21 of 48 were broad. On eight
+   such antennas, 9 of 49 were.
+2. **A generous budget makes a quick refusal slow.** `$THREE` is refused within 10,000 steps, in 2 ms.
+   With a billion, the refusal takes over two minutes, and still names 27 antennas. A caller can't allow
+   many steps for the verdict and few for its reasons.
+3. **Adding a carrier can turn a quick refusal into undecided.** `$THREE 2140000,5000,1` adds one
+   milliwatt in another band, and is undecided after 100 million steps.
+4. **Spans can leave a two-carrier request undecided on an idle radio.** Add `span F$n 40000 kHz on L$n`
+   for each antenna of array.sheet. `1815000,20000,1x16 1865000,20000,1x17` then plainly needs 33 paths,
+   and is undecided after 100 million steps. Of random requests to 32 antennas, 16 of 250 were undecided
+   at ten million with such a span on every path, and 1 of 250 without.
+5. **The heap in README.md's example of a memory cap works only once.** After `carrierfit_free_heap`, the
+   next `carrierfit_TRY` on it gives `carrierfit_HEAP_LOST` without making the call. README.md doesn't say
+   so, and a tool that keeps one heap for all its requests gets only its first answer.
