@@ -135,6 +135,9 @@ for present in @Q '@R Q'; do
 done
 check 0 'Three: assigned
   carrier 1 on paths P R (moved)' "$three" $plenty 50000,10000,1x2 '@P Q'
+check 0 'Three: assigned
+  carrier 1 on path R
+  carrier 2 on paths P R (moved)' "$three" $plenty 20000,10000,1 @R 50000,10000,1x2 '@P Q'
 
 echo 'antenna Z 0 kHz on R' >>"$three"
 check 2 "$three: line 7: path R already has an antenna" "$three" $plenty
@@ -159,6 +162,22 @@ check 0 'Egret 2T: assigned
   carrier 1 on path A1 (moved)' $egret $plenty 2140000,20000,20000 @A3
 check 0 'Egret 2T: assigned
   carrier 1 on path B3 (moved)' $egret $plenty 1815000,20000,20000,B3 @A3
+
+# A carrier that has to move leaves the others where they are, unless they can't stay.
+check 0 'Egret 2T: assigned
+  carrier 1 on path B3
+  carrier 2 on path B1
+  carrier 3 on path A1 (moved)' $egret $plenty 1815000,20000,20000 @B3 2120000,10000,10000 @B1 2160000,10000,1000 @A3
+check 0 'Egret 2T: assigned
+  carrier 1 on path A3
+  carrier 2 on path B1 (moved)' $egret $plenty 1815000,20000,20000 @A3 2140000,20000,50000 @A3
+check 0 'Egret 2T: assigned
+  carrier 1 on path B3
+  carrier 2 on path A1 (moved)' $egret $plenty 1815000,20000,20000 @B3 2140000,20000,20000,A1 @B1
+check 0 'Egret 2T: assigned
+  carrier 1 on path B3 (moved)
+  carrier 2 on path B3
+  carrier 3 on path A1 (moved)' $egret $plenty 1815000,20000,30000 @A3 1870000,20000,30000 @B3 2140000,20000,40000 @A3
 
 # A refusal doesn't take present paths for pins.
 check 1 'Egret 2T: refused
