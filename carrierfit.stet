@@ -11,7 +11,7 @@ import ./load { max_carriers }
 import ./problem { Problem, branch_count }
 import ./progress { steps_for_request }
 import ./reasons { Reason, explain, is_full_list }
-import ./rules { Carrier, branches_of, is_assignment, is_impossible, moves_none }
+import ./rules { Carrier, branches_of, is_assignment, is_impossible, moves_none, spares_the_rest }
 import ./search { passes_made }
 import ./sheet { Sheet }
 import ./staying { has_known_present_paths, search_staying_first }
@@ -79,6 +79,16 @@ export fn fit(sheet: Sheet, carriers: [Carrier], max_steps: u64) -> Answer fails
     }
   }
 
+  // If any assignment moves just the carriers that have to move, this one does.
+  claim if succeeds and result.verdict is :assigned(routes) {
+    every others: List<List<Size>> {
+      if whole.is_solved_by(others)
+          and spares_the_rest(sheet.paths, sheet.limits, carriers, others) {
+        spares_the_rest(sheet.paths, sheet.limits, carriers, routes)
+      }
+    }
+  }
+
   // A refusal leaves no reason out, and each has the right cause and numbers.
   claim if succeeds and result.verdict is :refused(reasons) {
     is_full_list(reasons, whole) and every reason in reasons { reason.has_true_cause(whole) }
@@ -127,6 +137,15 @@ export fn fit(sheet: Sheet, carriers: [Carrier], max_steps: u64) -> Answer fails
       and harms.drops_calls(carriers, routes) {
     every others: List<List<Size>> {
       if whole.is_solved_by(others) { harms.drops_calls(carriers, others) }
+    }
+  }
+
+  // Retuning some carriers costs no other its calls, if there's a way to avoid that.
+  claim if succeeds and result.verdict is :assigned(routes) {
+    every others: List<List<Size>> {
+      if whole.is_solved_by(others) and harms.drops_only_retuned(carriers, sheet.paths, others) {
+        harms.drops_only_retuned(carriers, sheet.paths, routes)
+      }
     }
   }
 

@@ -12,11 +12,13 @@ pub spec fn is_placed_safely(carrier: Carrier, paths: [Path], route: [Size]) -> 
   route.size == (carrier.branches else 1)
     and every at in 1..route.size { route[at - 1] < route[at] }
     and every pin in carrier.pins { route.count(path => path == pin) == 1 }
-    and every path in route {
-      path < paths.size
-        and carrier.center_khz - (carrier.width_khz + 1) / 2 >= paths[path].low_khz
-        and carrier.center_khz + (carrier.width_khz + 1) / 2 <= paths[path].high_khz
-    }
+    and every path in route { is_inside(carrier, paths, path) }
+}
+
+pub spec fn is_inside(carrier: Carrier, paths: [Path], path: Int) -> Bool {
+  0 <= path < paths.size
+    and carrier.center_khz - (carrier.width_khz + 1) / 2 >= paths[path].low_khz
+    and carrier.center_khz + (carrier.width_khz + 1) / 2 <= paths[path].high_khz
 }
 
 // Some carrier is left with no branch on a path that it's on today.
@@ -25,6 +27,16 @@ pub spec fn drops_calls(carriers: [Carrier], routes: [List<Size>]) -> Bool {
     i < routes.size and any present in carrier.present_paths {
       every path in routes[i] { path != present }
     }
+  }
+}
+
+// Each carrier keeps a branch on every path that it's on today, unless it's now outside one.
+pub spec fn drops_only_retuned(carriers: [Carrier], paths: [Path], routes: [List<Size>]) -> Bool {
+  routes.size == carriers.size and every i, carrier in carriers {
+    any present in carrier.present_paths { not is_inside(carrier, paths, present) }
+      or every present in carrier.present_paths {
+        any path in routes[i] { path == present }
+      }
   }
 }
 

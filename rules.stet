@@ -36,6 +36,37 @@ pub spec fn moves_none(carriers: [Carrier], routes: [List<Size>]) -> Bool {
   routes.size == carriers.size and every i, carrier in carriers { stays(carrier, routes[i]) }
 }
 
+// Says that the only carriers that are moved are those that have to be.
+pub spec fn spares_the_rest(
+  paths: [Path],
+  limits: [Limit],
+  carriers: [Carrier],
+  routes: [List<Size>],
+) -> Bool {
+  routes.size == carriers.size and every i, carrier in carriers {
+    has_to_move(paths, limits, carrier) or stays(carrier, routes[i])
+  }
+}
+
+// Its pins and present paths, taken together, include a path whose range doesn't hold it, two paths
+// on one antenna, or more paths than it has branches.
+pub spec fn has_to_move(paths: [Path], limits: [Limit], carrier: Carrier) -> Bool {
+  held = held_paths(carrier)
+  any path in held { not is_in_range(paths, carrier, path) }
+    or any limit in limits { limit.measure is :gap and is_on_two(limit, held) }
+    or held.size > branches_of(carrier)
+}
+
+pub spec fn held_paths(carrier: Carrier) -> List<Int> {
+  carrier.pins + carrier.present_paths.filter(path => not carrier.pins.has(path))
+}
+
+pub spec fn is_on_two(limit: Limit, paths: [Int]) -> Bool {
+  any a in paths {
+    any b in paths { a < b and limit.paths.has(a) and limit.paths.has(b) }
+  }
+}
+
 pub spec fn stays(carrier: Carrier, route: [Size]) -> Bool {
   every path in carrier.present_paths { includes(route, path) }
 }

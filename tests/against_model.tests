@@ -286,9 +286,10 @@ test "a larger budget is left unspent, and never changes a verdict" {
   expect total_steps < if has_antennas or has_branches { 100_000 } else { 50_000 }
 }
 
-fn all_stay(carriers: [Carrier], routes: [List<Size>]) -> Bool {
+// Returns true if every carrier stays that doesn't have to move.
+fn the_rest_stay(radio: model.Radio, carriers: [Carrier], routes: [List<Size>]) -> Bool {
   for i, carrier in carriers {
-    if not model.stays(carrier, routes[i]) { return false }
+    if not radio.has_to_move(carrier) and not model.stays(carrier, routes[i]) { return false }
   }
 
   true
@@ -297,7 +298,7 @@ fn all_stay(carriers: [Carrier], routes: [List<Size>]) -> Bool {
 test "carriers stay if the model can leave them, and otherwise their present paths change nothing" {
   has_antennas = each(false, true)
   has_branches = each(false, true)
-  var rng = random.new(each(0..3)), rescued = 0, moved = 0, refused = 0
+  var rng = random.new(each(0..3)), rescued = 0, spared = 0, moved = 0, refused = 0
   for _ in 0..500 {
     radio = model.random_radio(edit rng, has_antennas)
     fresh = model.random_request(edit rng, radio, has_branches)
@@ -308,15 +309,17 @@ test "carriers stay if the model can leave them, and otherwise their present pat
     if radio.can_leave_in_place(carriers) {
       expect verdict is :assigned(routes)
         and radio.allows(carriers, routes)
-        and all_stay(carriers, routes)
-      rescued += Int(fresh_verdict is :assigned(others) and not all_stay(carriers, others))
+        and the_rest_stay(radio, carriers, routes)
+      if fresh_verdict is :assigned(others) and not the_rest_stay(radio, carriers, others) {
+        if carriers.any(carrier => radio.has_to_move(carrier)) { spared += 1 } else { rescued += 1 }
+      }
     } else {
       expect verdict == fresh_verdict and verdict != :undecided
       if verdict is :assigned(_) { moved += 1 } else { refused += 1 }
     }
   }
 
-  expect rescued >= 10 and moved >= 10 and refused >= 40
+  expect rescued >= 10 and spared >= 3 and moved >= 10 and refused >= 40
 }
 
 test "a small budget never moves carriers needlessly, or refuses them" (seed: u32, budget: u8) {
@@ -331,7 +334,7 @@ test "a small budget never moves carriers needlessly, or refuses them" (seed: u3
   match answer.verdict {
     :assigned(routes) => {
       expect radio.allows(carriers, routes)
-      expect all_stay(carriers, routes) == radio.can_leave_in_place(carriers)
+      expect the_rest_stay(radio, carriers, routes) == radio.can_leave_in_place(carriers)
     }
     :refused(reasons) => check_refusal(radio, fresh, reasons)
     :undecided => expect answer.steps_used + u64(carriers.size) > budget

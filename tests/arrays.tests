@@ -133,6 +133,32 @@ test "new carriers fill a working radio exactly, and move none that's on air" {
   expect powers(32, carriers) == List.filled(32, 80000)
 }
 
+test "retuning one carrier of a full radio moves no other" {
+  count = each(16, 32)
+  var rng = random.new(each(0..5))
+  var carriers = layers(edit rng, count)
+  :assigned(before) = verdict(count, carriers) else panic("assigned")
+
+  var order = List.filled_by(count, n => n)
+  rng.shuffle(edit order)
+  for i, route in before {
+    carriers[i].present_paths = route.map(path => 3 * order[path / 3] + path % 3).sorted()
+  }
+
+  // These frequencies are free, and in another band.
+  retuned = rng.below(carriers.size)
+  carriers[retuned].center_khz = if carriers[retuned].center_khz < 2620000 {
+    2670000
+  } else {
+    2160000
+  }
+
+  :assigned(routes) = verdict(count, carriers) else panic("assigned")
+  for i, carrier in carriers {
+    expect (routes[i].map(path => Int(path)) == carrier.present_paths) == (i != retuned)
+  }
+}
+
 test "a full radio keeps its carriers, unless they clash or there's one too many" {
   count = each(16, 32)
   var rng = random.new(each(0..5))

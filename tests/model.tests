@@ -109,8 +109,21 @@ pub fn stays(carrier: Carrier, route: [Size]) -> Bool {
   carrier.present_paths.all(path => route.has(Size(path)))
 }
 
+pub fn Radio.has_to_move(self, carrier: Carrier) -> Bool {
+  held = Set.of(carrier.present_paths + carrier.pins).keys()
+  held.any(path => not @carries(path, carrier))
+    or @budgets.any(
+      budget => budget.kind is :antenna and held.count(path => budget.paths.has(path)) > 1
+    )
+    or held.size > branches(carrier)
+}
+
+// Returns true if the carriers fit with none moved but those that have to move.
 pub fn Radio.can_leave_in_place(self, carriers: [Carrier]) -> Bool {
-  choices = carriers.map(carrier => @routes_for(carrier).filter(route => stays(carrier, route)))
+  choices = carriers.map(carrier => {
+    @routes_for(carrier).filter(route => @has_to_move(carrier) or stays(carrier, route))
+  })
+
   @has_assignment_among(carriers, choices)
 }
 
