@@ -1,11 +1,7 @@
 # Notes
 
 ## Open questions about the spec
-- When carriers can't all stay, should the answer be that of the same request without present paths
-  even on a tight budget? It can't always be, since finding that they can't stay takes steps, and
-  rule 7 outranks it. So the rest of the search gets the steps that are left. If those run short, the
-  answer may be undecided, or its conflict cut down differently, where the same budget would have
-  been enough without present paths.
+None.
 
 ## Rules that must always hold
 1. When I'm told that my carriers fit, each has all its branches, on different paths and antennas,
@@ -24,6 +20,8 @@
 9. If my new carriers can be added without moving any that's on air, I'm never given an assignment
    that moves one.
 10. Saying where my carriers are today never gets a request refused that would fit.
+11. If my request fits by moving just the carriers that have to move, I'm never given an assignment
+    that moves another.
 
 ## Other rules
 - A carrier's frequency is its center. An odd width puts its edges on half kilohertz, which are
@@ -32,8 +30,11 @@
 - Different carriers may overlap on a path that has no antenna.
 - A pin outranks a present path. A carrier whose pins leave too few branches for its present paths is
   moved, and that's no error. A path may be both, and then takes one branch.
-- If the steps run out before it's known whether every carrier can stay, the answer is undecided, even
-  if an assignment that moves one would be easy to find.
+- The searches share one budget, however large. Until it's known whether the carriers that don't have
+  to move can all stay, the answer is undecided, even if an assignment that moves one would be easy to
+  find. If they can't, the rest of the search gets the steps that are left. So the answer may be
+  undecided, or its conflict cut down differently, where the same budget would have been enough without
+  present paths.
 - A carrier of 0 mW is allowed, and still takes its span and slots.
 - The same sheet, request and budget always give the same answer. If several assignments exist, no
   particular one is promised.

@@ -75,9 +75,18 @@ that has room. In the second, neither has room until a carrier is moved.
       carrier 2 on path B3
       carrier 3 on path A1
 
-If they can't all stay, the request is searched again as if it had no present paths, with the steps
-that are left. Any carriers may then be moved, and not just the fewest, so pin those that mustn't be.
-That happens even if just one can't stay, as when its new frequency is outside its present path's range.
+A carrier *has to move* if its present paths and pins, taken together, include a path whose range
+doesn't hold it, two paths on one antenna, or more paths than it has branches. It needn't keep any of
+its present paths. If all the other carriers can stay, they do, as when this third one is retuned:
+
+    $ dist/plan sheets/egret.sheet 100000 1815000,20000,20000 @B3 2120000,10000,10000 @B1 2160000,10000,1000 @A3
+    Egret 2T: assigned
+      carrier 1 on path B3
+      carrier 2 on path B1
+      carrier 3 on path A1 (moved)
+
+If they can't, the request is searched again as if it had no present paths, with the steps that are
+left. Any carriers may then be moved, and not just the fewest, so pin those that mustn't be.
 
 ## Sheets
 A sheet has one statement on each line, and `#` begins a comment.
@@ -204,7 +213,8 @@ For every compiled sheet, request and budget, with an assignment as rules.stet d
 - No amplifier, span or pool of slots is exceeded, with every branch counted. No two carriers on an
   antenna are closer than its gap.
 - If every carrier can stay on its present paths, you're never given an assignment that moves one.
-  If they can't all stay, any of them may be moved.
+- If the request fits by moving just the carriers that have to move, you're never given an assignment
+  that moves another. Otherwise any of them may be moved.
 - `carrierfit_is_moved` is true exactly when a present path is left out.
 
 The search checks the first two rules on every assignment before it returns one, and that check is
@@ -255,8 +265,8 @@ its splitting of text, and the generated C interface.
 - That ten million steps decide the requests to 16 and 32 antennas in tests/arrays.tests, which fill
   the antennas or the amplifiers exactly, or ask for just too much, with and without present paths.
   Others of that kind can stay undecided when carriers at one frequency differ in power (REVIEWS.md).
-- That carriers which can't all stay get the very assignment or reasons that they would without
-  present paths, given enough steps.
+- That when the carriers that don't have to move can't all stay, the request gets the very assignment
+  or reasons that it would without present paths, given enough steps.
 - That enough steps turn a `broad_conflict` into a `conflict`.
 - That a call's work and memory follow its steps and the size of its sheet. test/work.sh measures them
   on sheets of up to 400 paths. Far larger ones cost more, as do hundreds of limits on one path

@@ -14,7 +14,7 @@ import ./reasons { Reason, explain, is_full_list }
 import ./rules { Carrier, branches_of, is_assignment, is_impossible, moves_none, spares_the_rest }
 import ./search { passes_made }
 import ./sheet { Sheet }
-import ./staying { has_known_present_paths, search_staying_first }
+import ./staying { has_sound_present_paths, search_staying_first }
 
 pub type Verdict =
   // The steps ran out first, so the carriers may or may not fit.
@@ -40,8 +40,8 @@ pub type RequestError =
   | repeated_present_path(Size)
 
 // Assigns each carrier's branches to paths, or says why that can't be done. It only moves carriers
-// off their present paths if they can't all stay. A step is one look at one carrier. Free the
-// answer with carrierfit_drop_Answer.
+// off their present paths if they have to move, or if the rest can't all stay. A step is one look
+// at one carrier. Free the answer with carrierfit_drop_Answer.
 export fn fit(sheet: Sheet, carriers: [Carrier], max_steps: u64) -> Answer fails RequestError {
   spec whole = Problem { paths: sheet.paths, limits: sheet.limits, carriers }
 
@@ -170,6 +170,7 @@ export fn fit(sheet: Sheet, carriers: [Carrier], max_steps: u64) -> Answer fails
   }
 
   proof staying.present_paths_block_nothing(sheet.paths, sheet.limits, carriers)
+  proof staying.carriers_that_stay_need_not_move(whole)
   var steps_left = max_steps
   verdict = decide(Problem { paths: sheet.paths, limits: sheet.limits, carriers }, edit steps_left)
   Answer { verdict, steps_used: max_steps - steps_left }
@@ -207,7 +208,7 @@ fn has_repeat(paths: [Int]) -> Bool {
 fn decide(problem: Problem, edit steps_left: u64) -> Verdict {
   proved require problem.is_small_enough() and problem.is_well_formed()
   proved require every carrier in problem.carriers {
-    has_known_present_paths(problem.paths, carrier)
+    has_sound_present_paths(problem.paths, carrier)
   }
 
   found = search_staying_first(problem, edit steps_left) catch _ { return :undecided }

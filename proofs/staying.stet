@@ -1,20 +1,21 @@
-// Why pinning carriers to their present paths leaves just the assignments that move none, and
+// Why pinning carriers to their present paths leaves just the assignments in which they stay, and
 // makes a search no longer.
 
 part of staying
 
-spec fn is_pinned_in_place(pinned: Carrier, carrier: Carrier) -> Bool {
+spec fn is_pinned_in_place(pinned: Carrier, carrier: Carrier, problem: Problem) -> Bool {
+  stays = not rules.has_to_move(problem.paths, problem.limits, carrier)
   is_same_signal(pinned, carrier)
     and branches_of(pinned) == branches_of(carrier)
-    and pinned.pins.all_distinct(pin => pin)
     and every path: Int {
-      pinned.pins.has(path) == (carrier.pins.has(path) or carrier.present_paths.has(path))
+      pinned.pins.has(path)
+        == (carrier.pins.has(path) or (stays and carrier.present_paths.has(path)))
     }
 }
 
-spec fn are_pinned_in_place(pinned: [Carrier], carriers: [Carrier]) -> Bool {
-  pinned.size == carriers.size
-    and every i, carrier in carriers { is_pinned_in_place(pinned[i], carrier) }
+spec fn are_pinned_in_place(pinned: [Carrier], problem: Problem) -> Bool {
+  pinned.size == problem.carriers.size
+    and every i, carrier in problem.carriers { is_pinned_in_place(pinned[i], carrier, problem) }
 }
 
 spec fn is_same_signal(a: Carrier, b: Carrier) -> Bool {
@@ -35,33 +36,49 @@ proof fn limits_only_see_signals(
 
 proof fn pinning_keeps_just_the_stays(problem: Problem, in_place: Problem) {
   require identical(in_place.paths, problem.paths) and identical(in_place.limits, problem.limits)
-  require are_pinned_in_place(in_place.carriers, problem.carriers)
+  require are_pinned_in_place(in_place.carriers, problem)
   claim every routes: List<List<Size>> {
     in_place.is_solved_by(routes)
-      == (problem.is_solved_by(routes) and moves_none(problem.carriers, routes))
+      == (problem.is_solved_by(routes)
+        and spares_the_rest(problem.paths, problem.limits, problem.carriers, routes))
   } by {
     limits_only_see_signals(problem.limits, in_place.carriers, problem.carriers, routes)
   }
 }
 
-proof fn staying_needs_a_branch_for_each_pin(problem: Problem, pinned: [Carrier]) {
-  require are_pinned_in_place(pinned, problem.carriers)
+// A carrier that has to move is moved by every assignment.
+pub proof fn carriers_that_stay_need_not_move(problem: Problem) {
+  require problem.is_well_formed()
+  require every carrier in problem.carriers { has_sound_present_paths(problem.paths, carrier) }
   claim every routes: List<List<Size>> {
-    every i, carrier in pinned {
-      if problem.is_solved_by(routes) and moves_none(problem.carriers, routes) {
-        carrier.pins.size <= branches_of(carrier)
+    every i, carrier in problem.carriers {
+      if problem.is_solved_by(routes) and rules.stays(carrier, routes[i]) {
+        not rules.has_to_move(problem.paths, problem.limits, carrier)
       }
     }
   } by {
-    if problem.is_solved_by(routes) and moves_none(problem.carriers, routes) {
-      pigeonhole(carrier.pins, pin => pin, routes[i].map(path => Int(path)))
+    if problem.is_solved_by(routes) and rules.stays(carrier, routes[i]) {
+      carrier_that_stays_need_not_move(problem, routes, i)
     }
   }
 }
 
+proof fn carrier_that_stays_need_not_move(problem: Problem, routes: [List<Size>], i: Int) {
+  require 0 <= i < problem.carriers.size and problem.is_solved_by(routes)
+
+  spec carrier = problem.carriers[i]
+
+  require makes_sense(problem.paths, carrier) and has_sound_present_paths(problem.paths, carrier)
+  require rules.stays(carrier, routes[i])
+
+  claim not rules.has_to_move(problem.paths, problem.limits, carrier)
+
+  pigeonhole(held_paths(carrier), path => path, routes[i].map(path => Int(path)))
+}
+
 proof fn pinning_needs_no_more_steps(problem: Problem, in_place: Problem) {
   require identical(in_place.paths, problem.paths) and identical(in_place.limits, problem.limits)
-  require are_pinned_in_place(in_place.carriers, problem.carriers)
+  require are_pinned_in_place(in_place.carriers, problem)
   require problem.is_well_formed() and in_place.is_well_formed()
   claim steps_to_decide(in_place) <= steps_to_decide(problem)
 
@@ -76,7 +93,8 @@ proof fn pinning_needs_no_more_steps(problem: Problem, in_place: Problem) {
 }
 
 proof fn pinning_adds_no_ways(paths: [Path], pinned: Carrier, carrier: Carrier) {
-  require is_pinned_in_place(pinned, carrier)
+  require is_same_signal(pinned, carrier) and branches_of(pinned) == branches_of(carrier)
+  require every pin in carrier.pins { pinned.pins.has(pin) }
   require makes_sense(paths, pinned) and makes_sense(paths, carrier)
   claim progress.ways_for(paths, pinned) <= progress.ways_for(paths, carrier)
 

@@ -299,7 +299,7 @@ test "carriers stay if the model can leave them, and otherwise their present pat
   has_antennas = each(false, true)
   has_branches = each(false, true)
   var rng = random.new(each(0..3)), rescued = 0, spared = 0, moved = 0, refused = 0
-  for _ in 0..500 {
+  for _ in 0..1000 {
     radio = model.random_radio(edit rng, has_antennas)
     fresh = model.random_request(edit rng, radio, has_branches)
     carriers = model.put_on_air(edit rng, radio, fresh)
@@ -319,7 +319,7 @@ test "carriers stay if the model can leave them, and otherwise their present pat
     }
   }
 
-  expect rescued >= 10 and spared >= 3 and moved >= 10 and refused >= 40
+  expect rescued >= 20 and spared >= 3 and moved >= 20 and refused >= 80
 }
 
 test "a small budget never moves carriers needlessly, or refuses them" (seed: u32, budget: u8) {

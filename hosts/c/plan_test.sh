@@ -213,6 +213,10 @@ check 0 'Egret 2T: assigned
   carrier 1 on path B3 (moved)
   carrier 2 on path B3
   carrier 3 on path A1' $egret 100000 1815000,20000,30000 @A3 1870000,20000,30000 @B3 2140000,20000,40000
+check 0 'Egret 2T: assigned
+  carrier 1 on path B3
+  carrier 2 on path B1
+  carrier 3 on path A1 (moved)' $egret 100000 1815000,20000,20000 @B3 2120000,10000,10000 @B1 2160000,10000,1000 @A3
 
 # An answer that can't be written is an error, wherever in the output's buffer it ends.
 if [ -w /dev/full ]; then
