@@ -121,6 +121,16 @@ test "any frequencies that each take every antenna can fill the amplifiers, and 
   expect verdict(count, carriers) is :refused(_)
 }
 
+test "carriers of unequal power fill four groups of antennas exactly, in any order" {
+  var carriers = [15000, 25000, 10000, 25000].flat_map(power => copies(1, 1835000, u32(power), 8))
+    + [35000, 40000, 65000, 25000].flat_map(power => copies(1, 2120000, u32(power), 8))
+    + [30000, 15000, 5000, 30000].flat_map(power => copies(1, 2650000, u32(power), 8))
+  seed = each(0..4)
+  var rng = random.new(seed)
+  if seed > 0 { rng.shuffle(edit carriers) }
+  expect powers(32, carriers) == List.filled(32, 80000)
+}
+
 test "new carriers fill a working radio exactly, and move none that's on air" {
   var carriers = copies(4, 1835000, 20000, 8) + copies(2, 2140000, 20000, 16)
   for k in 0..8 {
