@@ -48,10 +48,15 @@ None.
   their own. An antenna is never listed as overloaded.
 - Refusals name whole carriers, and a conflict is cut down by whole carriers. Leaving an antenna out of
   a conflict also lets one carrier's branches share it.
-- On a radio of 16 or 32 alike antennas, ten million steps give a verdict on a request whose carriers
-  take every antenna at each of a few frequencies, even if that fills each amplifier exactly. They also
-  refuse one that wants more antennas at a frequency, or more power in all, than there is. Other
-  crowded requests on many alike paths may stay undecided.
+- On a radio of 16 or 32 alike antennas, ten million steps assign a request that splits them into two
+  or four equal groups, each sending one carrier at each of up to four frequencies, in any order and
+  whatever powers the amplifiers allow. README.md lists the exceptions.
+- If each of those antennas has one amplifier, ten million steps also assign a request whose carriers
+  take every antenna at each of up to four frequencies, with one power at each, however they're split.
+  Both hold even if that fills each amplifier exactly. Finer splits with unequal powers, and other
+  crowded requests on many alike paths, may stay undecided.
+- On such a radio, ten million steps refuse a request that wants more antennas at a frequency, or more
+  power in all, than there is.
 - Even a plainly impossible request is undecided if the budget is too small to look at it. An empty
   request fits with no steps.
 - A request's error names its first malformed carrier. If that has several mistakes, it's the first of

@@ -181,6 +181,14 @@ A look at a carrier covers all of its branches, so ten million steps can take 1 
 Placing one carrier on 2,000 of 4,000 antennas takes 0.6 s, and on 10,000 of 20,000 takes minutes.
 Asking for more branches than there are antennas costs nothing extra.
 
+On 16 or 32 alike antennas, ten million steps assign a request that splits them into two or four
+equal groups, each sending one carrier at each of up to four frequencies. If a million steps haven't
+decided it, the search spends up to nine million on trying the antennas in groups. That can miss:
+- an arrangement that needs unlike groups to share a limit, such as a supply for a pair of antennas
+- one that has to fit around pins or present paths on just part of a group
+- rarely, an almost exact fit of nearly equal powers, on antennas that have two paths for one band
+  with different limits.
+
 Some requests that nearly fill a radio with many alike paths stay undecided under any practical budget.
 One is a carrier that's too strong for what the others must leave of each amplifier, though not for
 what they leave in all.
@@ -240,7 +248,8 @@ proved to be exact. harms.stet states them again in other terms, which are prove
 - An answer is only undecided when fewer steps are left than there are carriers.
 - A large enough budget always gives a verdict, and progress.stet says how large. On a sheet with five
   limits, 21,000 steps are enough for any four carriers with one branch and two usable paths each, or
-  twice that with present paths.
+  twice that with present paths. On eight or more antennas, it allows a long search ten million more for
+  trying them in groups.
 
 That figure grows with the number of ways to place the carriers. On 32 antennas, it's out of reach
 even for two carriers with many unpinned branches. So a request that fits may still be undecided, even
@@ -262,9 +271,9 @@ its splitting of text, and the generated C interface.
 - That the functions which give a sheet's product, paths and limits' names return the right ones.
 - That the search needs far fewer steps than the proved figure, and that a larger budget never changes
   an assignment or a refusal into something else.
-- That ten million steps decide the requests to 16 and 32 antennas in tests/arrays.tests, which fill
-  the antennas or the amplifiers exactly, or ask for just too much, with and without present paths.
-  Others of that kind can stay undecided when carriers at one frequency differ in power (REVIEWS.md).
+- That ten million steps decide the requests to 16 and 32 antennas that NOTES.md promises a verdict.
+  tests/arrays.tests and tests/alike.tests draw some that fill the antennas or the amplifiers exactly,
+  or ask for just too much, with and without present paths.
 - That when the carriers that don't have to move can't all stay, the request gets the very assignment
   or reasons that it would without present paths, given enough steps.
 - That enough steps turn a `broad_conflict` into a `conflict`.

@@ -14,16 +14,24 @@ pub spec fn steps_to_decide(problem: Problem) -> Int {
   (1 + 2 * ways + visits_after_restarts(30, ways)) * steps_per_visit(problem)
 }
 
+// A long search of many antennas may first spend ten million steps on trying them in groups.
+pub spec fn steps_for_search(problem: Problem) -> Int {
+  may_try_groups = steps_to_decide(problem) > 1_000_000
+    and problem.limits.count(limit => limit.measure is :gap) >= 8
+    and every carrier in problem.carriers { branches_of(carrier) >= 2 }
+  steps_to_decide(problem) + if may_try_groups { 10_000_000 } else { 0 }
+}
+
 // A request with present paths may take two searches, and the first has no more ways to try.
 pub spec fn steps_for_request(problem: Problem) -> Int {
   is_all_new = every carrier in problem.carriers { carrier.present_paths.is_empty() }
-  if is_all_new { steps_to_decide(problem) } else { 2 * steps_to_decide(problem) }
+  if is_all_new { steps_for_search(problem) } else { 2 * steps_for_search(problem) }
 }
 
 // README.md's example, which keeps the limit from growing too loose to mean anything.
 pub proof fn small_request_needs_few_steps(problem: Problem) {
   require problem.carriers.size == 4 and problem.limits.size == 5 and ways_to_place(problem) <= 16
-  claim steps_to_decide(problem) <= 21_000
+  claim steps_for_search(problem) <= 21_000
 }
 
 // The number of ways to give each carrier paths that its range and pins allow, ignoring the limits.

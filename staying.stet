@@ -3,11 +3,12 @@
 part proofs/staying
 
 import bitset { BitSet }
+import ./groups { search_with_groups }
 import ./harms
 import ./problem { Problem, branch_count, covers, makes_sense }
-import ./progress { steps_for_request, steps_to_decide }
+import ./progress { steps_for_request, steps_for_search }
 import ./rules { Carrier, branches_of, held_paths, is_on_two, spares_the_rest }
-import ./search { passes_made, search }
+import ./search { passes_made }
 import ./sheet { Limit, Path }
 import ./steps { OutOfSteps }
 
@@ -49,10 +50,10 @@ pub fn search_staying_first(problem: Problem, edit steps_left: u64) -> List<List
     in_place = Problem { ..problem, carriers }
     proof pinning_keeps_just_the_stays(problem, in_place)
     proof pinning_needs_no_more_steps(problem, in_place)
-    if search(in_place, edit steps_left) is some(routes) { return routes }
+    if search_with_groups(in_place, edit steps_left) is some(routes) { return routes }
   }
 
-  search(problem, edit steps_left)
+  search_with_groups(problem, edit steps_left)
 }
 
 // Returns none if that would add no pin, and so leave the problem as it is.

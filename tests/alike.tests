@@ -170,3 +170,20 @@ test "the groups are still found if limits are shared by pairs of antennas, or b
   if seed > 0 { radio = shuffled(edit rng, radio) }
   expect verdict(radio, carriers) is :assigned(_)
 }
+
+test "the groups are still found if every path has a twin, and the powers are nearly equal" {
+  powers: List<(u32, List<u32>)> = [
+    (1815000, [18426, 19931, 21851, 22106]),
+    (1835000, [19401, 19931, 20280, 22164]),
+    (1855000, [16838, 17377, 19939, 21732]),
+    (2160000, [18337, 19935, 20146, 20768]),
+  ]
+
+  var carriers = powers.flat_map(((center_khz, row)) => {
+    row.map(power_mw => Carrier { center_khz, width_khz: 20000, power_mw, branches: 8 })
+  })
+
+  var rng = random.new(each(0..2))
+  rng.shuffle(edit carriers)
+  expect verdict(radio_of(Design.two_paths_to_a_band.antenna(), 32), carriers) is :assigned(_)
+}

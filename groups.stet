@@ -1,0 +1,250 @@
+// Looks for an assignment in which a radio's antennas form four equal groups, and all those in a
+// group send the same carriers. That takes a search of just four antennas, where a search of them
+// all can be lost among the ways to arrange alike ones. It's only a guess, so what it finds is
+// checked, and finding nothing shows nothing.
+
+import bitset { BitSet }
+import ./problem { Problem, branch_count, indexes, is_selection }
+import ./progress { steps_for_search }
+import ./rules { Carrier }
+import ./search { passes_made, search }
+import ./sheet { Limit }
+import ./steps { OutOfSteps, spend }
+
+// Two groups are four, of which each pair is alike.
+const group_count = 4
+
+// Four antennas can be as hard as the whole radio if they have more carriers than this.
+const max_grouped_carriers = 16
+
+// The plain search goes first, so the requests that it finds easy pay nothing for the guess.
+const head_start: u64 = 1_000_000
+const steps_for_guess: u64 = 9_000_000
+
+// Returns the indexes of each carrier's paths, or none if there's no assignment.
+pub fn search_with_groups(problem: Problem, edit steps_left: u64) -> List<List<Size>>?
+    fails OutOfSteps {
+  proved require problem.is_small_enough() and problem.is_well_formed()
+  claim if succeeds and result is some(routes) { problem.is_solved_by(routes) }
+  claim if succeeds and result is none {
+    every routes: List<List<Size>> { not problem.is_solved_by(routes) }
+  }
+
+  claim steps_left <= old steps_left
+  claim passes_made() * problem.carriers.size <= old steps_left - steps_left
+  claim if problem.carriers.is_empty() { passes_made() == 0 }
+  claim if fails { steps_left < problem.carriers.size }
+  claim if fails { old steps_left < steps_for_search(problem) }
+  claim old steps_left - steps_left <= steps_for_search(problem)
+
+  if group_size(problem) is some(size) {
+    early = within(head_start, edit steps_left, (edit steps) => search(problem, edit steps))
+    if early is :found(routes) { return routes }
+    if early is :nothing { return none }
+
+    guess = within(steps_for_guess, edit steps_left, (edit steps) => {
+      place_in_groups(problem, size, edit steps)
+    })
+
+    if guess is :found(routes) { return routes }
+  }
+
+  search(problem, edit steps_left)
+}
+
+type Attempt = found(List<List<Size>>) | nothing | cut_short
+
+// Lets a search use no more than `most` of the steps.
+fn within(
+  most: u64,
+  edit steps_left: u64,
+  attempt: fn(edit u64) -> List<List<Size>>? fails OutOfSteps,
+) -> Attempt {
+  reserve = steps_left.saturating_sub(most)
+  var allowance = steps_left - reserve
+  outcome: Attempt = (if attempt(edit allowance) is some(routes) {
+    :found(routes)
+  } else {
+    :nothing
+  }) catch _ {
+    :cut_short
+  }
+
+  steps_left = reserve + allowance
+  outcome
+}
+
+type GroupSize = u32 where it >= 2
+
+// Returns the number of antennas in a group, if each carrier's branches would take whole groups.
+fn group_size(problem: Problem) -> GroupSize? {
+  antennas = problem.limits.count(limit => limit.measure is :gap)
+  size = try GroupSize.of(antennas / group_count)
+  is_even = antennas % group_count == 0
+    and 1 <= problem.carriers.size <= max_grouped_carriers
+    and problem.carriers.all(carrier => branch_count(carrier) % size == 0)
+  if is_even { size } else { none }
+}
+
+// An antenna's paths, and the carriers that are pinned to any of them.
+type Antenna { paths: BitSet, pinned: List<Size> }
+
+// The carriers that a group sends, and how many more antennas it takes.
+type Group { carriers: List<Size>, room: u32 }
+
+fn place_in_groups(problem: Problem, size: GroupSize, edit steps_left: u64) -> List<List<Size>>?
+    fails OutOfSteps {
+  proved require 1 <= problem.carriers.size <= max_grouped_carriers and problem.is_well_formed()
+  claim if succeeds and result is some(routes) { problem.is_solved_by(routes) }
+  claim steps_left <= old steps_left
+  claim passes_made() * problem.carriers.size <= old steps_left - steps_left
+
+  spend(edit steps_left, problem.carriers.size)
+  antennas = antennas_by_pins(problem)
+  var groups = try find_groups(problem, antennas, size, edit steps_left)
+
+  // Alike antennas needn't list their paths alike, so each is searched for itself.
+  var routes = List.filled(problem.carriers.size, BitSet.new())
+  for antenna in antennas {
+    invariant steps_left <= old steps_left
+    invariant passes_made() * problem.carriers.size <= old steps_left - steps_left
+
+    edit group = try groups.first_where(group => {
+      group.room > 0 and antenna.pinned.all(i => group.carriers.has(i))
+    })
+
+    group.room -= 1
+    carriers = group.carriers.map(i => Carrier { ..problem.carriers[i], branches: 1 })
+    taken = try search_on(
+      Problem { ..problem, carriers },
+      antenna.paths,
+      problem.carriers.size,
+      edit steps_left,
+    )
+    for at, i in group.carriers { routes[i].add_all(taken[at]) }
+  }
+
+  listed = routes.map(route => route.list())
+  if problem.accepts(listed) { listed } else { none }
+}
+
+// Those with the most pinned carriers are first, and those with the same ones are together.
+fn antennas_by_pins(problem: Problem) -> List<Antenna> {
+  antennas = problem.limits.filter(limit => limit.measure is :gap).map(limit => Antenna {
+    paths: limit.paths,
+    pinned: indexes(problem.carriers.size)
+      .filter(i => { problem.carriers[i].pins.any(pin => limit.paths.has(pin)) }),
+  })
+
+  antennas.sorted_by(antenna => (-antenna.pinned.size, antenna.pinned[..]))
+}
+
+// Shares the carriers out over a sample of the antennas, which has one to stand for each group.
+fn find_groups(
+  problem: Problem,
+  antennas: [Antenna],
+  size: GroupSize,
+  edit steps_left: u64,
+) -> List<Group>? fails OutOfSteps {
+  proved require problem.carriers.size <= max_grouped_carriers
+  claim if succeeds and result is some(groups) {
+    every group in groups { is_selection(group.carriers, problem.carriers.size) }
+  }
+
+  claim steps_left <= old steps_left
+  claim passes_made() * problem.carriers.size <= old steps_left - steps_left
+
+  var sample = List<BitSet>(), paths = BitSet.new()
+  for at in 0..antennas.size by Int(size) {
+    sample.push(antennas[at].paths)
+    paths.add_all(antennas[at].paths)
+  }
+
+  limits = problem.limits.map(limit => Limit { ..limit, budget: fair_share(limit, paths) })
+  carriers =
+    problem.carriers.map(carrier => Carrier { ..carrier, branches: branch_count(carrier) / size })
+  taken = try search_on(
+    Problem { paths: problem.paths, limits, carriers },
+    paths,
+    carriers.size,
+    edit steps_left,
+  )
+  sample.map(antenna => Group {
+    carriers: indexes(carriers.size).filter(i => taken[i].has_any(antenna)),
+    room: size,
+  })
+}
+
+// Returns the part of a limit's budget that's due to some paths, if it's shared out evenly.
+fn fair_share(limit: Limit, paths: BitSet) -> u32 {
+  inside = limit.paths.count_shared(paths)
+  all = limit.paths.count()
+  if limit.measure is :span | :gap or inside >= all { return limit.budget }
+  u32(i128(limit.budget) * i128(inside) / i128(all))
+}
+
+// Searches just some of a problem's paths, ignoring pins to the others, and returns those that each
+// carrier takes. A pass costs `pass_steps`, as one over the whole request does.
+fn search_on(
+  problem: Problem,
+  paths: BitSet,
+  pass_steps: Size,
+  edit steps_left: u64,
+) -> List<BitSet>? fails OutOfSteps {
+  proved require problem.carriers.size <= pass_steps <= max_grouped_carriers
+  claim if succeeds and result is some(taken) { taken.size == problem.carriers.size }
+  claim steps_left <= old steps_left
+  claim passes_made() * pass_steps <= old steps_left - steps_left
+
+  kept = distinct_paths(problem, paths)
+  limits = problem.limits
+    .filter(limit => limit.paths.has_any(paths))
+    .map(limit => renumber_paths(limit, kept))
+  carriers = problem.carriers.map(carrier => renumber_pins(carrier, kept))
+  if carriers.is_empty() { return List<BitSet>() }
+  if carriers.any(carrier => branch_count(carrier) < max(carrier.pins.size, 1)) { return none }
+
+  part = Problem { paths: kept.map(path => problem.paths[path]), limits, carriers }
+  given = steps_left / u64(pass_steps) * u64(carriers.size)
+  var allowance = given
+  outcome = within(given, edit allowance, (edit steps) => search(part, edit steps))
+  steps_left -= (given - allowance) / u64(carriers.size) * u64(pass_steps)
+  match outcome {
+    :found(routes) => routes.map(route => BitSet.of(route.map(at => kept[at])))
+    :nothing => none
+    :cut_short => fail OutOfSteps {}
+  }
+}
+
+fn renumber_paths(limit: Limit, kept: [Size]) -> Limit {
+  Limit { ..limit, paths: BitSet.of(indexes(kept.size).filter(at => limit.paths.has(kept[at]))) }
+}
+
+fn renumber_pins(carrier: Carrier, kept: [Size]) -> Carrier {
+  claim result.pins.all_distinct(pin => pin) and every pin in result.pins { 0 <= pin < kept.size }
+
+  var pins = List<Int>()
+  for at, path in kept {
+    if carrier.pins.has(path) { pins.push(at) }
+  }
+
+  Carrier { ..carrier, pins }
+}
+
+// Lists these paths, which have antennas, but for those that are just like an earlier one and have
+// no pin. No carrier could take both, and a search would meet each dead end on both.
+fn distinct_paths(problem: Problem, paths: BitSet) -> List<Size> {
+  claim every path in result { path < problem.paths.size }
+
+  var kept = List<Size>(), seen = Set<(u32, u32, List<Size>)>()
+  for index, path in problem.paths {
+    if not paths.has(index) { continue }
+    limits = indexes(problem.limits.size).filter(i => problem.limits[i].paths.has(index))
+    if seen.add((path.low_khz, path.high_khz, limits))
+        or problem.carriers.any(carrier => carrier.pins.has(index)) {
+      kept.push(index)
+    }
+  }
+
+  kept
+}
