@@ -187,3 +187,12 @@ test "the groups are still found if every path has a twin, and the powers are ne
   rng.shuffle(edit carriers)
   expect verdict(radio_of(Design.two_paths_to_a_band.antenna(), 32), carriers) is :assigned(_)
 }
+
+test "a cap on paths that a request can't use doesn't hide that it wants too much power" {
+  radio = radio_of(Design.twin.antenna(), 32)
+  first = Carrier { center_khz: 1815000, width_khz: 20000, power_mw: 40000, branches: 32 }
+  second = Carrier { ..first, center_khz: 1835000 }
+  third = Carrier { ..first, center_khz: 1855000, power_mw: 20000 }
+  expect verdict(radio, [first, Carrier { ..second, power_mw: 20000 }, third]) is :assigned(_)
+  expect verdict(radio, [first, second, Carrier { ..third, branches: 16 }]) is :refused(_)
+}
