@@ -61,8 +61,8 @@ fn shuffled(edit rng: random.Rng, radio: Radio) -> Radio {
   mixed
 }
 
-fn verdict(radio: Radio, carriers: [Carrier]) -> Verdict {
-  fit(compile(radio.sheet_text()), carriers, 10_000_000).verdict
+fn verdict(radio: Radio, carriers: [Carrier], max_steps: u64 = 10_000_000) -> Verdict {
+  fit(compile(radio.sheet_text()), carriers, max_steps).verdict
 }
 
 // Returns carriers that one antenna can send, each pinned to its path. None could have more power,
@@ -195,4 +195,51 @@ test "a cap on paths that a request can't use doesn't hide that it wants too muc
   third = Carrier { ..first, center_khz: 1855000, power_mw: 20000 }
   expect verdict(radio, [first, Carrier { ..second, power_mw: 20000 }, third]) is :assigned(_)
   expect verdict(radio, [first, second, Carrier { ..third, branches: 16 }]) is :refused(_)
+}
+
+// Each path has an amplifier, which it may share, and there are caps on any paths at all.
+fn random_antenna(edit rng: random.Rng) -> Radio {
+  ranges = [low, low, mid, mid, high][..rng.between(3, 5)]
+  paths = List.filled_by(ranges.size, i => i)
+  var budgets = paths.group_by(_ => rng.below(3)).values().map(fed => amplifier(40000, fed))
+  for _ in 0..rng.between(1, 4) {
+    budgets.push(amplifier(rng.between(10000, 60000), rng.sample(paths, rng.between(1, 3))))
+  }
+
+  Radio { ranges, budgets }
+}
+
+// Returns the least total of any of an antenna's limits that are on all of these paths between
+// them.
+fn capacity(antenna: Radio, paths: [Int]) -> Int {
+  var sets: List<List<Budget>> = [[]]
+  for budget in antenna.budgets { sets.append(sets.map(set => set + [budget])) }
+  covers = sets.filter(set => paths.all(path => set.any(budget => budget.paths.has(path))))
+  covers.map(set => set.sum(budget => budget.amount)).min() else panic("every path has a limit")
+}
+
+test "a request for more power or slots than there are is refused, however the limits overlap" {
+  count = each(16, 32)
+  is_slots = each(false, true)
+  var rng = random.new(count + each(0..30))
+  var antenna = random_antenna(edit rng)
+  if is_slots {
+    for edit budget in antenna.budgets {
+      budget = Budget { ..budget, kind: :sized_slots(100), amount: budget.amount / 1000 }
+    }
+  }
+
+  var carriers = rng.sample(centers, rng.between(3, 8))
+    .map(center_khz => Carrier { center_khz, width_khz: 20000, power_mw: 0 })
+    .filter(carrier => not antenna.paths_for(carrier).is_empty())
+  for edit carrier in carriers { carrier.branches = u32(rng.between(count / 2, count)) }
+  offered = count * capacity(antenna, carriers.flat_map(carrier => antenna.paths_for(carrier)))
+  share = u32(offered / carriers.sum(model.branches) + 1)
+  for edit carrier in carriers {
+    if is_slots { carrier.width_khz = 100 * share } else { carrier.power_mw = share }
+  }
+
+  // Any further steps would all go on cutting the conflict down.
+  radio = shuffled(edit rng, radio_of(antenna, count))
+  expect verdict(radio, carriers, 20_000) is :refused(_)
 }
