@@ -56,7 +56,9 @@ None.
   Both hold even if that fills each amplifier exactly. Finer splits with unequal powers, and other
   crowded requests on many alike paths, may stay undecided.
 - On such a radio, ten million steps refuse a request that wants more antennas at a frequency, or more
-  power in all, than there is.
+  power in all, than there is. The power that there is, is the least total of any amplifiers that
+  between them are on every path that the request can use. So it holds with caps on some paths, and in
+  any order of the sheet's lines, unless amplifiers overlap in a web across many antennas.
 - Even a plainly impossible request is undecided if the budget is too small to look at it. An empty
   request fits with no steps.
 - A request's error names its first malformed carrier. If that has several mistakes, it's the first of

@@ -7,6 +7,7 @@ part proofs/pools
 import bitset { BitSet }
 import ./choices { Choices }
 import ./counting { overlap, overlap_below }
+import ./cover { cheapest_cover }
 import ./options { Options, route_has_the_fewest }
 import ./problem { Problem, indexes }
 import ./resources { Resource, busy_spots }
@@ -62,6 +63,7 @@ fn Pool.new(problem: Problem, resource: Resource, take members: List<Size>) -> P
 pub fn find_pools(problem: Problem, root: Choices, edit steps_left: u64) -> List<Pool>
     fails OutOfSteps {
   proved require root.options.size == problem.carriers.size
+  proved require root.has_limits_below(problem.limits.size)
   claim if succeeds {
     every pool in result { pool.is_of(problem.limits) }
   }
@@ -77,10 +79,11 @@ pub fn find_pools(problem: Problem, root: Choices, edit steps_left: u64) -> List
     old steps_left < most_steps
   }
 
-  var bands = Map<List<u64>, BitSet>(), everywhere = BitSet.new()
+  var bands = Map<List<u64>, BitSet>(), everywhere = BitSet.new(), taken = BitSet.new()
   for carrier, options in root.options {
     invariant bands.size <= carrier
 
+    taken.add_all(options.taken)
     if options.wanted == 0 { continue }
     var band = copy options.free
     band.add_all(options.taken)
@@ -101,9 +104,21 @@ pub fn find_pools(problem: Problem, root: Choices, edit steps_left: u64) -> List
       invariant pools.size <= done * problem.limits.size + limits_in(tiers[..at])
 
       members = tier.limits.filter(i => problem.limits[i].paths.has_any(band))
-      if members.size < 2 or not seen.add(members) { continue }
-      for resource in resources_of(problem, root, tier.measure, members) {
-        pools.push(Pool.new(problem, resource, members))
+      if members.size >= 2 and seen.add(members.sorted()) {
+        for resource in resources_of(problem, root, tier.measure, members) {
+          pools.push(Pool.new(problem, resource, members))
+        }
+      }
+
+      // If a measure has several tiers, the limits that really bound a band may be spread over
+      // them. Branches that are placed already use those up too.
+      if not tier.is_second or tier.measure is :gap { continue }
+      var used = copy band
+      used.add_all(taken)
+      cover = cheapest_cover(problem.limits, root.limits_on.value, tier.measure, used)
+        .filter(i => problem.limits[i].paths.has_any(band))
+      if cover.size >= 2 and seen.add(cover) {
+        pools.push(Pool.new(problem, :budget(tier.measure), cover))
       }
     }
   }
@@ -123,7 +138,7 @@ fn resources_of(
 ) -> List<Resource> {
   proved require root.options.size == problem.carriers.size
   proved require all_measure(problem.limits, members, measure) and members.size > 0
-  claim result.size <= members.size
+  claim result.size <= if measure is :gap { members.size } else { 1 }
   claim every resource in result { all_have(problem.limits, members, resource) }
 
   if measure is not :gap { return [:budget(measure)] }
@@ -142,7 +157,13 @@ fn resources_of(
 
 // Limits with one measure and no path in common, such as all the amplifiers, or all the power
 // supplies that feed pairs of them.
-type Tier { measure: Measure, limits: List<Size> = [], paths: BitSet = BitSet.new() }
+type Tier {
+  measure: Measure,
+  // Whether just one tier before it has its measure.
+  is_second: Bool,
+  limits: List<Size> = [],
+  paths: BitSet = BitSet.new(),
+}
 
 spec fn limits_in(tiers: [Tier]) -> Int { tiers.sum(tier => tier.limits.size) }
 
@@ -156,7 +177,9 @@ const free_tiers = 16
 
 fn find_tiers(problem: Problem, edit steps_left: u64) -> List<Tier> fails OutOfSteps {
   claim if succeeds {
-    every tier in result { all_measure(problem.limits, tier.limits, tier.measure) }
+    every tier in result {
+      all_measure(problem.limits, tier.limits, tier.measure) and tier.limits.size > 0
+    }
   }
 
   spec most_steps = problem.limits.size * problem.carriers.size
@@ -178,7 +201,8 @@ fn find_tiers(problem: Problem, edit steps_left: u64) -> List<Tier> fails OutOfS
     at = tiers.find_where(tier => tier.has_place_for(limit)) else tiers.size
     if at == tiers.size {
       if at >= free_tiers { spend(edit steps_left, problem.carriers.size) }
-      tiers.push(Tier { measure: limit.measure })
+      is_second = tiers.count(tier => tier.measure == limit.measure) == 1
+      tiers.push(Tier { measure: limit.measure, is_second })
     }
 
     tiers[at].limits.push(index)

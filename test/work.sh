@@ -6,7 +6,7 @@ set -eu
 sizes='each(500, 2000)'
 
 list_calls() {
-  for workload in many_limits many_paths many_carriers many_reasons large_conflict long_search \
+  for workload in many_limits many_paths many_caps many_carriers many_reasons large_conflict long_search \
     many_closings crowded_antennas many_pins many_present_paths many_moves too_many_branches; do
     echo "$workload($sizes)"
   done

@@ -32,6 +32,12 @@ pub fn many_paths(size: Size) -> u64 {
   steps_used("path P* 0 to 999 kHz\namplifier PA* 10 mW on P*", size / 5, spread(3, 6), 30_000)
 }
 
+pub fn many_caps(size: Size) -> u64 {
+  lines = "path P* 0 to 999 kHz\npath Q* 0 to 999 kHz\namplifier PA* 10 mW on P* Q*\n"
+    + "amplifier cap* 8 mW on P*"
+  steps_used(lines, size / 10, spread(3, 6), 30)
+}
+
 // The request grows, and the budget pays for the same number of passes over it.
 pub fn many_carriers(size: Size) -> u64 { steps_used(amplifiers, 1, spread(size, 0), 100 * size) }
 
