@@ -9,7 +9,12 @@ import /rules { Carrier }
 const bands: List<Text> = ["1805000 to 1880000", "2110000 to 2170000", "2620000 to 2690000"]
 
 // Antenna n has paths 3n to 3n + 2, one for each band. Limit 2n is its amplifier, and it's 2n + 1.
-fn verdict(antennas: Int, carriers: [Carrier], gap_khz: Int = 0) -> Verdict {
+fn verdict(
+  antennas: Int,
+  carriers: [Carrier],
+  gap_khz: Int = 0,
+  max_steps: u64 = 10_000_000,
+) -> Verdict {
   var text = "product Array\n"
   for n in 0..antennas {
     for band, range in bands { text.add("path P{n}-{band} {range} kHz\n") }
@@ -17,7 +22,7 @@ fn verdict(antennas: Int, carriers: [Carrier], gap_khz: Int = 0) -> Verdict {
     text.add("antenna A{n} {gap_khz} kHz on P{n}-0 P{n}-1 P{n}-2\n")
   }
 
-  fit(compile(text), carriers, 10_000_000).verdict
+  fit(compile(text), carriers, max_steps).verdict
 }
 
 fn copies(count: Size, center_khz: u32, power_mw: u32, branches: Int) -> List<Carrier> {
@@ -53,6 +58,20 @@ test "carriers at one frequency can take every antenna, and no more" {
 
   expect reason.cause == :conflict and reason.carriers.size == count / 4 + 1
   expect reason.limits == List.filled_by(count, n => Size(2 * n + 1))
+}
+
+test "a conflict that blames antennas which play no part says that it may" {
+  carriers =
+    copies(1, 2630000, 60000, 8) + copies(1, 2670000, 30000, 16) + copies(1, 1835000, 60000, 16)
+  :refused([reason]) = verdict(32, carriers, max_steps: each(10_000, 10_000_000)) else {
+    panic("refused for one reason")
+  }
+
+  expect if reason.cause is :broad_conflict {
+    reason.message.ends_with(") (some of these may play no part, as the steps ran short)")
+  } else {
+    reason.cause is :conflict and reason.limits == List.filled_by(32, n => Size(2 * n))
+  }
 }
 
 test "carriers that are only too close because of the gap are counted together" {
