@@ -94,6 +94,11 @@ export fn fit(sheet: Sheet, carriers: [Carrier], max_steps: u64) -> Answer fails
     is_full_list(reasons, whole) and every reason in reasons { reason.has_true_cause(whole) }
   }
 
+  // A reason that may name more than it has to says so.
+  claim if succeeds and result.verdict is :refused(reasons) {
+    every reason in reasons { reason.is_candid() }
+  }
+
   // It keeps to its budget, and only gives up when that won't pay for another pass.
   claim terminates
   claim if succeeds { result.steps_used <= max_steps }

@@ -77,6 +77,12 @@ pub spec fn Reason.has_true_cause(self, problem: Problem) -> Bool {
   }
 }
 
+// Says that a reason which may name more than it has to warns the person who reads it.
+pub spec fn Reason.is_candid(self) -> Bool {
+  @cause is not :broad_conflict
+    or @message.ends_with(" (some of these may play no part, as the steps ran short)")
+}
+
 // A carrier's own reason is the first of these that applies.
 spec fn Reason.is_own_reason_of(self, problem: Problem, carrier: Carrier) -> Bool {
   if causes.first_bad_pin(problem.paths, carrier) is some(pin) {
@@ -124,6 +130,7 @@ pub fn explain(problem: Problem, edit steps_left: u64) -> List<Reason> {
   claim not result.is_empty()
   claim every reason in result { problem.is_blocked(reason.carriers, reason.limits) }
   claim every reason in result { reason.has_true_cause(problem) }
+  claim every reason in result { reason.is_candid() }
   claim is_full_list(result, problem)
   claim steps_left <= old steps_left
   claim if result[0].cause is :broad_conflict {
@@ -259,7 +266,7 @@ fn joint_reason(problem: Problem, edit steps_left: u64) -> Reason {
   proved require problem.is_small_enough() and problem.is_well_formed()
   proved require is_impossible(problem.paths, problem.limits, problem.carriers)
   claim problem.is_blocked(result.carriers, result.limits) and result.has_true_cause(problem)
-  claim result.cause is :conflict | :broad_conflict
+  claim result.cause is :conflict | :broad_conflict and result.is_candid()
 
   Conflict { carriers, limits, is_minimal } = find_conflict(problem, edit steps_left)
   message = wording.conflict(problem, carriers, limits)

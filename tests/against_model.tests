@@ -73,6 +73,8 @@ fn check_refusal(radio: model.Radio, request: [Carrier], reasons: [Reason]) {
   for reason in reasons {
     expect reason.carriers.is_sorted() and Set.of(reason.carriers).size == reason.carriers.size
     expect not part_fits(radio, request, reason.carriers, reason.limits)
+    expect reason.message.ends_with(" (some of these may play no part, as the steps ran short)")
+      == (reason.cause is :broad_conflict)
     if reason.cause is :conflict {
       for carrier in reason.carriers {
         expect part_fits(radio, request, reason.carriers.filter(i => i != carrier), reason.limits)
