@@ -22,6 +22,7 @@ None.
 10. Saying where my carriers are today never gets a request refused that would fit.
 11. If my request fits by moving just the carriers that have to move, I'm never given an assignment
     that moves another.
+12. A reason that may name more than it has to says so.
 
 ## Other rules
 - A carrier's frequency is its center. An odd width puts its edges on half kilohertz, which are

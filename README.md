@@ -170,7 +170,7 @@ Each reason for a refusal has a message, the carriers and limits that it's about
 | `too_few_antennas` | The carrier has more branches than there are antennas with a path that holds it, where such a path with no antenna counts as one. It has both numbers, and the limits are those antennas. |
 | `over_limit` | The carriers have branches with no way around the limit, which need more than it allows. It has both numbers, and `needed` takes 128 bits. The limit is never an antenna. |
 | `conflict` | Every way to place the carriers breaks one of the limits. Without any one of these carriers or limits, the rest of them would fit. |
-| `broad_conflict` | The same, but the steps ran short while it was being cut down, so it may name more than it has to. |
+| `broad_conflict` | The same, but the steps ran short while it was being cut down, so it may name more than it has to. Its message ends with `(some of these may play no part, as the steps ran short)`. |
 
 ## Time and memory
 A step is one look at one carrier. A request for a dozen carriers usually takes a few thousand, and
@@ -239,7 +239,8 @@ proved to be exact. harms.stet states them again in other terms, which are prove
   they'd need. "Must" goes by ranges, pins and one branch to a path. It ignores antennas and the other
   limits, so raising the limit to `needed` may not be enough.
 - If there's nothing to list, it gives one conflict. A `conflict` names no carrier or limit that it
-  could do without. A `broad_conflict` may, and is only given once about half of the steps are used.
+  could do without. A `broad_conflict` may, and its message ends by saying so. It's only given once
+  about half of the steps are used.
 
 **Steps**
 - A call counts no more steps than its budget. How long a step takes isn't proved.
@@ -267,7 +268,7 @@ The proofs assume that memory doesn't run out. They trust Stet's libraries, such
 its splitting of text, and the generated C interface.
 
 ## What's only tested
-- The wording of every message, and that its names and numbers are its reason's own.
+- The rest of the wording of every message, and that its names and numbers are its reason's own.
 - That the functions which give a sheet's product, paths and limits' names return the right ones.
 - That the search needs far fewer steps than the proved figure, and that a larger budget never changes
   an assignment or a refusal into something else.

@@ -32,7 +32,8 @@ pub type Cause =
   // Every way to place the carriers breaks at least one of the limits. Without any one of these
   // carriers or limits, the rest would fit.
   | conflict
-  // A conflict that there weren't enough steps to cut down, so it may name more than it has to.
+  // A conflict that there weren't enough steps to cut down, so it may name more than it has to. Its
+  // message says so.
   | broad_conflict
   // The one carrier has more branches than there are antennas for it. The limits are those
   // antennas.
@@ -270,5 +271,9 @@ fn joint_reason(problem: Problem, edit steps_left: u64) -> Reason {
 
   Conflict { carriers, limits, is_minimal } = find_conflict(problem, edit steps_left)
   message = wording.conflict(problem, carriers, limits)
-  Reason { cause: if is_minimal { :conflict } else { :broad_conflict }, carriers, limits, message }
+  if is_minimal {
+    return Reason { cause: :conflict, carriers, limits, message }
+  }
+
+  Reason { cause: :broad_conflict, carriers, limits, message: wording.with_warning(message) }
 }

@@ -54,6 +54,10 @@ pub fn conflict(problem: Problem, carriers: [Size], limits: [Size]) -> Text {
   "every way to place {carrier_list(problem, carriers)} breaks {series(broken, "or")}"
 }
 
+pub fn with_warning(message: Str) -> Text {
+  "{message} (some of these may play no part, as the steps ran short)"
+}
+
 // Pins are mentioned because lifting one may be all that's needed.
 fn carrier_list(problem: Problem, carriers: [Size]) -> Text {
   proved require is_selection(carriers, problem.carriers.size) and problem.is_well_formed()
