@@ -199,6 +199,12 @@ check 2 '@A3: expected a carrier just before this' $egret $plenty @A3 1815000,20
 check 2 '@B3: expected a carrier just before this' $egret $plenty 1815000,20000,1x2 @A3 @B3
 check 2 '@: expected the names of present paths' $egret $plenty 1815000,20000,1 @
 
+# An unknown pin takes its place among the other mistakes.
+check 2 "1815000,0,1: the width can't be 0" $egret $plenty 1815000,0,1 1815000,20000,1,Z
+check 2 "1815000,0,1,Z: the width can't be 0" $egret $plenty 1815000,0,1,Z
+check 2 '@Z: the sheet has no such present path' $egret $plenty 1815000,20000,1 @Z 1815000,20000,1,Z
+check 2 '1815000,20000,1x0,Z: the sheet has no such path' $egret $plenty 1815000,20000,1x0,Z 1815000,0,1
+
 # README.md shows these.
 check 0 'Egret 2T: assigned
   carrier 1 on paths A3 B3
