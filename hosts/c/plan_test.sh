@@ -205,6 +205,28 @@ check 2 "1815000,0,1,Z: the width can't be 0" $egret $plenty 1815000,0,1,Z
 check 2 '@Z: the sheet has no such present path' $egret $plenty 1815000,20000,1 @Z 1815000,20000,1,Z
 check 2 '1815000,20000,1x0,Z: the sheet has no such path' $egret $plenty 1815000,20000,1x0,Z 1815000,0,1
 
+# Each row is a carrier, its present paths and its error. It has one mistake, in NOTES.md's order, and
+# as many of the later ones as it can.
+mistakes="1,0,3x0,Z Z|@Z Z|1,0,3x0,Z Z: the width can't be 0
+1,2,3x0,Z Z|@Z Z|1,2,3x0,Z Z: the sheet has no such path
+1,2,3x0,A3 A3|@Z Z|1,2,3x0,A3 A3: the number of branches can't be 0
+1,2,3x1,A3 A3|@Z Z|1,2,3x1,A3 A3: there are more pins than branches
+1,2,3x2,A3 A3|@Z Z Z|1,2,3x2,A3 A3: a pin is repeated
+1,2,3x2|@Z Z Z|@Z Z Z: the sheet has no such present path
+1,2,3x2|@A3 A3 A3|@A3 A3 A3: there are more present paths than branches
+1,2,3x2|@A3 A3|@A3 A3: a present path is repeated"
+
+# The first carrier's first mistake is reported whatever follows, unless that can't be read at all.
+echo "$mistakes" | while IFS='|' read -r carrier present error; do
+  check 2 "$error" $egret $plenty "$carrier" "$present"
+  echo "$mistakes" | while IFS='|' read -r later later_present _; do
+    check 2 "$error" $egret $plenty 1,2,3 "$carrier" "$present" "$later" "$later_present"
+  done
+
+  check 2 '1,2: expected three whole numbers from 0 to 4294967295' $egret $plenty "$carrier" "$present" 1,2
+  check 2 '@A3: expected a carrier just before this' $egret $plenty "$carrier" "$present" @A3
+done
+
 # README.md shows these.
 check 0 'Egret 2T: assigned
   carrier 1 on paths A3 B3
