@@ -64,7 +64,8 @@ None.
   request fits with no steps.
 - A request's error names its first malformed carrier. If that has several mistakes, it's the first of
   these: a zero width, an unknown pin, zero branches, more pins than branches, a repeated pin, an
-  unknown present path, more present paths than branches, and a repeated present path.
+  unknown present path, more present paths than branches, and a repeated present path. The small
+  caller keeps that order, but first reports any argument that it can't read at all.
 - A request of 2^31 carriers or more is an error, whatever they are, since its sums could overflow.
   Sheets and requests have no other maximum size.
 - Cutting a conflict down is paid for from the same budget, and costs extra where it has more than

@@ -91,14 +91,11 @@ static carrierfit_Carrier read_carrier(const carrierfit_Sheet *sheet, const char
     carrier.branches = (carrierfit_U32OrNone){true, branches};
   }
   if (*rest == ',') carrier.pins = read_paths(sheet, rest + 1);
-  for (size_t i = 0; i < carrier.pins.size; i++) {
-    if (carrier.pins.data[i] == NO_PATH) give_up(argument, "the sheet has no such path");
-  }
   return carrier;
 }
 
-// Returns the number of carriers. An unknown present path is left for the library to report, after
-// its carrier's other mistakes.
+// Returns the number of carriers. Only an argument that can't be read is reported here. Any other
+// mistake, such as an unknown path, is left for the library to report in its turn.
 static size_t read_request(const carrierfit_Sheet *sheet, char **arguments, carrierfit_Carrier *carriers,
                            Source *sources) {
   size_t count = 0;
