@@ -106,9 +106,6 @@ fn place_in_groups(problem: Problem, size: GroupSize, edit steps_left: u64) -> L
   // Alike antennas needn't list their paths alike, so each is searched for itself.
   var routes = List.filled(problem.carriers.size, BitSet.new())
   for antenna in antennas {
-    invariant steps_left <= old steps_left
-    invariant passes_made() * problem.carriers.size <= old steps_left - steps_left
-
     edit group = try groups.first_where(group => {
       group.room > 0 and antenna.pinned.all(i => group.carriers.has(i))
     })

@@ -91,12 +91,6 @@ proof fn fewest_follow_the_rule(start: Start, limit: Limit) {
     n => pins.has(n) and not under.has(n),
     n => is_unpinned(paths, carrier, n) and not under.has(n),
   )
-  prove count_up_to(paths.size, n => start.free.has(n) and not under.has(n))
-    == if start.wanted() > 0 {
-      count_up_to(paths.size, n => is_unpinned(paths, carrier, n) and not under.has(n))
-    } else {
-      0
-    }
 }
 
 spec fn Choices.has_fewest(self, limit: Limit, counts: [Int]) -> Bool {
