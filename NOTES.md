@@ -1,7 +1,9 @@
 # Notes
 
 ## Open questions about the spec
-None.
+- Should ten million steps assign equal groups of antennas on any alike antennas at all? The ticket's
+  cases have one path for each band and amplifier. README.md lists three harder kinds of radio and
+  request that can stay undecided, so the promise below leaves those out.
 
 ## Rules that must always hold
 1. When I'm told that my carriers fit, each has all its branches, on different paths and antennas,
@@ -56,10 +58,10 @@ None.
   take every antenna at each of up to four frequencies, with one power at each, however they're split.
   Both hold even if that fills each amplifier exactly. Finer splits with unequal powers, and other
   crowded requests on many alike paths, may stay undecided.
-- On such a radio, ten million steps refuse a request that wants more antennas at a frequency, or more
-  power in all, than there is. The power that there is, is the least total of any amplifiers that
-  between them are on every path that the request can use. So it holds with caps on some paths, and in
-  any order of the sheet's lines, unless amplifiers overlap in a web across many antennas.
+- On 16 or 32 alike antennas, ten million steps refuse a request that wants more antennas at a
+  frequency than there are, or more power in all than the total of any amplifiers that between them are
+  on every path that it can use. That holds with caps on some paths, and in any order of the sheet's
+  lines, unless amplifiers overlap in a web across many antennas.
 - Even a plainly impossible request is undecided if the budget is too small to look at it. An empty
   request fits with no steps.
 - A request's error names its first malformed carrier. If that has several mistakes, it's the first of

@@ -11,7 +11,7 @@ import ./search { passes_made, search }
 import ./sheet { Limit }
 import ./steps { OutOfSteps, spend }
 
-// Two groups are four, of which each pair is alike.
+// This finds a split into two groups as well, by halving each of them.
 const group_count = 4
 
 // Four antennas can be as hard as the whole radio if they have more carriers than this.
