@@ -103,7 +103,7 @@ A sheet has one statement on each line, and `#` begins a comment.
 
 Amplifiers, spans, slots and antennas are all *limits*. `PATHS` is one or more paths that are declared
 above, with spaces between them. A path may be under any number of limits, but only one antenna.
-Numbers are whole, from 0 to 4294967295.
+Carriers may overlap on a path that has no antenna. Numbers are whole, from 0 to 4294967295.
 
 ## Calling it from C
 dist/c/carrierfit.h documents each type and function.
@@ -181,18 +181,6 @@ A look at a carrier covers all of its branches, so ten million steps can take 1 
 Placing one carrier on 2,000 of 4,000 antennas takes 0.6 s, and on 10,000 of 20,000 takes minutes.
 Asking for more branches than there are antennas costs nothing extra.
 
-On 16 or 32 alike antennas, ten million steps assign a request that splits them into two or four
-equal groups, each sending one carrier at each of up to four frequencies. If a million steps haven't
-decided it, the search spends up to nine million on trying the antennas in groups. That can miss:
-- an arrangement that needs unlike groups to share a limit, such as a supply for a pair of antennas
-- one that has to fit around pins or present paths on just part of a group
-- rarely, an almost exact fit of nearly equal powers, on antennas that have two paths for one band
-  with different limits.
-
-Some requests that nearly fill a radio with many alike paths stay undecided under any practical budget.
-One is a carrier that's too strong for what the others must leave of each amplifier, though not for
-what they leave in all.
-
 Memory grows with the square of the number of carriers, to about 25 MB for 1,000 on 250 paths, and
 550 MB for four times as many of each. If they have several branches, it follows carriers times
 branches in all. A sheet with a limit for each path grows with the square of
@@ -204,6 +192,32 @@ its paths, to 100 MB for 40,000. Running out of memory ends the process, unless 
       // Use the answer, and then free it with its heap, in place of carrierfit_drop_Answer.
       carrierfit_free_heap(&heap);
     }
+
+## Radios with 16 or 32 alike antennas
+On such a radio, a budget of ten million steps gives these verdicts. They're tested, and not proved.
+They hold in any order of the carriers and of the sheet's lines, and even if the request fills each
+amplifier exactly.
+
+**Equal groups are assigned.** A request is assigned if it splits the antennas into two or four equal
+groups that each send one carrier at each of up to four frequencies, at any powers that the amplifiers
+allow. If a million steps haven't decided it, the search spends up to nine million on trying the
+antennas in groups. There are three exceptions, which may stay undecided:
+- The arrangement needs unlike groups to share a limit, such as a supply for a pair of antennas.
+- It has to fit around pins or present paths on just part of a group.
+- It's an almost exact fit of nearly equal powers, on antennas that have two paths for one band with
+  different limits. Even then, a miss is rare.
+
+**One power at each frequency is assigned,** if each antenna has one amplifier. The carriers take every
+antenna at each of up to four frequencies, and may be split in any way, so long as the amplifiers allow
+those powers. Finer splits than four groups with unequal powers may stay undecided.
+
+**Asking for more than there is gets a refusal.** That covers a request that wants more antennas at a
+frequency than there are. It also covers one that wants more power in all than the total of any
+amplifiers that between them are on every path that it can use. It holds with caps on some paths, but
+not if the amplifiers overlap in a web across many antennas.
+
+Some other crowded requests stay undecided under any practical budget. One is a carrier that's too
+strong for what the others must leave of each amplifier, though not for what they leave in all.
 
 ## What's proved
 For every text, with its meaning as grammar.stet defines it:
@@ -238,9 +252,9 @@ proved to be exact. harms.stet states them again in other terms, which are prove
   order. Each `over_limit` has what the limit allows, the carriers that must use it, and the least that
   they'd need. "Must" goes by ranges, pins and one branch to a path. It ignores antennas and the other
   limits, so raising the limit to `needed` may not be enough.
-- If there's nothing to list, it gives one conflict. A `conflict` names no carrier or limit that it
-  could do without. A `broad_conflict` may, and its message ends by saying so. It's only given once
-  about half of the steps are used.
+- If there's nothing to list, it gives just one conflict, so mending that may bring out another. A
+  `conflict` names no carrier or limit that it could do without. A `broad_conflict` may, and its
+  message ends by saying so. It's only given once about half of the steps are used.
 
 **Steps**
 - A call counts no more steps than its budget. How long a step takes isn't proved.
@@ -272,7 +286,7 @@ its splitting of text, and the generated C interface.
 - That the functions which give a sheet's product, paths and limits' names return the right ones.
 - That the search needs far fewer steps than the proved figure, and that a larger budget never changes
   an assignment or a refusal into something else.
-- That ten million steps decide the requests to 16 and 32 antennas that NOTES.md promises a verdict.
+- That ten million steps decide the requests to 16 and 32 antennas that are promised a verdict above.
   tests/arrays.tests and tests/alike.tests draw some that fill the antennas or the amplifiers exactly,
   or ask for just too much, with and without present paths.
 - That when the carriers that don't have to move can't all stay, the request gets the very assignment

@@ -36,7 +36,7 @@ fn bound_branches(radio: model.Radio, budget: model.Budget, carrier: Carrier) ->
   List.filled(counts.min() else panic("the carrier has a route"), carrier)
 }
 
-// Returns the cause, carriers and limits of each reason that needs no search, in NOTES.md's order.
+// Returns the cause, carriers and limits of each reason that needs no search, in README.md's order.
 fn plain_reasons(radio: model.Radio, request: [Carrier]) -> List<(Cause, List<Size>, List<Size>)> {
   var reasons = List<(Cause, List<Size>, List<Size>)>(), others = List<Size>()
   for i, carrier in request {

@@ -1,5 +1,5 @@
-// What NOTES.md promises for 16 or 32 alike antennas, tried on several designs of antenna, and with
-// the sheet's lines in any order.
+// What README.md promises for 16 or 32 alike antennas, tried on several designs of antenna, and
+// with the sheet's lines in any order.
 
 import random
 import ./model { Budget, Radio }

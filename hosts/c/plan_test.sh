@@ -205,7 +205,7 @@ check 2 "1815000,0,1,Z: the width can't be 0" $egret $plenty 1815000,0,1,Z
 check 2 '@Z: the sheet has no such present path' $egret $plenty 1815000,20000,1 @Z 1815000,20000,1,Z
 check 2 '1815000,20000,1x0,Z: the sheet has no such path' $egret $plenty 1815000,20000,1x0,Z 1815000,0,1
 
-# Each row is a carrier, its present paths and its error. It has one mistake, in NOTES.md's order, and
+# Each row is a carrier, its present paths and its error. It has one mistake, in README.md's order, and
 # as many of the later ones as it can.
 mistakes="1,0,3x0,Z Z|@Z Z|1,0,3x0,Z Z: the width can't be 0
 1,2,3x0,Z Z|@Z Z|1,2,3x0,Z Z: the sheet has no such path
