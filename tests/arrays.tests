@@ -74,6 +74,13 @@ test "a conflict that blames antennas which play no part says that it may" {
   }
 }
 
+test "three carriers that no amplifier can take together need over a million steps to refuse" {
+  others = copies(1, 2630000, 25000, 12) + copies(1, 1815000, 50000, 12)
+  expect verdict(16, copies(1, 1835000, 10000, 12) + others, max_steps: 1_000_000) is :undecided
+  expect verdict(16, copies(1, 1835000, 10000, 12) + others) is :refused(_)
+  expect verdict(16, copies(1, 1835000, 5000, 12) + others) is :assigned(_)
+}
+
 test "carriers that are only too close because of the gap are counted together" {
   carriers = copies(4, 1815000, 5000, 4) + copies(5, 1835199, 5000, 4)
   expect verdict(32, carriers, 199) is :assigned(_)

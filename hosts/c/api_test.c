@@ -5,7 +5,7 @@
 #include "carrierfit.h"
 #include "expect.h"
 
-enum { PLENTY = 100000, THREADS = 4 };
+enum { PLENTY = 100000, TEN_MILLION = 10000000, THREADS = 4 };
 
 static const char two_amplifiers[] =
   "product Two amplifiers\n"
@@ -22,10 +22,32 @@ static carrierfit_Carrier carrier(uint32_t power_mw) {
   return (carrierfit_Carrier){.center_khz = 150, .width_khz = 10, .power_mw = power_mw};
 }
 
-static carrierfit_Answer fit(const carrierfit_Sheet *sheet, const carrierfit_Carrier *carriers, size_t count) {
-  carrierfit_AnswerOrRequestError answer = carrierfit_fit(sheet, (carrierfit_CarrierSlice){carriers, count}, PLENTY);
+static carrierfit_Answer fit_within(const carrierfit_Sheet *sheet, const carrierfit_Carrier *carriers, size_t count,
+                                    uint64_t max_steps) {
+  carrierfit_AnswerOrRequestError answer = carrierfit_fit(sheet, (carrierfit_CarrierSlice){carriers, count}, max_steps);
   EXPECT(answer.kind == carrierfit_AnswerOrRequestError_ok);
   return answer.ok;
+}
+
+static carrierfit_Answer fit(const carrierfit_Sheet *sheet, const carrierfit_Carrier *carriers, size_t count) {
+  return fit_within(sheet, carriers, count, PLENTY);
+}
+
+// The test runs in the package's folder.
+static carrierfit_Sheet compile_egret(void) {
+  uint8_t bytes[4096];
+  FILE *file = fopen("sheets/egret.sheet", "rb");
+  EXPECT(file);
+  size_t size = fread(bytes, 1, sizeof bytes, file);
+  EXPECT(feof(file) && fclose(file) == 0);
+
+  carrierfit_SheetOrSheetError compiled = carrierfit_compile((carrierfit_Bytes){bytes, size});
+  EXPECT(compiled.kind == carrierfit_SheetOrSheetError_ok);
+  return compiled.ok;
+}
+
+static bool says(carrierfit_Text text, const char *wanted) {
+  return text.size == strlen(wanted) && memcmp(text.data, wanted, text.size) == 0;
 }
 
 static void test_assignment(const carrierfit_Sheet *sheet) {
@@ -75,6 +97,42 @@ static void test_branches(const carrierfit_Sheet *sheet) {
   EXPECT(cause.kind == carrierfit_Cause_too_few_antennas);
   EXPECT(cause.too_few_antennas.needed == UINT32_MAX && cause.too_few_antennas.available == 2);
   carrierfit_free_heap(&heap);
+}
+
+static void test_answer_as_present_paths(void) {
+  carrierfit_Sheet egret = compile_egret();
+  carrierfit_Carrier carriers[] = {
+    {.center_khz = 1815000, .width_khz = 20000, .power_mw = 20000},
+    {.center_khz = 2140000, .width_khz = 20000, .power_mw = 50000},
+  };
+  carrierfit_Answer first = fit_within(&egret, carriers, 2, TEN_MILLION);
+  EXPECT(first.verdict.kind == carrierfit_Verdict_assigned);
+  for (size_t i = 0; i < 2; i++) carriers[i].present_paths = first.verdict.assigned.data[i];
+
+  carrierfit_Answer second = fit_within(&egret, carriers, 2, TEN_MILLION);
+  EXPECT(second.verdict.kind == carrierfit_Verdict_assigned);
+  for (size_t i = 0; i < 2; i++) {
+    carrierfit_IntList route = second.verdict.assigned.data[i];
+    EXPECT(route.size == 1 && route.data[0] == first.verdict.assigned.data[i].data[0]);
+    EXPECT(!carrierfit_is_moved(&carriers[i], (carrierfit_IntSlice){route.data, route.size}));
+  }
+
+  carrierfit_drop_Answer(&second);
+  carrierfit_drop_Answer(&first);
+  carrierfit_drop_Sheet(&egret);
+}
+
+static void test_answer_outlives_sheet(void) {
+  carrierfit_Sheet egret = compile_egret();
+  carrierfit_Carrier strong = {.center_khz = 1815000, .width_khz = 20000, .power_mw = 60001, .branches = {true, 2}};
+  carrierfit_Answer answer = fit_within(&egret, &strong, 1, TEN_MILLION);
+  carrierfit_drop_Sheet(&egret);
+
+  EXPECT(answer.verdict.kind == carrierfit_Verdict_refused && answer.verdict.refused.size == 2);
+  carrierfit_Reason *reasons = answer.verdict.refused.data;
+  EXPECT(says(reasons[0].message, "amplifier PA-A allows 60000 mW, but would need 60001 mW for carrier 1"));
+  EXPECT(says(reasons[1].message, "amplifier PA-B allows 60000 mW, but would need 60001 mW for carrier 1"));
+  carrierfit_drop_Answer(&answer);
 }
 
 // None of these may stop the process.
@@ -143,6 +201,17 @@ static void test_memory_cap(const carrierfit_Sheet *sheet) {
   for (size_t cap = 1; !refuses_within(sheet, cap); cap += 64) test_assignment(sheet);
 }
 
+// A heap can't be used again once it's freed, so each request needs a fresh one.
+static void test_fresh_heap(const carrierfit_Sheet *sheet) {
+  carrierfit_Carrier lone = carrier(30);
+  carrierfit_Heap heap = {.limit = 64 << 20};
+  carrierfit_Answer answer;
+  EXPECT(carrierfit_TRY(&heap, answer = fit_within(sheet, &lone, 1, TEN_MILLION)) == carrierfit_RETURNED);
+  EXPECT(answer.verdict.kind == carrierfit_Verdict_assigned && answer.verdict.assigned.size == 1);
+  carrierfit_free_heap(&heap);
+  EXPECT(carrierfit_TRY(&heap, answer = fit_within(sheet, &lone, 1, TEN_MILLION)) == carrierfit_HEAP_LOST);
+}
+
 static void *ask_repeatedly(void *sheet) {
   carrierfit_Carrier carriers[] = {carrier(25), carrier(1), carrier(26), carrier(27)};
   for (int round = 0; round < 2000; round++) {
@@ -169,9 +238,12 @@ int main(void) {
   test_assignment(&compiled.ok);
   test_refusal(&compiled.ok);
   test_branches(&compiled.ok);
+  test_answer_as_present_paths();
+  test_answer_outlives_sheet();
   test_bad_input(&compiled.ok);
   test_too_many(&compiled.ok);
   test_memory_cap(&compiled.ok);
+  for (int request = 0; request < 2; request++) test_fresh_heap(&compiled.ok);
   test_threads(&compiled.ok);
   carrierfit_drop_Sheet(&compiled.ok);
 }

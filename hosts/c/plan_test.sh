@@ -142,6 +142,37 @@ check 0 'Three: assigned
 echo 'antenna Z 0 kHz on R' >>"$three"
 check 2 "$three: line 7: path R already has an antenna" "$three" $plenty
 
+# A path that has no antenna counts as one, beside those that the sheet has.
+one_antenna=$scratch/one_antenna
+{
+  echo 'product Three'
+  printf 'path %s 0 to 100000 kHz\n' P Q R
+  echo 'antenna X 0 kHz on P Q'
+} >"$one_antenna"
+check 1 'Three: refused
+  carrier 1 has too few antennas: it needs 3 and has 2, counting antenna X and each path that has no antenna' \
+  "$one_antenna" $plenty 50000,10000,1x3
+
+# A carrier has to move if its pin and its present path are on one antenna.
+check 0 'Three: assigned
+  carrier 1 on path R
+  carrier 2 on paths Q R (moved)' "$one_antenna" $plenty 20000,10000,1 @R 50000,10000,1x2,Q @P
+
+# A span can be filled exactly, even by carriers of no power, and half a kilohertz more is rounded up.
+check 0 'Heron 2T dual band: assigned
+  carrier 1 on path A3
+  carrier 2 on path A3' $heron $plenty 1820000,20000,0,A3 1845000,20000,0,A3
+check 1 'Heron 2T dual band: refused
+  span filter-A3 allows 45000 kHz, but would need 45001 kHz for carriers 1 (pinned to A3) and 2 (pinned to A3)' \
+  $heron $plenty 1820000,20001,0,A3 1845000,20000,0,A3
+
+# A budget that's enough for a refusal may be too small to cut its conflict down.
+check 1 "Heron 2T dual band: refused
+  every way to place carriers 1, 2, 3 and 4 breaks amplifier PA-A (60000 mW), amplifier PA-B (60000 mW), \
+span filter-A3 (45000 kHz), span filter-B3 (45000 kHz) or slot pool DSP (8 slots) \
+(some of these may play no part, as the steps ran short)" \
+  $heron 100 1815000,20000,35000 1870000,20000,35000 2120000,5000,5000 2140000,20000,35000
+
 # Carriers that are on air are only moved if they can't all stay.
 egret=sheets/egret.sheet
 check 0 'Egret 2T: assigned
