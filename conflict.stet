@@ -9,6 +9,7 @@ import ./problem { Problem, indexes, is_selection }
 import ./rules { Carrier, is_impossible }
 import ./search { passes_made, search }
 import ./sheet { Limit, Path }
+import ./steps { Outcome, lend }
 
 // A part of a problem that has no assignment. It's minimal if it would have one without any one of
 // these carriers or limits.
@@ -31,7 +32,7 @@ pub fn find_conflict(problem: Problem, edit steps_left: u64) -> Conflict {
   // Other bands may have far more limits than there are steps to try one by one.
   in_reach = limits_in_reach(problem)
   if in_reach.size < limits.size
-      and try_part(problem, carriers, in_reach, edit steps_left) is :impossible {
+      and try_part(problem, carriers, in_reach, edit steps_left) is :nothing {
     limits = in_reach
   }
 
@@ -47,9 +48,9 @@ pub fn find_conflict(problem: Problem, edit steps_left: u64) -> Conflict {
     var fewer = copy limits
     _ = fewer.remove(at)
     match try_part(problem, carriers, fewer, edit steps_left) {
-      :impossible => limits = fewer
-      :possible => {}
-      :unknown => is_minimal = false
+      :nothing => limits = fewer
+      :found(_) => {}
+      :cut_short => is_minimal = false
     }
   }
 
@@ -67,9 +68,9 @@ pub fn find_conflict(problem: Problem, edit steps_left: u64) -> Conflict {
     var fewer = copy carriers
     _ = fewer.remove(at)
     match try_part(problem, fewer, limits, edit steps_left) {
-      :impossible => carriers = fewer
-      :possible => {}
-      :unknown => is_minimal = false
+      :nothing => carriers = fewer
+      :found(_) => {}
+      :cut_short => is_minimal = false
     }
   }
 
@@ -90,18 +91,16 @@ fn limits_in_reach(problem: Problem) -> List<Size> {
   indexes(problem.limits.size).filter(i => problem.limits[i].paths.has_any(usable))
 }
 
-type Trial = possible | impossible | unknown
-
 // Searches a part of the problem. It may only use half of the steps, so that one hard part doesn't
 // keep all the others from being tried.
-fn try_part(problem: Problem, carriers: [Size], limits: [Size], edit steps_left: u64) -> Trial {
+fn try_part(problem: Problem, carriers: [Size], limits: [Size], edit steps_left: u64) -> Outcome {
   proved require problem.is_well_formed()
   proved require problem.is_small_enough() and carriers.size <= problem.carriers.size
   proved require is_selection(carriers, problem.carriers.size)
     and is_selection(limits, problem.limits.size)
-  claim if result is :possible { problem.has_room(carriers, limits) }
-  claim if result is :impossible { problem.is_blocked(carriers, limits) }
-  claim if result is :unknown { steps_left <= old steps_left / 2 + carriers.size }
+  claim if result is :found(_) { problem.has_room(carriers, limits) }
+  claim if result is :nothing { problem.is_blocked(carriers, limits) }
+  claim if result is :cut_short { steps_left <= old steps_left / 2 + carriers.size }
   claim steps_left <= old steps_left
   claim passes_made() <= old steps_left - steps_left
 
@@ -109,13 +108,12 @@ fn try_part(problem: Problem, carriers: [Size], limits: [Size], edit steps_left:
   part_carriers = carriers.map(i => problem.carriers[i])
   part = Problem { paths: problem.paths, limits: part_limits, carriers: part_carriers }
 
-  reserve = steps_left / 2
-  var allowance = steps_left - reserve
-  trial = classify(part, edit allowance)
+  outcome =
+    lend(steps_left - steps_left / 2, edit steps_left, (edit steps) => search(part, edit steps))
 
   // If the setup takes all that's left, this is the last trial.
-  steps_left = (reserve + allowance).saturating_sub(setup_steps(part))
-  trial
+  steps_left = steps_left.saturating_sub(setup_steps(part))
+  outcome
 }
 
 // Each trial sets a search up again, so every path or limit beyond this many costs it a pass.
@@ -125,12 +123,4 @@ const free_paths_and_limits = 256
 fn setup_steps(part: Problem) -> u64 {
   passes = max(part.paths.size + part.limits.size - free_paths_and_limits, 0)
   u64(passes).saturating_mul(u64(part.carriers.size))
-}
-
-fn classify(problem: Problem, edit steps_left: u64) -> Trial {
-  proved require problem.is_small_enough() and problem.is_well_formed()
-  claim passes_made() <= old steps_left - steps_left
-
-  found = search(problem, edit steps_left) catch _ { return :unknown }
-  if found is none { :impossible } else { :possible }
 }

@@ -9,7 +9,7 @@ import ./progress { steps_for_search }
 import ./rules { Carrier }
 import ./search { passes_made, search }
 import ./sheet { Limit }
-import ./steps { OutOfSteps, spend }
+import ./steps { OutOfSteps, lend, spend }
 
 // This finds a split into two groups as well, by halving each of them.
 const group_count = 4
@@ -38,11 +38,11 @@ pub fn search_with_groups(problem: Problem, edit steps_left: u64) -> List<List<S
   claim old steps_left - steps_left <= steps_for_search(problem)
 
   if group_size(problem) is some(size) {
-    early = within(head_start, edit steps_left, (edit steps) => search(problem, edit steps))
+    early = lend(head_start, edit steps_left, (edit steps) => search(problem, edit steps))
     if early is :found(routes) { return routes }
     if early is :nothing { return none }
 
-    guess = within(steps_for_guess, edit steps_left, (edit steps) => {
+    guess = lend(steps_for_guess, edit steps_left, (edit steps) => {
       place_in_groups(problem, size, edit steps)
     })
 
@@ -50,28 +50,6 @@ pub fn search_with_groups(problem: Problem, edit steps_left: u64) -> List<List<S
   }
 
   search(problem, edit steps_left)
-}
-
-type Attempt = found(List<List<Size>>) | nothing | cut_short
-
-// Lets a search use no more than `most` of the steps.
-fn within(
-  most: u64,
-  edit steps_left: u64,
-  attempt: fn(edit u64) -> List<List<Size>>? fails OutOfSteps,
-) -> Attempt {
-  reserve = steps_left.saturating_sub(most)
-  var allowance = steps_left - reserve
-  outcome: Attempt = (if attempt(edit allowance) is some(routes) {
-    :found(routes)
-  } else {
-    :nothing
-  }) catch _ {
-    :cut_short
-  }
-
-  steps_left = reserve + allowance
-  outcome
 }
 
 type GroupSize = u32 where it >= 2
@@ -204,7 +182,7 @@ fn search_on(
   part = Problem { paths: kept.map(path => problem.paths[path]), limits, carriers }
   given = steps_left / u64(pass_steps) * u64(carriers.size)
   var allowance = given
-  outcome = within(given, edit allowance, (edit steps) => search(part, edit steps))
+  outcome = lend(given, edit allowance, (edit steps) => search(part, edit steps))
   steps_left -= (given - allowance) / u64(carriers.size) * u64(pass_steps)
   match outcome {
     :found(routes) => routes.map(route => BitSet.of(route.map(at => kept[at])))
