@@ -2,8 +2,12 @@
 // group send the same carriers. That takes a search of just four antennas, where a search of them
 // all can be lost among the ways to arrange alike ones. It's only a guess, so what it finds is
 // checked, and finding nothing shows nothing.
+//
+// One budget pays for up to three stages. The plain search is lent a head start, and then the guess
+// is lent its steps. If neither has an answer, the plain search starts again with all that's left.
 
 import bitset { BitSet }
+import ./excerpt { Excerpt }
 import ./problem { Problem, branch_count, indexes, is_selection }
 import ./progress { steps_for_search }
 import ./rules { Carrier }
@@ -89,14 +93,11 @@ fn place_in_groups(problem: Problem, size: GroupSize, edit steps_left: u64) -> L
     })
 
     group.room -= 1
+    if group.carriers.is_empty() { continue }
     carriers = group.carriers.map(i => Carrier { ..problem.carriers[i], branches: 1 })
-    taken = try search_on(
-      Problem { ..problem, carriers },
-      antenna.paths,
-      problem.carriers.size,
-      edit steps_left,
-    )
-    for at, i in group.carriers { routes[i].add_all(taken[at]) }
+    alone = try Excerpt.of(Problem { ..problem, carriers }, antenna.paths)
+    found = try search_at_full_price(alone.problem(), problem.carriers.size, edit steps_left)
+    for at, i in group.carriers { routes[i].add_all(alone.original_paths(found[at])) }
   }
 
   listed = routes.map(route => route.list())
@@ -138,12 +139,9 @@ fn find_groups(
   limits = problem.limits.map(limit => Limit { ..limit, budget: fair_share(limit, paths) })
   carriers =
     problem.carriers.map(carrier => Carrier { ..carrier, branches: branch_count(carrier) / size })
-  taken = try search_on(
-    Problem { paths: problem.paths, limits, carriers },
-    paths,
-    carriers.size,
-    edit steps_left,
-  )
+  excerpt = try Excerpt.of(Problem { paths: problem.paths, limits, carriers }, paths)
+  routes = try search(excerpt.problem(), edit steps_left)
+  taken = routes.map(route => excerpt.original_paths(route))
   sample.map(antenna => Group {
     carriers: indexes(carriers.size).filter(i => taken[i].has_any(antenna)),
     room: size,
@@ -158,68 +156,29 @@ fn fair_share(limit: Limit, paths: BitSet) -> u32 {
   u32(i128(limit.budget) * i128(inside) / i128(all))
 }
 
-// Searches just some of a problem's paths, ignoring pins to the others, and returns those that each
-// carrier takes. A pass costs `pass_steps`, as one over the whole request does.
-fn search_on(
+// Searches for fewer carriers than the request has. A search pays a step for each of its own
+// carriers on every pass, but the budget is charged `pass_steps`, as for a pass over them all.
+fn search_at_full_price(
   problem: Problem,
-  paths: BitSet,
   pass_steps: Size,
   edit steps_left: u64,
-) -> List<BitSet>? fails OutOfSteps {
-  proved require problem.carriers.size <= pass_steps <= max_grouped_carriers
-  claim if succeeds and result is some(taken) { taken.size == problem.carriers.size }
+) -> List<List<Size>>? fails OutOfSteps {
+  proved require 1 <= problem.carriers.size <= pass_steps <= max_grouped_carriers
+  proved require problem.is_well_formed()
+  claim if succeeds and result is some(routes) { problem.is_solved_by(routes) }
   claim steps_left <= old steps_left
   claim passes_made() * pass_steps <= old steps_left - steps_left
 
-  kept = distinct_paths(problem, paths)
-  limits = problem.limits
-    .filter(limit => limit.paths.has_any(paths))
-    .map(limit => renumber_paths(limit, kept))
-  carriers = problem.carriers.map(carrier => renumber_pins(carrier, kept))
-  if carriers.is_empty() { return List<BitSet>() }
-  if carriers.any(carrier => branch_count(carrier) < max(carrier.pins.size, 1)) { return none }
-
-  part = Problem { paths: kept.map(path => problem.paths[path]), limits, carriers }
-  given = steps_left / u64(pass_steps) * u64(carriers.size)
-  var allowance = given
-  outcome = lend(given, edit allowance, (edit steps) => search(part, edit steps))
-  steps_left -= (given - allowance) / u64(carriers.size) * u64(pass_steps)
-  match outcome {
-    :found(routes) => routes.map(route => BitSet.of(route.map(at => kept[at])))
-    :nothing => none
-    :cut_short => fail OutOfSteps {}
-  }
-}
-
-fn renumber_paths(limit: Limit, kept: [Size]) -> Limit {
-  Limit { ..limit, paths: BitSet.of(indexes(kept.size).filter(at => limit.paths.has(kept[at]))) }
-}
-
-fn renumber_pins(carrier: Carrier, kept: [Size]) -> Carrier {
-  claim result.pins.all_distinct(pin => pin) and every pin in result.pins { 0 <= pin < kept.size }
-
-  var pins = List<Int>()
-  for at, path in kept {
-    if carrier.pins.has(path) { pins.push(at) }
+  own_price = u64(problem.carriers.size)
+  full_price = u64(pass_steps)
+  passes = steps_left / full_price
+  var own_steps = passes * own_price
+  found = search(problem, edit own_steps) catch out_of_steps {
+    steps_left -= passes * full_price  // It only gives up once it has made them all.
+    fail out_of_steps
   }
 
-  Carrier { ..carrier, pins }
-}
-
-// Lists these paths, which have antennas, but for those that are just like an earlier one and have
-// no pin. No carrier could take both, and a search would meet each dead end on both.
-fn distinct_paths(problem: Problem, paths: BitSet) -> List<Size> {
-  claim every path in result { path < problem.paths.size }
-
-  var kept = List<Size>(), seen = Set<(u32, u32, List<Size>)>()
-  for index, path in problem.paths {
-    if not paths.has(index) { continue }
-    limits = indexes(problem.limits.size).filter(i => problem.limits[i].paths.has(index))
-    if seen.add((path.low_khz, path.high_khz, limits))
-        or problem.carriers.any(carrier => carrier.pins.has(index)) {
-      kept.push(index)
-    }
-  }
-
-  kept
+  passes_used = (passes * own_price - own_steps) / own_price
+  steps_left -= passes_used * full_price
+  found
 }
