@@ -7,7 +7,8 @@ import bitset { BitSet }
 import ./causes
 import ./choices { Choices, branches_share_the_ways, root_has_every_way }
 import ./options { one_path_can_be_avoided, only_route }
-import ./pools { Pool, find_pools }
+import ./pooling { find_pools }
+import ./pools { Pool, max_passes_per_pool }
 import ./problem { Problem }
 import ./progress { steps_per_visit, steps_to_decide }
 import ./reach { is_stranded }
@@ -145,7 +146,7 @@ fn is_dead_end(problem: Problem, pools: [Pool], edit choices: Choices, edit step
 
   spec before_pools = steps_left
   for done, pool in pools {
-    invariant 0 <= before_pools - steps_left <= 6 * done * problem.carriers.size
+    invariant 0 <= before_pools - steps_left <= max_passes_per_pool * done * problem.carriers.size
     invariant passes_made() * problem.carriers.size <= old steps_left - steps_left
 
     if pool.is_overfull(problem, choices, edit steps_left) { return true }

@@ -77,7 +77,7 @@ proof fn visits_cover_their_passes(visits: Int, most: Int, pool_count: Int, prob
 
   require 1 <= visits <= most and pool_count <= (problem.carriers.size + 1) * problem.limits.size
 
-  claim visits * (problem.limits.size * pass) + 6 * pool_count * pass + pass
+  claim visits * (problem.limits.size * pass) + max_passes_per_pool * pool_count * pass + pass
     <= cost_of(visits, problem)
     <= cost_of(most, problem)
 }
