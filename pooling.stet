@@ -30,11 +30,38 @@ pub fn find_pools(problem: Problem, root: Choices, edit steps_left: u64) -> List
     old steps_left < most_steps
   }
 
-  var bands = Map<List<u64>, BitSet>(), everywhere = BitSet.new(), taken = BitSet.new()
+  tiers = find_tiers(problem, edit steps_left)
+  sources = sources_of(tiers, problem.limits)
+  placed = placed_paths(root)
+  var pools = List<Pool>(), seen = Set<List<Size>>()
+  for done, band in find_bands(root) {
+    invariant pools.size <= done * problem.limits.size
+    invariant old steps_left - steps_left <= (problem.limits.size + done) * problem.carriers.size
+
+    spend(edit steps_left, problem.carriers.size)
+    for at, source in sources {
+      invariant pools.size <= done * problem.limits.size + most_pools_from(sources[..at])
+
+      members = source.members_for(band, placed, problem.limits, root)
+      if members.size < 2 or not seen.add(members.sorted()) { continue }
+      for resource in resources_of(problem, root, source.measure(), members) {
+        pools.push(Pool.new(problem, resource, members))
+      }
+    }
+  }
+
+  pools
+}
+
+// A band is all the paths of a carrier that still has a choice. Returns each band once, and then
+// all of them together.
+fn find_bands(root: Choices) -> List<BitSet> {
+  claim result.size <= root.options.size + 1
+
+  var bands = Map<List<u64>, BitSet>(), everywhere = BitSet.new()
   for carrier, options in root.options {
     invariant bands.size <= carrier
 
-    taken.add_all(options.taken)
     if options.wanted == 0 { continue }
     var band = copy options.free
     band.add_all(options.taken)
@@ -43,38 +70,95 @@ pub fn find_pools(problem: Problem, root: Choices, edit steps_left: u64) -> List
   }
 
   _ = bands.get_or_insert(everywhere.key(), everywhere)
+  bands.values()
+}
 
-  var pools = List<Pool>(), seen = Set<List<Size>>()
-  tiers = find_tiers(problem, edit steps_left)
-  for done, band in bands.values() {
-    invariant pools.size <= done * problem.limits.size
-    invariant old steps_left - steps_left <= (problem.limits.size + done) * problem.carriers.size
+// Returns the paths that have a branch before the search starts.
+fn placed_paths(root: Choices) -> BitSet {
+  var placed = BitSet.new()
+  for options in root.options { placed.add_all(options.taken) }
+  placed
+}
 
-    spend(edit steps_left, problem.carriers.size)
-    for at, tier in tiers {
-      invariant pools.size <= done * problem.limits.size + limits_in(tiers[..at])
+// Where the members of a band's pool come from.
+type Source =
+  | tier(Tier)
+  // The cheapest limits with this measure that cover the band, from any of its tiers.
+  | cover(Measure)
 
-      members = tier.limits.filter(i => problem.limits[i].paths.has_any(band))
-      if members.size >= 2 and seen.add(members.sorted()) {
-        for resource in resources_of(problem, root, tier.measure, members) {
-          pools.push(Pool.new(problem, resource, members))
-        }
-      }
+// If a measure has several tiers, the limits that really bound a band may be spread over them, so
+// it needs a cover too. One tier is its own cover, and one cover serves however many there are, so
+// it's added with the second. Pools are checked in this order, which decides the steps that a
+// search takes.
+fn sources_of(take tiers: List<Tier>, _limits: [Limit]) -> List<Source> {
+  proved require every tier in tiers { tier.is_of(_limits) }
+  claim every source in result { source.is_of(_limits) }
+  claim most_pools_from(result) <= limits_in(old tiers)
 
-      // If a measure has several tiers, the limits that really bound a band may be spread over
-      // them. Branches that are placed already use those up too.
-      if not tier.is_second or tier.measure is :gap { continue }
-      var used = copy band
-      used.add_all(taken)
-      cover = cheapest_cover(problem.limits, root.limits_on.value, tier.measure, used)
-        .filter(i => problem.limits[i].paths.has_any(band))
-      if cover.size >= 2 and seen.add(cover) {
-        pools.push(Pool.new(problem, :budget(tier.measure), cover))
-      }
-    }
+  var sources = List<Source>(), tier_counts = Map<Measure, Int>()
+  for at, tier in take tiers {
+    invariant most_pools_from(sources) <= limits_in((old tiers)[..at])
+
+    measure = tier.measure
+    sources.push(:tier(tier))
+    tier_counts.increment(measure)
+
+    // Antennas have no budgets to compare.
+    if tier_counts[measure] == 2 and measure is not :gap { sources.push(:cover(measure)) }
   }
 
-  pools
+  sources
+}
+
+fn Source.measure(self) -> Measure {
+  match self {
+    :tier(tier) => tier.measure
+    :cover(measure) => measure
+  }
+}
+
+// Returns the indexes of the limits that it has for a band.
+fn Source.members_for(
+  self,
+  band: BitSet,
+  placed: BitSet,
+  limits: [Limit],
+  root: Choices,
+) -> List<Size> {
+  proved require @is_of(limits) and root.has_limits_below(limits.size)
+  claim all_measure(limits, result, @measure())
+  claim if self is :tier(tier) { result.size <= tier.limits.size }
+
+  match self {
+    :tier(tier) => tier.limits.filter(i => limits[i].paths.has_any(band))
+    :cover(measure) => {
+      // Branches that are placed already use the cover up too.
+      var used = copy band
+      used.add_all(placed)
+      cheapest_cover(limits, root.limits_on.value, measure, used)
+        .filter(i => limits[i].paths.has_any(band))
+    }
+  }
+}
+
+spec fn Source.is_of(self, limits: [Limit]) -> Bool {
+  match self {
+    :tier(tier) => tier.is_of(limits)
+    :cover(measure) => measure is not :span | :gap
+  }
+}
+
+// A tier of antennas may give a band a pool for each of them. Any other gives one pool at most, and
+// needs two limits for it, which leaves a limit over to pay for a cover.
+spec fn most_pools_from(sources: [Source]) -> Int {
+  sources.sum(source => match source {
+    :tier(tier) => if tier.measure is :gap {
+      tier.limits.size
+    } else {
+      max(tier.limits.size - 1, 0)
+    }
+    :cover(_) => 1
+  })
 }
 
 spec fn all_measure(limits: [Limit], chosen: [Size], measure: Measure) -> Bool {
@@ -113,12 +197,10 @@ fn resources_of(
 
 // Limits with one measure and no path in common, such as all the amplifiers, or all the power
 // supplies that feed pairs of them.
-type Tier {
-  measure: Measure,
-  // Whether just one tier before it has its measure.
-  is_second: Bool,
-  limits: List<Size> = [],
-  paths: BitSet = BitSet.new(),
+type Tier { measure: Measure, limits: List<Size> = [], paths: BitSet = BitSet.new() }
+
+spec fn Tier.is_of(self, limits: [Limit]) -> Bool {
+  all_measure(limits, @limits, @measure) and @limits.size > 0
 }
 
 spec fn limits_in(tiers: [Tier]) -> Int { tiers.sum(tier => tier.limits.size) }
@@ -133,9 +215,7 @@ const free_tiers = 16
 
 fn find_tiers(problem: Problem, edit steps_left: u64) -> List<Tier> fails OutOfSteps {
   claim if succeeds {
-    every tier in result {
-      all_measure(problem.limits, tier.limits, tier.measure) and tier.limits.size > 0
-    }
+    every tier in result { tier.is_of(problem.limits) }
   }
 
   spec most_steps = problem.limits.size * problem.carriers.size
@@ -157,8 +237,7 @@ fn find_tiers(problem: Problem, edit steps_left: u64) -> List<Tier> fails OutOfS
     at = tiers.find_where(tier => tier.has_place_for(limit)) else tiers.size
     if at == tiers.size {
       if at >= free_tiers { spend(edit steps_left, problem.carriers.size) }
-      is_second = tiers.count(tier => tier.measure == limit.measure) == 1
-      tiers.push(Tier { measure: limit.measure, is_second })
+      tiers.push(Tier { measure: limit.measure })
     }
 
     tiers[at].limits.push(index)
