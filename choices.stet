@@ -5,7 +5,7 @@ part proofs/choices
 
 import bitset { BitSet }
 import ./causes
-import ./counting { count_up_to, how_many, overlap, size_of }
+import ./counting { count_up_to, how_many, overlap, past_any_member, size_of }
 import ./options { Options, is_completion, route_has_the_fewest }
 import ./problem { Problem, branch_count, covers, makes_sense }
 import ./progress
@@ -15,7 +15,7 @@ import ./steps { OutOfSteps, spend }
 import ./usage { fewer_branches_are_allowed, plus_one, usage_of }
 
 pub data Choices {
-  // Each carrier's options. A branch of the search shares those that it hasn't changed.
+  // Each carrier's options. A node of the search shares those that it hasn't changed.
   options: List<Frozen<Options>>,
   // The limits that have gained branches since they were last enforced.
   stale_limits: BitSet,

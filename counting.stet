@@ -7,8 +7,13 @@ import bitset { BitSet }
 import ./rules { includes, is_ascending }
 import ./sheet { Limit }
 
+// A set or a route only has sizes, which are all below this, so counting up to it counts them all.
+pub const past_any_member = 1 << 57
+
 // How many numbers pass a test, of all those that a set or a route could have.
-pub spec fn how_many(is_counted: fn(Int) -> Bool) -> Int { count_up_to(1 << 57, is_counted) }
+pub spec fn how_many(is_counted: fn(Int) -> Bool) -> Int {
+  count_up_to(past_any_member, is_counted)
+}
 
 pub spec fn count_up_to(end: Int, is_counted: fn(Int) -> Bool) -> Int {
   range_list(0, end).count(is_counted)
@@ -27,7 +32,7 @@ pub fn count_shared(a: BitSet, b: BitSet) -> Size {
 
   var count = 0, from = 0
   while a.first_from(from) is some(member) {
-    decreases (1 << 57) - from
+    decreases past_any_member - from
     invariant 0 <= count <= from <= (1 << 56) + 1
     invariant count == overlap_below(a, b, from)
 
@@ -41,6 +46,6 @@ pub fn count_shared(a: BitSet, b: BitSet) -> Size {
     }
   }
 
-  proof overlap_skips_gap(a, b, from, 1 << 57)
+  proof overlap_skips_gap(a, b, from, past_any_member)
   Size(count)
 }

@@ -9,7 +9,7 @@
 import bitset { BitSet }
 import ./excerpt { Excerpt }
 import ./problem { Problem, branch_count, indexes, is_selection }
-import ./progress { steps_for_search }
+import ./progress { steps_for_search_with_groups }
 import ./rules { Carrier }
 import ./search { passes_made, search }
 import ./sheet { Limit }
@@ -38,8 +38,8 @@ pub fn search_with_groups(problem: Problem, edit steps_left: u64) -> List<List<S
   claim passes_made() * problem.carriers.size <= old steps_left - steps_left
   claim if problem.carriers.is_empty() { passes_made() == 0 }
   claim if fails { steps_left < problem.carriers.size }
-  claim if fails { old steps_left < steps_for_search(problem) }
-  claim old steps_left - steps_left <= steps_for_search(problem)
+  claim if fails { old steps_left < steps_for_search_with_groups(problem) }
+  claim old steps_left - steps_left <= steps_for_search_with_groups(problem)
 
   if group_size(problem) is some(size) {
     early = lend(head_start, edit steps_left, (edit steps) => search(problem, edit steps))

@@ -4,7 +4,7 @@
 part proofs/options
 
 import bitset { BitSet }
-import ./counting { count_shared, how_many, overlap, size_of }
+import ./counting { count_shared, how_many, overlap, past_any_member, size_of }
 import ./load { Count }
 import ./progress { ways_to_choose }
 import ./rules { includes, is_ascending }

@@ -7,7 +7,7 @@ part proofs/pools
 
 import bitset { BitSet }
 import ./choices { Choices }
-import ./counting { overlap, overlap_below }
+import ./counting { overlap, overlap_below, past_any_member }
 import ./options { Options, route_has_the_fewest }
 import ./problem { Problem }
 import ./resources { Resource }
@@ -188,7 +188,7 @@ fn Pool.set_aside(
 
   var from = 0
   while options.taken.first_from(from) is some(path) {
-    decreases (1 << 57) - from
+    decreases past_any_member - from
     invariant every position, index in @members {
       spare[position]
         >= (old spare)[position] - share * overlap_below(options.taken, limits[index].paths, from)
@@ -211,7 +211,7 @@ fn Pool.set_aside(
     overlap_below(options.taken, limits[index].paths, from)
       == overlap(options.taken, limits[index].paths)
   } by {
-    counting.overlap_skips_gap(options.taken, limits[index].paths, from, 1 << 57)
+    counting.overlap_skips_gap(options.taken, limits[index].paths, from, past_any_member)
   }
 
   position = @sole_member(limits, options.free) else return options.fewest_more_on(@paths)

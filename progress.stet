@@ -6,32 +6,52 @@ import ./problem { Problem }
 import ./rules { Carrier, branches_of, is_in_range }
 import ./sheet { Path }
 
-// A search visits fewer than two branches for each way to place the carriers, and may do so again
+// These say the search's own numbers a second time, so that changing one there can't loosen the
+// figure unnoticed.
+
+// The dead ends that a search meets before it first restarts.
+pub const first_patience = 30
+
+// The most passes that checking a pool takes.
+const passes_per_pool = 6
+
+// It takes four groups of two antennas to try any groups.
+const fewest_grouped_antennas = 8
+
+// The steps that a search takes before it tries groups, and the most that it has taken after that.
+const steps_before_groups = 1_000_000
+const steps_after_groups = 10_000_000
+
+// A search visits fewer than two nodes for each way to place the carriers, and may do so again
 // after each restart. Setting it up costs no more than one visit.
-pub spec fn steps_to_decide(problem: Problem) -> Int {
+pub spec fn steps_for_plain_search(problem: Problem) -> Int {
   opaque
   ways = ways_to_place(problem)
-  (1 + 2 * ways + visits_after_restarts(30, ways)) * steps_per_visit(problem)
+  (1 + 2 * ways + visits_after_restarts(first_patience, ways)) * steps_per_visit(problem)
 }
 
 // A long search of many antennas may first spend ten million steps on trying them in groups.
-pub spec fn steps_for_search(problem: Problem) -> Int {
-  may_try_groups = steps_to_decide(problem) > 1_000_000
-    and problem.limits.count(limit => limit.measure is :gap) >= 8
+pub spec fn steps_for_search_with_groups(problem: Problem) -> Int {
+  may_try_groups = steps_for_plain_search(problem) > steps_before_groups
+    and problem.limits.count(limit => limit.measure is :gap) >= fewest_grouped_antennas
     and every carrier in problem.carriers { branches_of(carrier) >= 2 }
-  steps_to_decide(problem) + if may_try_groups { 10_000_000 } else { 0 }
+  steps_for_plain_search(problem) + if may_try_groups { steps_after_groups } else { 0 }
 }
 
 // A request with present paths may take two searches, and the first has no more ways to try.
 pub spec fn steps_for_request(problem: Problem) -> Int {
   is_all_new = every carrier in problem.carriers { carrier.present_paths.is_empty() }
-  if is_all_new { steps_for_search(problem) } else { 2 * steps_for_search(problem) }
+  if is_all_new {
+    steps_for_search_with_groups(problem)
+  } else {
+    2 * steps_for_search_with_groups(problem)
+  }
 }
 
 // README.md's example, which keeps the limit from growing too loose to mean anything.
 pub proof fn small_request_needs_few_steps(problem: Problem) {
   require problem.carriers.size == 4 and problem.limits.size == 5 and ways_to_place(problem) <= 16
-  claim steps_for_search(problem) <= 21_000
+  claim steps_for_search_with_groups(problem) <= 21_000
 }
 
 // The number of ways to give each carrier paths that its range and pins allow, ignoring the limits.
@@ -77,8 +97,8 @@ pub spec fn visits_after_restarts(patience: Int, ways: Int) -> Int {
   }
 }
 
-// A visit makes a pass for each limit, up to six for each pool, and one to choose a carrier.
+// A visit makes a pass for each limit, a few for each pool, and one to choose a carrier.
 pub spec fn steps_per_visit(problem: Problem) -> Int {
   most_pools = (problem.carriers.size + 1) * max(problem.limits.size, 1)
-  (problem.limits.size + 6 * most_pools + 1) * problem.carriers.size
+  (problem.limits.size + passes_per_pool * most_pools + 1) * problem.carriers.size
 }

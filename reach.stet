@@ -4,7 +4,7 @@ part proofs/reach
 
 import bitset { BitSet }
 import ./causes
-import ./counting { count_shared }
+import ./counting { count_shared, past_any_member }
 import ./problem { Problem, branch_count, covers, indexes }
 import ./rules { Carrier, is_in_range, is_route }
 import ./sheet { Path }
@@ -44,7 +44,7 @@ pub fn reach_of(problem: Problem, carrier: Carrier) -> Reach {
         and not causes.has_antenna(problem.limits, path))
   }
 
-  proof counting.overlap_skips_gap(usable, usable, problem.paths.size, 1 << 57)
+  proof counting.overlap_skips_gap(usable, usable, problem.paths.size, past_any_member)
   Reach { antennas, bare_paths: count_shared(usable, usable) }
 }
 

@@ -1,25 +1,24 @@
-// Searches for an assignment, depth first. It keeps its own list of branches, since a C caller's
+// Searches for an assignment, depth first. It keeps its own list of nodes, since a C caller's
 // stack may be small.
 
 part proofs/search
 
 import bitset { BitSet }
 import ./causes
-import ./choices { Choices, branches_share_the_ways, root_has_every_way }
+import ./choices { Choices, nodes_share_the_ways, root_has_every_way }
 import ./options { one_path_can_be_avoided, only_route }
 import ./pooling { find_pools }
 import ./pools { Pool, max_passes_per_pool }
 import ./problem { Problem }
-import ./progress { steps_per_visit, steps_to_decide }
+import ./progress { steps_per_visit, steps_for_plain_search }
 import ./reach { is_stranded }
 import ./steps { OutOfSteps, spend }
 import ./strategy { Strategy }
 
-// A branch of the search, and not of a carrier: choices that are yet to be searched, and the
-// carrier whose choice led to them.
-type Branch { choices: Choices, carrier: Size? }
+// Choices that are yet to be searched, and the carrier whose choice led to them.
+type Node { choices: Choices, carrier: Size? }
 
-spec fn Branch.is_of(self, problem: Problem) -> Bool {
+spec fn Node.is_of(self, problem: Problem) -> Bool {
   @choices.is_live_in(problem) and if @carrier is some(index) { index < problem.carriers.size }
 }
 
@@ -43,8 +42,8 @@ pub fn search(problem: Problem, edit steps_left: u64) -> List<List<Size>>? fails
   claim passes_made() * problem.carriers.size <= old steps_left - steps_left
   claim if problem.carriers.is_empty() { passes_made() == 0 }
   claim if fails { steps_left < problem.carriers.size }
-  claim if fails { old steps_left < steps_to_decide(problem) }
-  claim old steps_left - steps_left <= steps_to_decide(problem)
+  claim if fails { old steps_left < steps_for_plain_search(problem) }
+  claim old steps_left - steps_left <= steps_for_plain_search(problem)
 
   if problem.carriers.is_empty() { return List<List<Size>>() }
   proof setting_up_costs_one_visit(problem)
@@ -60,10 +59,10 @@ pub fn search(problem: Problem, edit steps_left: u64) -> List<List<Size>>? fails
 
   pools = find_pools(problem, root, edit steps_left)
   var strategy = Strategy.new(problem)
-  var pending: List<Branch> = [Branch { choices: root, carrier: none }]
+  var pending: List<Node> = [Node { choices: root, carrier: none }]
   spec var visits = 1
   proof search_starts_on_course(problem, root, strategy, pending)
-  while pending.pop() is some(branch) {
+  while pending.pop() is some(node) {
     decreases (steps_left, pending.size)
     invariant passes_made() * problem.carriers.size <= old steps_left - steps_left
     invariant every waiting in pending { waiting.is_of(problem) }
@@ -76,16 +75,16 @@ pub fn search(problem: Problem, edit steps_left: u64) -> List<List<Size>>? fails
       }
     }
 
-    var choices = branch.choices
+    var choices = node.choices
     spec ways = choices.ways()
     spec other_ways = ways_in(pending)
-    proof each_branch_has_a_way(pending, problem)
-    proof branch_is_affordable(problem, strategy, visits, ways, other_ways, pending.size)
+    proof each_node_has_a_way(pending, problem)
+    proof node_is_affordable(problem, strategy, visits, ways, other_ways, pending.size)
     if is_dead_end(problem, pools, edit choices, edit steps_left) {
       spec visits += ways
-      should_restart = strategy.note_dead_end(branch.carrier)
+      should_restart = strategy.note_dead_end(node.carrier)
       if should_restart and not pending.is_empty() {
-        pending = [Branch { choices: root, carrier: none }]
+        pending = [Node { choices: root, carrier: none }]
       }
 
       continue
@@ -104,8 +103,8 @@ pub fn search(problem: Problem, edit steps_left: u64) -> List<List<Size>>? fails
 
     // The carrier either takes the path or doesn't, and the former is tried first.
     elsewhere = split(problem, edit choices, move.carrier, move.path)
-    pending.push(Branch { choices: elsewhere, carrier: move.carrier })
-    pending.push(Branch { choices, carrier: move.carrier })
+    pending.push(Node { choices: elsewhere, carrier: move.carrier })
+    pending.push(Node { choices, carrier: move.carrier })
   }
 
   none
@@ -170,7 +169,7 @@ fn split(problem: Problem, edit choices: Choices, carrier: Size, path: Size) -> 
   var elsewhere = copy choices
   elsewhere.restrict(problem.limits, carrier, choices.options[carrier].avoiding(alone))
   choices.restrict(problem.limits, carrier, choices.options[carrier].taking(path))
-  proof branches_share_the_ways(old choices, choices, elsewhere, carrier)
+  proof nodes_share_the_ways(old choices, choices, elsewhere, carrier)
   elsewhere
 }
 

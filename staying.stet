@@ -6,7 +6,7 @@ import bitset { BitSet }
 import ./groups { search_with_groups }
 import ./harms
 import ./problem { Problem, branch_count, covers, makes_sense }
-import ./progress { steps_for_request, steps_for_search }
+import ./progress { steps_for_request, steps_for_search_with_groups }
 import ./rules { Carrier, branches_of, held_paths, is_on_two, spares_the_rest }
 import ./search { passes_made }
 import ./sheet { Limit, Path }

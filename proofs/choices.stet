@@ -34,7 +34,7 @@ proof fn free_paths_are_counted(start: Start) {
       == progress.ways_for(paths, carrier)
   }
 
-  counting.gap_adds_nothing(paths.size, 1 << 57, n => start.free.has(n))
+  counting.gap_adds_nothing(paths.size, past_any_member, n => start.free.has(n))
   counting.list_counts_as_set(carrier.pins, _ => true, n => carrier.pins.has(n), paths.size)
   if causes.first_bad_pin(paths, carrier) is none {
     counting.counts_add_up(
@@ -74,7 +74,7 @@ proof fn fewest_follow_the_rule(start: Start, limit: Limit) {
     pins,
     n => under.has(n),
     n => start.pinned.has(n) and under.has(n),
-    1 << 57,
+    past_any_member,
   )
   counting.list_counts_as_set(
     pins,
@@ -82,7 +82,11 @@ proof fn fewest_follow_the_rule(start: Start, limit: Limit) {
     n => pins.has(n) and not under.has(n),
     paths.size,
   )
-  counting.gap_adds_nothing(paths.size, 1 << 57, n => start.free.has(n) and not under.has(n))
+  counting.gap_adds_nothing(
+    paths.size,
+    past_any_member,
+    n => start.free.has(n) and not under.has(n),
+  )
   prove size_of(start.free)
     == overlap(start.free, under) + how_many(n => start.free.has(n) and not under.has(n))
   counting.counts_add_up(
@@ -186,14 +190,14 @@ proof fn closing_rules_out_ways(before: Choices, after: Choices, carrier: Int) {
   ways_follow_one_carrier(before, after, carrier)  // The other carriers haven't changed.
 }
 
-pub proof fn branches_share_the_ways(whole: Choices, left: Choices, right: Choices, carrier: Int) {
+pub proof fn nodes_share_the_ways(whole: Choices, left: Choices, right: Choices, carrier: Int) {
   require differ_only_at(whole, left, carrier) and differ_only_at(whole, right, carrier)
   require whole.options[carrier].ways()
     == left.options[carrier].ways() + right.options[carrier].ways()
   claim whole.ways() == left.ways() + right.ways()
 
   ways_follow_one_carrier(whole, whole, carrier)
-  ways_follow_one_carrier(whole, left, carrier)   // Each branch has the same other factor,
+  ways_follow_one_carrier(whole, left, carrier)   // Each node has the same other factor,
   ways_follow_one_carrier(whole, right, carrier)  // so the ways add up as that carrier's do.
 }
 

@@ -11,7 +11,7 @@ pub proof fn gap_adds_nothing(from: Int, to: Int, is_counted: fn(Int) -> Bool) {
 }
 
 pub proof fn overlap_skips_gap(a: BitSet, b: BitSet, from: Int, to: Int) {
-  require 0 <= from <= to <= 1 << 57 and every n in from..to { not (a.has(n) and b.has(n)) }
+  require 0 <= from <= to <= past_any_member and every n in from..to { not (a.has(n) and b.has(n)) }
   claim overlap_below(a, b, to) == overlap_below(a, b, from)
   claim overlap_below(a, b, to + 1) == overlap_below(a, b, from) + Int(a.has(to) and b.has(to))
 }
@@ -62,7 +62,7 @@ pub proof fn route_counts_as_set(route: [Size], used: BitSet, paths: BitSet) {
   require is_ascending(route) and every n: Int { used.has(n) == includes(route, n) }
   claim route.count(path => paths.has(path)) == overlap(used, paths)
 
-  list_counts_as_set(route, n => paths.has(n), n => used.has(n) and paths.has(n), 1 << 57)
+  list_counts_as_set(route, n => paths.has(n), n => used.has(n) and paths.has(n), past_any_member)
 }
 
 // Adding up limit by limit counts each path at least once, if it's under any of them.

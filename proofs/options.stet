@@ -14,7 +14,7 @@ proof fn one_fewer(before: BitSet, after: BitSet, path: Size) {
   require before.has(path) and every n: Int { after.has(n) == (before.has(n) and n != path) }
   claim size_of(after) == size_of(before) - 1
 
-  count_differs_at(range_list(0, 1 << 57), path, n => before.has(n), n => after.has(n))
+  count_differs_at(range_list(0, past_any_member), path, n => before.has(n), n => after.has(n))
 }
 
 proof fn route_takes_all(route: [Size], free: BitSet) {
@@ -27,7 +27,7 @@ proof fn route_takes_all(route: [Size], free: BitSet) {
     route,
     n => free.has(n),
     n => includes(route, n) and free.has(n),
-    1 << 57,
+    past_any_member,
   )
 }
 
@@ -43,13 +43,13 @@ pub proof fn route_has_the_fewest(options: Options, route: [Size], paths: BitSet
     route,
     n => taken.has(n) and paths.has(n),
     n => taken.has(n) and paths.has(n),
-    1 << 57,
+    past_any_member,
   )
   counting.list_counts_as_set(
     route,
     n => free.has(n) and not paths.has(n),
     n => includes(route, n) and free.has(n) and not paths.has(n),
-    1 << 57,
+    past_any_member,
   )
   prove how_many(n => includes(route, n) and free.has(n) and not paths.has(n))
     <= size_of(free) - overlap(free, paths)
@@ -74,7 +74,7 @@ pub proof fn one_path_can_be_avoided(options: Options, alone: BitSet, path: Size
   claim every route: List<Size> { includes(route, path) or options.more_on(route, alone) == 0 }
 
   overlap_is_part(options.free, alone)
-  counting.overlap_skips_gap(options.free, alone, path + 1, 1 << 57)
+  counting.overlap_skips_gap(options.free, alone, path + 1, past_any_member)
 }
 
 // Once every branch has a path, there's only one route.

@@ -33,13 +33,13 @@ pub proof fn fewer_ways_need_no_more_steps(smaller: Problem, problem: Problem) {
     ways_for(smaller.paths, smaller.carriers[i]) <= ways_for(problem.paths, carrier)
   }
 
-  claim steps_to_decide(smaller) <= steps_to_decide(problem)
+  claim steps_for_plain_search(smaller) <= steps_for_plain_search(problem)
 
   product_grows(
     smaller.carriers.map(carrier => ways_for(smaller.paths, carrier)),
     problem.carriers.map(carrier => ways_for(problem.paths, carrier)),
   )
-  restarts_grow(30, ways_to_place(smaller), ways_to_place(problem))
+  restarts_grow(first_patience, ways_to_place(smaller), ways_to_place(problem))
   prove steps_per_visit(smaller) == steps_per_visit(problem) >= 0
 }
 

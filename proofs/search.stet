@@ -8,53 +8,53 @@ spec fn cost_of(visits: Int, problem: Problem) -> Int {
   visits * steps_per_visit(problem)
 }
 
-spec fn ways_in(branches: [Branch]) -> Int { branches.sum(branch => branch.choices.ways()) }
+spec fn ways_in(nodes: [Node]) -> Int { nodes.sum(node => node.choices.ways()) }
 
-// Says that the visits so far leave enough for the branches that are waiting, and for any restarts.
+// Says that the visits so far leave enough for the nodes that are waiting, and for any restarts.
 // With 2^62 ways or more, no budget is as large as what's allowed, so there's nothing to show.
 spec fn is_on_course(
   problem: Problem,
   strategy: Strategy,
   visits: Int,
   ways_left: Int,
-  branch_count: Int,
+  node_count: Int,
 ) -> Bool {
   ways = progress.ways_to_place(problem)
-  visits_left =
-    2 * ways_left - branch_count + progress.visits_after_restarts(strategy.patience, ways)
+  visits_left = 2 * ways_left - node_count + progress.visits_after_restarts(strategy.patience, ways)
   ways >= 1 << 62
     or (strategy.since_restart + ways_left <= ways
-      and visits + visits_left <= 1 + 2 * ways + progress.visits_after_restarts(30, ways))
+      and visits + visits_left
+        <= 1 + 2 * ways + progress.visits_after_restarts(progress.first_patience, ways))
 }
 
 proof fn setting_up_costs_one_visit(problem: Problem) {
   spec pass = problem.carriers.size
   claim pass + (pass + 1 + problem.limits.size) * pass
     <= cost_of(1, problem)
-    <= steps_to_decide(problem)
+    <= steps_for_plain_search(problem)
 }
 
 proof fn search_starts_on_course(
   problem: Problem,
   root: Choices,
   strategy: Strategy,
-  pending: [Branch],
+  pending: [Node],
 ) {
   require root.is_root_of(problem) and pending.size == 1 and identical(pending[0].choices, root)
   require every carrier in problem.carriers { not causes.is_stranded(problem, carrier) }
-  require strategy.patience == 30 and strategy.since_restart == 0
+  require strategy.patience == progress.first_patience and strategy.since_restart == 0
   claim root.ways() == progress.ways_to_place(problem)
   claim is_on_course(problem, strategy, 1, ways_in(pending), 1)
 
   root_has_every_way(problem, root)
 }
 
-proof fn each_branch_has_a_way(branches: [Branch], problem: Problem) {
-  require every branch in branches { branch.is_of(problem) }
-  claim ways_in(branches) >= branches.size
+proof fn each_node_has_a_way(nodes: [Node], problem: Problem) {
+  require every node in nodes { node.is_of(problem) }
+  claim ways_in(nodes) >= nodes.size
 }
 
-proof fn branch_is_affordable(
+proof fn node_is_affordable(
   problem: Problem,
   strategy: Strategy,
   visits: Int,
@@ -65,7 +65,7 @@ proof fn branch_is_affordable(
   require problem.carriers.size > 0 and ways >= 1 and other_ways >= other_count >= 0
   require is_on_course(problem, strategy, visits, other_ways + ways, other_count + 1)
   claim cost_of(visits + ways, problem) == cost_of(visits, problem) + cost_of(ways, problem)
-  claim min(cost_of(visits + ways, problem), 1 << 64) <= steps_to_decide(problem)
+  claim min(cost_of(visits + ways, problem), 1 << 64) <= steps_for_plain_search(problem)
 }
 
 proof fn costs_add_up(a: Int, b: Int, problem: Problem) {

@@ -80,7 +80,7 @@ proof fn pinning_needs_no_more_steps(problem: Problem, in_place: Problem) {
   require identical(in_place.paths, problem.paths) and identical(in_place.limits, problem.limits)
   require are_pinned_in_place(in_place.carriers, problem)
   require problem.is_well_formed() and in_place.is_well_formed()
-  claim steps_for_search(in_place) <= steps_for_search(problem)
+  claim steps_for_search_with_groups(in_place) <= steps_for_search_with_groups(problem)
 
   prove every i, carrier in problem.carriers {
     progress.ways_for(problem.paths, in_place.carriers[i])

@@ -194,19 +194,19 @@ test "a message gives its reason's own carriers, pins, limits and numbers" {
 
 // Spreads a radio's paths and limits out to every 43rd place, so that a set of them takes several
 // 64-bit words. No carrier can use the paths in between, and the limits there allow nothing.
-const gap = 43
+const stride = 43
 
 fn spread_out(radio: model.Radio) -> model.Radio {
   var wide = model.Radio { ranges: [], budgets: [] }
   for range in radio.ranges {
     wide.ranges.push(range)
-    wide.ranges.grow_by(gap - 1, (1000, 2000))
+    wide.ranges.grow_by(stride - 1, (1000, 2000))
   }
 
   for budget in radio.budgets {
-    wide.budgets.push(model.Budget { ..budget, paths: budget.paths.map(path => path * gap) })
+    wide.budgets.push(model.Budget { ..budget, paths: budget.paths.map(path => path * stride) })
     kind = if budget.kind is :antenna { model.Kind.slots } else { budget.kind }
-    for unused in 1..gap {
+    for unused in 1..stride {
       wide.budgets.push(model.Budget { kind, amount: 0, paths: [unused] })
     }
   }
@@ -221,20 +221,21 @@ test "a radio's verdict is the same among a hundred paths and limits that play n
   for _ in 0..40 {
     radio = model.random_radio(edit rng, has_antennas)
     carriers = model.random_request(edit rng, radio, has_branches)
-    moved = carriers.map(carrier => Carrier { ..carrier, pins: carrier.pins.map(pin => pin * gap) })
+    moved =
+      carriers.map(carrier => Carrier { ..carrier, pins: carrier.pins.map(pin => pin * stride) })
     match fit(compile(spread_out(radio).sheet_text()), moved, 100_000_000).verdict {
       :assigned(routes) => {
-        expect routes.all(route => route.all(path => path % gap == 0))
-        expect radio.allows(carriers, routes.map(route => route.map(path => Size(path / gap))))
+        expect routes.all(route => route.all(path => path % stride == 0))
+        expect radio.allows(carriers, routes.map(route => route.map(path => Size(path / stride))))
         assigned += 1
       }
       :refused(reasons) => {
-        expect reasons.all(reason => reason.limits.all(limit => limit % gap == 0))
+        expect reasons.all(reason => reason.limits.all(limit => limit % stride == 0))
         check_refusal(radio, carriers, reasons.map(reason => {
-          var near = Reason { ..reason, limits: reason.limits.map(limit => Size(limit / gap)) }
+          var near = Reason { ..reason, limits: reason.limits.map(limit => Size(limit / stride)) }
           if reason.cause is :outside_pinned_path(pin) {
-            expect pin % gap == 0
-            near.cause = :outside_pinned_path(Size(pin / gap))
+            expect pin % stride == 0
+            near.cause = :outside_pinned_path(Size(pin / stride))
           }
 
           near

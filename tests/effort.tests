@@ -10,7 +10,7 @@ fn repeated(count: Int, lines: Str) -> Text {
   List.filled_by(count, i => lines.replace("*", "{i}")).join("\n") + "\n"
 }
 
-fn antennas(count: Int) -> Text {
+fn amplified_paths(count: Int) -> Text {
   repeated(count, "path P* 100 to 200 kHz\namplifier PA* 400 mW on P*")
 }
 
@@ -24,22 +24,22 @@ fn verdict(statements: Str, carriers: [Carrier], max_steps: u64 = 1_000_000) -> 
 }
 
 test "more power than all the amplifiers have is refused" {
-  expect verdict(antennas(16), spread(32, 130) + spread(32, 70)) is :assigned(_)
-  expect verdict(antennas(16), spread(32, 130) + spread(32, 71)) is :refused(_)
+  expect verdict(amplified_paths(16), spread(32, 130) + spread(32, 70)) is :assigned(_)
+  expect verdict(amplified_paths(16), spread(32, 130) + spread(32, 71)) is :refused(_)
 }
 
 test "more big carriers than the amplifiers can each hold are refused, whatever small ones there are" {
-  expect verdict(antennas(16), spread(32, 150) + spread(3, 10)) is :assigned(_)
-  expect verdict(antennas(16), spread(33, 150) + spread(3, 10)) is :refused(_)
+  expect verdict(amplified_paths(16), spread(32, 150) + spread(3, 10)) is :assigned(_)
+  expect verdict(amplified_paths(16), spread(33, 150) + spread(3, 10)) is :refused(_)
 }
 
 test "room in one band doesn't hide a shortage in another" {
-  sheet = antennas(16) + repeated(16, "path Q* 300 to 400 kHz\namplifier PB* 400 mW on Q*")
+  sheet = amplified_paths(16) + repeated(16, "path Q* 300 to 400 kHz\namplifier PB* 400 mW on Q*")
   expect verdict(sheet, spread(17, 250) + spread(2, 250, 310)) is :refused(_)
 }
 
 test "supplies that feed pairs of amplifiers are added up too" {
-  sheet = antennas(16) + repeated(16, """
+  sheet = amplified_paths(16) + repeated(16, """
     path Q* 100 to 200 kHz
     amplifier PB* 400 mW on Q*
     amplifier supply* 500 mW on P* Q*
@@ -71,12 +71,12 @@ test "a search that restarts still ends with a refusal" {
 }
 
 test "amplifiers are still added up on paths that have dozens of other limits" {
-  sheet = antennas(16) + repeated(40, "slots S* 999 of 1* kHz on P0")
+  sheet = amplified_paths(16) + repeated(40, "slots S* 999 of 1* kHz on P0")
   expect verdict(sheet, spread(33, 150)) is :refused(_)
 }
 
 test "a conflict on a radio of 256 antennas is still cut down" {
-  :refused([reason]) = verdict(antennas(256), spread(1, 1) + spread(1, 401)) else {
+  :refused([reason]) = verdict(amplified_paths(256), spread(1, 1) + spread(1, 401)) else {
     panic("refused for one reason")
   }
 
@@ -85,7 +85,7 @@ test "a conflict on a radio of 256 antennas is still cut down" {
 
 test "a small budget leaves another band's limits out of a conflict" {
   other_band = repeated(each(16, 1000), "path Q* 300 to 400 kHz\namplifier PB* 400 mW on Q*")
-  :refused([reason]) = verdict(antennas(2) + other_band, spread(1, 401), 5000) else {
+  :refused([reason]) = verdict(amplified_paths(2) + other_band, spread(1, 401), 5000) else {
     panic("refused for one reason")
   }
 
@@ -96,13 +96,13 @@ test "a small budget leaves another band's limits out of a conflict" {
 test "a request that needs no second thoughts takes a few passes for each carrier" {
   count = each(4, 16, 64)
   carriers = spread(count, each(1, 400))
-  expect verdict(antennas(count), carriers, u64(8 * count * count)) is :assigned(_)
+  expect verdict(amplified_paths(count), carriers, u64(8 * count * count)) is :assigned(_)
 }
 
 test "a request with one way to place it takes a pass for each limit, and a few more" {
   count = each(1, 16, 64)
   var carriers = spread(count, 400)
   for i in 0..count { carriers[i].pins = [i] }
-  expect verdict(antennas(count), carriers, u64((count + 3) * count)) is :assigned(_)
-  expect verdict(antennas(count), carriers, u64((count + 3) * count - 1)) is :undecided
+  expect verdict(amplified_paths(count), carriers, u64((count + 3) * count)) is :assigned(_)
+  expect verdict(amplified_paths(count), carriers, u64((count + 3) * count - 1)) is :undecided
 }
