@@ -263,8 +263,9 @@ proved to be exact. harms.stet states them again in other terms, which are prove
 - An answer is only undecided when fewer steps are left than there are carriers.
 - A large enough budget always gives a verdict, and progress.stet says how large. On a sheet with five
   limits, 21,000 steps are enough for any four carriers with one branch and two usable paths each, or
-  twice that with present paths. On eight or more antennas, it allows a long search ten million more for
-  trying them in groups.
+  twice that with present paths. It allows each long search ten million more for trying groups, but only
+  if the antennas make four equal groups of two or more, there are at most 16 carriers, and each one's
+  branches take whole groups.
 
 That figure grows with the number of ways to place the carriers. On 32 antennas, it's out of reach
 even for two carriers with many unpinned branches. So a request that fits may still be undecided, even

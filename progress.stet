@@ -15,8 +15,9 @@ pub const first_patience = 30
 // The most passes that checking a pool takes.
 const passes_per_pool = 6
 
-// It takes four groups of two antennas to try any groups.
-const fewest_grouped_antennas = 8
+// The groups that antennas are tried in, and the most carriers that are tried in them.
+const group_count = 4
+const max_grouped_carriers = 16
 
 // The steps that a search takes before it tries groups, and the most that it has taken after that.
 const steps_before_groups = 1_000_000
@@ -30,12 +31,29 @@ pub spec fn steps_for_plain_search(problem: Problem) -> Int {
   (1 + 2 * ways + visits_after_restarts(first_patience, ways)) * steps_per_visit(problem)
 }
 
-// A long search of many antennas may first spend ten million steps on trying them in groups.
+// A long search may first spend ten million steps on trying the antennas in groups.
 pub spec fn steps_for_search_with_groups(problem: Problem) -> Int {
-  may_try_groups = steps_for_plain_search(problem) > steps_before_groups
-    and problem.limits.count(limit => limit.measure is :gap) >= fewest_grouped_antennas
-    and every carrier in problem.carriers { branches_of(carrier) >= 2 }
-  steps_for_plain_search(problem) + if may_try_groups { steps_after_groups } else { 0 }
+  plain = steps_for_plain_search(problem)
+  if plain > steps_before_groups and splits_into_groups(problem) {
+    plain + steps_after_groups
+  } else {
+    plain
+  }
+}
+
+// Says that the antennas make equal groups of two or more, and that a few carriers each take whole
+// groups.
+spec fn splits_into_groups(problem: Problem) -> Bool {
+  antennas = antennas_in(problem)
+  group_size = antennas / group_count
+  antennas % group_count == 0
+    and group_size >= 2
+    and problem.carriers.size <= max_grouped_carriers
+    and every carrier in problem.carriers { branches_of(carrier) % group_size == 0 }
+}
+
+spec fn antennas_in(problem: Problem) -> Int {
+  problem.limits.count(limit => limit.measure is :gap)
 }
 
 // A request with present paths may take two searches, and the first has no more ways to try.
@@ -52,6 +70,16 @@ pub spec fn steps_for_request(problem: Problem) -> Int {
 pub proof fn small_request_needs_few_steps(problem: Problem) {
   require problem.carriers.size == 4 and problem.limits.size == 5 and ways_to_place(problem) <= 16
   claim steps_for_search_with_groups(problem) <= 21_000
+}
+
+// Some of the requests that are never tried in groups, and so are allowed no steps for that.
+pub proof fn ungrouped_request_needs_no_more_steps(problem: Problem) {
+  require antennas_in(problem) < 8
+    or antennas_in(problem) == 9
+    or problem.carriers.size >= 17
+    or (antennas_in(problem) == 16
+      and any carrier in problem.carriers { branches_of(carrier) == 6 })
+  claim steps_for_search_with_groups(problem) == steps_for_plain_search(problem)
 }
 
 // The number of ways to give each carrier paths that its range and pins allow, ignoring the limits.
