@@ -14,7 +14,7 @@ import ./reasons { Reason, explain, is_full_list }
 import ./rules { Carrier, branches_of, is_assignment, is_impossible, moves_none, spares_the_rest }
 import ./search { passes_made }
 import ./sheet { Sheet }
-import ./staying { has_sound_present_paths, search_staying_first }
+import ./staying { search_staying_first }
 
 pub type Verdict =
   // The steps ran out first, so the carriers may or may not fit.
@@ -212,9 +212,6 @@ fn has_repeat(paths: [Int]) -> Bool {
 
 fn decide(problem: Problem, edit steps_left: u64) -> Verdict {
   proved require problem.is_small_enough() and problem.is_well_formed()
-  proved require every carrier in problem.carriers {
-    has_sound_present_paths(problem.paths, carrier)
-  }
 
   found = search_staying_first(problem, edit steps_left) catch _ { return :undecided }
   if found is some(routes) {

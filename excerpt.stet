@@ -49,6 +49,7 @@ fn renumber_paths(limit: Limit, kept: [Size]) -> Limit {
   Limit { ..limit, paths: BitSet.of(indexes(kept.size).filter(at => limit.paths.has(kept[at]))) }
 }
 
+// A search takes no notice of present paths, so those are dropped.
 fn renumber_pins(carrier: Carrier, kept: [Size]) -> Carrier {
   claim result.pins.all_distinct(pin => pin) and every pin in result.pins { 0 <= pin < kept.size }
 
@@ -57,7 +58,7 @@ fn renumber_pins(carrier: Carrier, kept: [Size]) -> Carrier {
     if carrier.pins.has(path) { pins.push(at) }
   }
 
-  Carrier { ..carrier, pins }
+  Carrier { ..carrier, pins, present_paths: [] }
 }
 
 // Lists these paths, which have antennas, but for those that are just like an earlier one and have

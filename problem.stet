@@ -21,10 +21,16 @@ pub spec fn Problem.is_well_formed(self) -> Bool {
   every carrier in @carriers { makes_sense(@paths, carrier) }
 }
 
+// Says that a carrier has at least one branch and one for each pin, and that its pins and present
+// paths are the sheet's, with no repeats.
 pub spec fn makes_sense(paths: [Path], carrier: Carrier) -> Bool {
   max(carrier.pins.size, 1) <= branches_of(carrier)
-    and carrier.pins.all_distinct(pin => pin)
-    and every pin in carrier.pins { 0 <= pin < paths.size }
+    and are_distinct_paths(paths, carrier.pins)
+    and are_distinct_paths(paths, carrier.present_paths)
+}
+
+spec fn are_distinct_paths(paths: [Path], listed: [Int]) -> Bool {
+  listed.all_distinct(path => path) and every path in listed { 0 <= path < paths.size }
 }
 
 // Says that the chosen carriers alone have no assignment under the chosen limits alone.

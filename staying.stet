@@ -12,21 +12,12 @@ import ./search { passes_made }
 import ./sheet { Limit, Path }
 import ./steps { OutOfSteps }
 
-pub spec fn has_sound_present_paths(paths: [Path], carrier: Carrier) -> Bool {
-  carrier.present_paths.all_distinct(path => path)
-    and every path in carrier.present_paths { 0 <= path < paths.size }
-}
-
 // Searches for an assignment that only moves the carriers that have to move, and if there's none,
 // for any other. Running out of steps doesn't show that there's none, so that fails the whole
 // search.
 pub fn search_staying_first(problem: Problem, edit steps_left: u64) -> List<List<Size>>?
     fails OutOfSteps {
   proved require problem.is_small_enough() and problem.is_well_formed()
-  proved require every carrier in problem.carriers {
-    has_sound_present_paths(problem.paths, carrier)
-  }
-
   claim if succeeds and result is some(routes) {
     problem.is_solved_by(routes) and every others: List<List<Size>> {
       if problem.is_solved_by(others)
@@ -59,10 +50,6 @@ pub fn search_staying_first(problem: Problem, edit steps_left: u64) -> List<List
 // Returns none if that would add no pin, and so leave the problem as it is.
 fn pin_all_in_place(problem: Problem) -> List<Carrier>? {
   proved require problem.is_well_formed()
-  proved require every carrier in problem.carriers {
-    has_sound_present_paths(problem.paths, carrier)
-  }
-
   claim if result is some(pinned) {
     are_pinned_in_place(pinned, problem)
       and every carrier in pinned { makes_sense(problem.paths, carrier) }
@@ -83,7 +70,6 @@ fn pin_all_in_place(problem: Problem) -> List<Carrier>? {
 // Adds a carrier's present paths to its pins, unless it has to move.
 fn pin_in_place(problem: Problem, carrier: Carrier) -> Carrier {
   proved require makes_sense(problem.paths, carrier)
-    and has_sound_present_paths(problem.paths, carrier)
   claim is_pinned_in_place(result, carrier, problem) and makes_sense(problem.paths, result)
 
   pinned = BitSet.of(carrier.pins.map(pin => Size(pin)))

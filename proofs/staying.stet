@@ -49,7 +49,6 @@ proof fn pinning_keeps_just_the_stays(problem: Problem, in_place: Problem) {
 // A carrier that has to move is moved by every assignment.
 pub proof fn carriers_that_stay_need_not_move(problem: Problem) {
   require problem.is_well_formed()
-  require every carrier in problem.carriers { has_sound_present_paths(problem.paths, carrier) }
   claim every routes: List<List<Size>> {
     every i, carrier in problem.carriers {
       if problem.is_solved_by(routes) and rules.stays(carrier, routes[i]) {
@@ -68,7 +67,7 @@ proof fn carrier_that_stays_need_not_move(problem: Problem, routes: [List<Size>]
 
   spec carrier = problem.carriers[i]
 
-  require makes_sense(problem.paths, carrier) and has_sound_present_paths(problem.paths, carrier)
+  require makes_sense(problem.paths, carrier)
   require rules.stays(carrier, routes[i])
 
   claim not rules.has_to_move(problem.paths, problem.limits, carrier)
