@@ -8,12 +8,12 @@ import bitset { BitSet }
 import ./compile
 import ./harms
 import ./load { max_carriers }
-import ./problem { Problem, branch_count }
+import ./problem { Problem, branch_count, makes_sense }
 import ./progress { steps_for_request }
 import ./reasons { Reason, explain, is_full_list }
 import ./rules { Carrier, branches_of, is_assignment, is_impossible, moves_none, spares_the_rest }
 import ./search { passes_made }
-import ./sheet { Sheet }
+import ./sheet { Path, Sheet }
 import ./staying { search_staying_first }
 
 pub type Verdict =
@@ -43,39 +43,46 @@ pub type RequestError =
 // off their present paths if they have to move, or if the rest can't all stay. A step is one look
 // at one carrier. Free the answer with carrierfit_drop_Answer.
 export fn fit(sheet: Sheet, carriers: [Carrier], max_steps: u64) -> Answer fails RequestError {
+  // The claims are in NOTES.md's order: assignments, moves, refusals, steps and errors.
   spec whole = Problem { paths: sheet.paths, limits: sheet.limits, carriers }
 
-  claim never panics
-  claim if carriers.size >= 1 << 31 {
-    fails :too_many(i) and i == (1 << 31) - 1
-  } else {
-    not fails :too_many(_)
-      and fails == carriers.any(carrier => is_malformed(carrier, sheet.paths.size))
-  }
-
-  // An error names the first malformed carrier, and the first mistake that it has.
-  spec first_malformed = carriers.find_where(carrier => is_malformed(carrier, sheet.paths.size))
-  claim if carriers.size < 1 << 31 and fails error {
-    first_malformed is some(i) and error_in(carriers[i], i, sheet.paths.size) == error
-  }
-
-  // Each verdict is true, and so is each reason.
+  // Assignments: each keeps every rule.
   claim if succeeds and result.verdict is :assigned(routes) {
     is_assignment(sheet.paths, sheet.limits, carriers, routes)
   }
 
-  claim if succeeds and result.verdict is :refused(reasons) {
-    is_impossible(sheet.paths, sheet.limits, carriers)
-      and not reasons.is_empty()
-      and every reason in reasons { whole.is_blocked(reason.carriers, reason.limits) }
+  // It does no harm to a carrier, even if rules.stet is wrong.
+  claim if succeeds and result.verdict is :assigned(routes) {
+    routes.size == carriers.size
+      and every i, carrier in carriers { harms.is_placed_safely(carrier, sheet.paths, routes[i]) }
   }
 
-  // If any assignment leaves every carrier where it is, this one does.
+  // Nor does it harm the radio.
+  claim if succeeds and result.verdict is :assigned(routes) {
+    every limit in sheet.limits {
+      not harms.overdrives_amplifier(limit, carriers, routes)
+        and not harms.overstretches_span(limit, carriers, routes)
+        and not harms.shares_antenna(limit, routes)
+        and not harms.crowds_antenna(limit, carriers, routes)
+        and not harms.runs_out_of_slots(limit, carriers, routes)
+    }
+  }
+
+  // Moves: if any assignment leaves every carrier where it is, this one does.
   claim if succeeds and result.verdict is :assigned(routes) {
     every others: List<List<Size>> {
       if whole.is_solved_by(others) and moves_none(carriers, others) {
         moves_none(carriers, routes)
       }
+    }
+  }
+
+  // As a harm, calls are never dropped needlessly.
+  claim if succeeds
+      and result.verdict is :assigned(routes)
+      and harms.drops_calls(carriers, routes) {
+    every others: List<List<Size>> {
+      if whole.is_solved_by(others) { harms.drops_calls(carriers, others) }
     }
   }
 
@@ -89,6 +96,29 @@ export fn fit(sheet: Sheet, carriers: [Carrier], max_steps: u64) -> Answer fails
     }
   }
 
+  // As a harm, retuning some carriers costs no other its calls, if there's a way to avoid that.
+  claim if succeeds and result.verdict is :assigned(routes) {
+    every others: List<List<Size>> {
+      if whole.is_solved_by(others) and harms.drops_only_retuned(carriers, sheet.paths, others) {
+        harms.drops_only_retuned(carriers, sheet.paths, routes)
+      }
+    }
+  }
+
+  // Refusals: each is true, and so is each of its reasons.
+  claim if succeeds and result.verdict is :refused(reasons) {
+    is_impossible(sheet.paths, sheet.limits, carriers)
+      and not reasons.is_empty()
+      and every reason in reasons { whole.is_blocked(reason.carriers, reason.limits) }
+  }
+
+  // Saying where carriers are never gets them refused.
+  claim if succeeds and result.verdict is :refused(_) {
+    every others: List<Carrier> {
+      if harms.ask_the_same(carriers, others) { is_impossible(sheet.paths, sheet.limits, others) }
+    }
+  }
+
   // A refusal leaves no reason out, and each has the right cause and numbers.
   claim if succeeds and result.verdict is :refused(reasons) {
     is_full_list(reasons, whole) and every reason in reasons { reason.has_true_cause(whole) }
@@ -99,7 +129,12 @@ export fn fit(sheet: Sheet, carriers: [Carrier], max_steps: u64) -> Answer fails
     every reason in reasons { reason.is_candid() }
   }
 
-  // It keeps to its budget, and only gives up when that won't pay for another pass.
+  // It only settles for a broad conflict after using half of its budget, to within a pass.
+  claim if succeeds and result.verdict is :refused(reasons) {
+    if reasons[0].cause is :broad_conflict { result.steps_used + carriers.size >= max_steps / 2 }
+  }
+
+  // Steps: it keeps to its budget, and only gives up when that won't pay for another pass.
   claim terminates
   claim if succeeds { result.steps_used <= max_steps }
   claim if succeeds and result.verdict is :undecided {
@@ -115,64 +150,22 @@ export fn fit(sheet: Sheet, carriers: [Carrier], max_steps: u64) -> Answer fails
       <= result.steps_used
   }
 
-  // It only settles for a broad conflict after using half of its budget, to within a pass.
-  claim if succeeds and result.verdict is :refused(reasons) {
-    if reasons[0].cause is :broad_conflict { result.steps_used + carriers.size >= max_steps / 2 }
+  // Errors: a request fails exactly when it's too large or malformed, and nothing panics.
+  claim never panics
+  claim if carriers.size >= 1 << 31 {
+    fails :too_many(i) and i == (1 << 31) - 1
+  } else {
+    not fails :too_many(_)
+      and fails == carriers.any(carrier => is_malformed(carrier, sheet.paths.size))
   }
 
-  // An assignment does no harm, even if rules.stet is wrong.
-  claim if succeeds and result.verdict is :assigned(routes) {
-    routes.size == carriers.size
-      and every i, carrier in carriers { harms.is_placed_safely(carrier, sheet.paths, routes[i]) }
+  // An error names the first malformed carrier, and the first mistake that it has.
+  spec first_malformed = carriers.find_where(carrier => is_malformed(carrier, sheet.paths.size))
+  claim if carriers.size < 1 << 31 and fails error {
+    first_malformed is some(i) and error_in(carriers[i], i, sheet.paths.size) == error
   }
 
-  claim if succeeds and result.verdict is :assigned(routes) {
-    every limit in sheet.limits {
-      not harms.overdrives_amplifier(limit, carriers, routes)
-        and not harms.overstretches_span(limit, carriers, routes)
-        and not harms.shares_antenna(limit, routes)
-        and not harms.crowds_antenna(limit, carriers, routes)
-        and not harms.runs_out_of_slots(limit, carriers, routes)
-    }
-  }
-
-  // Calls are never dropped needlessly, and saying where carriers are never gets them refused.
-  claim if succeeds
-      and result.verdict is :assigned(routes)
-      and harms.drops_calls(carriers, routes) {
-    every others: List<List<Size>> {
-      if whole.is_solved_by(others) { harms.drops_calls(carriers, others) }
-    }
-  }
-
-  // Retuning some carriers costs no other its calls, if there's a way to avoid that.
-  claim if succeeds and result.verdict is :assigned(routes) {
-    every others: List<List<Size>> {
-      if whole.is_solved_by(others) and harms.drops_only_retuned(carriers, sheet.paths, others) {
-        harms.drops_only_retuned(carriers, sheet.paths, routes)
-      }
-    }
-  }
-
-  claim if succeeds and result.verdict is :refused(_) {
-    every others: List<Carrier> {
-      if harms.ask_the_same(carriers, others) { is_impossible(sheet.paths, sheet.limits, others) }
-    }
-  }
-
-  if carriers.size > max_carriers { fail :too_many(max_carriers) }
-  for i, carrier in carriers {
-    if carrier.width_khz == 0 { fail :zero_width(i) }
-    if carrier.pins.any(pin => not 0 <= pin < sheet.paths.size) { fail :unknown_pin(i) }
-    if branch_count(carrier) == 0 { fail :zero_branches(i) }
-    if carrier.pins.size > branch_count(carrier) { fail :more_pins_than_branches(i) }
-    if has_repeat(carrier.pins) { fail :repeated_pin(i) }
-
-    present = carrier.present_paths
-    if present.any(path => not 0 <= path < sheet.paths.size) { fail :unknown_present_path(i) }
-    if present.size > branch_count(carrier) { fail :more_present_paths_than_branches(i) }
-    if has_repeat(present) { fail :repeated_present_path(i) }
-  }
+  check_request(sheet.paths, carriers)
 
   proof staying.present_paths_block_nothing(sheet.paths, sheet.limits, carriers)
   proof staying.carriers_that_stay_need_not_move(whole)
@@ -181,6 +174,51 @@ export fn fit(sheet: Sheet, carriers: [Carrier], max_steps: u64) -> Answer fails
   Answer { verdict, steps_used: max_steps - steps_left }
 }
 
+fn decide(problem: Problem, edit steps_left: u64) -> Verdict {
+  proved require problem.is_small_enough() and problem.is_well_formed()
+
+  found = search_staying_first(problem, edit steps_left) catch _ { return :undecided }
+  if found is some(routes) {
+    :assigned(routes)
+  } else {
+    :refused(explain(problem, edit steps_left))
+  }
+}
+
+// Fails with the first mistake in a request, if it has any.
+fn check_request(paths: [Path], carriers: [Carrier]) fails RequestError {
+  claim if succeeds {
+    carriers.size <= max_carriers and every carrier in carriers { makes_sense(paths, carrier) }
+  }
+
+  if carriers.size > max_carriers { fail :too_many(max_carriers) }
+  for i, carrier in carriers {
+    if carrier.width_khz == 0 { fail :zero_width(i) }
+    if carrier.pins.any(pin => not 0 <= pin < paths.size) { fail :unknown_pin(i) }
+    if branch_count(carrier) == 0 { fail :zero_branches(i) }
+    if carrier.pins.size > branch_count(carrier) { fail :more_pins_than_branches(i) }
+    if has_repeat(carrier.pins) { fail :repeated_pin(i) }
+
+    present = carrier.present_paths
+    if present.any(path => not 0 <= path < paths.size) { fail :unknown_present_path(i) }
+    if present.size > branch_count(carrier) { fail :more_present_paths_than_branches(i) }
+    if has_repeat(present) { fail :repeated_present_path(i) }
+  }
+}
+
+fn has_repeat(paths: [Int]) -> Bool {
+  proved require every path in paths { Size.of(path) is not none }
+  claim result != paths.all_distinct(path => path)
+
+  var seen = BitSet.new()
+  for path in paths {
+    if not seen.add(Size(path)) { return true }
+  }
+
+  false
+}
+
+// These two say what `check_request` does a second time, for claims alone.
 spec fn is_malformed(carrier: Carrier, path_count: Int) -> Bool {
   error_in(carrier, 0, path_count) is not none
 }
@@ -196,27 +234,4 @@ spec fn error_in(carrier: Carrier, index: Size, path_count: Int) -> RequestError
   if any path in present { not 0 <= path < path_count } { return :unknown_present_path(index) }
   if present.size > branches_of(carrier) { return :more_present_paths_than_branches(index) }
   if present.all_distinct(path => path) { none } else { :repeated_present_path(index) }
-}
-
-fn has_repeat(paths: [Int]) -> Bool {
-  proved require every path in paths { Size.of(path) is not none }
-  claim result != paths.all_distinct(path => path)
-
-  var seen = BitSet.new()
-  for path in paths {
-    if not seen.add(Size(path)) { return true }
-  }
-
-  false
-}
-
-fn decide(problem: Problem, edit steps_left: u64) -> Verdict {
-  proved require problem.is_small_enough() and problem.is_well_formed()
-
-  found = search_staying_first(problem, edit steps_left) catch _ { return :undecided }
-  if found is some(routes) {
-    :assigned(routes)
-  } else {
-    :refused(explain(problem, edit steps_left))
-  }
 }
