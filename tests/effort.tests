@@ -1,41 +1,31 @@
 // Requests that a plain search couldn't decide, as it would try millions of ways to arrange alike
 // paths or carriers.
 
-import /carrierfit { Verdict, fit }
-import /compile { compile }
-import /rules { Carrier }
+import ./helpers { repeated, spread, verdict }
 
-// Returns a sheet's lines for each number below `count`, which takes the place of each *.
-fn repeated(count: Int, lines: Str) -> Text {
-  List.filled_by(count, i => lines.replace("*", "{i}")).join("\n") + "\n"
-}
+// Each request has to get its verdict within this, or within less if its test says so.
+const budget: u64 = 1_000_000
 
+const product = "product P\n"
+
+// Returns a sheet of paths that each have an amplifier of their own.
 fn amplified_paths(count: Int) -> Text {
-  repeated(count, "path P* 100 to 200 kHz\namplifier PA* 400 mW on P*")
-}
-
-// Returns carriers of one power, each at a frequency of its own.
-fn spread(count: Int, power_mw: u32, first_khz: Int = 110) -> List<Carrier> {
-  List.filled_by(count, i => Carrier { center_khz: u32(first_khz + i), width_khz: 2, power_mw })
-}
-
-fn verdict(statements: Str, carriers: [Carrier], max_steps: u64 = 1_000_000) -> Verdict {
-  fit(compile("product P\n{statements}"), carriers, max_steps).verdict
+  product + repeated(count, "path P* 100 to 200 kHz\namplifier PA* 400 mW on P*")
 }
 
 test "more power than all the amplifiers have is refused" {
-  expect verdict(amplified_paths(16), spread(32, 130) + spread(32, 70)) is :assigned(_)
-  expect verdict(amplified_paths(16), spread(32, 130) + spread(32, 71)) is :refused(_)
+  expect verdict(amplified_paths(16), spread(32, 130) + spread(32, 70), budget) is :assigned(_)
+  expect verdict(amplified_paths(16), spread(32, 130) + spread(32, 71), budget) is :refused(_)
 }
 
 test "more big carriers than the amplifiers can each hold are refused, whatever small ones there are" {
-  expect verdict(amplified_paths(16), spread(32, 150) + spread(3, 10)) is :assigned(_)
-  expect verdict(amplified_paths(16), spread(33, 150) + spread(3, 10)) is :refused(_)
+  expect verdict(amplified_paths(16), spread(32, 150) + spread(3, 10), budget) is :assigned(_)
+  expect verdict(amplified_paths(16), spread(33, 150) + spread(3, 10), budget) is :refused(_)
 }
 
 test "room in one band doesn't hide a shortage in another" {
   sheet = amplified_paths(16) + repeated(16, "path Q* 300 to 400 kHz\namplifier PB* 400 mW on Q*")
-  expect verdict(sheet, spread(17, 250) + spread(2, 250, 310)) is :refused(_)
+  expect verdict(sheet, spread(17, 250) + spread(2, 250, 310), budget) is :refused(_)
 }
 
 test "supplies that feed pairs of amplifiers are added up too" {
@@ -44,21 +34,25 @@ test "supplies that feed pairs of amplifiers are added up too" {
     amplifier PB* 400 mW on Q*
     amplifier supply* 500 mW on P* Q*
     """)
-  expect verdict(sheet, spread(32, 250)) is :assigned(_)
-  expect verdict(sheet, spread(32, 251)) is :refused(_)
+  expect verdict(sheet, spread(32, 250), budget) is :assigned(_)
+  expect verdict(sheet, spread(32, 251), budget) is :refused(_)
 }
 
 test "slots are added up as power is" {
-  sheet = repeated(16, "path P* 100 to 200 kHz\nslots DSP* 5 of 1 kHz on P*")
-  expect verdict(sheet, spread(32, 1)) is :assigned(_)
-  expect verdict(sheet, spread(33, 1)) is :refused(_)
+  sheet = product + repeated(16, "path P* 100 to 200 kHz\nslots DSP* 5 of 1 kHz on P*")
+  expect verdict(sheet, spread(32, 1), budget) is :assigned(_)
+  expect verdict(sheet, spread(33, 1), budget) is :refused(_)
 }
 
 test "a conflict in one band isn't found again for every arrangement of another" {
   // The easy carriers have fewer paths and more power, so they're placed first.
   easy_band = repeated(2, "path P* 100 to 200 kHz")
   hard_band = repeated(3, "path Q* 300 to 400 kHz\nspan S* 2 kHz on Q*")
-  :refused([reason]) = verdict(easy_band + hard_band, spread(40, 9) + spread(4, 1, 310)) else {
+  :refused([reason]) = verdict(
+    product + easy_band + hard_band,
+    spread(40, 9) + spread(4, 1, 310),
+    budget,
+  ) else {
     panic("refused for one reason")
   }
 
@@ -66,17 +60,17 @@ test "a conflict in one band isn't found again for every arrangement of another"
 }
 
 test "a search that restarts still ends with a refusal" {
-  sheet = repeated(6, "path P* 100 to 200 kHz\nspan S* 2 kHz on P*")
-  expect verdict(sheet, spread(7, 1)) is :refused(_)
+  sheet = product + repeated(6, "path P* 100 to 200 kHz\nspan S* 2 kHz on P*")
+  expect verdict(sheet, spread(7, 1), budget) is :refused(_)
 }
 
 test "amplifiers are still added up on paths that have dozens of other limits" {
   sheet = amplified_paths(16) + repeated(40, "slots S* 999 of 1* kHz on P0")
-  expect verdict(sheet, spread(33, 150)) is :refused(_)
+  expect verdict(sheet, spread(33, 150), budget) is :refused(_)
 }
 
 test "a conflict on a radio of 256 antennas is still cut down" {
-  :refused([reason]) = verdict(amplified_paths(256), spread(1, 1) + spread(1, 401)) else {
+  :refused([reason]) = verdict(amplified_paths(256), spread(1, 1) + spread(1, 401), budget) else {
     panic("refused for one reason")
   }
 

@@ -1,11 +1,11 @@
 // Requests that grow with `size`, for test/work.sh. Each returns the steps that it used.
 
+import ./helpers { repeated, spread }
 import /carrierfit { fit }
 import /compile { compile }
 import /rules { Carrier }
 
-// After `start`, `lines` is repeated for each number below `count`, which takes the place of
-// each *.
+// The sheet has paths A and B, then `start`, and then `lines` repeated `count` times.
 fn steps_used(
   lines: Str,
   count: Size,
@@ -13,14 +13,9 @@ fn steps_used(
   max_steps: Int,
   start: Str = "",
 ) -> u64 {
-  var text = "product P\npath A 0 to 99999 kHz\npath B 0 to 99999 kHz\n{start}\n"
-  for i in 0..count { text.add(lines.replace("*", "{i}") + "\n") }
+  text =
+    "product P\npath A 0 to 99999 kHz\npath B 0 to 99999 kHz\n{start}\n" + repeated(count, lines)
   fit(compile(text), carriers, u64(max_steps)).steps_used
-}
-
-// Returns carriers of one power, each at a frequency of its own.
-fn spread(count: Size, power_mw: u32, first_khz: Int = 100) -> List<Carrier> {
-  List.filled_by(count, i => Carrier { center_khz: u32(first_khz + i), width_khz: 2, power_mw })
 }
 
 const amplifiers = "amplifier A* 10 mW on A\namplifier B* 10 mW on B"
