@@ -288,7 +288,7 @@ its splitting of text, and the generated C interface.
 - That the search needs far fewer steps than the proved figure, and that a larger budget never changes
   an assignment or a refusal into something else.
 - That ten million steps decide the requests to 16 and 32 antennas that are promised a verdict above.
-  tests/arrays.tests and tests/alike.tests draw some that fill the antennas or the amplifiers exactly,
+  tests/arrays.tests draws some that fill the antennas or the amplifiers exactly,
   or ask for just too much, with and without present paths.
 - That when the carriers that don't have to move can't all stay, the request gets the very assignment
   or reasons that it would without present paths, given enough steps.
