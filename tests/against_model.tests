@@ -250,21 +250,6 @@ test "a radio's verdict is the same among a hundred paths and limits that play n
   expect assigned >= 5 and conflicts >= 1
 }
 
-test "a small budget never gives a wrong verdict, or is overspent" (seed: u32, budget: u8) {
-  has_antennas = each(false, true)
-  has_branches = each(false, true)
-  var rng = random.new(seed)
-  radio = model.random_radio(edit rng, has_antennas)
-  carriers = model.random_request(edit rng, radio, has_branches)
-  answer = fit(compile(radio.sheet_text()), carriers, budget)
-  expect answer.steps_used <= budget
-  match answer.verdict {
-    :assigned(routes) => expect radio.allows(carriers, routes)
-    :refused(reasons) => check_refusal(radio, carriers, reasons)
-    :undecided => expect answer.steps_used + u64(carriers.size) > budget
-  }
-}
-
 test "a larger budget is left unspent, and never changes a verdict" {
   has_antennas = each(false, true)
   has_branches = each(false, true)
@@ -325,13 +310,17 @@ test "carriers stay if the model can leave them, and otherwise their present pat
   expect rescued >= 20 and spared >= 3 and moved >= 20 and refused >= 80
 }
 
-test "a small budget never moves carriers needlessly, or refuses them" (seed: u32, budget: u8) {
+test "a small budget is never overspent, and gives no wrong verdict or needless move" (
+  seed: u32,
+  budget: u8,
+) {
   has_antennas = each(false, true)
   has_branches = each(false, true)
+  is_on_air = each(false, true)
   var rng = random.new(seed)
   radio = model.random_radio(edit rng, has_antennas)
   fresh = model.random_request(edit rng, radio, has_branches)
-  carriers = model.put_on_air(edit rng, radio, fresh)
+  carriers = if is_on_air { model.put_on_air(edit rng, radio, fresh) } else { fresh }
   answer = fit(compile(radio.sheet_text()), carriers, budget)
   expect answer.steps_used <= budget
   match answer.verdict {
