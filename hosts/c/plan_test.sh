@@ -14,58 +14,88 @@ check() {
   exit 1
 }
 
+scratch=$(mktemp -d)
+trap 'rm -r "$scratch"' EXIT
+plenty=10000000
+
+## The sheets
+
 heron=sheets/heron.sheet
+egret=sheets/egret.sheet
+
+heron_with_antennas=$scratch/heron_with_antennas
+{ cat $heron; echo 'antenna A 0 kHz on A3 A1'; echo 'antenna B 0 kHz on B3 B1'; } >"$heron_with_antennas"
+
+# Paths P and Q share an antenna. R has none, then one of its own, and then a second by mistake.
+r_bare=$scratch/r_bare
+r_on_antenna=$scratch/r_on_antenna
+r_on_two=$scratch/r_on_two
+{ echo 'product Three'; printf 'path %s 0 to 100000 kHz\n' P Q R; echo 'antenna X 0 kHz on P Q'; } >"$r_bare"
+{ cat "$r_bare"; echo 'antenna Y 0 kHz on R'; } >"$r_on_antenna"
+{ cat "$r_on_antenna"; echo 'antenna Z 0 kHz on R'; } >"$r_on_two"
+
+## README.md's commands, in its order
 
 check 0 'Heron 2T dual band: assigned
   carrier 1 on path B3
   carrier 2 on path A3
   carrier 3 on path A1' $heron 100000 1815000,20000,40000 1870000,20000,20000 2140000,20000,40000,A1
+check 1 'Heron 2T dual band: refused
+  every way to place carriers 1, 2 and 4 breaks amplifier PA-A (60000 mW) or amplifier PA-B (60000 mW)' \
+  $heron 100000 1815000,20000,35000 1870000,20000,35000 2120000,5000,5000 2140000,20000,35000
+check 0 'Egret 2T: assigned
+  carrier 1 on paths A3 B3
+  carrier 2 on paths A1 B1' $egret 100000 1815000,20000,40000x2 '2140000,20000,20000x2,A1 B1'
+check 1 'Egret 2T: refused
+  every way to place carriers 1 and 2 breaks antenna A (200 kHz gap) or antenna B (200 kHz gap)' \
+  $egret 100000 1815000,20000,40000x2 1830000,10000,10000
+check 0 'Egret 2T: assigned
+  carrier 1 on path A3
+  carrier 2 on path B1' $egret 100000 1815000,20000,20000 @A3 2140000,20000,50000
+check 0 'Egret 2T: assigned
+  carrier 1 on path B3 (moved)
+  carrier 2 on path B3
+  carrier 3 on path A1' $egret 100000 1815000,20000,30000 @A3 1870000,20000,30000 @B3 2140000,20000,40000
+check 0 'Egret 2T: assigned
+  carrier 1 on path B3
+  carrier 2 on path B1
+  carrier 3 on path A1 (moved)' $egret 100000 1815000,20000,20000 @B3 2120000,10000,10000 @B1 2160000,10000,1000 @A3
 
+## Verdicts and reasons
+
+check 0 'Heron 2T dual band: assigned' $heron 0
 check 1 'Heron 2T dual band: refused
   carrier 3 needs 2160000 to 2180000 kHz, which no path covers
   span filter-A3 allows 45000 kHz, but would need 75000 kHz for carriers 1 (pinned to A3) and 2 (pinned to A3)' \
   $heron 100000 1815000,20000,20000,A3 1870000,20000,20000,A3 2170000,20000,20000
 
+# A span can be filled exactly, even by carriers of no power, and half a kilohertz more is rounded up.
+check 0 'Heron 2T dual band: assigned
+  carrier 1 on path A3
+  carrier 2 on path A3' $heron $plenty 1820000,20000,0,A3 1845000,20000,0,A3
 check 1 'Heron 2T dual band: refused
-  every way to place carriers 1, 2 and 4 breaks amplifier PA-A (60000 mW) or amplifier PA-B (60000 mW)' \
-  $heron 100000 1815000,20000,35000 1870000,20000,35000 2120000,5000,5000 2140000,20000,35000
+  span filter-A3 allows 45000 kHz, but would need 45001 kHz for carriers 1 (pinned to A3) and 2 (pinned to A3)' \
+  $heron $plenty 1820000,20001,0,A3 1845000,20000,0,A3
 
+# A small budget may give no verdict, or a refusal whose conflict isn't cut down.
 check 3 'Heron 2T dual band: undecided, as the steps ran out' \
   $heron 10 1815000,20000,35000 1870000,20000,35000 2120000,5000,5000 2140000,20000,35000
+check 1 "Heron 2T dual band: refused
+  every way to place carriers 1, 2, 3 and 4 breaks amplifier PA-A (60000 mW), amplifier PA-B (60000 mW), \
+span filter-A3 (45000 kHz), span filter-B3 (45000 kHz) or slot pool DSP (8 slots) \
+(some of these may play no part, as the steps ran short)" \
+  $heron 100 1815000,20000,35000 1870000,20000,35000 2120000,5000,5000 2140000,20000,35000
 
-check 0 'Heron 2T dual band: assigned' $heron 0
-
-for carrier in '' 1 1,2 1,2, 1,2,-3 1,2,3x 1,2,4294967296; do
-  check 2 "$carrier: expected three whole numbers from 0 to 4294967295" $heron 100 "$carrier"
-done
-for pins in Z '' 'A3 Z' 'A3 ' A3,B3; do
-  check 2 "1,2,3,$pins: the sheet has no such path" $heron 100 "1,2,3,$pins"
-done
-check 2 '1,2,3,A3  B3: there are more pins than branches' $heron 100 '1,2,3,A3  B3'
-check 2 "1,0,3: the width can't be 0" $heron 100 1,2,3 1,0,3
-check 2 '-1: expected a number of steps' $heron -1
-check 2 '/dev/null: the sheet names no product' /dev/null 100
-check 2 'sheets/missing: No such file or directory' sheets/missing 100
-
-for carrier in 1,2,3x4294967296 1,2,3x2x2 1,2,3x1.5 '1,2,3x2 A3'; do
-  check 2 "$carrier: expected a number of branches from 1 to 4294967295" $heron 100 "$carrier"
-done
-
-scratch=$(mktemp -d)
-trap 'rm -r "$scratch"' EXIT
-plenty=10000000
-for gap in 0 200; do
-  { cat $heron; echo "antenna A $gap kHz on A3 A1"; echo "antenna B $gap kHz on B3 B1"; } >"$scratch/gap$gap"
-done
+## Antennas and branches
 
 # Copies of a carrier can't share an antenna, but can share a path that has none.
 copy=1815000,20000,20000
 check 0 'Heron 2T dual band: assigned
   carrier 1 on path A3
-  carrier 2 on path B3' "$scratch/gap0" $plenty $copy $copy
+  carrier 2 on path B3' "$heron_with_antennas" $plenty $copy $copy
 check 1 'Heron 2T dual band: refused
   every way to place carriers 1, 2 and 3 breaks antenna A (0 kHz gap) or antenna B (0 kHz gap)' \
-  "$scratch/gap0" $plenty $copy $copy $copy
+  "$heron_with_antennas" $plenty $copy $copy $copy
 check 0 'Heron 2T dual band: assigned
   carrier 1 on path A3
   carrier 2 on path A3
@@ -74,29 +104,29 @@ check 0 'Heron 2T dual band: assigned
 # Every branch counts against every budget.
 check 0 'Heron 2T dual band: assigned
   carrier 1 on paths A3 B3
-  carrier 2 on paths A1 B1' "$scratch/gap0" $plenty 1815000,20000,40000x2 2140000,20000,20000x2
+  carrier 2 on paths A1 B1' "$heron_with_antennas" $plenty 1815000,20000,40000x2 2140000,20000,20000x2
 check 1 'Heron 2T dual band: refused
   amplifier PA-A allows 60000 mW, but would need 60001 mW for carriers 1 and 2
   amplifier PA-B allows 60000 mW, but would need 60001 mW for carriers 1 and 2' \
-  "$scratch/gap0" $plenty 1815000,20000,40000x2 2140000,20000,20001x2
+  "$heron_with_antennas" $plenty 1815000,20000,40000x2 2140000,20000,20001x2
 check 1 'Heron 2T dual band: refused
   slot pool DSP allows 8 slots, but would need 10 slots for carriers 1 and 2' \
-  "$scratch/gap0" $plenty 1815000,20000,40000x2 2140000,20001,20000x2
+  "$heron_with_antennas" $plenty 1815000,20000,40000x2 2140000,20001,20000x2
 
 # A gap is kept to half a kilohertz.
-check 0 'Heron 2T dual band: assigned
+check 0 'Egret 2T: assigned
   carrier 1 on paths A3 B3
-  carrier 2 on paths A3 B3' "$scratch/gap200" $plenty 1815000,20000,10000x2 1830200,10000,10000x2
-check 1 'Heron 2T dual band: refused
+  carrier 2 on paths A3 B3' $egret $plenty 1815000,20000,10000x2 1830200,10000,10000x2
+check 1 'Egret 2T: refused
   every way to place carriers 1 and 2 breaks antenna A (200 kHz gap)' \
-  "$scratch/gap200" $plenty 1815000,20000,10000x2 1830200,10001,10000x2
+  $egret $plenty 1815000,20000,10000x2 1830200,10001,10000x2
 
 # A carrier with a reason of its own isn't held against the amplifiers.
 for branches in 3 4294967295; do
   check 1 "Heron 2T dual band: refused
   carrier 1 has too few antennas: it needs $branches and has 2, counting antenna A and antenna B
   carrier 2 needs 1897500 to 1902500 kHz, which no path covers" \
-    "$scratch/gap0" $plenty 1815000,20000,70000x$branches 1900000,5000,1000x2
+    "$heron_with_antennas" $plenty 1815000,20000,70000x$branches 1900000,5000,1000x2
 done
 
 # Without antennas, each path counts as one.
@@ -110,74 +140,36 @@ check 1 'Heron 2T dual band: refused
   $heron $plenty "${copy}x2,A3 A1"
 
 # Two paths of one antenna can only take one branch between them.
-three=$scratch/three
-{
-  echo 'product Three'
-  printf 'path %s 0 to 100000 kHz\n' P Q R
-  echo 'antenna X 0 kHz on P Q'
-  echo 'antenna Y 0 kHz on R'
-} >"$three"
 check 0 'Three: assigned
-  carrier 1 on paths Q R' "$three" $plenty 50000,10000,1x2,Q
+  carrier 1 on paths Q R' "$r_on_antenna" $plenty 50000,10000,1x2,Q
 check 1 'Three: refused
   carrier 1 has too few antennas: it needs 3 and has 2, counting antenna X and antenna Y' \
-  "$three" $plenty 50000,10000,1x3
+  "$r_on_antenna" $plenty 50000,10000,1x3
 check 1 'Three: refused
-  every way to place carrier 1 (pinned to P Q) breaks antenna X (0 kHz gap)' "$three" $plenty '50000,10000,1x2,P Q'
-check 2 "50000,10000,1x0: the number of branches can't be 0" "$three" $plenty 50000,10000,1x0
-check 2 '50000,10000,1x1,P R: there are more pins than branches' "$three" $plenty '50000,10000,1x1,P R'
-check 2 '50000,10000,1x2,P P: a pin is repeated' "$three" $plenty '50000,10000,1x2,P P'
+  every way to place carrier 1 (pinned to P Q) breaks antenna X (0 kHz gap)' "$r_on_antenna" $plenty '50000,10000,1x2,P Q'
+check 1 'Three: refused
+  carrier 1 has too few antennas: it needs 3 and has 2, counting antenna X and each path that has no antenna' \
+  "$r_bare" $plenty 50000,10000,1x3
+
+## Present paths
 
 # A carrier stays if it gets all of its present paths, whatever others it gets.
 for present in @Q '@R Q'; do
   check 0 'Three: assigned
-  carrier 1 on paths Q R' "$three" $plenty 50000,10000,1x2 "$present"
+  carrier 1 on paths Q R' "$r_on_antenna" $plenty 50000,10000,1x2 "$present"
 done
 check 0 'Three: assigned
-  carrier 1 on paths P R (moved)' "$three" $plenty 50000,10000,1x2 '@P Q'
+  carrier 1 on paths P R (moved)' "$r_on_antenna" $plenty 50000,10000,1x2 '@P Q'
 check 0 'Three: assigned
   carrier 1 on path R
-  carrier 2 on paths P R (moved)' "$three" $plenty 20000,10000,1 @R 50000,10000,1x2 '@P Q'
-
-echo 'antenna Z 0 kHz on R' >>"$three"
-check 2 "$three: line 7: path R already has an antenna" "$three" $plenty
-
-# A path that has no antenna counts as one, beside those that the sheet has.
-one_antenna=$scratch/one_antenna
-{
-  echo 'product Three'
-  printf 'path %s 0 to 100000 kHz\n' P Q R
-  echo 'antenna X 0 kHz on P Q'
-} >"$one_antenna"
-check 1 'Three: refused
-  carrier 1 has too few antennas: it needs 3 and has 2, counting antenna X and each path that has no antenna' \
-  "$one_antenna" $plenty 50000,10000,1x3
+  carrier 2 on paths P R (moved)' "$r_on_antenna" $plenty 20000,10000,1 @R 50000,10000,1x2 '@P Q'
 
 # A carrier has to move if its pin and its present path are on one antenna.
 check 0 'Three: assigned
   carrier 1 on path R
-  carrier 2 on paths Q R (moved)' "$one_antenna" $plenty 20000,10000,1 @R 50000,10000,1x2,Q @P
-
-# A span can be filled exactly, even by carriers of no power, and half a kilohertz more is rounded up.
-check 0 'Heron 2T dual band: assigned
-  carrier 1 on path A3
-  carrier 2 on path A3' $heron $plenty 1820000,20000,0,A3 1845000,20000,0,A3
-check 1 'Heron 2T dual band: refused
-  span filter-A3 allows 45000 kHz, but would need 45001 kHz for carriers 1 (pinned to A3) and 2 (pinned to A3)' \
-  $heron $plenty 1820000,20001,0,A3 1845000,20000,0,A3
-
-# A budget that's enough for a refusal may be too small to cut its conflict down.
-check 1 "Heron 2T dual band: refused
-  every way to place carriers 1, 2, 3 and 4 breaks amplifier PA-A (60000 mW), amplifier PA-B (60000 mW), \
-span filter-A3 (45000 kHz), span filter-B3 (45000 kHz) or slot pool DSP (8 slots) \
-(some of these may play no part, as the steps ran short)" \
-  $heron 100 1815000,20000,35000 1870000,20000,35000 2120000,5000,5000 2140000,20000,35000
+  carrier 2 on paths Q R (moved)' "$r_bare" $plenty 20000,10000,1 @R 50000,10000,1x2,Q @P
 
 # Carriers that are on air are only moved if they can't all stay.
-egret=sheets/egret.sheet
-check 0 'Egret 2T: assigned
-  carrier 1 on path A3
-  carrier 2 on path B1' $egret $plenty 1815000,20000,20000 @A3 2140000,20000,50000
 check 0 'Egret 2T: assigned
   carrier 1 on path B3
   carrier 2 on path A1' $egret $plenty 1815000,20000,20000 @B3 2140000,20000,50000
@@ -196,10 +188,6 @@ check 0 'Egret 2T: assigned
 
 # A carrier that has to move leaves the others where they are, unless they can't stay.
 check 0 'Egret 2T: assigned
-  carrier 1 on path B3
-  carrier 2 on path B1
-  carrier 3 on path A1 (moved)' $egret $plenty 1815000,20000,20000 @B3 2120000,10000,10000 @B1 2160000,10000,1000 @A3
-check 0 'Egret 2T: assigned
   carrier 1 on path A3
   carrier 2 on path B1 (moved)' $egret $plenty 1815000,20000,20000 @A3 2140000,20000,50000 @A3
 check 0 'Egret 2T: assigned
@@ -217,20 +205,47 @@ check 1 'Egret 2T: refused
 check 1 'Egret 2T: refused
   carrier 1 needs 1897500 to 1902500 kHz, which no path covers' $egret $plenty 1900000,5000,1000 @A3
 
+## Bad input
+
+# The budget and the sheet.
+check 2 '-1: expected a number of steps' $heron -1
+check 2 '/dev/null: the sheet names no product' /dev/null 100
+check 2 'sheets/missing: No such file or directory' sheets/missing 100
+check 2 "$r_on_two: line 7: path R already has an antenna" "$r_on_two" $plenty
+
+# Arguments that can't be read.
+for carrier in '' 1 1,2 1,2, 1,2,-3 1,2,3x 1,2,4294967296; do
+  check 2 "$carrier: expected three whole numbers from 0 to 4294967295" $heron 100 "$carrier"
+done
+for carrier in 1,2,3x4294967296 1,2,3x2x2 1,2,3x1.5 '1,2,3x2 A3'; do
+  check 2 "$carrier: expected a number of branches from 1 to 4294967295" $heron 100 "$carrier"
+done
+check 2 '@A3: expected a carrier just before this' $egret $plenty @A3 1815000,20000,1
+check 2 '@B3: expected a carrier just before this' $egret $plenty 1815000,20000,1x2 @A3 @B3
+check 2 '@: expected the names of present paths' $egret $plenty 1815000,20000,1 @
+
+# Widths, branches and pins.
+check 2 "1,0,3: the width can't be 0" $heron 100 1,2,3 1,0,3
+for pins in Z '' 'A3 Z' 'A3 ' A3,B3; do
+  check 2 "1,2,3,$pins: the sheet has no such path" $heron 100 "1,2,3,$pins"
+done
+check 2 '1,2,3,A3  B3: there are more pins than branches' $heron 100 '1,2,3,A3  B3'
+check 2 "50000,10000,1x0: the number of branches can't be 0" "$r_on_antenna" $plenty 50000,10000,1x0
+check 2 '50000,10000,1x1,P R: there are more pins than branches' "$r_on_antenna" $plenty '50000,10000,1x1,P R'
+check 2 '50000,10000,1x2,P P: a pin is repeated' "$r_on_antenna" $plenty '50000,10000,1x2,P P'
+
+# Present paths.
 for present in @Z '@A3 B3 Z' '@A3 ' '@ '; do
   check 2 "$present: the sheet has no such present path" $egret $plenty 1815000,20000,1 "$present"
 done
 check 2 '@A3 B3: there are more present paths than branches' $egret $plenty 1815000,20000,1 '@A3 B3'
 check 2 '@A3 A3: a present path is repeated' $egret $plenty 1815000,20000,1x2 '@A3 A3'
+
+# Of several mistakes, the first is reported, even if another is an unknown path.
 for present in '@A3 B3' @Z; do
   check 2 "1815000,0,1: the width can't be 0" $egret $plenty 1815000,0,1 "$present"
 done
 check 2 "1,0,3: the width can't be 0" $egret $plenty 1,2,3 @A3 1,0,3 1,2,3 @Z
-check 2 '@A3: expected a carrier just before this' $egret $plenty @A3 1815000,20000,1
-check 2 '@B3: expected a carrier just before this' $egret $plenty 1815000,20000,1x2 @A3 @B3
-check 2 '@: expected the names of present paths' $egret $plenty 1815000,20000,1 @
-
-# An unknown pin takes its place among the other mistakes.
 check 2 "1815000,0,1: the width can't be 0" $egret $plenty 1815000,0,1 1815000,20000,1,Z
 check 2 "1815000,0,1,Z: the width can't be 0" $egret $plenty 1815000,0,1,Z
 check 2 '@Z: the sheet has no such present path' $egret $plenty 1815000,20000,1 @Z 1815000,20000,1,Z
@@ -258,24 +273,7 @@ echo "$mistakes" | while IFS='|' read -r carrier present error; do
   check 2 '@A3: expected a carrier just before this' $egret $plenty "$carrier" "$present" @A3
 done
 
-# README.md shows these.
-check 0 'Egret 2T: assigned
-  carrier 1 on paths A3 B3
-  carrier 2 on paths A1 B1' sheets/egret.sheet 100000 1815000,20000,40000x2 '2140000,20000,20000x2,A1 B1'
-check 1 'Egret 2T: refused
-  every way to place carriers 1 and 2 breaks antenna A (200 kHz gap) or antenna B (200 kHz gap)' \
-  sheets/egret.sheet 100000 1815000,20000,40000x2 1830000,10000,10000
-check 0 'Egret 2T: assigned
-  carrier 1 on path A3
-  carrier 2 on path B1' $egret 100000 1815000,20000,20000 @A3 2140000,20000,50000
-check 0 'Egret 2T: assigned
-  carrier 1 on path B3 (moved)
-  carrier 2 on path B3
-  carrier 3 on path A1' $egret 100000 1815000,20000,30000 @A3 1870000,20000,30000 @B3 2140000,20000,40000
-check 0 'Egret 2T: assigned
-  carrier 1 on path B3
-  carrier 2 on path B1
-  carrier 3 on path A1 (moved)' $egret 100000 1815000,20000,20000 @B3 2120000,10000,10000 @B1 2160000,10000,1000 @A3
+## A failed write
 
 # An answer that can't be written is an error, wherever in the output's buffer it ends.
 if [ -w /dev/full ]; then
