@@ -1,17 +1,26 @@
 # carrierfit
-A library for C programs that tells whether a radio can transmit a set of carriers. It compiles the
-product's capability sheet, and then assigns each requested carrier to signal paths or explains
-which limit blocks the request. Configuring the equipment stays with the caller.
+This is a library for C programs that tells whether a radio can transmit a set of *carriers*, which
+are channels that each have a center frequency, a width and a power. It first compiles the product's
+*sheet*, a short text that lists the radio's signal paths and the limits that they share, such as
+amplifiers. It then searches for a way to place the carriers on those paths, within a *budget* of steps
+that you choose. Configuring the equipment stays with the caller.
+
+A request gets one of three verdicts. It's *assigned*, with the paths for each carrier, or *refused*,
+with the limits that block it, or *undecided* if the steps ran out first. It's proved that an
+assignment keeps every limit, and that a refused request has no assignment. That a practical budget is
+enough for a verdict is mostly just tested. The last two sections give the details.
 
 ## Try it
-This builds the library, and the small caller in hosts/c/plan.c:
+Run these commands in this folder. They prove and build the library, which takes a few minutes the
+first time, and then build the small caller in hosts/c/plan.c:
 
     stet release carrierfit.stet --lib c -o dist/c
     cc -O2 -iquote dist/c hosts/c/plan.c dist/c/libcarrierfit.a -pthread -o dist/plan
 
-Give it a sheet, a step budget and some carriers. Each is `CENTER_KHZ,WIDTH_KHZ,POWER_MW`, then
-`xBRANCHES` if it has several, and then `,PATHS` to pin it, with spaces between them. It exits with 0
-for assigned, 1 for refused, 2 for bad input or a failed write, and 3 for undecided.
+Give the caller a sheet, a budget and some carriers. Each is `CENTER_KHZ,WIDTH_KHZ,POWER_MW`, then
+`xBRANCHES` if it has several, and then `,PATHS` to *pin* it to paths that it must use, with spaces
+between them. The caller exits with 0 for assigned, 1 for refused, 2 for bad input or a failed write,
+and 3 for undecided.
 
     $ dist/plan sheets/heron.sheet 100000 1815000,20000,40000 1870000,20000,20000 2140000,20000,40000,A1
     Heron 2T dual band: assigned
@@ -106,7 +115,7 @@ above, with spaces between them. A path may be under any number of limits, but o
 Carriers may overlap on a path that has no antenna. Numbers are whole, from 0 to 4294967295.
 
 ## Calling it from C
-dist/c/carrierfit.h documents each type and function.
+dist/c/carrierfit.h documents each type and function. Build this program as you did the small caller.
 
 ```c
 #include <stdio.h>
@@ -145,13 +154,25 @@ int main(void) {
 A carrier has one branch, no pins and no present paths unless it says otherwise. An assignment has a
 list for each carrier, with the indexes of its paths in the sheet's order.
 
+To pin a carrier, look its path up by name, and check that the sheet has it. Without that check, a
+misspelled name would pin the carrier to the first path. These lines go before the call of
+`carrierfit_fit` above, and also show how to set the number of branches:
+
 ```c
-int64_t pins[] = {carrierfit_Sheet_find_path(&sheet.ok, (carrierfit_Bytes){(const uint8_t *)"A", 1}).value};
-carrier.branches = (carrierfit_U32OrNone){.is_some = true, .value = 2};
+carrierfit_IntOrNone path = carrierfit_Sheet_find_path(&sheet.ok, (carrierfit_Bytes){(const uint8_t *)"A", 1});
+if (!path.is_some) {
+  fputs("The sheet has no such path.\n", stderr);
+  carrierfit_drop_Sheet(&sheet.ok);
+  return 1;
+}
+
+int64_t pins[] = {path.value};
 carrier.pins = (carrierfit_IntList){.data = pins, .size = 1};
+carrier.branches = (carrierfit_U32OrNone){.is_some = true, .value = 1};
 ```
 
-`present_paths` is a list like `pins`, and `carrierfit_is_moved` tells whether a carrier stayed:
+`present_paths` is a list like `pins`, and once the verdict is assigned, `carrierfit_is_moved` tells
+whether a carrier was moved:
 
 ```c
 carrierfit_IntList route = verdict->assigned.data[0];
@@ -185,13 +206,23 @@ Memory grows with the square of the number of carriers, to about 25 MB for 1,000
 550 MB for four times as many of each. If they have several branches, it follows carriers times
 branches in all. A sheet with a limit for each path grows with the square of
 its paths, to 100 MB for 40,000. Running out of memory ends the process, unless the call is inside
-`carrierfit_TRY`, which can also cap it:
+`carrierfit_TRY`, which can also cap it. Give each request a fresh heap, as this function does. A heap
+is lost once it's freed or a call on it runs out of memory, and any later call on it gives
+`carrierfit_HEAP_LOST` without being made.
 
-    carrierfit_Heap heap = {.limit = 64 << 20};
-    if (carrierfit_TRY(&heap, answer = carrierfit_fit(&sheet.ok, carriers, 10000000)) == carrierfit_RETURNED) {
-      // Use the answer, and then free it with its heap, in place of carrierfit_drop_Answer.
-      carrierfit_free_heap(&heap);
-    }
+```c
+// Returns true if the carriers are assigned within ten million steps and 64 MB.
+bool is_assigned(const carrierfit_Sheet *sheet, carrierfit_CarrierSlice carriers) {
+  carrierfit_Heap heap = {.limit = 64 << 20};
+  carrierfit_AnswerOrRequestError answer;
+  if (carrierfit_TRY(&heap, answer = carrierfit_fit(sheet, carriers, 10000000)) != carrierfit_RETURNED) return false;
+
+  bool assigned = answer.kind == carrierfit_AnswerOrRequestError_ok
+    && answer.ok.verdict.kind == carrierfit_Verdict_assigned;
+  carrierfit_free_heap(&heap);  // This frees the answer too, in place of carrierfit_drop_Answer.
+  return assigned;
+}
+```
 
 ## Radios with 16 or 32 alike antennas
 On such a radio, a budget of ten million steps gives these verdicts. They're tested, and not proved.
@@ -216,8 +247,17 @@ frequency than there are. It also covers one that wants more power in all than t
 amplifiers that between them are on every path that it can use. It holds with caps on some paths, but
 not if the amplifiers overlap in a web across many antennas.
 
-Some other crowded requests stay undecided under any practical budget. One is a carrier that's too
-strong for what the others must leave of each amplifier, though not for what they leave in all.
+**Beyond those promises, a verdict can be hard to get.** The examples here are for 32 antennas that each
+have three bands and one amplifier of 80000 mW.
+- Some plainly impossible requests stay undecided under any practical budget. One is
+  `1815000,20000,50000x16 2140000,20000,40000x17`, which needs 33 amplifiers.
+- One more small carrier can turn a quick refusal into undecided. Ten thousand steps refuse
+  `2630000,20000,60000x8 2670000,20000,30000x16 1835000,20000,60000x16`, but with `2140000,5000,1`
+  added, a hundred million don't.
+- Trying groups uses steps, so it can cost a verdict. If it finds nothing, the search starts again with
+  the steps that are left, which may be too few where the whole budget would have been enough.
+- A large budget can make a quick refusal take many seconds, as the steps go on cutting its conflict
+  down. With a billion steps, the refusal above takes minutes.
 
 ## What's proved
 For every text, with its meaning as grammar.stet defines it:
@@ -283,6 +323,7 @@ The proofs assume that memory doesn't run out. They trust Stet's libraries, such
 its splitting of text, and the generated C interface.
 
 ## What's only tested
+Tests check the following, and no proof covers them:
 - The rest of the wording of every message, and that its names and numbers are its reason's own.
 - That the functions which give a sheet's product, paths and limits' names return the right ones.
 - That the search needs far fewer steps than the proved figure, and that a larger budget never changes
@@ -296,7 +337,8 @@ its splitting of text, and the generated C interface.
 - That a call's work and memory follow its steps and the size of its sheet. test/work.sh measures them
   on sheets of up to 400 paths. Far larger ones cost more, as do hundreds of limits on one path
   and hundreds of branches that have a choice of paths.
-- The C caller, sharing a sheet among threads, capping memory, and requests of up to 1,024 carriers.
+- The small caller, sharing a sheet among threads, capping memory, using an answer after its sheet is
+  dropped, and requests of up to 1,024 carriers.
 
 The definitions that the proofs use could be wrong, so they're tested too. Verdicts and reasons are
 compared with tests/model.tests, which tries every assignment of small random radios, with and without
