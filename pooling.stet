@@ -58,19 +58,19 @@ pub fn find_pools(problem: Problem, root: Choices, edit steps_left: u64) -> List
 fn find_bands(root: Choices) -> List<BitSet> {
   claim result.size <= root.options.size + 1
 
-  var bands = Map<List<u64>, BitSet>(), everywhere = BitSet.new()
+  var bands = List<BitSet>(), seen = Set<List<u64>>(), everywhere = BitSet.new()
   for carrier, options in root.options {
     invariant bands.size <= carrier
 
     if options.wanted == 0 { continue }
     var band = copy options.free
     band.add_all(options.taken)
-    _ = bands.get_or_insert(band.key(), band)
     everywhere.add_all(band)
+    if seen.add(band.key()) { bands.push(band) }
   }
 
-  _ = bands.get_or_insert(everywhere.key(), everywhere)
-  bands.values()
+  if seen.add(everywhere.key()) { bands.push(everywhere) }
+  bands
 }
 
 // Returns the paths that have a branch before the search starts.
@@ -95,16 +95,16 @@ fn sources_of(take tiers: List<Tier>, _limits: [Limit]) -> List<Source> {
   claim every source in result { source.is_of(_limits) }
   claim most_pools_from(result) <= limits_in(old tiers)
 
-  var sources = List<Source>(), tier_counts = Map<Measure, Int>()
+  var sources = List<Source>()
   for at, tier in take tiers {
     invariant most_pools_from(sources) <= limits_in((old tiers)[..at])
 
     measure = tier.measure
+    is_second = sources.count(source => source.measure() == measure) == 1
     sources.push(:tier(tier))
-    tier_counts.increment(measure)
 
     // Antennas have no budgets to compare.
-    if tier_counts[measure] == 2 and measure is not :gap { sources.push(:cover(measure)) }
+    if is_second and measure is not :gap { sources.push(:cover(measure)) }
   }
 
   sources
