@@ -226,13 +226,12 @@ bool is_assigned(const carrierfit_Sheet *sheet, carrierfit_CarrierSlice carriers
 
 ## Radios with 16 or 32 alike antennas
 On such a radio, a budget of ten million steps gives these verdicts. They're tested, and not proved.
-They hold in any order of the carriers and of the sheet's lines, and even if the request fills each
-amplifier exactly.
+The first two hold even if the request fills each amplifier exactly.
 
 **Equal groups are assigned.** A request is assigned if it splits the antennas into two or four equal
-groups that each send one carrier at each of up to four frequencies, at any powers that the amplifiers
-allow. If a million steps haven't decided it, the search spends up to nine million on trying the
-antennas in groups. There are three exceptions, which may stay undecided:
+groups that each send one carrier at each of up to four frequencies, in any order and at any powers that
+the amplifiers allow. If a million steps haven't decided it, the search spends up to nine million on
+trying the antennas in groups. There are three exceptions, which may stay undecided:
 - The arrangement needs unlike groups to share a limit, such as a supply for a pair of antennas.
 - It has to fit around pins or present paths on just part of a group.
 - It's an almost exact fit of nearly equal powers, on antennas that have two paths for one band with
@@ -240,15 +239,17 @@ antennas in groups. There are three exceptions, which may stay undecided:
 
 **One power at each frequency is assigned,** if each antenna has one amplifier. The carriers take every
 antenna at each of up to four frequencies, and may be split in any way, so long as the amplifiers allow
-those powers. Finer splits than four groups with unequal powers may stay undecided.
+those powers.
 
 **Asking for more than there is gets a refusal.** That covers a request that wants more antennas at a
 frequency than there are. It also covers one that wants more power in all than the total of any
-amplifiers that between them are on every path that it can use. It holds with caps on some paths, but
-not if the amplifiers overlap in a web across many antennas.
+amplifiers that between them are on every path that it can use. It holds with caps on some paths, and
+in any order of the sheet's lines, unless the amplifiers overlap in a web across many antennas.
 
 **Beyond those promises, a verdict can be hard to get.** The examples here are for 32 antennas that each
 have three bands and one amplifier of 80000 mW.
+- Finer splits with unequal powers may stay undecided even though they fit, and so may other crowded
+  requests on many alike paths.
 - Some plainly impossible requests stay undecided under any practical budget. One is
   `1815000,20000,50000x16 2140000,20000,40000x17`, which needs 33 amplifiers.
 - One more small carrier can turn a quick refusal into undecided. Ten thousand steps refuse
