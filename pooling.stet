@@ -35,6 +35,7 @@ pub fn find_pools(problem: Problem, root: Choices, edit steps_left: u64) -> List
   placed = placed_paths(root)
   var pools = List<Pool>(), seen = Set<List<Size>>()
   for done, band in find_bands(root) {
+    // A band adds no more pools than there are limits.
     invariant pools.size <= done * problem.limits.size
     invariant old steps_left - steps_left <= (problem.limits.size + done) * problem.carriers.size
 
@@ -59,9 +60,7 @@ fn find_bands(root: Choices) -> List<BitSet> {
   claim result.size <= root.options.size + 1
 
   var bands = List<BitSet>(), seen = Set<List<u64>>(), everywhere = BitSet.new()
-  for carrier, options in root.options {
-    invariant bands.size <= carrier
-
+  for options in root.options {
     if options.wanted == 0 { continue }
     var band = copy options.free
     band.add_all(options.taken)
